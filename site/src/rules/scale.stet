@@ -57,11 +57,22 @@ pub fn Scale.neighbors(self, pitch: Pitch) -> (Int, Int) {
   claim @has(result.0) and @has(result.1)
   claim result.0 * semitone <= pitch < result.1 * semitone
   claim every note in result.0 + 1..result.1 { not @has(note) }
+  claim result.1 - result.0 <= 4
 
   var below = pitch / semitone, above = pitch / semitone + 1
   while not @has(below) { below -= 1 }
   while not @has(above) { above += 1 }
+  proof has_a_note_in_every_four(@mode, @key.tonic, below)
   (below, above)
+}
+
+proof fn has_a_note_in_every_four(mode: Mode, tonic: Int, below: Int) {
+  claim any note in below + 1..=below + 4 { has_step(mode, (note - tonic).floor_mod(12)) }
+
+  prove has_step(mode, (below + 1 - tonic).floor_mod(12))
+    or has_step(mode, (below + 2 - tonic).floor_mod(12))
+    or has_step(mode, (below + 3 - tonic).floor_mod(12))
+    or has_step(mode, (below + 4 - tonic).floor_mod(12))
 }
 
 // Half the gap between the notes on either side of a pitch, in cents.

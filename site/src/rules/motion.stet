@@ -1,0 +1,114 @@
+// Reads the hand's recent motion as a slide, a held note or vibrato. It knows nothing of scales.
+import ./scale { Pitch }
+import ./wobble
+
+// The rules run a hundred times a second, whatever the screen's frame rate is.
+pub const tick_ms = 10
+
+// This is enough for three turns of the slowest wobble.
+const remembered_ticks = 80
+
+// A hand is still once it has stayed within `still_cents` for `still_ticks`.
+const still_ticks = 15
+const still_cents = 16
+
+// A hand is gliding once it has moved the same way by `glide_cents` in each of `glide_ticks`.
+const glide_ticks = 25
+const glide_cents = 2
+
+// A hand hasn't left its note if it has been within `linger_cents` in the last `linger_ticks`.
+const linger_ticks = 20
+const linger_cents = 20
+
+// To settle again beside its note, a hand has to be still for longer than any swing's crest.
+const resettle_ticks = 30
+
+pub type Gesture = slide | hold(center: Pitch) | vibrato(center: Pitch, width: Int)
+
+// The pitch that the player seems to mean. A slide has none.
+pub fn Gesture.center(self) -> Pitch? {
+  match self {
+    :slide => none
+    :hold(center) | :vibrato(center, _) => center
+  }
+}
+
+pub type Motion { pub readonly pitches: List<Pitch>, pub readonly gesture: Gesture }
+
+pub fn Motion.new() -> Motion { Motion { pitches: [], gesture: :slide } }
+
+// What the page promises to leave alone: a leap of over three semitones in 0.15 seconds, or a
+// quarter of a second in one direction at two semitones a second or more.
+pub spec fn is_fast_slide(pitches: [Pitch]) -> Bool {
+  end = pitches.size
+  (end > 15 and (pitches[end - 1] - pitches[end - 16]).abs() > 300)
+    or (end > 25 and every i in end - 25..end { pitches[i] - pitches[i - 1] >= 2 })
+    or (end > 25 and every i in end - 25..end { pitches[i] - pitches[i - 1] <= -2 })
+}
+
+// Takes the hand's pitch for the next tick.
+pub fn Motion.follow(edit self, pitch: Pitch) {
+  claim @pitches == (old @pitches + [pitch])[max(old @pitches.size - 79, 0)..]
+  claim if is_fast_slide(@pitches) { @gesture is :slide }
+
+  @pitches.push(pitch)
+  @pitches.remove_range(0, max(@pitches.size - remembered_ticks, 0))
+  @gesture = read_gesture(@pitches, @gesture)
+}
+
+fn read_gesture(pitches: [Pitch], previous: Gesture) -> Gesture {
+  if has_leapt(pitches) or is_gliding(pitches, 1) or is_gliding(pitches, -1) { return :slide }
+  if wobble.find(pitches) is some(found) {
+    return :vibrato(steady_center(found, previous), found.width)
+  }
+
+  // The first swing of a vibrato looks like the start of a slide, and its crest looks like a new
+  // note. So a hand that stays near its note keeps it, until it has come to rest to one side.
+  if previous.center() is some(center) and is_lingering(pitches, center) {
+    (low, high) = range_if_still(pitches, resettle_ticks) else return previous
+    return :hold(if low <= center <= high { center } else { (low + high) / 2 })
+  }
+
+  (low, high) = range_if_still(pitches, still_ticks) else return :slide
+  :hold((low + high) / 2)
+}
+
+fn has_leapt(pitches: [Pitch]) -> Bool {
+  now = pitches.size - 1
+  now >= still_ticks and (pitches[now] - pitches[now - still_ticks]).abs() > wobble.widest
+}
+
+fn is_gliding(pitches: [Pitch], direction: Int) -> Bool {
+  if pitches.size <= glide_ticks { return false }
+  for i in pitches.size - glide_ticks..pitches.size {
+    if (pitches[i] - pitches[i - 1]) * direction < glide_cents { return false }
+  }
+
+  true
+}
+
+// No two swings are alike. A center that followed each of them would make the correction wobble
+// too, which would change the vibrato's width. So it's only pulled along, with some slack, unless
+// the whole wobble has plainly moved.
+fn steady_center(found: wobble.Wobble, previous: Gesture) -> Pitch {
+  center = previous.center() else return found.center
+  if (found.center - center).abs() > found.width / 3 { return found.center }
+  slack = max(found.width / 12, 2)
+  center.clamp(found.center - slack, found.center + slack)
+}
+
+fn range_if_still(pitches: [Pitch], ticks: Size) -> (Pitch, Pitch)? {
+  (low, high) = try recent_range(pitches, ticks)
+  if pitches.size >= ticks and high - low <= still_cents { (low, high) } else { none }
+}
+
+fn is_lingering(pitches: [Pitch], center: Pitch) -> Bool {
+  (low, high) = recent_range(pitches, linger_ticks) else return false
+  reach = wobble.widest / 2 + linger_cents
+  low - linger_cents <= center <= high + linger_cents and max(center - low, high - center) <= reach
+}
+
+fn recent_range(pitches: [Pitch], ticks: Size) -> (Pitch, Pitch)? {
+  recent = pitches[max(pitches.size - ticks, 0)..]
+  (try recent.min(), try recent.max())
+}

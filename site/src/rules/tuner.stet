@@ -1,0 +1,114 @@
+// Decides how much to add to the hand's pitch, one tick at a time.
+//
+// The correction is worked out from the gesture's center alone, and never from where the hand is
+// within a swing. That's why vibrato keeps its width.
+import ./motion { Gesture, Motion }
+import ./scale { Pitch, Scale, semitone }
+
+// The most that the correction changes in a tick, in cents.
+const largest_step = 6
+
+// A center has to pass the halfway point by this many cents before the next note takes over.
+// Otherwise a hand that was right between two notes would be thrown from one to the other. The
+// correction still stops at half the gap, so such a note can be nearly this far out of tune.
+const loyalty = 10
+
+// How much of the distance to the note is made up, in percent.
+pub type Forgiveness = Int where 0 <= it <= 100
+
+// The note that a gesture's center is being eased toward.
+pub data Aim { center: Pitch, note: Int }
+
+// A tuner lasts for one unbroken sound, in one scale.
+pub type Tuner {
+  pub readonly scale: Scale,
+  pub readonly motion: Motion,
+  pub readonly aim: Aim? = none,
+  pub readonly correction: Int = 0,
+
+  // The center of the latest note. What's left of a correction during a slide came from here.
+  last_center: Pitch = 6000,
+}
+  // The correction never exceeds half of the gap that the note was held in.
+  claim @correction.abs() <= @scale.half_gap(@last_center)
+  claim if @aim is some(aim) { aim.center == @last_center and @scale.has(aim.note) }
+
+pub fn Tuner.new(scale: Scale) -> Tuner {
+  claim result.correction == 0
+
+  Tuner { scale, motion: Motion() }
+}
+
+// The gesture as it's being treated. A hand that isn't being tuned counts as sliding.
+pub fn Tuner.gesture(self) -> Gesture {
+  if @aim is none { :slide } else { @motion.gesture }
+}
+
+// Takes the hand's pitch for the next tick, and returns the pitch to be heard.
+pub fn Tuner.tune(edit self, hand: Pitch, forgiveness: Forgiveness) -> Int {
+  claim result == hand + @correction and @scale == old @scale
+  claim if @aim is some(aim) { @motion.gesture.center() == aim.center }
+
+  // The correction never jumps.
+  claim (@correction - old @correction).abs() <= 6
+
+  // A fast slide gets no correction, and any from the note before it fades as quickly as it may.
+  claim if motion.is_fast_slide(@motion.pitches) { @aim is none }
+  claim if @aim is none { @correction.abs() == max((old @correction).abs() - 6, 0) }
+
+  // A note's correction closes in on one amount without overshooting, and then stays there
+  // wherever the hand swings.
+  claim if @aim is some(aim) {
+    wanted = full_correction(@scale, aim, forgiveness)
+    (wanted - @correction).abs() <= max((wanted - old @correction).abs() - 1, 0)
+      and min(wanted, old @correction) <= @correction <= max(wanted, old @correction)
+  }
+
+  // Whatever the scale, nobody hears a pitch that's over two semitones from their hand.
+  claim (result - hand).abs() <= 200
+
+  @motion.follow(hand)
+  @aim = next_aim(@scale, @motion.gesture, @aim, @correction)
+  if @aim is some(aim) {
+    @last_center = aim.center
+    @correction += easing_step(full_correction(@scale, aim, forgiveness) - @correction)
+  } else {
+    @correction -= @correction.clamp(-largest_step, largest_step)
+  }
+
+  hand + @correction
+}
+
+fn next_aim(scale: Scale, gesture: Gesture, previous: Aim?, correction: Int) -> Aim? {
+  center = try gesture.center()
+
+  // A correction from a wide gap has to fade before a note in a narrower one can be taken up.
+  if correction.abs() > scale.half_gap(center) { return none }
+
+  nearest = Aim { center, note: scale.nearest(center) }
+  kept = Aim { center, note: previous?.note else nearest.note }
+  if kept.miss().abs() < nearest.miss().abs() + 2 * loyalty { kept } else { nearest }
+}
+
+// How far the center is above its note, in cents.
+pub fn Aim.miss(self) -> Int { @center - @note * semitone }
+
+fn full_correction(scale: Scale, aim: Aim, forgiveness: Forgiveness) -> Int {
+  claim result.abs() <= scale.half_gap(aim.center)
+  claim if forgiveness == 0 { result == 0 }
+  claim if forgiveness == 100 and aim.note == scale.nearest(aim.center) {
+    aim.center + result == aim.note * semitone
+  }
+
+  // Tuning never leaves a note further out than the player had it.
+  claim (aim.miss() + result).abs() <= aim.miss().abs()
+
+  limit = scale.half_gap(aim.center)
+  -aim.miss().clamp(-limit, limit) * forgiveness / 100
+}
+
+// The steps shrink as the note gets close, so that it settles in and doesn't arrive with a bump.
+fn easing_step(distance: Int) -> Int {
+  size = min(distance.abs().ceil_div(10), largest_step)
+  if distance < 0 { -size } else { size }
+}

@@ -1,0 +1,87 @@
+import random
+import ./moves { slide, still, sway }
+
+type Center = Int where 5200 <= it <= 8700
+type Width = Int where 4 <= it <= 290
+type TenthsOfHertz = Int where 30 <= it <= 90
+
+fn heard(scale: Scale, pitches: [Pitch], forgiveness: Forgiveness = 100) -> List<Int> {
+  var tuner = Tuner(scale), found = List<Int>()
+  for pitch in pitches { found.push(tuner.tune(pitch, forgiveness)) }
+  found
+}
+
+fn spread(pitches: [Int]) -> Int { (pitches.max() else 0) - (pitches.min() else 0) }
+
+test "a held note is exactly in tune after 0.7 seconds" (scale: Scale, center: Center) {
+  expect heard(scale, still(center, 70)).last() == scale.nearest(center) * 100
+}
+
+test "forgiveness sets how much of the miss is made up" {
+  (forgiveness, pitch) = each((0, 6460), (50, 6430), (100, 6400))
+  expect heard(Scale {}, still(6460, 100), forgiveness: forgiveness).last() == pitch
+}
+
+test "a fast slide is heard exactly as it's played" (scale: Scale) {
+  swoop = slide(6010, 8000, 60) + slide(8000, 5500, 40)
+  expect heard(scale, swoop) == swoop.map(pitch => Int(pitch))
+}
+
+test "a slide sheds a correction of 150 cents within a third of a second" {
+  hand = still(6550, 100) + slide(6550, 8550, 80)
+  sound = heard(Scale {}, hand)
+  expect sound[99] == 6400
+  for tick in 133..180 { expect sound[tick] == hand[tick] }
+}
+
+test "even vibrato keeps its width, and is centered on a note" (
+  scale: Scale,
+  center: Center,
+  width: Width,
+  rate: TenthsOfHertz,
+) {
+  hand = sway(center, width, F64(rate) / 10.0, 250)
+  sound = heard(scale, hand)
+  expect spread(sound[150..]) == spread(hand[150..].map(pitch => Int(pitch)))
+
+  // Near the halfway point the further note may have been chosen, and half the gap falls short.
+  middle = center + sound[249] - hand[249]
+  note = scale.nearest(middle) * 100
+  shortfall = max((center - note).abs() - scale.half_gap(center), 0)
+  expect shortfall <= 10
+  expect (middle - note).abs() <= shortfall + 2 + width / 30
+}
+
+test "vibrato that grows out of a tuned note keeps its width from the first swing" (
+  scale: Scale,
+  center: Center,
+  width: Width,
+  rate: TenthsOfHertz,
+) {
+  hand = still(center, 70) + sway(center, width, F64(rate) / 10.0, 150)
+  sound = heard(scale, hand)
+  for tick in 70..220 { expect sound[tick] - sound[69] == hand[tick] - center }
+}
+
+// Each wobble here has a width, a rate and a center of its own, as a beginner's would.
+test "uneven vibrato keeps each wobble's width to within a tenth" (seed: u16) {
+  var dice = random.new(seed), tuner = Tuner(Scale {})
+  for count in 0..20 {
+    ticks = 15 + dice.below(10)
+    hand = sway(6455 + dice.below(11), 80 + dice.below(41), 100.0 / F64(ticks), ticks)
+    sound = hand.map(pitch => tuner.tune(pitch, 100))
+    played = spread(hand.map(pitch => Int(pitch)))
+    if count >= 5 { expect (spread(sound) - played).abs() <= played / 10 }
+  }
+}
+
+test "a hand that drifts across the halfway point isn't thrown between two notes" {
+  sound = heard(Scale {}, still(6095, 80) + still(6108, 80) + still(6090, 80) + still(6112, 120))
+  expect [sound[79], sound[159], sound[239], sound[359]] == [6000, 6008, 6000, 6200]
+}
+
+test "a note in a narrow gap is tuned after one that needed all of a wide gap" {
+  // C hirajoshi has nothing between E♭ and G, and then A♭ is a semitone higher.
+  sound = heard(Scale { mode: :hirajoshi }, still(6510, 80) + still(6730, 80))
+  expect (sound[79], sound[159]) == (6700, 6700)
+}
