@@ -1,0 +1,47 @@
+// The written list of held notes.
+import json { Json }
+import ./scale { Scale }
+
+pub const capacity = 300
+
+// The notes of a piano, which go well past both ends of the instrument.
+pub type Note = Int where 21 <= it <= 108
+
+// `miss` is how many cents sharp the hand was, as the note ended.
+pub data HeldNote { note: Note, ms: Size, miss: i16 = 0, has_vibrato: Bool = false }
+pub HeldNote is Json
+
+// The notes are private, so the only way to read them is through a scale.
+pub type Notebook { notes: List<HeldNote> }
+pub Notebook is Json
+
+pub fn Notebook.new() -> Notebook { Notebook { notes: [] } }
+
+pub fn Notebook.is_empty(self) -> Bool { @notes.is_empty() }
+
+// Notes from other scales are left out but not erased, so trying another scale loses nothing.
+pub fn Notebook.written_in(self, scale: Scale) -> List<HeldNote> {
+  claim every held in result { scale.has(held.note) }
+  claim result == @notes.filter(held => scale.has(held.note))
+
+  @notes.filter(held => scale.has(held.note))
+}
+
+pub fn Notebook.count_outside(self, scale: Scale) -> Int {
+  claim result + @written_in(scale).size == @notes.size
+
+  @notes.size - @notes.count(held => scale.has(held.note))
+}
+
+// When the notebook is full, its oldest note makes room.
+pub fn Notebook.write(edit self, held: HeldNote) {
+  claim @notes == (old @notes + [held])[max(old @notes.size + 1 - capacity, 0)..]
+
+  @notes.push(held)
+  @notes.remove_range(0, max(@notes.size - capacity, 0))
+}
+
+// Puts back notes that were cleared, ahead of any that have been written since.
+pub fn Notebook.restore(edit self, cleared: Notebook) {
+  for held in replace(edit @notes, cleared.notes) { @write(held) }
+}
