@@ -9,8 +9,8 @@ pub const tick_ms = 10
 const remembered_ticks = 80
 
 // A hand is still once it has stayed within `still_cents` for `still_ticks`.
-const still_ticks = 15
-const still_cents = 16
+pub const still_ticks = 15
+pub const still_cents = 16
 
 // A hand is gliding once it has moved the same way by `glide_cents` in each of `glide_ticks`.
 const glide_ticks = 25

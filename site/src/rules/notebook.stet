@@ -22,7 +22,7 @@ pub fn Notebook.is_empty(self) -> Bool { @notes.is_empty() }
 // Notes from other scales are left out but not erased, so trying another scale loses nothing.
 pub fn Notebook.written_in(self, scale: Scale) -> List<HeldNote> {
   claim every held in result { scale.has(held.note) }
-  claim result == @notes.filter(held => scale.has(held.note))
+  claim every held in @notes { result.has(held) == scale.has(held.note) }
 
   @notes.filter(held => scale.has(held.note))
 }

@@ -34,7 +34,7 @@ pub type Tuner {
   claim if @aim is some(aim) { aim.center == @last_center and @scale.has(aim.note) }
 
 pub fn Tuner.new(scale: Scale) -> Tuner {
-  claim result.correction == 0
+  claim result.correction == 0 and result.scale == scale
 
   Tuner { scale, motion: Motion() }
 }
