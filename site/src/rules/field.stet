@@ -1,0 +1,38 @@
+// The playing field, where height is pitch and distance to the right is loudness. It spans two
+// octaves of the key, so every key has its notes in the same places.
+import ./instrument { Hand }
+import ./scale { Key, Scale, semitone }
+
+const semitones = 24
+
+// The hand can go a little past the outer tonics, to leave room for vibrato there. It stops short
+// of a semitone, so that the nearest note is always one that's in view.
+const hand_margin = 95
+const view_margin = 150
+
+// The field's height, in cents.
+pub const height = semitones * semitone + 2 * view_margin
+
+// A place on the field, as fractions of its width and height from the top left corner.
+pub data Position { across: F64, down: F64 }
+
+pub fn hand_at(key: Key, position: Position) -> Hand {
+  edge = view_margin - hand_margin
+  cents_down = (position.down * F64(height)).round().to_int_clamped(edge, height - edge)
+  Hand {
+    pitch: top(key) - cents_down,
+    loudness: (position.across * 100.0).round().to_int_clamped(0, 100),
+  }
+}
+
+// How many cents a pitch is below the top of the field.
+pub fn depth(key: Key, pitch: Int) -> Int { top(key) - pitch }
+
+pub fn percent_down(key: Key, pitch: Int) -> F64 { F64(depth(key, pitch)) * 100.0 / F64(height) }
+
+// The scale's notes that are in view, from the lowest.
+pub fn notes(scale: Scale) -> List<Int> {
+  List.filled_by(semitones + 3, step => scale.key.tonic - 1 + step).filter(note => scale.has(note))
+}
+
+fn top(key: Key) -> Int { (key.tonic + semitones) * semitone + view_margin }
