@@ -25,6 +25,20 @@ const resettle_ticks = 30
 
 pub type Gesture = slide | hold(center: Pitch) | vibrato(center: Pitch, width: Int)
 
+pub table GestureKind | label: Str {
+  slide               | "Slide"
+  hold                | "Held note"
+  vibrato             | "Vibrato"
+}
+
+pub fn Gesture.kind(self) -> GestureKind {
+  match self {
+    :slide => :slide
+    :hold(_) => :hold
+    :vibrato(_, _) => :vibrato
+  }
+}
+
 // The pitch that the player seems to mean. A slide has none.
 pub fn Gesture.center(self) -> Pitch? {
   match self {

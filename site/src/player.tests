@@ -1,0 +1,44 @@
+// Steps that the page tests share. They play in the key of C, where the field runs from 8550 cents
+// at its top to 5850 at its bottom.
+import test_tabs { BrowserTab, css, wait }
+
+pub fn field() -> Text { css("#field") }
+
+pub fn place_of(tab: BrowserTab, pitch: Int, across: F64 = 0.5) -> (F64, F64) {
+  box = tab.bounding_box(field())
+  (box.width * across, box.height * F64(8550 - pitch) / 2700.0)
+}
+
+pub fn move_to(tab: BrowserTab, pitch: Int, across: F64 = 0.5) {
+  (x, y) = place_of(tab, pitch, across: across)
+  tab.point_at(field(), x, y)
+}
+
+pub fn press_at(tab: BrowserTab, pitch: Int) {
+  move_to(tab, pitch)
+  tab.pointer_down()
+}
+
+// Holds each pitch for half a second, and lets go after it.
+pub fn play_notes(tab: BrowserTab, pitches: [Int]) {
+  for pitch in pitches {
+    press_at(tab, pitch)
+    wait(500ms)
+    tab.pointer_up()
+    wait(50ms)
+  }
+}
+
+// Swings between two pitches, five times a second.
+pub fn wobble(tab: BrowserTab, low: Int, high: Int) {
+  for _ in 0..7 {
+    for pitch in [low, high] {
+      move_to(tab, pitch)
+      wait(100ms)
+    }
+  }
+}
+
+pub fn reading(tab: BrowserTab) -> List<Text> { tab.texts(css(".reading > *")) }
+
+pub fn is_silent(tab: BrowserTab) -> Bool { reading(tab)[1] == "Silent" }

@@ -1,0 +1,42 @@
+// Runs the instrument, a frame at a time.
+import ../rules/field
+import ../rules/instrument { Hand, Instrument }
+import ../rules/pacer { Pacer }
+import ./hand
+import ./settings
+
+var theremin = Instrument()
+
+pub live sound = @theremin.sound
+
+task play_frames {
+  run while hand.is_down or @sound is not none
+
+  var pacer = Pacer(), last_frame = await Window.next_frame()
+  loop {
+    now = await Window.next_frame()
+    for placed in pacer.ticks(now - last_frame, players_hand()) { play_tick(placed) }
+    last_frame = now
+  }
+}
+
+// A button or a key that's let go in another window is never reported, and a hidden tab gets no
+// frames in which to stop. Either would leave a note sounding forever.
+task stop_when_away {
+  loop {
+    await Window.wait_for(["blur", "visibilitychange"])
+    hand.lift()
+    end_sound()
+  }
+}
+
+fn players_hand() -> Hand? {
+  if hand.is_down { field.hand_at(settings.scale.key, hand.position) } else { none }
+}
+
+fn play_tick(placed: Hand?) {
+  _ = @theremin.play(placed, settings.scale, settings.forgiveness)
+}
+
+// Ends any sound at once, so that the next one owes nothing to it.
+pub fn end_sound() { play_tick(none) }

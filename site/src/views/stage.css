@@ -1,0 +1,47 @@
+#field {
+  --label-width: 3.4rem;
+  position: relative;
+  overflow: hidden;
+  background: radial-gradient(110% 130% at 100% 45%, #1a2c4b, #0e1a2c 55%, #0a121e);
+  cursor: crosshair;
+  touch-action: none;
+  -webkit-user-select: none;
+  user-select: none;
+}
+
+#field > :global(*) { pointer-events: none; }
+
+.line {
+  position: absolute;
+  inset-inline: 0 var(--label-width);
+  height: 1px;
+  margin-top: -0.5px;
+  background: #9db9e826;
+  color: #93a5c0;
+  transition: background 0.2s, box-shadow 0.2s, color 0.2s;
+}
+
+.line span { position: absolute; left: calc(100% + 0.8rem); font-size: 0.78rem; line-height: 1px; }
+.line.tonic { background: #9db9e866; color: var(--hand); font-weight: 600; }
+.line.lit { background: #ffc86199; box-shadow: 0 0 12px 1px #ffc86155; color: var(--hold); }
+
+.loudness {
+  position: absolute;
+  inset: auto calc(var(--label-width) + 0.2rem) 0.45rem 0.9rem;
+  display: flex;
+  justify-content: space-between;
+  margin: 0;
+  color: #8496b1;
+  font-size: 0.75rem;
+  line-height: 1;
+}
+
+.orb { position: absolute; inset-block: 0; }
+.orb div { position: absolute; aspect-ratio: 1; border-radius: 50%; translate: -50% -50%; }
+.ring { width: 34px; border: 1.5px solid var(--hand); }
+
+.ball {
+  background: var(--gesture);
+  box-shadow: 0 0 14px 3px var(--gesture), 0 0 70px 22px color-mix(in srgb, var(--gesture) 35%, transparent);
+  transition: background 0.15s, box-shadow 0.15s;
+}

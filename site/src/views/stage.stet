@@ -1,0 +1,55 @@
+// The field that's played on, with a line for each note of the scale.
+import ../rules/field
+import ../rules/instrument { Sound }
+import ../rules/spelling
+import ../state/hand
+import ../state/playing
+import ../state/settings
+
+fn press(event: PointerEvent) {
+  if event.button != 0 { return }
+  playing.end_sound()
+  hand.press(event)
+}
+
+pub view Stage() {
+  <div
+    id="field"
+    role="application"
+    aria-label="Playing field"
+    on.pointerdown={press(event)}
+    on.pointermove={hand.move(event)}
+    on.pointerup={hand.release(event)}
+    on.pointercancel={hand.release(event)}
+    on.contextmenu={event.prevent_default()}
+  >
+    for note in field.notes(settings.scale) { <NoteLine note={note}/> }
+    <p class="loudness" aria-hidden="true"><span>"← softer"</span><span>"louder →"</span></p>
+    if playing.sound is some(sound) { <Orb sound={sound}/> }
+  </div>
+}
+
+view NoteLine(note: Int) {
+  <div
+    class="line"
+    class.tonic={(note - settings.scale.key.tonic) % 12 == 0}
+    class.lit={playing.sound?.aim?.note == note}
+    style.top="{field.percent_down(settings.scale.key, note * 100)}%"
+  >
+    <span>{spelling.name(settings.scale, note)}</span>
+  </div>
+}
+
+// A ring marks the hand, and a glowing ball marks the pitch that's heard.
+view Orb(sound: Sound) {
+  key = settings.scale.key
+
+  <div class="orb is-{sound.gesture.kind().name}" style.left="{sound.hand.loudness}%">
+    <div
+      class="ball"
+      style.top="{field.percent_down(key, sound.heard())}%"
+      style.width="{10 + sound.hand.loudness / 8}px"
+    ></div>
+    <div class="ring" style.top="{field.percent_down(key, sound.hand.pitch)}%"></div>
+  </div>
+}
