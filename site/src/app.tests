@@ -1,4 +1,4 @@
-import test_tabs { css, open_tab, wait }
+import test_tabs { BrowserTab, css, open_tab, wait }
 import ./player { field, is_silent, move_to, place_of, press_at, reading, wobble }
 
 with test_tabs
@@ -67,4 +67,45 @@ test "the newest finger plays, and an interrupted touch ends the note" {
   tab.cancel_touch()
   wait(50ms)
   expect is_silent(tab)
+}
+
+// The pitch at each tick of a trail, from the oldest.
+fn pitches_drawn(tab: BrowserTab, selector: Str) -> List<Int> {
+  points = tab.attribute(css(selector), "points") else panic("the trail has no points")
+  points.split(' ')
+    .list()
+    .map(point => 8550 - (point.cut(',').1?.to_int() else panic("a point has no y")))
+}
+
+test "one trail stays with the hand while the other eases to the note" {
+  tab = open_tab("/")
+  press_at(tab, 6520)
+  wait(1s)
+  expect pitches_drawn(tab, ".hand").all(pitch => pitch == 6520)
+
+  heard = pitches_drawn(tab, ".is-hold .heard")
+  expect (heard.first(), heard.last()) == (some(6520), some(6400))
+  for i in 1..heard.size { expect 0 <= heard[i - 1] - heard[i] <= 6 }
+}
+
+test "the ring is at the hand, and the ball is at the pitch heard" {
+  tab = open_tab("/")
+  press_at(tab, 6520)
+  wait(1s)
+  corner = tab.bounding_box(field())
+  for (selector, pitch) in [(".ring", 6520), (".ball", 6400)] {
+    (box, (x, y)) = (tab.bounding_box(css(selector)), place_of(tab, pitch))
+    expect (box.x + box.width / 2.0 - corner.x).is_near(x, 0.5)
+    expect (box.y + box.height / 2.0 - corner.y).is_near(y, 0.5)
+  }
+}
+
+test "the heard trail shows vibrato at the hand's own width, and stays to be looked at" {
+  tab = open_tab("/")
+  press_at(tab, 6700)
+  wobble(tab, 6600, 6700)
+  tab.pointer_up()
+  wait(1m)
+  heard = pitches_drawn(tab, ".is-vibrato .heard").reversed()
+  expect (heard[..40].min(), heard[..40].max()) == (some(6650), some(6750))
 }

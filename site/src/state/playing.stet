@@ -2,15 +2,17 @@
 import ../rules/field
 import ../rules/instrument { Hand, Instrument }
 import ../rules/pacer { Pacer }
+import ../rules/trail { Trail }
 import ./hand
 import ./settings
 
 var theremin = Instrument()
+pub var history = Trail()
 
 pub live sound = @theremin.sound
 
 task play_frames {
-  run while hand.is_down or @sound is not none
+  run while hand.is_down or @history.is_moving()
 
   var pacer = Pacer(), last_frame = await Window.next_frame()
   loop {
@@ -36,6 +38,7 @@ fn players_hand() -> Hand? {
 
 fn play_tick(placed: Hand?) {
   _ = @theremin.play(placed, settings.scale, settings.forgiveness)
+  @history.record(@theremin.sound)
 }
 
 // Ends any sound at once, so that the next one owes nothing to it.

@@ -3,6 +3,7 @@ import ../rules/instrument { Sound }
 import ../rules/spelling
 import ../state/playing
 import ../state/settings
+import ./trails { Legend }
 
 pub view Readout() {
   <div class="readout">
@@ -21,6 +22,7 @@ pub view Readout() {
         <span>"Press the field and move to play."</span>
       </p>
     }
+    <Legend/>
   </div>
 }
 

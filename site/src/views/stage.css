@@ -45,3 +45,10 @@
   box-shadow: 0 0 14px 3px var(--gesture), 0 0 70px 22px color-mix(in srgb, var(--gesture) 35%, transparent);
   transition: background 0.15s, box-shadow 0.15s;
 }
+
+/* On a narrow screen the oldest part of the trails is cut off, so that vibrato isn't squashed. */
+.history {
+  position: absolute;
+  inset: 0 calc(var(--label-width) + 2%) 0 auto;
+  width: max(98% - var(--label-width), 36rem);
+}

@@ -5,6 +5,7 @@ import ../rules/spelling
 import ../state/hand
 import ../state/playing
 import ../state/settings
+import ./trails { Trails }
 
 fn press(event: PointerEvent) {
   if event.button != 0 { return }
@@ -25,6 +26,7 @@ pub view Stage() {
   >
     for note in field.notes(settings.scale) { <NoteLine note={note}/> }
     <p class="loudness" aria-hidden="true"><span>"← softer"</span><span>"louder →"</span></p>
+    <div class="history"><Trails shown={playing.history}/></div>
     if playing.sound is some(sound) { <Orb sound={sound}/> }
   </div>
 }

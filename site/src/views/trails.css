@@ -1,0 +1,12 @@
+.trails { position: absolute; width: 100%; height: 100%; overflow: visible; }
+polyline { fill: none; stroke-linecap: round; stroke-linejoin: round; vector-effect: non-scaling-stroke; }
+
+.glow { fill: var(--gesture); fill-opacity: 0.17; }
+.heard { stroke: var(--gesture); stroke-width: 3.5px; }
+.hand { stroke: var(--hand); stroke-width: 1.2px; stroke-opacity: 0.85; }
+
+.legend { display: flex; flex-wrap: wrap; gap: 0 0.65rem; margin: 0; color: var(--muted-foreground); font-size: 0.75rem; }
+.swatch { display: flex; align-items: center; gap: 0.3rem; }
+.swatch::before { content: ""; width: 0.85rem; height: 4px; border-radius: 2px; background: var(--gesture); }
+.swatch.thin { margin-right: 0.5rem; }
+.swatch.thin::before { height: 1px; background: var(--hand); }
