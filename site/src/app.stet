@@ -1,11 +1,21 @@
+import ./audio/speaker { Speaker }
+import ./audio/web_speaker { WebSpeaker }
+import ./state/playing
 import ./views/readout { Readout }
 import ./views/stage { Stage }
+
+with Speaker = WebSpeaker {}
 
 view Page() {
   <main class="dark">
     <header>
       <h1><small>"The Forgiving "</small>"Theremin"</h1>
       <p>"Swoop all you like. It tunes only the notes that you mean to hold."</p>
+      if not playing.can_sound {
+        <p class="alert warning" role="alert">
+          "This browser can't make sound, so you'll only see the trails."
+        </p>
+      }
     </header>
     <section class="instrument" aria-label="Instrument">
       <Readout/>

@@ -1,7 +1,8 @@
 import test_tabs { BrowserTab, css, open_tab, wait }
-import ./player { field, is_silent, move_to, place_of, press_at, reading, wobble }
+import ./audio/speaker { Speaker }
+import ./player { FakeSpeaker, field, is_silent, move_to, place_of, press_at, reading, wobble }
 
-with test_tabs
+with test_tabs, Speaker = FakeSpeaker {}
 
 test "the field has a line for each note of the scale, at that note's height" {
   tab = open_tab("/")

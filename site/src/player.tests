@@ -1,6 +1,7 @@
 // Steps that the page tests share. They play in the key of C, where the field runs from 8550 cents
 // at its top to 5850 at its bottom.
 import test_tabs { BrowserTab, css, wait }
+import ./audio/speaker { Speaker, Tone }
 
 pub fn field() -> Text { css("#field") }
 
@@ -42,3 +43,13 @@ pub fn wobble(tab: BrowserTab, low: Int, high: Int) {
 pub fn reading(tab: BrowserTab) -> List<Text> { tab.texts(css(".reading > *")) }
 
 pub fn is_silent(tab: BrowserTab) -> Bool { reading(tab)[1] == "Silent" }
+
+pub data FakeSpeaker { has_sound: Bool = true }
+
+pub FakeSpeaker is Speaker {
+  fn wake(self) -> Bool { @has_sound }
+  fn play(self, _tone: Tone?) {}
+}
+
+// What the speaker is playing now.
+pub fn tone() -> Tone? { (try Speaker.play.calls.last()).args.tone }

@@ -1,4 +1,5 @@
 // Runs the instrument, a frame at a time.
+import ../audio/speaker { Speaker, Tone }
 import ../rules/field
 import ../rules/instrument { Hand, Instrument }
 import ../rules/pacer { Pacer }
@@ -8,6 +9,7 @@ import ./settings
 
 var theremin = Instrument()
 pub var history = Trail()
+pub var can_sound = true
 
 pub live sound = @theremin.sound
 
@@ -18,6 +20,7 @@ task play_frames {
   loop {
     now = await Window.next_frame()
     for placed in pacer.ticks(now - last_frame, players_hand()) { play_tick(placed) }
+    update_speaker()
     last_frame = now
   }
 }
@@ -41,5 +44,25 @@ fn play_tick(placed: Hand?) {
   @history.record(@theremin.sound)
 }
 
+fn update_speaker() {
+  Speaker.play(@sound.map(now => Tone {
+    pitch: now.heard(),
+    loudness: now.hand.loudness,
+    voice: :classic,
+  }))
+}
+
 // Ends any sound at once, so that the next one owes nothing to it.
-pub fn end_sound() { play_tick(none) }
+pub fn end_sound() {
+  play_tick(none)
+  update_speaker()
+}
+
+pub fn wake_speaker() { @can_sound = Speaker.wake() }
+
+// The player is about to play. A sound that's still going carries on, so its correction can't
+// jump, and one that a change of scale cut off can start afresh.
+pub fn get_ready() {
+  wake_speaker()
+  if @sound is none { end_sound() }
+}

@@ -9,8 +9,14 @@ import ./trails { Trails }
 
 fn press(event: PointerEvent) {
   if event.button != 0 { return }
-  playing.end_sound()
+  playing.get_ready()
   hand.press(event)
+}
+
+// A phone counts a touch as permission for sound only when the finger lifts.
+fn release(event: PointerEvent) {
+  playing.wake_speaker()
+  hand.release(event)
 }
 
 pub view Stage() {
@@ -20,7 +26,7 @@ pub view Stage() {
     aria-label="Playing field"
     on.pointerdown={press(event)}
     on.pointermove={hand.move(event)}
-    on.pointerup={hand.release(event)}
+    on.pointerup={release(event)}
     on.pointercancel={hand.release(event)}
     on.contextmenu={event.prevent_default()}
   >

@@ -1,0 +1,77 @@
+// The theremin's sound: an oscillator, two filters and an echoing room, in Web Audio.
+import browser
+import random
+import ./speaker { Tone }
+import ./voice { Voice }
+
+// An oscillator sits at concert A, which is 440 Hz, and is detuned from there in cents.
+const concert_a = 6900
+
+// Each pitch is reached a little over a frame after it's sent, so the ramps join with no steps.
+const ramp_seconds = 0.025
+
+pub type Synth {
+  pub readonly context: AudioContext,
+  oscillator: OscillatorNode,
+  resonance: BiquadFilterNode,
+  cutoff: BiquadFilterNode,
+  volume: GainNode,
+  voice: Voice? = none,
+}
+
+pub fn Synth.new() -> Synth {
+  context = AudioContext()
+  oscillator = OscillatorNode(context, frequency: 440)
+  resonance = BiquadFilterNode(context, type: :peaking, q: 1.6)
+  cutoff = BiquadFilterNode(context, type: :lowpass)
+  volume = GainNode(context, gain: 0)
+  oscillator.connect(resonance)
+  resonance.connect(cutoff)
+  cutoff.connect(volume)
+  volume.connect(context.destination)
+  volume.connect(room(context))
+  oscillator.start()
+  Synth { context, oscillator, resonance, cutoff, volume }
+}
+
+pub fn Synth.sound(edit self, tone: Tone) {
+  if @voice != tone.voice { @use_voice(tone.voice) }
+  now = @context.current_time
+  @oscillator.detune.linear_ramp_to_value_at_time(tone.pitch - concert_a, now + ramp_seconds)
+  @volume.gain.set_target_at_time(gain_for(tone.loudness), now, 0.03)
+}
+
+pub fn Synth.fade_out(self) {
+  @volume.gain.set_target_at_time(0, @context.current_time, 0.05)
+}
+
+fn Synth.use_voice(edit self, voice: Voice) {
+  // A wave's first term is its constant offset.
+  @oscillator.set_periodic_wave(PeriodicWave(@context, imag: [0.0] + voice.harmonics()))
+  @resonance.frequency.value = voice.resonance_hertz
+  @resonance.gain.value = voice.resonance_decibels
+  @cutoff.frequency.value = voice.cutoff_hertz
+  @voice = voice
+}
+
+// The field spans 30 decibels, and its loudest leaves room for the resonance and the echo.
+fn gain_for(loudness: Int) -> F64 { 0.3 * (10.0).pow(F64(loudness - 100) * 0.3 / 20.0) }
+
+// A room's echo is close to a burst of noise that dies away, with different noise for each ear.
+fn room(context: AudioContext) -> AudioNode {
+  length = (2.2 * context.sample_rate).to_int_clamped()
+  echo = AudioBuffer(length: length, number_of_channels: 2, sample_rate: context.sample_rate)
+  var noise = random.new(1920)
+  for channel in 0..2 {
+    samples = List.filled_by(length, index => {
+      F32((noise.float() * 2.0 - 1.0) * (-7.0 * F64(index) / F64(length)).exp())
+    })
+
+    echo.copy_to_channel(samples, channel)
+  }
+
+  (convolver, level) = (ConvolverNode(context, buffer: echo), GainNode(context, gain: 0.4))
+  convolver.connect(level)
+  level.connect(context.destination)
+  convolver
+}

@@ -1,0 +1,64 @@
+// What the page sends to the speaker.
+import test_tabs { open_tab, role, wait }
+import ./audio/speaker { Speaker, Tone }
+import ./player { FakeSpeaker, field, move_to, place_of, press_at, tone, wobble }
+
+with test_tabs, Speaker = FakeSpeaker {}
+
+fn pitches_sent() -> List<Int> { Speaker.play.calls.filter_map(call => call.args.tone?.pitch) }
+
+test "the speaker plays the corrected pitch, which gets there without a jump" {
+  tab = open_tab("/")
+  press_at(tab, 6520)
+  wait(1s)
+  sent = pitches_sent()
+  expect (sent.first(), sent.last()) == (some(6520), some(6400))
+
+  // A frame has up to two ticks.
+  for i in 1..sent.size { expect 0 <= sent[i - 1] - sent[i] <= 12 }
+  expect Speaker.wake.calls.size == 1 and tab.count(role(:alert)) == 0
+}
+
+test "further right is louder, and letting go is silent" {
+  tab = open_tab("/")
+  press_at(tab, 6900)
+  move_to(tab, 6900, across: 0.9)
+  wait(100ms)
+  expect tone() == Tone { pitch: 6900, loudness: 90, voice: :classic }
+  tab.pointer_up()
+  wait(50ms)
+  expect tone() is none
+}
+
+test "vibrato reaches the speaker at the hand's own width" {
+  tab = open_tab("/")
+  press_at(tab, 6700)
+  wobble(tab, 6600, 6700)
+  latest = pitches_sent().reversed()
+  expect (latest[..24].min(), latest[..24].max()) == (some(6650), some(6750))
+}
+
+test "a hidden tab doesn't go on sounding" {
+  tab = open_tab("/")
+  press_at(tab, 6900)
+  wait(100ms)
+  expect tone() is not none
+  tab.hide()
+  expect tone() is none
+}
+
+test "a browser with no sound says so" with Speaker = FakeSpeaker { has_sound: false } {
+  tab = open_tab("/")
+  press_at(tab, 6900)
+  expect tab.has_text(role(:alert), "can't make sound")
+}
+
+test "a second finger on the same note doesn't make the correction jump" {
+  tab = open_tab("/")
+  (x, y) = place_of(tab, 6520)
+  tab.finger_down(field(), x, y)
+  wait(1s)
+  tab.finger_down(field(), x + 80.0, y, finger: 2)
+  wait(50ms)
+  expect tone()?.pitch == 6400
+}
