@@ -1,6 +1,7 @@
 import ./audio/speaker { Speaker }
 import ./audio/web_speaker { WebSpeaker }
 import ./state/playing
+import ./views/controls { Controls }
 import ./views/readout { Readout }
 import ./views/stage { Stage }
 
@@ -21,5 +22,6 @@ view Page() {
       <Readout/>
       <Stage/>
     </section>
+    <Controls/>
   </main>
 }

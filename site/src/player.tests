@@ -49,6 +49,7 @@ pub data FakeSpeaker { has_sound: Bool = true }
 pub FakeSpeaker is Speaker {
   fn wake(self) -> Bool { @has_sound }
   fn play(self, _tone: Tone?) {}
+  fn drone(self, _pitches: (Int, Int)?) {}
 }
 
 // What the speaker is playing now.

@@ -11,4 +11,7 @@ pub port Speaker {
 
   // Moves smoothly to this tone, or fades out if there's none.
   play(tone: Tone?)
+
+  // Holds two quiet pitches underneath, or fades them out.
+  drone(pitches: (Int, Int)?)
 }

@@ -12,6 +12,7 @@ const ramp_seconds = 0.025
 
 pub type Synth {
   pub readonly context: AudioContext,
+  pub readonly drone: Drone,
   oscillator: OscillatorNode,
   resonance: BiquadFilterNode,
   cutoff: BiquadFilterNode,
@@ -31,7 +32,7 @@ pub fn Synth.new() -> Synth {
   volume.connect(context.destination)
   volume.connect(room(context))
   oscillator.start()
-  Synth { context, oscillator, resonance, cutoff, volume }
+  Synth { context, drone: Drone(context), oscillator, resonance, cutoff, volume }
 }
 
 pub fn Synth.sound(edit self, tone: Tone) {
@@ -54,8 +55,36 @@ fn Synth.use_voice(edit self, voice: Voice) {
   @voice = voice
 }
 
-// The field spans 30 decibels, and its loudest leaves room for the resonance and the echo.
-fn gain_for(loudness: Int) -> F64 { 0.3 * (10.0).pow(F64(loudness - 100) * 0.3 / 20.0) }
+// The field spans 24 decibels, and its loudest leaves room for the resonance and the echo.
+fn gain_for(loudness: Int) -> F64 { 0.3 * (10.0).pow(F64(loudness - 100) * 0.24 / 20.0) }
+
+pub type Drone { lower: OscillatorNode, upper: OscillatorNode, volume: GainNode }
+
+fn Drone.new(context: AudioContext) -> Drone {
+  volume = GainNode(context, gain: 0)
+  volume.connect(context.destination)
+
+  // Small speakers can't play the fundamental, so the drone needs some harmonics.
+  wave = PeriodicWave(context, imag: [0.0, 1.0, 0.6, 0.25, 0.15])
+  lower = OscillatorNode(context, frequency: 440, periodic_wave: wave)
+  upper = OscillatorNode(context, frequency: 440, periodic_wave: wave)
+  for oscillator in [lower, upper] {
+    oscillator.connect(volume)
+    oscillator.start()
+  }
+
+  Drone { lower, upper, volume }
+}
+
+pub fn Drone.hold(self, pitches: (Int, Int)?) {
+  if pitches is some((lower, upper)) {
+    @lower.detune.value = lower - concert_a
+    @upper.detune.value = upper - concert_a
+  }
+
+  gain = if pitches is none { 0.0 } else { 0.03 }
+  @volume.gain.set_target_at_time(gain, @volume.context.current_time, 0.25)
+}
 
 // A room's echo is close to a burst of noise that dies away, with different noise for each ear.
 fn room(context: AudioContext) -> AudioNode {

@@ -9,7 +9,8 @@ pub data WebSpeaker {}
 
 pub WebSpeaker is Speaker {
   fn wake(self) -> Bool { start() }
-  fn play(self, tone: Tone?) { send(tone) }
+  fn play(self, tone: Tone?) { send_tone(tone) }
+  fn drone(self, pitches: (Int, Int)?) { send_drone(pitches) }
 }
 
 fn start() -> Bool {
@@ -26,8 +27,12 @@ action resume(context: AudioContext) {
   await context.resume() catch _ {}
 }
 
-fn send(tone: Tone?) {
+fn send_tone(tone: Tone?) {
   if edit @running is some(running) {
     if tone is some(sounding) { running.sound(sounding) } else { running.fade_out() }
   }
+}
+
+fn send_drone(pitches: (Int, Int)?) {
+  if @running is some(running) { running.drone.hold(pitches) }
 }

@@ -11,14 +11,14 @@ pub type Pitch = Int where 1200 <= it <= 13_200
 // `tonic` is the lowest of the key's three home notes on the instrument.
 pub table Key | label: Str | tonic: Int {
   c           | "C"        | 60
-  c_sharp     | "C♯ / D♭"  | 61
+  c_sharp     | "C♯/D♭"    | 61
   d           | "D"        | 62
   e_flat      | "E♭"       | 63
   e           | "E"        | 52
   f           | "F"        | 53
   f_sharp     | "F♯"       | 54
   g           | "G"        | 55
-  g_sharp     | "G♯ / A♭"  | 56
+  g_sharp     | "G♯/A♭"    | 56
   a           | "A"        | 57
   b_flat      | "B♭"       | 58
   b           | "B"        | 59

@@ -31,7 +31,7 @@ task stop_when_away {
   loop {
     await Window.wait_for(["blur", "visibilitychange"])
     hand.lift()
-    end_sound()
+    if @sound is not none { end_sound() }
   }
 }
 
@@ -48,7 +48,7 @@ fn update_speaker() {
   Speaker.play(@sound.map(now => Tone {
     pitch: now.heard(),
     loudness: now.hand.loudness,
-    voice: :classic,
+    voice: settings.voice,
   }))
 }
 

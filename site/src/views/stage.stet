@@ -28,6 +28,7 @@ pub view Stage() {
     on.pointermove={hand.move(event)}
     on.pointerup={release(event)}
     on.pointercancel={hand.release(event)}
+    on.pointerleave={hand.leave()}
     on.contextmenu={event.prevent_default()}
   >
     for note in field.notes(settings.scale) { <NoteLine note={note}/> }

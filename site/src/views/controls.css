@@ -1,0 +1,14 @@
+.controls { grid-area: controls; display: flex; flex-direction: column; gap: 1rem; }
+small { color: var(--muted-foreground); font-size: 0.78rem; font-weight: 400; }
+
+.scale { display: grid; grid-template-columns: 5.6rem minmax(0, 1fr); gap: 0.4rem; }
+select { width: 100%; min-width: 0; }
+
+.forgiveness { display: grid; grid-template-columns: 1fr auto; gap: 0.15rem; }
+.forgiveness output { color: var(--hold); font-variant-numeric: tabular-nums; }
+.forgiveness input, .forgiveness small { grid-column: span 2; width: 100%; }
+
+.segmented { display: flex; width: 100%; }
+.segmented button { flex: 1; padding-inline: 0; }
+
+.switches { display: grid; gap: 0.5rem; }
