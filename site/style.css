@@ -18,3 +18,6 @@ body { background: var(--night); }
 .is-slide { --gesture: var(--slide); }
 .is-hold { --gesture: var(--hold); }
 .is-vibrato { --gesture: var(--vibrato); }
+
+/* In its usual corner, a toast would cover the newest notes. */
+.toasts { --toasts-inset: auto auto 1rem 1rem; max-width: 16rem; }

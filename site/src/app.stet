@@ -1,9 +1,11 @@
+import widgets/toasts
 import ./audio/speaker { Speaker }
 import ./audio/web_speaker { WebSpeaker }
 import ./state/playing
 import ./views/controls { Controls }
 import ./views/readout { Readout }
 import ./views/stage { Stage }
+import ./views/written { Written }
 
 with Speaker = WebSpeaker {}
 
@@ -22,6 +24,8 @@ view Page() {
       <Readout/>
       <Stage/>
     </section>
+    <Written/>
     <Controls/>
+    <toasts.ToastList/>
   </main>
 }

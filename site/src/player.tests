@@ -54,3 +54,5 @@ pub FakeSpeaker is Speaker {
 
 // What the speaker is playing now.
 pub fn tone() -> Tone? { (try Speaker.play.calls.last()).args.tone }
+
+pub fn written(tab: BrowserTab) -> Text { tab.texts(css("#notes b")).join(" ") }

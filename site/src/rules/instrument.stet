@@ -7,6 +7,9 @@ import ./tuner { Aim, Forgiveness, Tuner }
 // A pause that's shorter than this is tuned, but isn't worth writing down.
 const shortest_note_ms = 350
 
+// A usual wobble has gone on for about this long by the time that it's recognized.
+const wobble_lead_ms = 300
+
 // In percent, where even 0 can be heard.
 pub type Loudness = Int where 0 <= it <= 100
 
@@ -96,5 +99,6 @@ fn grown(so_far: HeldNote?, playing: Sound?) -> HeldNote? {
   }
 
   // The hand was already there for as long as it took to recognize the note.
-  HeldNote { note, ms: motion.still_ticks * tick_ms, miss, has_vibrato }
+  ms = if has_vibrato and so_far is none { wobble_lead_ms } else { motion.still_ticks * tick_ms }
+  HeldNote { note, ms, miss, has_vibrato }
 }

@@ -41,6 +41,11 @@ pub fn Notebook.write(edit self, held: HeldNote) {
   @notes.remove_range(0, max(@notes.size - capacity, 0))
 }
 
+pub fn Notebook.including(take self, unsaved: HeldNote?) -> Notebook {
+  if unsaved is some(held) { @write(held) }
+  self
+}
+
 // Puts back notes that were cleared, ahead of any that have been written since.
 pub fn Notebook.restore(edit self, cleared: Notebook) {
   for held in replace(edit @notes, cleared.notes) { @write(held) }

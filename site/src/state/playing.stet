@@ -5,6 +5,7 @@ import ../rules/instrument { Hand, Instrument }
 import ../rules/pacer { Pacer }
 import ../rules/trail { Trail }
 import ./hand
+import ./notes
 import ./settings
 
 var theremin = Instrument()
@@ -12,6 +13,11 @@ pub var history = Trail()
 pub var can_sound = true
 
 pub live sound = @theremin.sound
+live holding = @theremin.holding()
+pub live is_holding = @holding is not none
+
+// A note shows as soon as it has been held long enough, though it's only saved when it ends.
+pub live written = notes.book.including(@holding).written_in(settings.scale)
 
 task play_frames {
   run while hand.is_down or @history.is_moving()
@@ -40,7 +46,8 @@ fn players_hand() -> Hand? {
 }
 
 fn play_tick(placed: Hand?) {
-  _ = @theremin.play(placed, settings.scale, settings.forgiveness)
+  ended = @theremin.play(placed, settings.scale, settings.forgiveness)
+  if ended is some(held) { notes.write(held) }
   @history.record(@theremin.sound)
 }
 

@@ -1,0 +1,38 @@
+.written { grid-area: notes; outline: none; }
+
+header { display: flex; align-items: center; gap: 0 0.8rem; }
+h2 { margin: 0; font-size: 1.2rem; font-weight: 400; white-space: nowrap; }
+.buttons { display: flex; }
+
+/* This keeps to one line, so that the field above doesn't change size while it's being played. */
+.summary {
+  flex: 1;
+  overflow: hidden;
+  margin: 0;
+  color: var(--muted-foreground);
+  font-size: 0.82rem;
+  text-overflow: ellipsis;
+  white-space: nowrap;
+}
+
+.paper { position: relative; }
+
+ol {
+  position: relative;
+  display: flex;
+  height: calc(104px + 1.9rem);
+  overflow: auto hidden;
+  margin: 0 0 0 40px;
+  padding: 0;
+  list-style: none;
+  scrollbar-width: thin;
+}
+
+li { flex: none; margin: 0; color: var(--hand); text-align: center; }
+li b { display: block; font-size: 0.78rem; font-weight: 500; line-height: 1.2; }
+li.current { color: var(--hold); }
+
+@media (max-width: 52rem) {
+  header { flex-wrap: wrap; }
+  .buttons { width: 100%; }
+}

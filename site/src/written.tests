@@ -1,0 +1,78 @@
+import test_tabs { css, open_tab, wait }
+import ./audio/speaker { Speaker }
+import ./player { FakeSpeaker, move_to, play_notes, press_at, wobble, written }
+
+with test_tabs, Speaker = FakeSpeaker {}
+
+test "a note is written while it's held, once, and a slide past other notes adds nothing" {
+  tab = open_tab("/")
+  expect tab.is_visible("Rest on a note, and it's written here.") and tab.is_disabled("Clear")
+  press_at(tab, 6040)
+  wait(500ms)
+  expect tab.texts(css("#notes .current b")) == ["C4"]
+
+  for pitch in [6200, 6400, 6700, 6860] {
+    move_to(tab, pitch)
+    wait(80ms)
+  }
+
+  wait(500ms)
+  tab.pointer_up()
+  wait(50ms)
+  expect written(tab) == "C4 A4" and tab.is_visible("2 notes")
+  expect tab.count(css("#notes .current")) == 0
+  tab.reload()
+  expect written(tab) == "C4 A4"
+}
+
+test "the staff shows each note's height, length and vibrato" {
+  tab = open_tab("/")
+  play_notes(tab, [6400])
+  press_at(tab, 7400)
+  wobble(tab, 7350, 7450)
+
+  // The five lines are at 32, 40, 48, 56 and 64. E4 is the lowest of them, and D5 the fourth.
+  expect tab.attribute(css("li:first-child ellipse:not(.long)"), "cy") == "64"
+  expect tab.attribute(css("li:last-child ellipse.long"), "cy") == "40"
+  expect tab.count(css(".wave")) == 1 and tab.count(css("li:last-child .wave")) == 1
+}
+
+test "the list has only notes of the chosen scale, and the others come back with theirs" {
+  tab = open_tab("/")
+  tab.type("Scale", "Minor")
+  play_notes(tab, [6000, 6300, 6500, 6700])
+  expect written(tab) == "C4 E♭4 F4 G4" and tab.texts(css("#notes text")) == ["♭"]
+  tab.type("Scale", "Major")
+  expect written(tab) == "C4 F4 G4" and tab.is_visible("3 notes, and 1 hidden outside this scale")
+  tab.type("Scale", "Minor")
+  expect written(tab) == "C4 E♭4 F4 G4"
+}
+
+test "a note that's interrupted is still written" {
+  tab = open_tab("/")
+  press_at(tab, 6700)
+  wait(500ms)
+  tab.hide()
+  tab.show()
+  tab.reload()
+  expect written(tab) == "G4"
+}
+
+test "Undo brings back cleared notes, and keeps those played since" {
+  tab = open_tab("/")
+  play_notes(tab, [6000, 6200])
+  tab.click("Clear")
+  expect written(tab) == ""
+  play_notes(tab, [6900])
+  tab.click("Undo")
+  expect written(tab) == "C4 D4 A4"
+}
+
+test "a long list scrolls to its newest note" {
+  tab = open_tab("/")
+  saved = List.filled(300, `{"note": 60, "ms": 500}`).join(",")
+  tab.store(:local, "notebook", `{"notes": [` + saved + "]}")
+  play_notes(tab, [8100])
+  expect tab.is_visible("300 notes")
+  expect tab.bounding_box(css("#notes b", text: "A5")).overlaps(tab.bounding_box(css("#notes")))
+}
