@@ -1,6 +1,6 @@
 import test_tabs { css, open_tab, wait }
 import ./audio/speaker { Speaker }
-import ./player { FakeSpeaker, move_to, play_notes, press_at, wobble, written }
+import ./player { FakeSpeaker, move_to, play_notes, press_at, tone, wobble, written }
 
 with test_tabs, Speaker = FakeSpeaker {}
 
@@ -75,4 +75,42 @@ test "a long list scrolls to its newest note" {
   play_notes(tab, [8100])
   expect tab.is_visible("300 notes")
   expect tab.bounding_box(css("#notes b", text: "A5")).overlaps(tab.bounding_box(css("#notes")))
+}
+
+test "Play back sounds the notes that are shown, marks each in turn, and writes nothing" {
+  tab = open_tab("/")
+  expect tab.is_disabled("Play back")
+  tab.type("Scale", "Major")
+  play_notes(tab, [6040, 6500, 6660])
+  tab.type("Scale", "Major pentatonic")
+  tab.click("Play back")
+  wait(300ms)
+  expect tone()?.pitch == 6000 and tab.texts(css("#notes .current b")) == ["C4"]
+  wait(500ms)
+  expect tone()?.pitch == 6700 and tab.texts(css("#notes .current b")) == ["G4"]
+  wait(180ms)
+  expect written(tab) == "C4 G4"
+  wait(300ms)
+  expect tone() is none and written(tab) == "C4 G4" and tab.is_visible("Play back")
+}
+
+test "playing back ends at Stop, at Clear, and at a change of key" {
+  tab = open_tab("/")
+  tab.store(:local, "notebook", `{"notes": [{"note": 67, "ms": 3000}]}`)
+  tab.click("Play back")
+  wait(600ms)
+  expect tone()?.pitch == 6700
+  (control, left) = each(("Stop", "G4"), ("Clear", ""), ("Key", "G4"))
+  if control == "Key" { tab.type("Key", "G") } else { tab.click(control) }
+  wait(100ms)
+  expect tone() is none and written(tab) == left and tab.is_visible("Play back")
+}
+
+test "the player can take over from a playback" {
+  tab = open_tab("/")
+  tab.store(:local, "notebook", `{"notes": [{"note": 67, "ms": 3000}]}`)
+  tab.click("Play back")
+  wait(600ms)
+  play_notes(tab, [7200])
+  expect written(tab) == "G4 C5" and tone() is none
 }

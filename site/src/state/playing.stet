@@ -1,6 +1,7 @@
-// Runs the instrument, a frame at a time.
+// Runs the instrument a frame at a time, for the player's hand or for the ghost's.
 import ../audio/speaker { Speaker, Tone }
 import ../rules/field
+import ../rules/ghost { Ghost }
 import ../rules/instrument { Hand, Instrument }
 import ../rules/pacer { Pacer }
 import ../rules/trail { Trail }
@@ -8,24 +9,33 @@ import ./hand
 import ./notes
 import ./settings
 
+pub type Piece = written_notes | tune
+data Recital { piece: Piece, ghost: Ghost }
+
 var theremin = Instrument()
+var recital: Recital? = none
 pub var history = Trail()
 pub var can_sound = true
 
 pub live sound = @theremin.sound
-live holding = @theremin.holding()
+
+// The ghost's notes are never written, since the notebook is the player's.
+live holding = if @recital is none { @theremin.holding() } else { none }
 pub live is_holding = @holding is not none
 
 // A note shows as soon as it has been held long enough, though it's only saved when it ends.
 pub live written = notes.book.including(@holding).written_in(settings.scale)
 
 task play_frames {
-  run while hand.is_down or @history.is_moving()
+  run while hand.is_down or @recital is not none or @history.is_moving()
 
   var pacer = Pacer(), last_frame = await Window.next_frame()
   loop {
     now = await Window.next_frame()
-    for placed in pacer.ticks(now - last_frame, players_hand()) { play_tick(placed) }
+    for placed in pacer.ticks(now - last_frame, players_hand()) {
+      if @recital is none { play_tick(placed) } else { play_ghosts_tick() }
+    }
+
     update_speaker()
     last_frame = now
   }
@@ -37,8 +47,16 @@ task stop_when_away {
   loop {
     await Window.wait_for(["blur", "visibilitychange"])
     hand.lift()
+    stop_recital()
     if @sound is not none { end_sound() }
   }
+}
+
+// The ghost's notes belong to the scale that it began in.
+task stop_at_new_scale {
+  restart on settings.scale
+
+  stop_recital()
 }
 
 fn players_hand() -> Hand? {
@@ -47,29 +65,53 @@ fn players_hand() -> Hand? {
 
 fn play_tick(placed: Hand?) {
   ended = @theremin.play(placed, settings.scale, settings.forgiveness)
-  if ended is some(held) { notes.write(held) }
   @history.record(@theremin.sound)
+  if @recital is none and ended is some(held) { notes.write(held) }
+}
+
+fn play_ghosts_tick() {
+  if edit @recital is some(recital) and not recital.ghost.is_finished() {
+    placed = recital.ghost.next()
+    play_tick(placed)
+  } else {
+    stop_recital()
+  }
 }
 
 fn update_speaker() {
-  Speaker.play(@sound.map(now => Tone {
-    pitch: now.heard(),
-    loudness: now.hand.loudness,
-    voice: settings.voice,
-  }))
+  voice = settings.voice
+  Speaker.play(@sound.map(now => Tone { pitch: now.heard(), loudness: now.hand.loudness, voice }))
 }
 
 // Ends any sound at once, so that the next one owes nothing to it.
-pub fn end_sound() {
+fn end_sound() {
   play_tick(none)
   update_speaker()
 }
 
 pub fn wake_speaker() { @can_sound = Speaker.wake() }
 
-// The player is about to play. A sound that's still going carries on, so its correction can't
-// jump, and one that a change of scale cut off can start afresh.
+// The player is about to play. A sound of theirs that's still going carries on, so its correction
+// can't jump, and one that a change of scale cut off can start afresh.
 pub fn get_ready() {
   wake_speaker()
+  stop_recital()
   if @sound is none { end_sound() }
+}
+
+pub fn start_recital(piece: Piece, take ghost: Ghost) {
+  wake_speaker()
+  end_sound()
+  @recital = Recital { piece, ghost }
+}
+
+pub fn stop_recital() {
+  if @recital is none { return }
+  end_sound()
+  @recital = none
+}
+
+// Which note of this piece the ghost is on, if it's playing it.
+pub fn place_in(piece: Piece) -> Int? {
+  if @recital is some(recital) and recital.piece == piece { recital.ghost.current } else { none }
 }

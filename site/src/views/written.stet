@@ -1,22 +1,33 @@
 // The written list of held notes.
 import icons { Icon }
+import ../rules/ghost { Ghost }
 import ../rules/notebook { HeldNote }
 import ../rules/spelling
 import ../state/notes
 import ../state/playing
 import ../state/settings
+import ./recital_button { RecitalButton }
 import ./staff { NoteSymbol, Staff }
 
 live hidden_count = notes.book.count_outside(settings.scale)
 
-// The note that's sounding now.
-live current: Int? = if playing.is_holding { playing.written.size - 1 } else { none }
+live replayed = playing.place_in(:written_notes)
 
-task show_newest_note {
+// The note that's sounding now.
+live current: Int? = if playing.is_holding { playing.written.size - 1 } else { @replayed }
+
+// Only the list is scrolled. Scrolling the page would move the field under the player's hand.
+task follow_notes {
   restart on playing.written.size, @current
 
   await next_draw()
-  Window.scroll("notes", playing.written.size * staff.note_width, 0)
+  leftmost = (@replayed else playing.written.size) - 3
+  Window.scroll("notes", max(leftmost, 0) * staff.note_width, 0)
+}
+
+fn clear() {
+  if @replayed is not none { playing.stop_recital() }
+  notes.clear()
 }
 
 pub view Written() {
@@ -24,11 +35,7 @@ pub view Written() {
     <header>
       <h2>"Held notes"</h2>
       <p class="summary">{summary(playing.written.size, @hidden_count)}</p>
-      <div class="buttons">
-        <button class="ghost small" disabled={notes.book.is_empty()} on.click={notes.clear()}>
-          <Icon name={icons.eraser}/>"Clear"
-        </button>
-      </div>
+      <Buttons/>
     </header>
     <div class="paper">
       <Staff/>
@@ -39,6 +46,21 @@ pub view Written() {
       </ol>
     </div>
   </section>
+}
+
+view Buttons() {
+  <div class="buttons">
+    <RecitalButton
+      class="ghost small"
+      piece={:written_notes}
+      label="Play back"
+      disabled={playing.written.is_empty()}
+      on.start={playing.start_recital(:written_notes, Ghost.replaying(playing.written))}
+    />
+    <button class="ghost small" disabled={notes.book.is_empty()} on.click={clear()}>
+      <Icon name={icons.eraser}/>"Clear"
+    </button>
+  </div>
 }
 
 fn summary(shown: Int, hidden: Int) -> Text {

@@ -1,0 +1,29 @@
+import ./field
+import ./instrument { Instrument }
+import ./scale { Scale }
+
+// The notes that the instrument finds in all that the ghost plays.
+pub fn transcribe(take ghost: Ghost, scale: Scale) -> List<HeldNote> {
+  var theremin = Instrument(), hands = List<Hand?>()
+  while not ghost.is_finished() { hands.push(ghost.next()) }
+  hands.push(none)
+  hands.filter_map(hand => theremin.play(hand, scale, 100))
+}
+
+test "notes that are played back would be written as the same notes" (
+  scale: Scale,
+  choices: List<(u8, u16, Bool)>,
+) {
+  in_view = field.notes(scale)
+  notes = choices.map(((place, ms, has_vibrato)) => {
+    HeldNote { note: in_view[place % in_view.size], ms, has_vibrato }
+  })
+
+  found = transcribe(Ghost.replaying(notes), scale)
+  expect found.map(held => held.note) == notes.map(held => held.note)
+}
+
+test "a note that had vibrato gets it again" {
+  notes = [HeldNote { note: 60, ms: 1500, has_vibrato: true }, HeldNote { note: 67, ms: 1500 }]
+  expect transcribe(Ghost.replaying(notes), Scale {}).map(held => held.has_vibrato) == [true, false]
+}
