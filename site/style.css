@@ -10,6 +10,7 @@
   --slide: #7fb0ff;
   --hold: #ffc861;
   --vibrato: #ff86b6;
+  --next: #6ee7b7;
 }
 
 body { background: var(--night); }

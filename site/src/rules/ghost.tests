@@ -1,14 +1,6 @@
 import ./field
-import ./instrument { Instrument }
+import ./moves { transcribe }
 import ./scale { Scale }
-
-// The notes that the instrument finds in all that the ghost plays.
-pub fn transcribe(take ghost: Ghost, scale: Scale) -> List<HeldNote> {
-  var theremin = Instrument(), hands = List<Hand?>()
-  while not ghost.is_finished() { hands.push(ghost.next()) }
-  hands.push(none)
-  hands.filter_map(hand => theremin.play(hand, scale, 100))
-}
 
 test "notes that are played back would be written as the same notes" (
   scale: Scale,

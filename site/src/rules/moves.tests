@@ -1,6 +1,9 @@
 // Movements of a hand for other tests to play, each with one pitch for every tick.
 import math { tau }
-import ./scale { Pitch }
+import ./ghost { Ghost }
+import ./instrument { Hand, Instrument }
+import ./notebook { HeldNote }
+import ./scale { Pitch, Scale }
 
 pub fn still(pitch: Pitch, ticks: Size) -> List<Pitch> { List.filled(ticks, pitch) }
 
@@ -13,4 +16,12 @@ pub fn sway(center: Pitch, width: Int, hertz: F64, ticks: Size) -> List<Pitch> {
     offset = F64(width) / 2.0 * (tau * hertz * F64(tick) / 100.0).sin()
     Pitch(center + offset.round().to_int_clamped())
   })
+}
+
+// The notes that the instrument finds in all that the ghost plays.
+pub fn transcribe(take ghost: Ghost, scale: Scale) -> List<HeldNote> {
+  var theremin = Instrument(), hands = List<Hand?>()
+  while not ghost.is_finished() { hands.push(ghost.next()) }
+  hands.push(none)
+  hands.filter_map(hand => theremin.play(hand, scale, 100))
 }

@@ -6,6 +6,7 @@ import ../rules/instrument { Hand, Instrument }
 import ../rules/pacer { Pacer }
 import ../rules/trail { Trail }
 import ./hand
+import ./lesson
 import ./notes
 import ./settings
 
@@ -64,9 +65,11 @@ fn players_hand() -> Hand? {
 }
 
 fn play_tick(placed: Hand?) {
+  was_holding = @is_holding
   ended = @theremin.play(placed, settings.scale, settings.forgiveness)
   @history.record(@theremin.sound)
   if @recital is none and ended is some(held) { notes.write(held) }
+  if not was_holding and @holding is some(held) { lesson.hear(held.note) }
 }
 
 fn play_ghosts_tick() {

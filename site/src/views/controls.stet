@@ -5,6 +5,7 @@ import ../state/drone
 import ../state/hand
 import ../state/playing
 import ../state/settings
+import ./tunes { Tunes }
 
 pub view Controls() {
   <section class="controls" aria-label="Settings">
@@ -25,6 +26,7 @@ pub view Controls() {
         on.flip={hand.set_plays_on_hover(value)}
       />
     </div>
+    <Tunes/>
   </section>
 }
 

@@ -24,6 +24,7 @@
 .line span { position: absolute; left: calc(100% + 0.8rem); font-size: 0.78rem; line-height: 1px; }
 .line.tonic { background: #9db9e866; color: var(--hand); font-weight: 600; }
 .line.lit { background: #ffc86199; box-shadow: 0 0 12px 1px #ffc86155; color: var(--hold); }
+.line.next { background: var(--next); box-shadow: 0 0 0 7px #6ee7b726, 0 0 24px 6px #6ee7b733; color: var(--next); font-weight: 700; }
 
 .loudness {
   position: absolute;

@@ -3,6 +3,7 @@ import ../rules/field
 import ../rules/instrument { Sound }
 import ../rules/spelling
 import ../state/hand
+import ../state/lesson
 import ../state/playing
 import ../state/settings
 import ./trails { Trails }
@@ -42,6 +43,7 @@ view NoteLine(note: Int) {
   <div
     class="line"
     class.tonic={(note - settings.scale.key.tonic) % 12 == 0}
+    class.next={lesson.next_note == note}
     class.lit={playing.sound?.aim?.note == note}
     style.top="{field.percent_down(settings.scale.key, note * 100)}%"
   >
