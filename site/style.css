@@ -14,6 +14,7 @@
 }
 
 body { background: var(--night); }
+h2 { font-family: var(--font-heading); }
 
 /* Anything that stands for a gesture takes its color from one of these. */
 .is-slide { --gesture: var(--slide); }

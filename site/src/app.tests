@@ -110,3 +110,20 @@ test "the heard trail shows vibrato at the hand's own width, and stays to be loo
   heard = pitches_drawn(tab, ".is-vibrato .heard").reversed()
   expect (heard[..40].min(), heard[..40].max()) == (some(6650), some(6750))
 }
+
+test "the welcome lets a press through to the field, and then gets out of the way" {
+  tab = open_tab("/")
+  expect tab.is_visible("Press anywhere, and glide.")
+  press_at(tab, 8250)
+  wait(100ms)
+  expect not is_silent(tab) and not tab.is_visible("Press anywhere, and glide.")
+}
+
+test "Hear it play starts a demonstration, which can be stopped" {
+  tab = open_tab("/")
+  tab.click("Hear it play")
+  wait(900ms)
+  expect reading(tab)[0] == "G4"
+  tab.click("Stop and take over")
+  expect is_silent(tab) and not tab.is_visible("Stop and take over")
+}

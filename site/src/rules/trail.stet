@@ -22,6 +22,8 @@ pub type Trail { ticks: List<Sound?>, rest: Int }
 
 pub fn Trail.new() -> Trail { Trail { ticks: [], rest: longest_rest } }
 
+pub fn Trail.is_empty(self) -> Bool { @ticks.is_empty() }
+
 pub fn Trail.is_moving(self) -> Bool { @rest < longest_rest }
 
 pub fn Trail.record(edit self, sound: Sound?) {

@@ -51,7 +51,8 @@ pub fn Tune.demonstration(self, scale: Scale) -> Ghost {
   }))
 }
 
-fn cents_missed(scale: Scale, note: Int, percent: Int) -> Int {
+// How far it is from a note to this percentage of the way to the halfway point above or below it.
+pub fn cents_missed(scale: Scale, note: Int, percent: Int) -> Int {
   side = if percent < 0 { -1 } else { 1 }
   scale.half_gap(note * semitone + side) * percent / 100
 }

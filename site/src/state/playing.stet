@@ -19,6 +19,7 @@ pub var history = Trail()
 pub var can_sound = true
 
 pub live sound = @theremin.sound
+pub live is_ghost_playing = @recital is not none
 
 // The ghost's notes are never written, since the notebook is the player's.
 live holding = if @recital is none { @theremin.holding() } else { none }
@@ -28,7 +29,7 @@ pub live is_holding = @holding is not none
 pub live written = notes.book.including(@holding).written_in(settings.scale)
 
 task play_frames {
-  run while hand.is_down or @recital is not none or @history.is_moving()
+  run while hand.is_down or @is_ghost_playing or @history.is_moving()
 
   var pacer = Pacer(), last_frame = await Window.next_frame()
   loop {

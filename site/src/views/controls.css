@@ -1,4 +1,4 @@
-.controls { grid-area: controls; display: flex; flex-direction: column; gap: 1rem; }
+.controls { grid-area: controls; display: flex; flex-direction: column; gap: 1.25rem; padding-top: 0.6rem; }
 small { color: var(--muted-foreground); font-size: 0.78rem; font-weight: 400; }
 
 .scale { display: grid; grid-template-columns: 5.6rem minmax(0, 1fr); gap: 0.4rem; }

@@ -1,3 +1,6 @@
+.stage { position: relative; display: grid; }
+.take-over { position: absolute; top: 0.75rem; left: 0.9rem; }
+
 #field {
   --label-width: 3.4rem;
   position: relative;

@@ -7,6 +7,7 @@ import ../state/lesson
 import ../state/playing
 import ../state/settings
 import ./trails { Trails }
+import ./welcome { Welcome }
 
 fn press(event: PointerEvent) {
   if event.button != 0 { return }
@@ -21,6 +22,18 @@ fn release(event: PointerEvent) {
 }
 
 pub view Stage() {
+  <div class="stage">
+    <Field/>
+    if playing.history.is_empty() { <Welcome/> }
+    if playing.is_ghost_playing {
+      <button class="take-over small" on.click={playing.stop_recital()}>
+        "Stop and take over"
+      </button>
+    }
+  </div>
+}
+
+view Field() {
   <div
     id="field"
     role="application"

@@ -1,4 +1,4 @@
-.tunes { display: grid; gap: 0.55rem; padding-top: 1rem; border-top: 1px solid var(--edge); }
+.tunes { display: grid; gap: 0.55rem; padding-top: 1.25rem; border-top: 1px solid var(--edge); }
 p { margin: 0; }
 .muted { font-size: 0.78rem; }
 .prompt { color: var(--next); }
