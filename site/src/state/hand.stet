@@ -1,12 +1,40 @@
-// The player's hand: where it is, and whether it's asking for sound.
+// The player's hand: where it is, and whether it's asking for sound. A pointer and the keys both
+// move the same hand.
+import math { tau }
 import ../rules/field { Position }
 
-pub var position = Position { across: 0.6, down: 0.5 }
-pub var plays_on_hover = false
+// The arrow keys cross these fractions of the field in a second.
+const climb_rate = 0.25
+const swell_rate = 0.7
+
+// The V key swings the hand this many cents each way.
+const wobble_cents = 35.0
+const wobble_hertz = 5.5
+
+// These are physical keys, so that one is still recognized if Shift changes while it's down.
+table Control | code: Str {
+  sound       | "Space"
+  higher      | "ArrowUp"
+  lower       | "ArrowDown"
+  louder      | "ArrowRight"
+  softer      | "ArrowLeft"
+  wobble      | "KeyV"
+}
+
+var place = Position { across: 0.7, down: 0.5 }
+var wobble_seconds = 0.0
 var pressed_pointer: Int? = none
 var is_hovering = false
+var held_keys = Set<Control>()
+pub var plays_on_hover = false
 
-pub live is_down = @pressed_pointer is not none or (@plays_on_hover and @is_hovering)
+live wobble = wobble_cents / F64(field.height) * (tau * wobble_hertz * @wobble_seconds).sin()
+pub live position = Position { ..@place, down: @place.down + @wobble }
+
+pub live is_down =
+  @pressed_pointer is not none or @held_keys.has(:sound) or (@plays_on_hover and @is_hovering)
+
+pub live is_active = @is_down or not @held_keys.is_empty()
 
 pub fn set_plays_on_hover(is_on: Bool) { @plays_on_hover = is_on }
 
@@ -18,7 +46,7 @@ pub fn press(event: PointerEvent) {
 
 pub fn move(event: PointerEvent) {
   if @pressed_pointer is some(id) and id != event.id { return }
-  @position = Position { across: event.x / event.width, down: event.y / event.height }
+  @place = Position { across: event.x / event.width, down: event.y / event.height }
   @is_hovering = not event.touch
 }
 
@@ -28,7 +56,33 @@ pub fn release(event: PointerEvent) {
 
 pub fn leave() { @is_hovering = false }
 
+// Returns false if the key isn't one of the instrument's.
+pub fn press_key(event: KeyEvent) -> Bool {
+  if event.ctrl or event.alt or event.meta { return false }
+  control = Control.all.first_where(it => it.code == event.code) else return false
+  @held_keys.add(control)
+  true
+}
+
+pub fn release_key(event: KeyEvent) { @held_keys.retain(control => control.code != event.code) }
+
+pub fn release_keys() { @held_keys = Set<Control>() }
+
 pub fn lift() {
   @pressed_pointer = none
   @is_hovering = false
+  release_keys()
+}
+
+pub fn follow_keys(seconds: F64) {
+  @wobble_seconds = if @held_keys.has(:wobble) { @wobble_seconds + seconds } else { 0.0 }
+  @place = Position {
+    across: (@place.across + direction(:softer, :louder) * swell_rate * seconds).clamp(0.0, 1.0),
+    down: (@place.down + direction(:higher, :lower) * climb_rate * seconds).clamp(0.0, 1.0),
+  }
+}
+
+fn direction(back: Control, forward: Control) -> F64 {
+  if @held_keys.has(back) == @held_keys.has(forward) { return 0.0 }
+  if @held_keys.has(forward) { 1.0 } else { -1.0 }
 }

@@ -29,11 +29,12 @@ pub live is_holding = @holding is not none
 pub live written = notes.book.including(@holding).written_in(settings.scale)
 
 task play_frames {
-  run while hand.is_down or @is_ghost_playing or @history.is_moving()
+  run while hand.is_active or @is_ghost_playing or @history.is_moving()
 
   var pacer = Pacer(), last_frame = await Window.next_frame()
   loop {
     now = await Window.next_frame()
+    hand.follow_keys((now - last_frame) / 1000.0)
     for placed in pacer.ticks(now - last_frame, players_hand()) {
       if @recital is none { play_tick(placed) } else { play_ghosts_tick() }
     }

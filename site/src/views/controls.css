@@ -12,3 +12,11 @@ select { width: 100%; min-width: 0; }
 .segmented button { flex: 1; padding-inline: 0; }
 
 .switches { display: grid; gap: 0.5rem; }
+
+.help { display: grid; gap: 0.5rem; margin-top: auto; color: var(--muted-foreground); font-size: 0.78rem; }
+.help p { margin: 0; }
+.help .keys { line-height: 1.9; }
+
+@media (hover: none) {
+  .help .keys { display: none; }
+}

@@ -27,6 +27,7 @@ pub view Controls() {
       />
     </div>
     <Tunes/>
+    <Help/>
   </section>
 }
 
@@ -95,4 +96,15 @@ view Switch(label: Str, hint: Str, is_on: Bool, on.flip: Bool) {
     />
     <span>"{label} "<small>{hint}</small></span>
   </label>
+}
+
+view Help() {
+  <div class="help">
+    <p id="keys" class="keys">
+      "Or tab to the field, and hold "<kbd>"Space"</kbd>" for sound, "
+      <kbd>"↑"</kbd>" "<kbd>"↓"</kbd>" to glide, "
+      <kbd>"←"</kbd>" "<kbd>"→"</kbd>" for loudness and "<kbd>"V"</kbd>" for vibrato."
+    </p>
+    <p>"A cent (¢) is a hundredth of the step from one piano key to the next."</p>
+  </div>
 }

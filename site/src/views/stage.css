@@ -56,3 +56,8 @@
   inset: 0 calc(var(--label-width) + 2%) 0 auto;
   width: max(98% - var(--label-width), 36rem);
 }
+
+/* Someone who plays with the keys has no pointer to show where a silent hand is. */
+.resting { display: none; opacity: 0.6; }
+#field:focus-visible .resting { display: block; }
+#field:focus-visible { border-radius: 0 0 13px 13px; outline-offset: -2px; }

@@ -21,6 +21,12 @@ fn release(event: PointerEvent) {
   hand.release(event)
 }
 
+fn press_key(event: KeyEvent) {
+  if not hand.press_key(event) { return }
+  event.prevent_default()
+  if not event.repeat { playing.get_ready() }
+}
+
 pub view Stage() {
   <div class="stage">
     <Field/>
@@ -38,6 +44,11 @@ view Field() {
     id="field"
     role="application"
     aria-label="Playing field"
+    aria-describedby="keys"
+    tabindex="0"
+    on.keydown={press_key(event)}
+    on.keyup={hand.release_key(event)}
+    on.blur={hand.release_keys()}
     on.pointerdown={press(event)}
     on.pointermove={hand.move(event)}
     on.pointerup={release(event)}
@@ -48,7 +59,7 @@ view Field() {
     for note in field.notes(settings.scale) { <NoteLine note={note}/> }
     <p class="loudness" aria-hidden="true"><span>"← softer"</span><span>"louder →"</span></p>
     <div class="history"><Trails shown={playing.history}/></div>
-    if playing.sound is some(sound) { <Orb sound={sound}/> }
+    if playing.sound is some(sound) { <Orb sound={sound}/> } else { <RestingRing/> }
   </div>
 }
 
@@ -75,5 +86,11 @@ view Orb(sound: Sound) {
       style.width="{10 + sound.hand.loudness / 8}px"
     ></div>
     <div class="ring" style.top="{field.percent_down(key, sound.hand.pitch)}%"></div>
+  </div>
+}
+
+view RestingRing() {
+  <div class="orb resting" style.left="{hand.position.across * 100.0}%">
+    <div class="ring" style.top="{hand.position.down * 100.0}%"></div>
   </div>
 }

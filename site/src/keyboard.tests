@@ -1,0 +1,54 @@
+import test_tabs { open_tab, wait }
+import ./audio/speaker { Speaker }
+import ./player { FakeSpeaker, field, reading, tone, written }
+
+with test_tabs, Speaker = FakeSpeaker {}
+
+test "a phrase can be played with the keys alone" {
+  tab = open_tab("/")
+  tab.press("tab")
+  expect tab.is_focused(field())
+  tab.key_down("space")
+  wait(500ms)
+  tab.key_down("up")
+  wait(500ms)
+  expect reading(tab)[1] == "Slide"
+  tab.key_up("up")
+  tab.key_down("right")
+  wait(1s)
+  tab.key_up("right")
+  expect tone()?.pitch == 7600 and tone()?.loudness == 100
+
+  tab.key_down("v")
+  wait(1s)
+  expect reading(tab)[..2] == ["E5", "Vibrato"]
+  tab.key_up("space")
+  wait(50ms)
+  expect tone() is none and written(tab) == "C5 E5"
+}
+
+test "the hand can be moved in silence, and stops at the edge" {
+  tab = open_tab("/")
+  tab.focus(field())
+  tab.key_down("down")
+  wait(5s)
+  tab.key_up("down")
+  tab.key_down("up")
+  wait(500ms)
+  tab.key_up("up")
+  expect tone() is none
+  tab.key_down("space")
+  wait(1s)
+  expect tone()?.pitch == 6200
+}
+
+test "a key that's down when the focus leaves doesn't leave a note sounding" {
+  tab = open_tab("/")
+  tab.focus(field())
+  tab.key_down("space")
+  wait(100ms)
+  expect tone() is not none
+  tab.focus("Forgiveness")
+  wait(50ms)
+  expect tone() is none
+}
