@@ -1,6 +1,8 @@
 import test_tabs { css, open_tab, wait }
 import ./audio/speaker { Speaker }
 import ./player { FakeSpeaker, move_to, play_notes, press_at, tone, wobble, written }
+import ./rules/midi
+import ./rules/notebook { HeldNote }
 
 with test_tabs, Speaker = FakeSpeaker {}
 
@@ -113,4 +115,17 @@ test "the player can take over from a playback" {
   wait(600ms)
   play_notes(tab, [7200])
   expect written(tab) == "G4 C5" and tone() is none
+}
+
+test "Copy and Save MIDI give just the notes that are shown" {
+  tab = open_tab("/")
+  expect tab.is_disabled("Copy") and tab.is_disabled("Save MIDI")
+  saved = `{"notes": [{"note": 60, "ms": 500}, {"note": 65, "ms": 500}, {"note": 69, "ms": 900}]}`
+  tab.store(:local, "notebook", saved)
+  tab.click("Copy")
+  expect tab.copied() == "C4 A4" and tab.is_visible("Note names copied")
+  tab.click("Save MIDI")
+  [file] = tab.downloads() else panic("there should be one download")
+  expect file.name == "theremin.mid"
+  expect file.body == midi.encode([HeldNote { note: 60, ms: 500 }, HeldNote { note: 69, ms: 900 }])
 }

@@ -1,6 +1,9 @@
 // The written list of held notes.
+import browser
 import icons { Icon }
+import widgets/toasts
 import ../rules/ghost { Ghost }
+import ../rules/midi
 import ../rules/notebook { HeldNote }
 import ../rules/spelling
 import ../state/notes
@@ -30,6 +33,22 @@ fn clear() {
   notes.clear()
 }
 
+action copy_names() {
+  skip if running
+
+  names = playing.written.map(held => spelling.name(settings.scale, held.note))
+  if await Clipboard.write(names.join(" ")) {
+    toasts.show("Note names copied", kind: :success)
+  } else {
+    toasts.show("This browser wouldn't copy them.", kind: :error)
+  }
+}
+
+fn save_midi() {
+  bytes = Uint8Array(midi.encode(playing.written))
+  Files.download(File([bytes], "theremin.mid", type: "audio/midi"))
+}
+
 pub view Written() {
   <section class="written" aria-label="Held notes" tabindex="-1">
     <header>
@@ -57,6 +76,12 @@ view Buttons() {
       disabled={playing.written.is_empty()}
       on.start={playing.start_recital(:written_notes, Ghost.replaying(playing.written))}
     />
+    <button class="ghost small" disabled={playing.written.is_empty()} on.click={copy_names()}>
+      <Icon name={icons.clipboard}/>"Copy"
+    </button>
+    <button class="ghost small" disabled={playing.written.is_empty()} on.click={save_midi()}>
+      <Icon name={icons.download}/>"Save MIDI"
+    </button>
     <button class="ghost small" disabled={notes.book.is_empty()} on.click={clear()}>
       <Icon name={icons.eraser}/>"Clear"
     </button>
