@@ -2,10 +2,11 @@ main {
   display: grid;
   grid-template:
     "title instrument" auto
-    "controls instrument" 1fr
+    "controls instrument" minmax(0, 1fr)
     "controls notes" auto / 15.5rem minmax(0, 1fr);
   gap: 0.85rem 1.5rem;
-  min-height: 100dvh;
+  height: 100dvh;
+  min-height: 35rem;
   padding: 1rem 1.25rem;
   background: var(--night);
 }
@@ -28,10 +29,10 @@ h1 small { display: block; color: var(--hand); font-size: 1.3rem; font-style: it
 
 @media (max-width: 52rem) {
   main {
-    grid-template: "title" auto "instrument" minmax(min-content, 70svh) "notes" auto "controls" 1fr / minmax(0, 1fr);
+    grid-template: "title" auto "instrument" max(68svh, 24rem) "notes" auto "controls" 1fr / minmax(0, 1fr);
+    height: auto;
     padding: 0.75rem;
   }
 
   h1, h1 small { display: inline; font-size: 1.7rem; }
-  .instrument { min-height: 70svh; }
 }

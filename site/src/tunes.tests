@@ -50,7 +50,10 @@ test "listening to a tune doesn't count as playing it, and choosing another stop
   wait(900ms)
   expect reading(tab) == ["G4", "Held note", "Hand 45¢ sharp, eased down 45¢"]
   wait(3s)
+  tab.click("Stop")
   expect written(tab) == "" and tab.texts(css(".prompt")) == ["Note 1 of 16: hold G4"]
+  tab.click("Listen")
+  wait(900ms)
   tab.type("Learn a tune", "None, just play")
   wait(100ms)
   expect tone() is none and written(tab) == ""

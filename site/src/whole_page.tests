@@ -1,6 +1,6 @@
 // These use the browser's own speaker, so that a call which Web Audio rejects fails a test.
-import test_tabs { open_tab, role }
-import ./player { play_notes }
+import test_tabs { css, open_tab, role }
+import ./player { field, play_notes, press_at, wobble }
 
 with test_tabs
 
@@ -14,4 +14,22 @@ test "every voice and the drone play in a real browser" {
 
   tab.click("Drone")
   expect tab.count(role(:alert)) == 0
+}
+
+test "the page fits its window, and the field doesn't move while it's played" {
+  set_time_limit(120s)
+  tab = open_tab("/")
+  (width, height) = each((340, 700), (900, 620))
+  tab.resize(width, height)
+  before = tab.bounding_box(field())
+  press_at(tab, 6570)
+  wobble(tab, 6450, 6570)
+  expect tab.bounding_box(field()) == before
+  expect not tab.overflows_horizontally(css("html"))
+    and not tab.overflows_horizontally(css(".readout"))
+}
+
+test "random use breaks nothing" {
+  set_time_limit(120s)
+  open_tab("/").run_random_steps(60)
 }

@@ -22,6 +22,7 @@ test "a note is written while it's held, once, and a slide past other notes adds
   tab.pointer_up()
   wait(50ms)
   expect written(tab) == "C4 A4" and tab.is_visible("2 notes")
+  expect tab.texts(css("#notes small")) == ["+40¢", "−40¢"]
   expect tab.count(css("#notes .current")) == 0
   tab.reload()
   expect written(tab) == "C4 A4"

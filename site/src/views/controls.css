@@ -1,4 +1,15 @@
-.controls { grid-area: controls; display: flex; flex-direction: column; gap: 1.25rem; padding-top: 0.6rem; }
+/* In a short window this scrolls by itself. The padding leaves room for focus rings. */
+.controls {
+  grid-area: controls;
+  display: flex;
+  flex-direction: column;
+  gap: clamp(0.8rem, 2.4vh, 1.4rem);
+  overflow-y: auto;
+  margin-inline: -0.3rem;
+  padding: 0.5rem 0.3rem 0;
+  scrollbar-width: thin;
+}
+
 small { color: var(--muted-foreground); font-size: 0.78rem; font-weight: 400; }
 
 .scale { display: grid; grid-template-columns: 5.6rem minmax(0, 1fr); gap: 0.4rem; }
@@ -8,7 +19,7 @@ select { width: 100%; min-width: 0; }
 .forgiveness output { color: var(--hold); font-variant-numeric: tabular-nums; }
 .forgiveness input, .forgiveness small { grid-column: span 2; width: 100%; }
 
-.segmented { display: flex; width: 100%; }
+.segmented { flex: none; display: flex; width: 100%; }
 .segmented button { flex: 1; padding-inline: 0; }
 
 .switches { display: grid; gap: 0.5rem; }

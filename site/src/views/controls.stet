@@ -101,10 +101,12 @@ view Switch(label: Str, hint: Str, is_on: Bool, on.flip: Bool) {
 view Help() {
   <div class="help">
     <p id="keys" class="keys">
-      "Or tab to the field, and hold "<kbd>"Space"</kbd>" for sound, "
+      "Tab to the field, and hold "<kbd>"Space"</kbd>" for sound, "
       <kbd>"↑"</kbd>" "<kbd>"↓"</kbd>" to glide, "
       <kbd>"←"</kbd>" "<kbd>"→"</kbd>" for loudness and "<kbd>"V"</kbd>" for vibrato."
     </p>
-    <p>"A cent (¢) is a hundredth of the step from one piano key to the next."</p>
+    <p>
+      "Under each written note is how far off your hand was. There are 100 cents (¢) between piano keys."
+    </p>
   </div>
 }

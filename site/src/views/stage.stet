@@ -7,6 +7,7 @@ import ../state/lesson
 import ../state/playing
 import ../state/settings
 import ./trails { Trails }
+import ./tunes { Prompt }
 import ./welcome { Welcome }
 
 fn press(event: PointerEvent) {
@@ -30,11 +31,13 @@ fn press_key(event: KeyEvent) {
 pub view Stage() {
   <div class="stage">
     <Field/>
-    if playing.history.is_empty() { <Welcome/> }
+    if playing.history.is_empty() and lesson.chosen is none { <Welcome/> }
     if playing.is_ghost_playing {
       <button class="take-over small" on.click={playing.stop_recital()}>
         "Stop and take over"
       </button>
+    } else if lesson.chosen is not none {
+      <Prompt/>
     }
   </div>
 }
@@ -67,7 +70,7 @@ view NoteLine(note: Int) {
   <div
     class="line"
     class.tonic={(note - settings.scale.key.tonic) % 12 == 0}
-    class.next={lesson.next_note == note}
+    class.next={lesson.next_note == note and not playing.is_ghost_playing}
     class.lit={playing.sound?.aim?.note == note}
     style.top="{field.percent_down(settings.scale.key, note * 100)}%"
   >

@@ -12,6 +12,12 @@ fn choose(name: Str) {
   lesson.choose(Tune.from_name(name))
 }
 
+// On a phone, this panel is far below the field.
+fn listen(tune: Tune) {
+  playing.start_recital(:tune, tune.demonstration(settings.scale))
+  Window.scroll_into_view("field")
+}
+
 pub view Tunes() {
   <div class="tunes">
     <label>
@@ -35,6 +41,16 @@ view Lesson(tune: Tune) {
     max={lesson.notes.size}
     value={lesson.notes_played}
   ></progress>
+  <div class="row">
+    <RecitalButton class="small" piece={:tune} label="Listen" on.start={listen(tune)}/>
+    <button class="ghost small" disabled={lesson.notes_played == 0} on.click={lesson.start_over()}>
+      <Icon name={icons.rotate_ccw}/>"Start over"
+    </button>
+  </div>
+}
+
+// This goes on the field, which is where the player is looking.
+pub view Prompt() {
   <p class="prompt" role="status">
     if lesson.next_note is some(note) {
       "Note {lesson.notes_played + 1} of {lesson.notes.size}: "
@@ -44,15 +60,4 @@ view Lesson(tune: Tune) {
       "Bravo! You played it all."
     }
   </p>
-  <div class="row">
-    <RecitalButton
-      class="small"
-      piece={:tune}
-      label="Listen"
-      on.start={playing.start_recital(:tune, tune.demonstration(settings.scale))}
-    />
-    <button class="ghost small" disabled={lesson.notes_played == 0} on.click={lesson.start_over()}>
-      <Icon name={icons.rotate_ccw}/>"Start over"
-    </button>
-  </div>
 }

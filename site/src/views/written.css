@@ -20,7 +20,7 @@ h2 { margin: 0; font-size: 1.2rem; font-weight: 400; white-space: nowrap; }
 ol {
   position: relative;
   display: flex;
-  height: calc(104px + 1.9rem);
+  height: calc(104px + 2.2rem);
   overflow: auto hidden;
   margin: 0 0 0 40px;
   padding: 0;
@@ -29,10 +29,11 @@ ol {
 }
 
 li { flex: none; margin: 0; color: var(--hand); text-align: center; }
-li b { display: block; font-size: 0.78rem; font-weight: 500; line-height: 1.2; }
+li small { display: block; color: var(--muted-foreground); font-size: 0.68rem; line-height: 1.2; }
+li b { display: block; margin-top: -4px; font-size: 0.78rem; font-weight: 500; line-height: 1.2; }
 li.current { color: var(--hold); }
 
 @media (max-width: 52rem) {
   header { flex-wrap: wrap; }
-  .buttons { width: 100%; }
+  .buttons { flex-wrap: wrap; justify-content: space-between; width: 100%; }
 }

@@ -98,5 +98,8 @@ view WrittenNote(held: HeldNote, is_current: Bool) {
   <li class.current={is_current}>
     <NoteSymbol held={held} spelled={spelling.spell(settings.scale, held.note)}/>
     <b>{spelling.name(settings.scale, held.note)}</b>
+    <small>
+      if held.miss > 0 { "+" } else if held.miss < 0 { "−" }"{Int(held.miss).abs()}¢"
+    </small>
   </li>
 }
