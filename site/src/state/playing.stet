@@ -3,6 +3,7 @@ import ../audio/speaker { Speaker, Tone }
 import ../rules/field
 import ../rules/ghost { Ghost }
 import ../rules/instrument { Hand, Instrument }
+import ../rules/motion { tick_ms }
 import ../rules/pacer { Pacer }
 import ../rules/trail { Trail }
 import ./hand
@@ -31,11 +32,14 @@ pub live written = notes.book.including(@holding).written_in(settings.scale)
 task play_frames {
   run while hand.is_active or @is_ghost_playing or @history.is_moving()
 
-  var pacer = Pacer(), last_frame = await Window.next_frame()
+  var pacer = Pacer(), last_frame: F64? = none
   loop {
     now = await Window.next_frame()
-    hand.follow_keys((now - last_frame) / 1000.0)
-    for placed in pacer.ticks(now - last_frame, players_hand()) {
+
+    // The first frame counts as one tick, so that a note starts without waiting for a second.
+    elapsed_ms = if last_frame is some(before) { now - before } else { F64(tick_ms) }
+    hand.follow_keys(elapsed_ms / 1000.0)
+    for placed in pacer.ticks(elapsed_ms, players_hand()) {
       if @recital is none { play_tick(placed) } else { play_ghosts_tick() }
     }
 

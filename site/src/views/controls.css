@@ -28,6 +28,6 @@ select { width: 100%; min-width: 0; }
 .help p { margin: 0; }
 .help .keys { line-height: 1.9; }
 
-@media (hover: none) {
+@media (pointer: coarse) {
   .help .keys { display: none; }
 }

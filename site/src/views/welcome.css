@@ -18,3 +18,10 @@ p.is-vibrato { top: 62%; right: 0; }
 .invitation { position: absolute; inset: 7% -3.5rem auto 1rem; text-align: center; }
 .invitation h2 { margin: 0; font-size: clamp(1.5rem, min(3.6vw, 5.5vh), 2.8rem); font-weight: 400; }
 .invitation p { margin: 0.3rem 0 min(1rem, 1.5vh); color: #b4c1d6; font-size: 1rem; }
+
+/* A phone keeps the page silent until its first touch has ended. */
+.touch-hint { display: none; }
+
+@media (pointer: coarse) {
+  .touch-hint { display: block; }
+}

@@ -21,7 +21,10 @@ pub view Welcome() {
     </div>
     <div class="invitation">
       <h2>"Press anywhere, and glide."</h2>
-      <p>"Up is higher, and right is louder."</p>
+      <p>
+        "Up is higher, and right is louder."
+        <small class="touch-hint">"Tap once first, to allow sound."</small>
+      </p>
       <RecitalButton
         class="primary"
         piece={:tune}
