@@ -45,6 +45,14 @@ pub fn Instrument.play(
   scale: Scale,
   forgiveness: Forgiveness,
 ) -> HeldNote? {
+  // A hand always sounds, unless the scale has changed since it came down.
+  claim (@sound is not none)
+    == (hand is not none and match old @touch {
+      :lifted => true
+      :sounding(tuner) => tuner.scale == scale
+      :cut_off => false
+    })
+
   // Every sound starts uncorrected, and its correction never jumps, whatever settings change.
   claim if @sound is some(now) {
     (now.correction - ((old @sound)?.correction else 0)).abs() <= 6

@@ -47,7 +47,19 @@ pub fn Tuner.gesture(self) -> Gesture {
 // Takes the hand's pitch for the next tick, and returns the pitch to be heard.
 pub fn Tuner.tune(edit self, hand: Pitch, forgiveness: Forgiveness) -> Int {
   claim result == hand + @correction and @scale == old @scale
-  claim if @aim is some(aim) { @motion.gesture.center() == aim.center }
+  claim @motion.pitches == (old @motion.pitches + [hand])[max(old @motion.pitches.size - 79, 0)..]
+
+  // Every held note and vibrato is tuned, as soon as the correction fits its gap. It's aimed at
+  // the nearest note, unless it's less than ten cents past halfway from the one that it had.
+  claim match @motion.gesture.center() {
+    some(center) => (@aim is not none) == ((old @correction).abs() <= @scale.half_gap(center))
+    none => @aim is none
+  }
+
+  claim if @aim is some(aim) {
+    @motion.gesture.center() == aim.center
+      and aim.miss().abs() < (aim.center - @scale.nearest(aim.center) * semitone).abs() + 20
+  }
 
   // The correction never jumps.
   claim (@correction - old @correction).abs() <= 6
