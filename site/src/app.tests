@@ -127,3 +127,12 @@ test "Hear it play starts a demonstration, which can be stopped" {
   tab.click("Stop and take over")
   expect is_silent(tab) and not tab.is_visible("Stop and take over")
 }
+
+test "a right click isn't a note, so it doesn't interrupt a demonstration" {
+  tab = open_tab("/")
+  tab.click("Hear it play")
+  wait(100ms)
+  tab.right_click(field())
+  wait(100ms)
+  expect not is_silent(tab)
+}

@@ -52,3 +52,12 @@ test "a key that's down when the focus leaves doesn't leave a note sounding" {
   wait(50ms)
   expect tone() is none
 }
+
+test "a shortcut that uses one of the instrument's keys is left to the browser" {
+  tab = open_tab("/")
+  tab.focus(field())
+  tab.key_down("alt")
+  tab.key_down("space")
+  wait(100ms)
+  expect tone() is none
+}

@@ -58,3 +58,12 @@ test "listening to a tune doesn't count as playing it, and choosing another stop
   wait(100ms)
   expect tone() is none and written(tab) == ""
 }
+
+test "another tune begins at its first note" {
+  tab = open_tab("/")
+  tab.type("Learn a tune", "Sakura")
+  play_notes(tab, [7200])
+  expect tab.has_text(css(".prompt"), "Note 2 of 15")
+  tab.type("Learn a tune", "Swan Lake")
+  expect tab.texts(css(".prompt")) == ["Note 1 of 16: hold G5"]
+}
