@@ -18,6 +18,11 @@ pub fn sway(center: Pitch, width: Int, hertz: F64, ticks: Size) -> List<Pitch> {
   })
 }
 
+// The same movement, by a pointer whose pixels are this many cents apart.
+pub fn in_pixels(pitches: [Pitch], cents: Int) -> List<Pitch> {
+  pitches.map(pitch => Pitch((pitch + cents / 2) / cents * cents))
+}
+
 // The notes that the instrument finds in all that the ghost plays.
 pub fn transcribe(take ghost: Ghost, scale: Scale) -> List<HeldNote> {
   var theremin = Instrument(), hands = List<Hand?>()
