@@ -1,4 +1,6 @@
 // Slow wobbles, and the moves that look like them, played through the whole instrument.
+import math { pi }
+import random
 import ./instrument { Hand, Instrument, Sound }
 import ./moves { in_pixels, slide, still, sway }
 import ./notebook { HeldNote }
@@ -66,4 +68,93 @@ test "a wide, slow swoop is a slide throughout" {
   recording = record(sway(7000, 600, 1.5, 400))
   expect recording.sounds.all(sound => sound.gesture is :slide and sound.correction == 0)
   expect recording.notes == []
+}
+
+type Center = Int where 5600 <= it <= 8300
+type Width = Int where 30 <= it <= 150
+type TenthsOfHertz = Int where 15 <= it <= 30
+
+// A pixel is 10 cents on the shortest field that the page allows.
+type Pixel = Int where 1 <= it <= 10
+type Opening = press | slide | held_note
+
+// An uneven wobble has a size and a speed for each half, up to 15% and 10% from the usual ones.
+data SlowWobble { center: Center, width: Width, rate: TenthsOfHertz, is_uneven: Bool }
+
+// `lead_in` is how many ticks came before the wobble, and `ms` is how long its note lasted.
+data Performance { pitches: List<Pitch>, lead_in: Int, ms: Int }
+
+// Four seconds of the wobble, after its opening. The seed chooses which way it starts, and where
+// in a swing a press or a slide joins it.
+fn SlowWobble.perform(self, opening: Opening, pixel: Pixel, seed: u16) -> Performance {
+  var dice = random.new(seed), swings = List<Pitch>()
+  var halves = if opening is :held_note { F64(dice.below(2)) } else { 2.0 * dice.float() }
+  spread = if @is_uneven { 2.0 } else { 0.0 }
+  while swings.size < 400 {
+    size = F64(@width) / 2.0 * (1.0 + 0.15 * spread * (dice.float() - 0.5))
+    speed = F64(@rate) / 500.0 * (1.0 + 0.1 * spread * (dice.float() - 0.5))
+    end = halves.floor() + 1.0
+    while halves < end and swings.size < 400 {
+      swings.push(Pitch(@center + (size * (pi * halves).sin()).round().to_int_clamped()))
+      halves += speed
+    }
+  }
+
+  before: List<Pitch> = match opening {
+    :press => []
+    :slide => {
+      distance = (200 + dice.below(600)) * (2 * dice.below(2) - 1)
+      slide(Pitch(swings[0] + distance), swings[0], 10 + dice.below(50))
+    }
+    :held_note => still(@center, 40 + dice.below(100))
+  }
+
+  ms = 4000 + if opening is :held_note { 10 * before.size } else { 0 }
+  Performance { pitches: in_pixels(before + swings, pixel), lead_in: before.size, ms }
+}
+
+// Whether a center may be tuned to this note. Near the halfway point, either neighbor will do.
+fn suits(scale: Scale, center: Pitch, note: Int) -> Bool {
+  note == scale.nearest(center - 20) or note == scale.nearest(center + 20)
+}
+
+test "any slow wobble settles in two seconds as vibrato, tuned and at the hand's width" (
+  scale: Scale,
+  wobble: SlowWobble,
+  opening: Opening,
+  pixel: Pixel,
+  seed: u16,
+) {
+  performance = wobble.perform(opening, pixel, seed)
+  settled = record(performance.pitches, scale: scale).sounds[performance.lead_in + 200..]
+  period = Int(1100).ceil_div(wobble.rate)
+  for start in 0..settled.size - period by 10 {
+    one_wobble = settled[start..start + period]
+    (played, _) = width_and_center(one_wobble.map(sound => Int(sound.hand.pitch)))
+    expect (heard(one_wobble).0 - played).abs() <= played / 10
+  }
+
+  for sound in settled {
+    expect is_vibrato(sound)
+    note = sound.aim?.note else panic("vibrato has an aim")
+    expect suits(scale, wobble.center, note)
+
+    // Half the gap falls short of the further neighbor.
+    shortfall = max((wobble.center - note * 100).abs() - scale.half_gap(wobble.center), 0)
+    expect (wobble.center + sound.correction - note * 100).abs() <= shortfall + 10
+  }
+}
+
+test "any slow wobble is written as one note, with vibrato, for about as long as it lasted" (
+  scale: Scale,
+  wobble: SlowWobble,
+  opening: Opening,
+  pixel: Pixel,
+  seed: u16,
+) {
+  performance = wobble.perform(opening, pixel, seed)
+  notes = record(performance.pitches, scale: scale).notes
+  expect notes.size == 1
+  expect suits(scale, wobble.center, notes[0].note) and notes[0].has_vibrato
+  expect (notes[0].ms - performance.ms).abs() <= 400
 }
