@@ -5,8 +5,8 @@ import ./wobble
 // The rules run a hundred times a second, whatever the screen's frame rate is.
 pub const tick_ms = 10
 
-// This is enough for three turns of the slowest wobble.
-const remembered_ticks = 80
+// This is enough for three turns of the slowest wobble, and for the swings on either side of them.
+const remembered_ticks = 170
 
 // A hand is still once it has stayed within `still_cents` for `still_ticks`.
 pub const still_ticks = 15
@@ -15,6 +15,9 @@ pub const still_cents = 16
 // A hand is gliding once it has moved the same way by `glide_cents` in each of `glide_ticks`.
 const glide_ticks = 25
 const glide_cents = 2
+
+// Each swing of a slow wobble can be such a glide, so it takes a longer one to leave the wobble.
+const long_glide_ticks = 40
 
 // A hand hasn't left its note if it has been within `linger_cents` in the last `linger_ticks`.
 const linger_ticks = 20
@@ -47,33 +50,67 @@ pub fn Gesture.center(self) -> Pitch? {
   }
 }
 
-pub type Motion { pub readonly pitches: List<Pitch>, pub readonly gesture: Gesture }
+pub type Motion {
+  pub readonly pitches: List<Pitch>,
+  pub readonly gesture: Gesture,
+
+  // Whether the present vibrato has been recognized as a slow wobble.
+  is_slow: Bool = false,
+
+  // On the tick when that happens, this is how many ticks ago the wobble began.
+  pub readonly lead: Int? = none,
+}
 
 pub fn Motion.new() -> Motion { Motion { pitches: [], gesture: :slide } }
 
 // What the page promises to leave alone: a leap of over three semitones in 0.15 seconds, or a
-// quarter of a second in one direction at two semitones a second or more.
+// quarter of a second in one direction at two semitones a second or more. A hand that's swinging
+// back and forth has to keep that up for 0.4 seconds.
 pub spec fn is_fast_slide(pitches: [Pitch]) -> Bool {
   end = pitches.size
+  ticks = if wobble.is_swinging(pitches) { 40 } else { 25 }
   (end > 15 and (pitches[end - 1] - pitches[end - 16]).abs() > 300)
-    or (end > 25 and every i in end - 25..end { pitches[i] - pitches[i - 1] >= 2 })
-    or (end > 25 and every i in end - 25..end { pitches[i] - pitches[i - 1] <= -2 })
+    or (end > ticks and every i in end - ticks..end { pitches[i] - pitches[i - 1] >= 2 })
+    or (end > ticks and every i in end - ticks..end { pitches[i] - pitches[i - 1] <= -2 })
 }
 
 // Takes the hand's pitch for the next tick.
 pub fn Motion.follow(edit self, pitch: Pitch) {
-  claim @pitches == (old @pitches + [pitch])[max(old @pitches.size - 79, 0)..]
+  claim @pitches == (old @pitches + [pitch])[max(old @pitches.size - 169, 0)..]
   claim if is_fast_slide(@pitches) { @gesture is :slide }
 
   @pitches.push(pitch)
   @pitches.remove_range(0, max(@pitches.size - remembered_ticks, 0))
-  @gesture = read_gesture(@pitches, @gesture)
+  (slow, was_slow) = (wobble.find_slow(@pitches), @is_slow)
+  @gesture = read_gesture(@pitches, @gesture, slow, was_slow)
+  @is_slow = @gesture is :vibrato(_, _) and (was_slow or slow is not none)
+  @lead = if @is_slow and not was_slow { slow?.lead } else { none }
 }
 
-fn read_gesture(pitches: [Pitch], previous: Gesture) -> Gesture {
-  if has_leapt(pitches) or is_gliding(pitches, 1) or is_gliding(pitches, -1) { return :slide }
-  if wobble.find(pitches) is some(found) {
-    return :vibrato(steady_center(found, previous), found.width)
+fn read_gesture(
+  pitches: [Pitch],
+  previous: Gesture,
+  slow: wobble.Wobble?,
+  was_slow: Bool,
+) -> Gesture {
+  ticks = if slow is none { glide_ticks } else { long_glide_ticks }
+  if has_leapt(pitches) or is_gliding(pitches, 1, ticks) or is_gliding(pitches, -1, ticks) {
+    return :slide
+  }
+
+  if slow is some(found) {
+    return :vibrato(slow_center(found, previous, was_slow), found.width)
+  }
+
+  if wobble.find_fast(pitches) is some(found) {
+    // An uneven slow wobble has some fast swings.
+    center = if was_slow {
+      slow_center(found, previous, was_slow)
+    } else {
+      steady_center(found, previous)
+    }
+
+    return :vibrato(center, found.width)
   }
 
   // The first swing of a vibrato looks like the start of a slide, and its crest looks like a new
@@ -92,9 +129,9 @@ fn has_leapt(pitches: [Pitch]) -> Bool {
   now >= still_ticks and (pitches[now] - pitches[now - still_ticks]).abs() > wobble.widest
 }
 
-fn is_gliding(pitches: [Pitch], direction: Int) -> Bool {
-  if pitches.size <= glide_ticks { return false }
-  for i in pitches.size - glide_ticks..pitches.size {
+fn is_gliding(pitches: [Pitch], direction: Int, ticks: Size) -> Bool {
+  if pitches.size <= ticks { return false }
+  for i in pitches.size - ticks..pitches.size {
     if (pitches[i] - pitches[i - 1]) * direction < glide_cents { return false }
   }
 
@@ -108,6 +145,17 @@ fn steady_center(found: wobble.Wobble, previous: Gesture) -> Pitch {
   center = previous.center() else return found.center
   if (found.center - center).abs() > found.width / 3 { return found.center }
   slack = max(found.width / 12, 2)
+  center.clamp(found.center - slack, found.center + slack)
+}
+
+// A slow wobble's center is pulled along too. But until it's recognized, its crests pass for held
+// notes, so it starts from its own center unless the hand was already held there.
+fn slow_center(found: wobble.Wobble, previous: Gesture, was_slow: Bool) -> Pitch {
+  center = previous.center() else return found.center
+  if not was_slow and (found.center - center).abs() > 2 { return found.center }
+
+  // A pixel more or less at one crest mustn't move it.
+  slack = max(found.width / 20, wobble.largest_pixel / 2)
   center.clamp(found.center - slack, found.center + slack)
 }
 

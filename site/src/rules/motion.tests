@@ -1,4 +1,4 @@
-import ./moves { slide, still, sway }
+import ./moves { in_pixels, slide, still, sway }
 
 fn gestures(pitches: [Pitch]) -> List<Gesture> {
   var motion = Motion(), found = List<Gesture>()
@@ -53,4 +53,57 @@ test "a quick tune on two neighboring notes isn't vibrato" {
 test "sliding out of vibrato is noticed within a tenth of a second" {
   found = gestures(sway(6400, 80, 5.0, 100) + slide(6400, 7400, 50))
   expect found[109..].all(gesture => gesture is :slide)
+}
+
+type Rest = Int where 20 <= it <= 60
+type Move = Int where 1 <= it <= 20
+type Step = Int where 100 <= it <= 300
+
+test "a tune that rests on each note is never a slow wobble" (rest: Rest, move: Move, step: Step) {
+  high = Pitch(6400 + step)
+  up_and_down =
+    still(6400, rest) + slide(6400, high, move) + still(high, rest) + slide(high, 6400, move)
+  found = gestures(in_pixels(up_and_down + up_and_down + up_and_down, 5))
+  expect not found.any(gesture => gesture is :vibrato(_, _))
+}
+
+test "a rest counts as one though the hand trembles by a pixel" {
+  up_and_down =
+    sway(6400, 6, 10.0, 25) + slide(6400, 6500, 5) + sway(6500, 6, 10.0, 25) + slide(6500, 6400, 5)
+  found = gestures(up_and_down + up_and_down + up_and_down)
+  expect not found.any(gesture => gesture is :vibrato(_, _))
+}
+
+test "a slow wobble is vibrato down to 1.2 a second, from 20 cents to just under a whole tone" {
+  (width, hertz) = each((100, 1.2), (198, 1.5), (20, 1.5))
+  expect gestures(sway(6430, width, hertz, 400))[200..].all(gesture => gesture is :vibrato(_, _))
+}
+
+test "a wobble that's any slower, wider or narrower is never vibrato" {
+  (width, hertz) = each((100, 1.15), (200, 1.5), (18, 1.5))
+  expect not gestures(sway(6430, width, hertz, 400)).any(gesture => gesture is :vibrato(_, _))
+}
+
+test "a hand that steps out of a slow wobble to the next note is soon holding it" {
+  (width, ticks) = (each(40, 150), each(250, 267, 283, 300))
+  swings = sway(6400, width, 1.5, ticks)
+  found = gestures(swings + slide(swings[ticks - 1], 6500, 5) + still(6500, 20))
+  expect found.last() == :hold(6500)
+}
+
+test "a hand that stops anywhere in a slow wobble is holding a note within 0.3 seconds" {
+  (width, ticks) = (each(40, 80, 150), each(250, 259, 267, 275, 283))
+  swings = sway(6400, width, 1.5, ticks)
+  found = gestures(swings + still(swings[ticks - 1], 30))
+  expect found.last() is some(:hold(center)) and (center - swings[ticks - 1]).abs() <= 8
+}
+
+test "a glide out of a held note or a fast vibrato is a slide after a quarter of a second" {
+  before = each(still(6400, 100), sway(6400, 120, 5.0, 96))
+  from = before[before.size - 1]
+  expect gestures(before + slide(from, from + 50, 25)).last() == :slide
+}
+
+test "a glide across a slow wobble is a slide after 0.4 seconds" {
+  expect gestures(sway(6400, 150, 1.5, 251) + slide(6325, 6445, 40)).last() == :slide
 }

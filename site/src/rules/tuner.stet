@@ -47,7 +47,7 @@ pub fn Tuner.gesture(self) -> Gesture {
 // Takes the hand's pitch for the next tick, and returns the pitch to be heard.
 pub fn Tuner.tune(edit self, hand: Pitch, forgiveness: Forgiveness) -> Int {
   claim result == hand + @correction and @scale == old @scale
-  claim @motion.pitches == (old @motion.pitches + [hand])[max(old @motion.pitches.size - 79, 0)..]
+  claim @motion.pitches == (old @motion.pitches + [hand])[max(old @motion.pitches.size - 169, 0)..]
 
   // Every held note and vibrato is tuned, as soon as the correction fits its gap. It's aimed at
   // the nearest note, unless it's less than ten cents past halfway from the one that it had.

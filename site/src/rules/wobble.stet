@@ -10,47 +10,173 @@ pub const widest = 300
 // The hand has turned once it has come back by this many cents, which is about two pixels.
 const least_turn = 10
 
-// The slowest swing takes this many ticks, which makes two and a half wobbles a second.
+// A fast wobble's slowest swing takes this many ticks, which makes two and a half wobbles a second.
 const slowest_swing = 20
+
+// This is enough for three turns of any fast wobble.
+const fast_ticks = 80
 
 // A turn is only noticed some ticks after it happens.
 const turn_delay = 7
 
-pub data Wobble { center: Pitch, width: Int }
-data Turn { tick: Int, pitch: Pitch }
+// A slow wobble goes there and back in this many ticks. That's 1.5 to 3 a second, with room for
+// an uneven hand.
+const shortest_slow_period = 31
+const longest_slow_period = 84
+
+// It's wider than a still hand's drift, and stays within a whole tone.
+const least_slow_width = 20
+pub const slow_span = 200
+
+// A pixel's size in cents depends on the window, and is largest on the shortest field.
+pub const largest_pixel = 10
+const pixel_sizes = [5, 7, largest_pixel]
+
+// Any hand may pause for a moment as it turns. A rest lasts at least this many ticks.
+const shortest_rest = 15
+
+// A slow wobble is recognized late, so it also tells how many ticks ago it began.
+pub data Wobble { center: Pitch, width: Int, lead: Int? = none }
+
+// The hand got to `pitch` at `tick`, and was last there at `until`.
+data Turn { tick: Int, until: Int, pitch: Pitch }
+
+// A slow crest is flat for a while when it's in whole pixels, so it's timed by its middle.
+fn Turn.time(self) -> Int { (@tick + @until) / 2 }
 
 // `pitches` has one pitch for each tick, and ends with the present one.
-pub fn find(pitches: [Pitch]) -> Wobble? {
-  turns = turns_in(pitches)
-  [first, middle, last] = turns[max(turns.size - 3, 0)..] else return none
+pub fn find_fast(pitches: [Pitch]) -> Wobble? {
+  recent = pitches[max(pitches.size - fast_ticks, 0)..]
+  (first, middle, last) = try latest_turns(recent)
   if max(middle.tick - first.tick, last.tick - middle.tick) > slowest_swing { return none }
-  if pitches.size - last.tick > slowest_swing + turn_delay { return none }
+  if recent.size - last.tick > slowest_swing + turn_delay { return none }
+  measure(first, middle, last, try recent.last())
+}
 
+// The hand has gone there and back by 20 cents or more, got back in the last 0.84 seconds, and has
+// stayed within a whole tone since it set out.
+pub spec fn is_swinging(pitches: [Pitch]) -> Bool {
+  any first in 0..pitches.size {
+    any middle in first..pitches.size {
+      any last in middle..pitches.size { has_swung(pitches, first, middle, last) }
+    }
+  }
+}
+
+spec fn has_swung(pitches: [Pitch], first: Int, middle: Int, last: Int) -> Bool {
+  require 0 <= first <= middle <= last < pitches.size
+
+  (out, back) = (pitches[middle] - pitches[first], pitches[last] - pitches[middle])
+  (out < 0 < back or back < 0 < out)
+    and out.abs() + back.abs() >= 40
+    and pitches.size - last <= 84
+    and every pitch in pitches[first..] { (pitch - pitches[pitches.size - 1]).abs() < 200 }
+}
+
+// A tune can go back and forth at this pace too, so more is asked of a slow wobble. Its swings
+// have to be much alike, and it mustn't rest between them.
+pub fn find_slow(pitches: [Pitch]) -> Wobble? {
+  claim if result is not none { is_swinging(pitches) }
+
+  (first, middle, last) = try latest_turns(pitches)
+  period = last.time() - first.time()
+  if period < shortest_slow_period or period > longest_slow_period { return none }
+  quicker_swing = min(middle.time() - first.time(), last.time() - middle.time())
+  if quicker_swing < max(period / 3, shortest_slow_period / 2) { return none }
+  if pitches.size - last.time() > period { return none }
+
+  found = try measure(first, middle, last, try pitches.last())
+  if found.width < least_slow_width or span(pitches[first.tick..]) >= slow_span { return none }
+  if (last.pitch - first.pitch).abs() > found.width / 4 + largest_pixel { return none }
+
+  rested = end_of_last_rest(pitches, period, found.width) else 0
+  if rested > first.tick { return none }
+
+  // It began when the hand last came within its reach, or left a rest there.
+  reach = found.width / 2 + largest_pixel
+  arrived = pitches[..first.tick].find_last_where(pitch => (pitch - found.center).abs() > reach)
+  start = max(max(rested, arrived else 0), first.tick - period)
+  prove has_swung(pitches, first.tick, middle.tick, last.until)
+  Wobble { ..found, lead: pitches.size - start }
+}
+
+fn measure(first: Turn, middle: Turn, last: Turn, now: Pitch) -> Wobble? {
   (out, back) = ((middle.pitch - first.pitch).abs(), (last.pitch - middle.pitch).abs())
   if max(out, back) > min(widest, 2 * min(out, back)) { return none }
 
   // Counting the middle turn twice keeps the center in place while a wobble grows or dies away.
   center = (first.pitch + 2 * middle.pitch + last.pitch) / 4
   width = (out + back) / 2
-  now = try pitches.last()
   if (now - center).abs() > width { return none }
   Wobble { center, width }
 }
 
+// A rest is a stay on two neighboring pixels that's too long to be this wobble's crest.
+fn end_of_last_rest(pitches: [Pitch], period: Int, width: Int) -> Int? {
+  stays = pixel_sizes.map(pixel => {
+    (pixel, max(longest_crest(period, width, 2 * pixel) + 1, shortest_rest))
+  })
+
+  for end in reverse 0..=pitches.size {
+    for (pixel, ticks) in stays {
+      if end >= ticks and span(pitches[end - ticks..end]) <= pixel { return end - 1 }
+    }
+  }
+
+  none
+}
+
+// How many ticks a smooth swing may spend within `depth` cents of its crest. A sine wave's factor
+// is about 0.65, and the remainder is room for an uneven hand. Rounding may have added a pixel to
+// the width.
+fn longest_crest(period: Int, width: Int, depth: Int) -> Int {
+  (0.85 * F64(period) * (F64(depth) / F64(width - largest_pixel)).sqrt()).to_int_clamped()
+}
+
+fn span(pitches: [Pitch]) -> Int { (pitches.max() else 0) - (pitches.min() else 0) }
+
+fn latest_turns(pitches: [Pitch]) -> (Turn, Turn, Turn)? {
+  turns = turns_in(pitches)
+  [first, middle, last] = turns[max(turns.size - 3, 0)..] else return none
+  (first, middle, last)
+}
+
+spec fn Turn.is_in(self, pitches: [Pitch]) -> Bool {
+  0 <= @tick <= @until < pitches.size and pitches[@tick] == @pitch and pitches[@until] == @pitch
+}
+
+// The turns are in order, and tops and bottoms alternate.
+spec fn zigzags(turns: [Turn]) -> Bool {
+  every i in 1..turns.size { turns[i - 1].until < turns[i].tick }
+    and every i in 2..turns.size {
+      (out, back) = (turns[i - 1].pitch - turns[i - 2].pitch, turns[i].pitch - turns[i - 1].pitch)
+      out < 0 < back or back < 0 < out
+    }
+}
+
 fn turns_in(pitches: [Pitch]) -> List<Turn> {
+  claim zigzags(result) and every turn in result { turn.is_in(pitches) }
+
   start = pitches.first() else return []
-  var turns = List<Turn>(), furthest = Turn { tick: 0, pitch: start }
+  var turns = List<Turn>(), furthest = Turn { tick: 0, until: 0, pitch: start }
 
   // This is 1 on the way up, -1 on the way down, and 0 until the hand has moved.
   var direction = 0
   for tick, pitch in pitches {
+    invariant zigzags(turns + [furthest]) and every turn in turns { turn.is_in(pitches) }
+    invariant furthest.is_in(pitches) and (furthest.until < tick or direction == 0)
+    invariant if turns.last() is some(turn) { (furthest.pitch - turn.pitch) * direction > 0 }
+    invariant -1 <= direction <= 1
+
     moved = pitch - furthest.pitch
-    if moved * direction > 0 {
-      furthest = Turn { tick, pitch }
+    if moved == 0 {
+      furthest.until = tick
+    } else if moved * direction > 0 {
+      furthest = Turn { tick, until: tick, pitch }
     } else if moved.abs() >= least_turn {
       if direction != 0 { turns.push(furthest) }
       direction = if moved > 0 { 1 } else { -1 }
-      furthest = Turn { tick, pitch }
+      furthest = Turn { tick, until: tick, pitch }
     }
   }
 
