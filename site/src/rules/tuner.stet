@@ -28,6 +28,9 @@ pub type Tuner {
 
   // The center of the latest note. What's left of a correction during a slide came from here.
   last_center: Pitch = 6000,
+
+  // The aim going into each of the ticks that `motion` remembers.
+  past_aims: List<Aim?> = [],
 }
   // The correction never exceeds half of the gap that the note was held in.
   claim @correction.abs() <= @scale.half_gap(@last_center)
@@ -80,7 +83,13 @@ pub fn Tuner.tune(edit self, hand: Pitch, forgiveness: Forgiveness) -> Int {
   claim (result - hand).abs() <= 200
 
   @motion.follow(hand)
-  @aim = next_aim(@scale, @motion.gesture, @aim, @correction)
+
+  // A slow wobble is loyal to the note from before it began, and not to one that a crest was
+  // mistaken for.
+  @past_aims.push(@aim)
+  @past_aims.remove_range(0, @past_aims.size - @motion.pitches.size)
+  previous = if @motion.lead is some(ticks) { @past_aims[@past_aims.size - ticks] } else { @aim }
+  @aim = next_aim(@scale, @motion.gesture, previous, @correction)
   if @aim is some(aim) {
     @last_center = aim.center
     @correction += easing_step(full_correction(@scale, aim, forgiveness) - @correction)

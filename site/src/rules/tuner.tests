@@ -85,3 +85,15 @@ test "a note in a narrow gap is tuned after one that needed all of a wide gap" {
   sound = heard(Scale { mode: :hirajoshi }, still(6510, 80) + still(6730, 80))
   expect (sound[79], sound[159]) == (6700, 6700)
 }
+
+test "a slow wobble is tuned to the note nearest its center, wherever its crests reach" {
+  (width, hertz) = (each(30, 60, 150), each(1.5, 2.0, 3.0))
+  (center, note) = each((6445, 6400), (6455, 6500))
+  hand = sway(center, width, hertz, 300)
+  expect heard(Scale { mode: :chromatic }, hand)[299] - hand[299] == note - center
+}
+
+test "a slow wobble keeps the note that it grew out of, though that has crept past halfway" {
+  hand = still(6440, 80) + still(6455, 80) + sway(6455, each(60, 150), 1.5, 300)
+  expect heard(Scale { mode: :chromatic }, hand)[459] - hand[459] == -50
+}
