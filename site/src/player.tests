@@ -1,5 +1,6 @@
 // Steps that the page tests share. They play in the key of C, where the field runs from 8550 cents
 // at its top to 5850 at its bottom.
+import math { tau }
 import test_tabs { BrowserTab, css, wait }
 import ./audio/speaker { Speaker, Tone }
 
@@ -37,6 +38,15 @@ pub fn wobble(tab: BrowserTab, low: Int, high: Int) {
       move_to(tab, pitch)
       wait(100ms)
     }
+  }
+}
+
+// Swings smoothly around a pitch, once, at one and a half wobbles a second.
+pub fn wobble_slowly(tab: BrowserTab, center: Int, width: Int) {
+  ((x, middle), (_, top)) = (place_of(tab, center), place_of(tab, center + width / 2))
+  for step in 1..=12 {
+    tab.point_at(field(), x, middle + (top - middle) * (tau * F64(step) / 12.0).sin())
+    wait(55ms)
   }
 }
 

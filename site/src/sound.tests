@@ -1,7 +1,9 @@
 // What the page sends to the speaker.
 import test_tabs { open_tab, role, wait }
 import ./audio/speaker { Speaker, Tone }
-import ./player { FakeSpeaker, field, move_to, place_of, press_at, tone, wobble }
+import ./player {
+  FakeSpeaker, field, move_to, place_of, press_at, reading, tone, wobble, wobble_slowly,
+}
 
 with test_tabs, Speaker = FakeSpeaker {}
 
@@ -36,6 +38,18 @@ test "vibrato reaches the speaker at the hand's own width" {
   wobble(tab, 6600, 6700)
   latest = pitches_sent().reversed()
   expect (latest[..24].min(), latest[..24].max()) == (some(6650), some(6750))
+}
+
+test "a slow wobble is read as vibrato, and reaches the speaker at the hand's own width" {
+  set_time_limit(120s)
+  tab = open_tab("/")
+  press_at(tab, 6450)
+  for _ in 0..2 { wobble_slowly(tab, 6450, 120) }
+  settled = pitches_sent().size
+  wobble_slowly(tab, 6450, 120)
+  expect reading(tab) == ["E4", "Vibrato", "Hand 50¢ sharp, eased down 50¢, 120¢ wide"]
+  sent = pitches_sent()
+  expect (sent[settled..].min(), sent[settled..].max()) == (some(6340), some(6460))
 }
 
 test "a hidden tab doesn't go on sounding" {

@@ -1,6 +1,6 @@
 import test_tabs { css, open_tab, wait }
 import ./audio/speaker { Speaker }
-import ./player { FakeSpeaker, play_notes, press_at, reading, tone, written }
+import ./player { FakeSpeaker, play_notes, press_at, reading, tone, wobble_slowly, written }
 
 with test_tabs, Speaker = FakeSpeaker {}
 
@@ -18,6 +18,23 @@ test "a lesson sets its scale, and waits for each note to be held afresh" {
   expect tab.texts(css(".prompt")) == ["Note 2 of 15: lift, then hold E5"]
   play_notes(tab, [7620])
   expect tab.texts(css(".line.next")) == ["F5"]
+}
+
+test "a note that grows into a slow wobble stays on the staff, and counts once in a lesson" {
+  set_time_limit(120s)
+  tab = open_tab("/")
+  tab.type("Learn a tune", "Ode to Joy")
+  press_at(tab, 7600)
+  wait(500ms)
+  for _ in 0..3 {
+    wobble_slowly(tab, 7600, 140)
+    expect written(tab) == "E5"
+  }
+
+  tab.pointer_up()
+  wait(50ms)
+  expect written(tab) == "E5" and tab.count(css(".wave")) == 1
+  expect tab.texts(css(".prompt")) == ["Note 2 of 15: lift, then hold E5"]
 }
 
 test "a tune can be played to its end, and started over" {

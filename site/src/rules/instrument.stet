@@ -1,4 +1,5 @@
 // The whole instrument, one tick at a time: a hand goes in, and sound and held notes come out.
+import ./drafts { Drafts }
 import ./motion { Gesture, tick_ms }
 import ./notebook { HeldNote, Note }
 import ./scale { Pitch, Scale }
@@ -7,7 +8,7 @@ import ./tuner { Aim, Forgiveness, Tuner }
 // A pause that's shorter than this is tuned, but isn't worth writing down.
 const shortest_note_ms = 350
 
-// A usual wobble has gone on for about this long by the time that it's recognized.
+// A usual fast wobble has gone on for about this long by the time that it's recognized.
 const wobble_lead_ms = 300
 
 // In percent, where even 0 can be heard.
@@ -23,7 +24,12 @@ pub fn Sound.heard(self) -> Int { @hand.pitch + @correction }
 // correction might be too large for the new scale, and couldn't shrink at once without a jump.
 type Touch = lifted | sounding(Tuner) | cut_off
 
-pub type Instrument { touch: Touch, pub readonly sound: Sound?, growing: HeldNote? }
+pub type Instrument {
+  touch: Touch,
+  pub readonly sound: Sound?,
+  growing: HeldNote?,
+  pub readonly drafts: Drafts = Drafts(),
+}
   claim if @sound is some(sound) {
     @touch is :sounding(tuner) and tuner.correction == sound.correction
   } else {
@@ -38,13 +44,13 @@ pub fn Instrument.holding(self) -> HeldNote? {
   if held.ms >= shortest_note_ms { held } else { none }
 }
 
-// Plays one tick, and returns the held note that has just ended, if there is one.
+// Plays one tick, and returns the held notes that have just become final.
 pub fn Instrument.play(
   edit self,
   hand: Hand?,
   scale: Scale,
   forgiveness: Forgiveness,
-) -> HeldNote? {
+) -> List<HeldNote> {
   // A hand always sounds, unless the scale has changed since it came down.
   claim (@sound is not none)
     == (hand is not none and match old @touch {
@@ -70,7 +76,17 @@ pub fn Instrument.play(
   was_holding = @holding()
   @sound = @touch.play(hand, scale, forgiveness)
   @growing = grown(@growing, @sound)
-  if @growing?.note == was_holding?.note { none } else { was_holding }
+  @drafts.tick()
+
+  var is_same_note = was_holding is some(held) and held.note == @growing?.note
+  if @touch is :sounding(tuner)
+      and tuner.motion.lead is some(ticks)
+      and edit @growing is some(held) {
+    is_same_note = @drafts.backdate(edit held, ticks * tick_ms)
+  }
+
+  if @holding() is some(held) { @drafts.write(held, is_same_note) }
+  @drafts.take_final(@sound?.hand.pitch)
 }
 
 fn Touch.play(edit self, placed: Hand?, scale: Scale, forgiveness: Forgiveness) -> Sound? {

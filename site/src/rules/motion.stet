@@ -6,7 +6,7 @@ import ./wobble
 pub const tick_ms = 10
 
 // This is enough for three turns of the slowest wobble, and for the swings on either side of them.
-const remembered_ticks = 170
+pub const remembered_ticks = 170
 
 // A hand is still once it has stayed within `still_cents` for `still_ticks`.
 pub const still_ticks = 15

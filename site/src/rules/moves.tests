@@ -28,5 +28,5 @@ pub fn transcribe(take ghost: Ghost, scale: Scale) -> List<HeldNote> {
   var theremin = Instrument(), hands = List<Hand?>()
   while not ghost.is_finished() { hands.push(ghost.next()) }
   hands.push(none)
-  hands.filter_map(hand => theremin.play(hand, scale, 100))
+  hands.flat_map(hand => theremin.play(hand, scale, 100))
 }

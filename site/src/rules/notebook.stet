@@ -41,8 +41,8 @@ pub fn Notebook.write(edit self, held: HeldNote) {
   @notes.remove_range(0, max(@notes.size - capacity, 0))
 }
 
-pub fn Notebook.including(take self, unsaved: HeldNote?) -> Notebook {
-  if unsaved is some(held) { @write(held) }
+pub fn Notebook.including(take self, unsaved: [HeldNote]) -> Notebook {
+  for held in unsaved { @write(held) }
   self
 }
 

@@ -92,10 +92,11 @@ pub fn find_slow(pitches: [Pitch]) -> Wobble? {
   rested = end_of_last_rest(pitches, period, found.width) else 0
   if rested > first.tick { return none }
 
-  // It began when the hand last came within its reach, or left a rest there.
+  // It began when the hand last came within its reach, or left a rest there, and at most a
+  // long swing before the first turn.
   reach = found.width / 2 + largest_pixel
   arrived = pitches[..first.tick].find_last_where(pitch => (pitch - found.center).abs() > reach)
-  start = max(max(rested, arrived else 0), first.tick - period)
+  start = max(max(rested, arrived else 0), first.tick - period * 2 / 3)
   prove has_swung(pitches, first.tick, middle.tick, last.until)
   Wobble { ..found, lead: pitches.size - start }
 }
@@ -147,11 +148,10 @@ spec fn Turn.is_in(self, pitches: [Pitch]) -> Bool {
 
 // The turns are in order, and tops and bottoms alternate.
 spec fn zigzags(turns: [Turn]) -> Bool {
-  every i in 1..turns.size { turns[i - 1].until < turns[i].tick }
-    and every i in 2..turns.size {
-      (out, back) = (turns[i - 1].pitch - turns[i - 2].pitch, turns[i].pitch - turns[i - 1].pitch)
-      out < 0 < back or back < 0 < out
-    }
+  every i in 1..turns.size { turns[i - 1].until < turns[i].tick } and every i in 2..turns.size {
+    (out, back) = (turns[i - 1].pitch - turns[i - 2].pitch, turns[i].pitch - turns[i - 1].pitch)
+    out < 0 < back or back < 0 < out
+  }
 }
 
 fn turns_in(pitches: [Pitch]) -> List<Turn> {

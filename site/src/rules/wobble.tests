@@ -6,13 +6,15 @@ import ./moves { in_pixels, slide, still, sway }
 import ./notebook { HeldNote }
 import ./scale { Scale }
 
-data Recording { sounds: List<Sound>, notes: List<HeldNote> }
+// `announced` counts the notes that a lesson would have been told of.
+data Recording { sounds: List<Sound>, notes: List<HeldNote>, announced: Int = 0 }
 
 // Plays the pitches at full forgiveness, and lifts the hand.
 fn record(pitches: [Pitch], scale: Scale = Scale {}) -> Recording {
   var theremin = Instrument(), recording = Recording { sounds: [], notes: [] }
   for hand in pitches.map(pitch => some(Hand { pitch, loudness: 50 })) + [none] {
-    if theremin.play(hand, scale, 100) is some(held) { recording.notes.push(held) }
+    recording.notes += theremin.play(hand, scale, 100)
+    if theremin.drafts.just_written() is not none { recording.announced += 1 }
     if theremin.sound is some(sound) { recording.sounds.push(sound) }
   }
 
@@ -55,6 +57,11 @@ test "a slow wobble that grows out of a held note marks that note with vibrato" 
   recording = record(still(6450, 100) + sway(6450, 60, 1.5, 300))
   expect heard(recording.sounds[300..]) == (60, 6400)
   expect recording.notes == [HeldNote { note: 64, ms: 4000, miss: 50, has_vibrato: true }]
+}
+
+test "a slow wobble counts once in a lesson, though it was written before it was recognized" {
+  hand = still(6420, each(0, 100)) + sway(6420, each(30, 40, 50, 60, 150), each(1.5, 2.0), 200)
+  expect record(hand).announced == 1
 }
 
 test "a tune that rests on two notes a semitone apart isn't vibrato" {

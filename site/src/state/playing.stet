@@ -23,11 +23,11 @@ pub live sound = @theremin.sound
 pub live is_ghost_playing = @recital is not none
 
 // The ghost's notes are never written, since the notebook is the player's.
-live holding = if @recital is none { @theremin.holding() } else { none }
-pub live is_holding = @holding is not none
+live unsaved = if @recital is none { @theremin.drafts.notes() } else { [] }
+pub live is_holding = @recital is none and @theremin.holding() is not none
 
-// A note shows as soon as it has been held long enough, though it's only saved when it ends.
-pub live written = notes.book.including(@holding).written_in(settings.scale)
+// A note shows as soon as it has been held long enough, though it's only saved once it's final.
+pub live written = notes.book.including(@unsaved).written_in(settings.scale)
 
 task play_frames {
   run while hand.is_active or @is_ghost_playing or @history.is_moving()
@@ -71,11 +71,11 @@ fn players_hand() -> Hand? {
 }
 
 fn play_tick(placed: Hand?) {
-  was_holding = @is_holding
-  ended = @theremin.play(placed, settings.scale, settings.forgiveness)
+  finished = @theremin.play(placed, settings.scale, settings.forgiveness)
   @history.record(@theremin.sound)
-  if @recital is none and ended is some(held) { notes.write(held) }
-  if not was_holding and @holding is some(held) { lesson.hear(held.note) }
+  if @recital is not none { return }
+  for held in finished { notes.write(held) }
+  if @theremin.drafts.just_written() is some(held) { lesson.hear(held.note) }
 }
 
 fn play_ghosts_tick() {
