@@ -35,6 +35,9 @@ pub type Tuner {
   // The correction never exceeds half of the gap that the note was held in.
   claim @correction.abs() <= @scale.half_gap(@last_center)
   claim if @aim is some(aim) { aim.center == @last_center and @scale.has(aim.note) }
+  claim every past in @past_aims {
+    if past is some(aim) { @scale.has(aim.note) }
+  }
 
 pub fn Tuner.new(scale: Scale) -> Tuner {
   claim result.correction == 0 and result.scale == scale
