@@ -30,10 +30,12 @@ most 6 cents in a tick, even if the settings change. Changing the scale under a 
 note, since its correction might not fit the new scale.
 
 **A fast slide is left alone.** That's a leap of over three semitones in 0.15 seconds, or a quarter
-of a second in one direction, never slower than two semitones a second. It's proved that such a
-slide is aimed at no note, and that any correction left from the note before fades by the full
-6 cents a tick until it's gone. That steady slides down to a semitone and a half a second are left
-alone too is only tested.
+of a second in one direction, never slower than two semitones a second. A slow wobble's own swings
+can be that long, so it takes 0.4 seconds if the hand has just swung there and back, and has stayed
+within a whole tone since. It's proved that such a slide is aimed at no note, and that any
+correction left from the note before fades by the full 6 cents a tick until it's gone. It's only
+tested that a quarter of a second is still enough after a fast vibrato, and that steady slides down
+to a semitone and a half a second are left alone too.
 
 **Vibrato keeps its width.** It's proved that the correction closes in on an amount that's set by
 the gesture's center, and not by where the hand is in its swing, and then stays there. Recognizing
@@ -42,16 +44,36 @@ vibrato of 3 to 9 Hz and up to 290 cents keeps its width exactly once the note h
 uneven vibrato keeps each wobble's width to within a tenth. While a note is still easing in, its
 swings ride on that easing.
 
+**A slow wobble is vibrato too, down to 1.2 a second, if it's narrower than a whole tone.** Below
+about 2.5 a second, anything slower or wider than that is read as moving between notes. Its swings
+are slides, and a turn where the hand is nearly still for 0.15 seconds is tuned as a held note. So
+it can sound wider or narrower than it's played, and be written as several notes or as none.
+
+A slow wobble has to be smooth. A hand that rests for 0.2 seconds on each of two notes is playing a
+tune, and one that sways by less than 20 cents is holding a note. It takes three turns to tell, or
+up to about 1.3 seconds, and until then a wobble sounds as moving between notes does. Then it's
+written as one note from where it began, in place of whatever its first swings wrote. A hand that
+stops in mid-wobble can pass for a crest, and keep the wobble's tuning, for up to about a third of
+a second.
+
+All of that is only tested. In those tests, wobbles of 1.5 to 3 a second and 30 to 150 cents settle
+within two seconds, in any scale, in whole pixels, and with swings that are up to 15% uneven. From
+then on they read as vibrato, their centers are tuned to within 10 cents, and each keeps its width
+to within a tenth.
+
 **The written list has only notes from the chosen scale.** It's proved that reading the notebook
 gives the notes that are in the scale, and no others. Notes from another scale are hidden and
-counted, and come back with their scale. Which notes get written is only tested.
+counted, and come back with their scale. Which notes get written is only tested. A note shows at
+once, but can't be cleared and isn't saved until the hand lifts, goes a whole tone away, or has left
+it for 1.7 seconds, since a slow wobble may yet take it up again.
 
 The drawings, the controls, the lessons, the MIDI file and what's sent to the speaker are only
 tested. The tests run the synthesizer, but don't listen to it.
 
 A note that creeps past the halfway point stays with its old scale note for another 10 cents, so
 that a hand in the middle isn't thrown between the two. The limit of half a gap still holds, so
-that note can be up to 9 cents out of tune.
+that note can be up to 9 cents out of tune. A wide, uneven wobble around the halfway point can stray
+by more than that, and then changes note.
 
 ## Working on it
 
