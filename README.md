@@ -30,12 +30,16 @@ most 6 cents in a tick, even if the settings change. Changing the scale under a 
 note, since its correction might not fit the new scale.
 
 **A fast slide is left alone.** That's a leap of over three semitones in 0.15 seconds, or a quarter
-of a second in one direction, never slower than two semitones a second. A slow wobble's own swings
-can be that long, so it takes 0.4 seconds if the hand has just swung there and back, and has stayed
-within a whole tone since. It's proved that such a slide is aimed at no note, and that any
-correction left from the note before fades by the full 6 cents a tick until it's gone. It's only
-tested that a quarter of a second is still enough after a fast vibrato, and that steady slides down
-to a semitone and a half a second are left alone too.
+of a second in one direction, never slower than two semitones a second. It's proved that such a
+slide is aimed at no note, and that any correction left from the note before fades by the full 6
+cents a tick until it's gone.
+
+A slow wobble's own swings can be that long, so inside one it takes 0.4 seconds. For that, the hand
+has to have finished two swings before the glide began. They have to be much alike, average 20 cents
+or more, and take at least 0.15 seconds each, with no rest. The glide has to stay within a whole
+tone of them, and within their width of their center. So after a held note, a dip or a fast vibrato,
+a quarter of a second is proved to be enough. Telling a rest from a crest is only tested, as is that
+steady slides down to a semitone and a half a second are left alone too.
 
 **Vibrato keeps its width.** It's proved that the correction closes in on an amount that's set by
 the gesture's center, and not by where the hand is in its swing, and then stays there. Recognizing

@@ -64,14 +64,23 @@ pub type Motion {
 pub fn Motion.new() -> Motion { Motion { pitches: [], gesture: :slide } }
 
 // What the page promises to leave alone: a leap of over three semitones in 0.15 seconds, or a
-// quarter of a second in one direction at two semitones a second or more. A hand that's swinging
-// back and forth has to keep that up for 0.4 seconds.
+// quarter of a second in one direction at two semitones a second or more. A hand that's already
+// in a slow wobble has to keep that up for 0.4 seconds.
 pub spec fn is_fast_slide(pitches: [Pitch]) -> Bool {
   end = pitches.size
   ticks = if wobble.is_swinging(pitches) { 40 } else { 25 }
   (end > 15 and (pitches[end - 1] - pitches[end - 16]).abs() > 300)
     or (end > ticks and every i in end - ticks..end { pitches[i] - pitches[i - 1] >= 2 })
     or (end > ticks and every i in end - ticks..end { pitches[i] - pitches[i - 1] <= -2 })
+}
+
+// However a resting hand trembled, its glide needs only the quarter of a second.
+pub proof fn a_glide_from_rest_is_fast(pitches: [Pitch], start: Size, low: Pitch) {
+  require start + 25 < pitches.size
+  require every tick in 0..=start { low <= pitches[tick] < low + 20 }
+  require (every i in start + 1..pitches.size { pitches[i] - pitches[i - 1] >= 2 })
+    or (every i in start + 1..pitches.size { pitches[i] - pitches[i - 1] <= -2 })
+  claim is_fast_slide(pitches)
 }
 
 // Takes the hand's pitch for the next tick.

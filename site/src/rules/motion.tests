@@ -104,6 +104,19 @@ test "a glide out of a held note or a fast vibrato is a slide after a quarter of
   expect gestures(before + slide(from, from + 50, 25)).last() == :slide
 }
 
+test "so is a glide after a dip, after a single slow swing, or after a tune on two notes" {
+  two_notes = still(6500, 25) + slide(6500, 6400, 5) + still(6400, 25)
+  before = each(
+    still(6400, 100) + still(6399, 1),
+    still(6550, 100) + slide(6550, 6400, 30),
+    two_notes + slide(6400, 6500, 5) + two_notes,
+  )
+
+  from = before[before.size - 1]
+  found = gestures(before + slide(from, from + 150, 30))
+  expect found[before.size + 24..].all(gesture => gesture is :slide)
+}
+
 test "a glide across a slow wobble is a slide after 0.4 seconds" {
   expect gestures(sway(6400, 150, 1.5, 251) + slide(6325, 6445, 40)).last() == :slide
 }

@@ -53,24 +53,35 @@ pub fn find_fast(pitches: [Pitch]) -> Wobble? {
   measure(first, middle, last, try recent.last())
 }
 
-// The hand has gone there and back by 20 cents or more, got back in the last 0.84 seconds, and has
-// stayed within a whole tone since it set out.
+// The hand is in a slow wobble. It has finished two swings, and hasn't turned again since, so a
+// glide that's under way is neither of them.
 pub spec fn is_swinging(pitches: [Pitch]) -> Bool {
-  any first in 0..pitches.size {
-    any middle in first..pitches.size {
-      any last in middle..pitches.size { has_swung(pitches, first, middle, last) }
+  any first: Turn {
+    any middle: Turn {
+      any last: Turn { has_swung_slowly(pitches, first, middle, last) }
     }
   }
 }
 
-spec fn has_swung(pitches: [Pitch], first: Int, middle: Int, last: Int) -> Bool {
-  require 0 <= first <= middle <= last < pitches.size
+spec fn has_swung_slowly(pitches: [Pitch], first: Turn, middle: Turn, last: Turn) -> Bool {
+  if not are_latest_turns(pitches, first, middle, last) { return false }
 
-  (out, back) = (pitches[middle] - pitches[first], pitches[last] - pitches[middle])
-  (out < 0 < back or back < 0 < out)
-    and out.abs() + back.abs() >= 40
-    and pitches.size - last <= 84
-    and every pitch in pitches[first..] { (pitch - pitches[pitches.size - 1]).abs() < 200 }
+  // The swings average 20 cents or more, and end about where they began.
+  (out, back) = ((middle.pitch - first.pitch).abs(), (last.pitch - middle.pitch).abs())
+  width = (out + back) / 2
+  if width < 20 or (out - back).abs() > min(width / 4 + 10, min(out, back)) { return false }
+
+  // They took 0.31 to 0.84 seconds, each at least a third of that, and ended no longer ago.
+  (outward, homeward) = (middle.time() - first.time(), last.time() - middle.time())
+  period = outward + homeward
+  if period < 31 or period > 84 or min(outward, homeward) < max(period / 3, 15) { return false }
+  if pitches.size - last.time() > period { return false }
+
+  // The hand is within a width of their center, and hasn't rested or left a whole tone.
+  now = pitches[pitches.size - 1]
+  (now - (first.pitch + 2 * middle.pitch + last.pitch) / 4).abs() <= width
+    and (every pitch in pitches[first.tick..] { (pitch - now).abs() < 200 })
+    and (end_of_last_rest(pitches, period, width) else 0) <= first.tick
 }
 
 // A tune can go back and forth at this pace too, so more is asked of a slow wobble. Its swings
@@ -97,7 +108,7 @@ pub fn find_slow(pitches: [Pitch]) -> Wobble? {
   reach = found.width / 2 + largest_pixel
   arrived = pitches[..first.tick].find_last_where(pitch => (pitch - found.center).abs() > reach)
   start = max(max(rested, arrived else 0), first.tick - period * 2 / 3)
-  prove has_swung(pitches, first.tick, middle.tick, last.until)
+  prove has_swung_slowly(pitches, first, middle, last)
   Wobble { ..found, lead: pitches.size - start }
 }
 
@@ -137,25 +148,53 @@ fn longest_crest(period: Int, width: Int, depth: Int) -> Int {
 fn span(pitches: [Pitch]) -> Int { (pitches.max() else 0) - (pitches.min() else 0) }
 
 fn latest_turns(pitches: [Pitch]) -> (Turn, Turn, Turn)? {
+  claim if result is some((first, middle, last)) { are_latest_turns(pitches, first, middle, last) }
+
   turns = turns_in(pitches)
   [first, middle, last] = turns[max(turns.size - 3, 0)..] else return none
   (first, middle, last)
+}
+
+spec fn are_latest_turns(pitches: [Pitch], first: Turn, middle: Turn, last: Turn) -> Bool {
+  first.leads_to(middle, pitches)
+    and middle.leads_to(last, pitches)
+    and last.starts_swing(pitches, pitches.size - 1)
+}
+
+spec fn Turn.leads_to(self, next: Turn, pitches: [Pitch]) -> Bool {
+  @until < next.tick and @starts_swing(pitches, next.until)
+}
+
+// The hand turned here, and went back the way that it came until `end`, without turning again.
+spec fn Turn.starts_swing(self, pitches: [Pitch], end: Int) -> Bool {
+  if not (@is_in(pitches) and 0 < @tick and @until < end < pitches.size) { return false }
+  is_up = pitches[@tick - 1] > @pitch
+  pitches[@tick - 1] != @pitch
+    and (every tick in @until + 1..=end { progress(@pitch, pitches[tick], is_up) > 0 })
+    and every later in @tick..=end {
+      every earlier in @tick..later { progress(pitches[earlier], pitches[later], is_up) > -10 }
+    }
+}
+
+// The hand got this far, and up to `end` it has neither gone further nor turned back.
+spec fn Turn.is_unbeaten(self, pitches: [Pitch], end: Int, is_up: Bool) -> Bool {
+  0 < @tick <= @until < end <= pitches.size
+    and progress(pitches[@tick - 1], @pitch, is_up) > 0
+    and (every tick in @tick..end { 0 <= progress(pitches[tick], @pitch, is_up) < 10 })
+    and every tick in @until + 1..end { pitches[tick] != @pitch }
 }
 
 spec fn Turn.is_in(self, pitches: [Pitch]) -> Bool {
   0 <= @tick <= @until < pitches.size and pitches[@tick] == @pitch and pitches[@until] == @pitch
 }
 
-// The turns are in order, and tops and bottoms alternate.
-spec fn zigzags(turns: [Turn]) -> Bool {
-  every i in 1..turns.size { turns[i - 1].until < turns[i].tick } and every i in 2..turns.size {
-    (out, back) = (turns[i - 1].pitch - turns[i - 2].pitch, turns[i].pitch - turns[i - 1].pitch)
-    out < 0 < back or back < 0 < out
-  }
+spec fn progress(from: Pitch, to: Pitch, is_up: Bool) -> Int {
+  if is_up { to - from } else { from - to }
 }
 
 fn turns_in(pitches: [Pitch]) -> List<Turn> {
-  claim zigzags(result) and every turn in result { turn.is_in(pitches) }
+  claim every i in 1..result.size { result[i - 1].leads_to(result[i], pitches) }
+  claim if result.last() is some(turn) { turn.starts_swing(pitches, pitches.size - 1) }
 
   start = pitches.first() else return []
   var turns = List<Turn>(), furthest = Turn { tick: 0, until: 0, pitch: start }
@@ -163,10 +202,18 @@ fn turns_in(pitches: [Pitch]) -> List<Turn> {
   // This is 1 on the way up, -1 on the way down, and 0 until the hand has moved.
   var direction = 0
   for tick, pitch in pitches {
-    invariant zigzags(turns + [furthest]) and every turn in turns { turn.is_in(pitches) }
-    invariant furthest.is_in(pitches) and (furthest.until < tick or direction == 0)
-    invariant if turns.last() is some(turn) { (furthest.pitch - turn.pitch) * direction > 0 }
-    invariant -1 <= direction <= 1
+    invariant every i in 1..turns.size { turns[i - 1].leads_to(turns[i], pitches) }
+    invariant -1 <= direction <= 1 and furthest.is_in(pitches)
+    invariant if direction != 0 { furthest.is_unbeaten(pitches, tick, direction > 0) }
+    invariant if direction == 0 and tick > 0 { (pitches[tick - 1] - furthest.pitch).abs() < 10 }
+    invariant if turns.last() is some(turn) {
+      direction != 0
+        and turn.until < furthest.tick
+        and turn.starts_swing(pitches, tick - 1)
+        and (pitches[turn.tick - 1] > turn.pitch) == (direction > 0)
+        and progress(turn.pitch, furthest.pitch, direction > 0) >= 10
+        and every i in turn.tick..tick { progress(pitches[i], furthest.pitch, direction > 0) >= 0 }
+    }
 
     moved = pitch - furthest.pitch
     if moved == 0 {
