@@ -38,8 +38,12 @@ A slow wobble's own swings can be that long, so inside one it takes 0.4 seconds.
 has to have finished two swings before the glide began. They have to be much alike, average 20 cents
 or more, and take at least 0.15 seconds each, with no rest. The glide has to stay within a whole
 tone of them, and within their width of their center. So after a held note, a dip or a fast vibrato,
-a quarter of a second is proved to be enough. Telling a rest from a crest is only tested, as is that
-steady slides down to a semitone and a half a second are left alone too.
+a quarter of a second is proved to be enough. Telling a rest from a crest is only tested.
+
+**So is a steady slide, down to a semitone and a half a second.** It's proved that no held note
+begins while the hand has kept within 14 cents of that pace for 0.3 seconds, or since the press.
+It's only tested that this covers a real pointer: pixels of up to 10 cents, 60 or more reports a
+second, and 30 to 240 frames. A slide that turns around this slowly can pass for a held note there.
 
 **Vibrato keeps its width.** It's proved that the correction closes in on an amount that's set by
 the gesture's center, and not by where the hand is in its swing, and then stays there. Recognizing

@@ -19,6 +19,12 @@ const glide_cents = 2
 // Each swing of a slow wobble can be such a glide, so it takes a longer one to leave the wobble.
 const long_glide_ticks = 40
 
+// A slow slide can stay within `still_cents` too, since whole pixels and a late report can each
+// hold the pointer back. So a hand isn't still if it has kept within `creep_slack` cents of a
+// semitone and a half a second, over the last `creep_ticks`.
+const creep_ticks = 30
+const creep_slack = wobble.largest_pixel + 4
+
 // A hand hasn't left its note if it has been within `linger_cents` in the last `linger_ticks`.
 const linger_ticks = 20
 const linger_cents = 20
@@ -83,10 +89,21 @@ pub proof fn a_glide_from_rest_is_fast(pitches: [Pitch], start: Size, low: Pitch
   claim is_fast_slide(pitches)
 }
 
+// For 0.3 seconds, or since the press, the hand has gone one way at a semitone and a half a second
+// or more, give or take 14 cents.
+pub spec fn is_steady_slide(pitches: [Pitch]) -> Bool {
+  (now, ticks) = (pitches.size - 1, min(pitches.size, 30))
+  (every ago in 0..ticks { 100 * (pitches[now] - pitches[now - ago] + 14) >= 150 * ago })
+    or (every ago in 0..ticks { 100 * (pitches[now - ago] - pitches[now] + 14) >= 150 * ago })
+}
+
 // Takes the hand's pitch for the next tick.
 pub fn Motion.follow(edit self, pitch: Pitch) {
   claim @pitches == (old @pitches + [pitch])[max(old @pitches.size - 169, 0)..]
   claim if is_fast_slide(@pitches) { @gesture is :slide }
+
+  // A steady slide is never taken for a new held note.
+  claim if is_steady_slide(@pitches) and @gesture is :hold(_) { @gesture == old @gesture }
 
   @pitches.push(pitch)
   @pitches.remove_range(0, max(@pitches.size - remembered_ticks, 0))
@@ -102,6 +119,10 @@ fn read_gesture(
   slow: wobble.Wobble?,
   was_slow: Bool,
 ) -> Gesture {
+  proved require slow is none or wobble.is_swinging(pitches)
+  claim if is_fast_slide(pitches) { result is :slide }
+  claim if is_steady_slide(pitches) and result is :hold(_) { result == previous }
+
   ticks = if slow is none { glide_ticks } else { long_glide_ticks }
   if has_leapt(pitches) or is_gliding(pitches, 1, ticks) or is_gliding(pitches, -1, ticks) {
     return :slide
@@ -130,6 +151,7 @@ fn read_gesture(
   }
 
   (low, high) = range_if_still(pitches, still_ticks) else return :slide
+  if is_creeping(pitches, 1) or is_creeping(pitches, -1) { return :slide }
   :hold((low + high) / 2)
 }
 
@@ -142,6 +164,16 @@ fn is_gliding(pitches: [Pitch], direction: Int, ticks: Size) -> Bool {
   if pitches.size <= ticks { return false }
   for i in pitches.size - ticks..pitches.size {
     if (pitches[i] - pitches[i - 1]) * direction < glide_cents { return false }
+  }
+
+  true
+}
+
+fn is_creeping(pitches: [Pitch], direction: Int) -> Bool {
+  now = pitches.size - 1
+  for ago in 0..min(pitches.size, creep_ticks) {
+    moved = (pitches[now] - pitches[now - ago]) * direction
+    if 2 * (moved + creep_slack) < 3 * ago { return false }
   }
 
   true
@@ -169,6 +201,11 @@ fn slow_center(found: wobble.Wobble, previous: Gesture, was_slow: Bool) -> Pitch
 }
 
 fn range_if_still(pitches: [Pitch], ticks: Size) -> (Pitch, Pitch)? {
+  claim if result is not none {
+    0 < ticks <= pitches.size
+      and (pitches[pitches.size - 1] - pitches[pitches.size - ticks]).abs() <= 16
+  }
+
   (low, high) = try recent_range(pitches, ticks)
   if pitches.size >= ticks and high - low <= still_cents { (low, high) } else { none }
 }

@@ -21,6 +21,16 @@ test "a steady slide is never taken for a note" {
   expect gestures(slide(7000, 7000 + 2 * cents_a_second, 200)).all(gesture => gesture is :slide)
 }
 
+test "a hand that stops is holding a note within 0.15 seconds, however it got there" {
+  arrival = in_pixels(slide(each(6200, 6600), 6400, each(5, 40, 100, 133, 200)), each(1, 5, 10))
+  found = gestures(arrival + still(6400, 14))
+  expect found.last() is some(:hold(center)) and (center - 6400).abs() <= 20
+}
+
+test "a hand that drifts by under a semitone a second is still tuned" {
+  expect gestures(slide(6400, 6490, 100))[30..].all(gesture => gesture is :hold(_))
+}
+
 test "a wobble is vibrato, and its center and width are found" {
   (width, hertz) = (each(30, 80, 160, 290), each(3.0, 4.3, 5.5, 8.0))
   for gesture in gestures(sway(6430, width, hertz, 200))[60..] {

@@ -3,6 +3,7 @@ import math { tau }
 import ./ghost { Ghost }
 import ./instrument { Hand, Instrument }
 import ./notebook { HeldNote }
+import ./pacer { Pacer }
 import ./scale { Pitch, Scale }
 
 pub fn still(pitch: Pitch, ticks: Size) -> List<Pitch> { List.filled(ticks, pitch) }
@@ -21,6 +22,23 @@ pub fn sway(center: Pitch, width: Int, hertz: F64, ticks: Size) -> List<Pitch> {
 // The same movement, by a pointer whose pixels are this many cents apart.
 pub fn in_pixels(pitches: [Pitch], cents: Int) -> List<Pitch> {
   pitches.map(pitch => Pitch((pitch + cents / 2) / cents * cents))
+}
+
+// How a movement reaches the page. `pixel` is in cents.
+pub data Device { pixel: F64, reports_a_second: Int = 60, frames_a_second: Int = 60 }
+
+// A steady slide, as the rules get it from this pointer and this screen.
+pub fn Device.slide(self, from: Pitch, to: Pitch, cents_a_second: Int) -> List<Pitch> {
+  var pacer = Pacer(), pitches = List<Pitch>()
+  for frame in 0..=(to - from).abs() * @frames_a_second / cents_a_second {
+    report = frame * @reports_a_second / @frames_a_second
+    moved = F64((to - from).sign() * cents_a_second * report) / F64(@reports_a_second)
+    pitch = (((F64(from) + moved) / @pixel).round() * @pixel).round().to_int_clamped()
+    hands = pacer.ticks(1000.0 / F64(@frames_a_second), Hand { pitch, loudness: 50 })
+    pitches += hands.filter_map(hand => hand?.pitch)
+  }
+
+  pitches
 }
 
 // The notes that the instrument finds in all that the ghost plays.

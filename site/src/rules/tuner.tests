@@ -1,5 +1,5 @@
 import random
-import ./moves { slide, still, sway }
+import ./moves { Device, slide, still, sway }
 
 type Center = Int where 5200 <= it <= 8700
 type Width = Int where 4 <= it <= 290
@@ -25,6 +25,34 @@ test "forgiveness sets how much of the miss is made up" {
 test "a fast slide is heard exactly as it's played" (scale: Scale) {
   swoop = slide(6010, 8000, 60) + slide(8000, 5500, 40)
   expect heard(scale, swoop) == swoop.map(pitch => Int(pitch))
+}
+
+test "a slide of a semitone and a half a second is left alone in whole pixels" {
+  device = Device { pixel: each(4.0, 5.1, 8.0, 10.0), frames_a_second: each(30, 60, 100, 120) }
+  hand = device.slide(6000, 7200, 150)
+  expect heard(Scale {}, hand) == hand.map(pitch => Int(pitch))
+}
+
+type TenthsOfCent = Int where 10 <= it <= 100
+type ReportRate = Int where 60 <= it <= 1000
+type FrameRate = Int where 30 <= it <= 240
+type Speed = Int where 150 <= it <= 300
+
+test "any steady slide is left alone, from the press or from a note" (
+  from: Center,
+  speed: Speed,
+  is_up: Bool,
+  pixel: TenthsOfCent,
+  reports_a_second: ReportRate,
+  frames_a_second: FrameRate,
+) {
+  device = Device { pixel: F64(pixel) / 10.0, reports_a_second, frames_a_second }
+  hand = device.slide(from, from + if is_up { 400 } else { -400 }, speed)
+  played = hand.map(pitch => Int(pitch))
+  expect heard(Scale {}, hand) == played
+
+  // The note is let go within 0.4 seconds, and its correction fades in another 0.25.
+  expect heard(Scale {}, still(hand[0], 70) + hand)[135..] == played[65..]
 }
 
 test "a slide sheds a correction of 150 cents within a third of a second" {
