@@ -25,6 +25,12 @@ The rules run in ticks of 10 ms, on pitches in whole cents. A semitone is 100 ce
 scale, so this means the gap that the note's center is in. Between notes, the correction only
 shrinks. Both are proved.
 
+**A note's center is where the hand has been.** It's proved that a new center is the middle of a
+hand that has been still for 0.15 seconds or more, or the middle of its last two swings, give or
+take a twelfth of their width or 5 cents. An old one is kept only while the hand has passed within
+20 cents of it in the last 0.2 seconds. A hand that stops dead is proved to be read as a note within
+0.16 seconds, and as holding that very pitch within 0.84.
+
 **Correction never jumps.** It's proved to start from nothing with each sound, and to change by at
 most 6 cents in a tick, even if the settings change. Changing the scale under a note ends that
 note, since its correction might not fit the new scale.

@@ -1,4 +1,5 @@
 // Reads the hand's recent motion as a slide, a held note or vibrato. It knows nothing of scales.
+import ./centers { highest, is_grounded, is_still, lowest }
 import ./scale { Pitch }
 import ./wobble
 
@@ -97,13 +98,38 @@ pub spec fn is_steady_slide(pitches: [Pitch]) -> Bool {
     or (every ago in 0..ticks { 100 * (pitches[now - ago] - pitches[now] + 14) >= 150 * ago })
 }
 
+// What's promised of every reading. `previous` is the one from the tick before.
+pub spec fn is_fair_reading(gesture: Gesture, previous: Gesture, pitches: [Pitch]) -> Bool {
+  (gesture is :slide or not is_fast_slide(pitches))
+    and is_grounded(gesture, previous, pitches)
+    and suits_pace(gesture, previous, pitches)
+}
+
+spec fn suits_pace(gesture: Gesture, previous: Gesture, pitches: [Pitch]) -> Bool {
+  match gesture {
+    // A still hand is on a note, unless it's creeping along.
+    :slide => not is_still(pitches, 16, 16) or is_steady_slide(pitches)
+
+    // A steady slide starts no held note, and a center doesn't stay beside a hand that has settled.
+    :hold(center) => (gesture == previous or not is_steady_slide(pitches))
+      and (not is_still(pitches, 30, 16) or lowest(pitches, 30) <= center <= highest(pitches, 30))
+
+    // A vibrato ends when the hand stops.
+    :vibrato(_, _) => not is_still(pitches, 84, 0)
+  }
+}
+
 // Takes the hand's pitch for the next tick.
 pub fn Motion.follow(edit self, pitch: Pitch) {
   claim @pitches == (old @pitches + [pitch])[max(old @pitches.size - 169, 0)..]
   claim if is_fast_slide(@pitches) { @gesture is :slide }
+  claim is_fair_reading(@gesture, old @gesture, @pitches)
 
-  // A steady slide is never taken for a new held note.
-  claim if is_steady_slide(@pitches) and @gesture is :hold(_) { @gesture == old @gesture }
+  // Nobody is tuned toward a place that their hand is nowhere near.
+  claim if @gesture.center() is some(center) { (center - pitch).abs() <= 325 }
+
+  // Whatever came before, a hand that stops ends up holding the very pitch that it's on.
+  claim if is_still(@pitches, 84, 0) { @gesture == :hold(pitch) }
 
   @pitches.push(pitch)
   @pitches.remove_range(0, max(@pitches.size - remembered_ticks, 0))
@@ -120,8 +146,10 @@ fn read_gesture(
   was_slow: Bool,
 ) -> Gesture {
   proved require slow is none or wobble.is_swinging(pitches)
+  proved require if slow is some(found) { wobble.has_wobbled(pitches, found.center, found.width) }
   claim if is_fast_slide(pitches) { result is :slide }
-  claim if is_steady_slide(pitches) and result is :hold(_) { result == previous }
+  claim is_grounded(result, previous, pitches)
+  claim suits_pace(result, previous, pitches)
 
   ticks = if slow is none { glide_ticks } else { long_glide_ticks }
   if has_leapt(pitches) or is_gliding(pitches, 1, ticks) or is_gliding(pitches, -1, ticks) {

@@ -44,13 +44,45 @@ data Turn { tick: Int, until: Int, pitch: Pitch }
 // A slow crest is flat for a while when it's in whole pixels, so it's timed by its middle.
 fn Turn.time(self) -> Int { (@tick + @until) / 2 }
 
+// The hand's last two swings had this center and this width, and it's still within their reach.
+pub spec fn has_wobbled(pitches: [Pitch], center: Pitch, width: Int) -> Bool {
+  any first: Turn {
+    any middle: Turn {
+      any last: Turn {
+        has_swung_around(pitches, first, middle, last, center, width)
+      }
+    }
+  }
+}
+
+spec fn has_swung_around(
+  pitches: [Pitch],
+  first: Turn,
+  middle: Turn,
+  last: Turn,
+  center: Pitch,
+  width: Int,
+) -> Bool {
+  are_latest_turns(pitches, first, middle, last)
+    and pitches.size - last.until <= 84
+    and center == (first.pitch + 2 * middle.pitch + last.pitch) / 4
+    and width == (first.pitch + last.pitch - 2 * middle.pitch).abs() / 2
+    and (pitches[pitches.size - 1] - center).abs() <= width <= 300
+}
+
 // `pitches` has one pitch for each tick, and ends with the present one.
 pub fn find_fast(pitches: [Pitch]) -> Wobble? {
+  claim if result is some(found) {
+    has_wobbled(pitches[max(pitches.size - 80, 0)..], found.center, found.width)
+  }
+
   recent = pitches[max(pitches.size - fast_ticks, 0)..]
   (first, middle, last) = try latest_turns(recent)
   if max(middle.tick - first.tick, last.tick - middle.tick) > slowest_swing { return none }
   if recent.size - last.tick > slowest_swing + turn_delay { return none }
-  measure(first, middle, last, try recent.last())
+  found = try measure(first, middle, last, try recent.last())
+  prove has_swung_around(recent, first, middle, last, found.center, found.width)
+  found
 }
 
 // The hand is in a slow wobble. It has finished two swings, and hasn't turned again since, so a
@@ -88,6 +120,7 @@ spec fn has_swung_slowly(pitches: [Pitch], first: Turn, middle: Turn, last: Turn
 // have to be much alike, and it mustn't rest between them.
 pub fn find_slow(pitches: [Pitch]) -> Wobble? {
   claim if result is not none { is_swinging(pitches) }
+  claim if result is some(found) { has_wobbled(pitches, found.center, found.width) }
 
   (first, middle, last) = try latest_turns(pitches)
   period = last.time() - first.time()
@@ -161,8 +194,13 @@ spec fn are_latest_turns(pitches: [Pitch], first: Turn, middle: Turn, last: Turn
     and last.starts_swing(pitches, pitches.size - 1)
 }
 
+// `next` is the furthest that the swing from here got.
 spec fn Turn.leads_to(self, next: Turn, pitches: [Pitch]) -> Bool {
-  @until < next.tick and @starts_swing(pitches, next.until)
+  @until < next.tick <= next.until
+    and @starts_swing(pitches, next.until)
+    and every tick in @tick..next.tick {
+      progress(pitches[tick], next.pitch, next.pitch > @pitch) > 0
+    }
 }
 
 // The hand turned here, and went back the way that it came until `end`, without turning again.
@@ -212,7 +250,9 @@ fn turns_in(pitches: [Pitch]) -> List<Turn> {
         and turn.starts_swing(pitches, tick - 1)
         and (pitches[turn.tick - 1] > turn.pitch) == (direction > 0)
         and progress(turn.pitch, furthest.pitch, direction > 0) >= 10
-        and every i in turn.tick..tick { progress(pitches[i], furthest.pitch, direction > 0) >= 0 }
+        and every i in turn.tick..furthest.tick {
+          progress(pitches[i], furthest.pitch, direction > 0) > 0
+        }
     }
 
     moved = pitch - furthest.pitch

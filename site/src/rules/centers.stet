@@ -1,0 +1,43 @@
+// Where a gesture's center may be, given where the hand has been. Only claims use these.
+import ./motion { Gesture }
+import ./scale { Pitch }
+import ./wobble { has_wobbled }
+
+// A center is either measured now, or kept from the tick before while the hand stays by it.
+pub spec fn is_grounded(gesture: Gesture, previous: Gesture, pitches: [Pitch]) -> Bool {
+  center = gesture.center() else return true
+  is_measured(gesture, pitches) or (previous.center() == center and has_stayed_by(pitches, center))
+}
+
+// A held note is in the middle of a hand that's been still for 0.15 or 0.3 seconds. A vibrato is
+// in the middle of the last two swings, give or take a twelfth of their width or 5 cents.
+spec fn is_measured(gesture: Gesture, pitches: [Pitch]) -> Bool {
+  match gesture {
+    :slide => false
+    :hold(center) => rests_on(pitches, 15, center) or rests_on(pitches, 30, center)
+    :vibrato(center, width) => any middle: Pitch {
+      (has_wobbled(pitches, middle, width) or has_wobbled(latest(pitches, 80), middle, width))
+        and (center - middle).abs() <= max(width / 12, 5)
+    }
+  }
+}
+
+spec fn rests_on(pitches: [Pitch], ticks: Size, center: Pitch) -> Bool {
+  is_still(pitches, ticks, 16) and center == (lowest(pitches, ticks) + highest(pitches, ticks)) / 2
+}
+
+// In the last 0.2 seconds the hand has passed within 20 cents, and hasn't been over 170 away.
+spec fn has_stayed_by(pitches: [Pitch], center: Pitch) -> Bool {
+  center - 170 <= lowest(pitches, 20) <= center + 20
+    and center - 20 <= highest(pitches, 20) <= center + 170
+}
+
+pub spec fn is_still(pitches: [Pitch], ticks: Size, cents: Int) -> Bool {
+  pitches.size >= ticks and highest(pitches, ticks) - lowest(pitches, ticks) <= cents
+}
+
+pub spec fn lowest(pitches: [Pitch], ticks: Size) -> Int { latest(pitches, ticks).min() else 0 }
+
+pub spec fn highest(pitches: [Pitch], ticks: Size) -> Int { latest(pitches, ticks).max() else 0 }
+
+spec fn latest(pitches: [Pitch], ticks: Size) -> [Pitch] { pitches[max(pitches.size - ticks, 0)..] }
