@@ -76,7 +76,7 @@ then on they read as vibrato, their centers are tuned to within 10 cents, and ea
 to within a tenth.
 
 **The written list has only notes from the chosen scale.** It's proved that reading the notebook
-gives the notes that are in the scale, and no others. Notes from another scale are hidden and
+gives the notes that are in the scale, in the order that they were written, and no others. Notes from another scale are hidden and
 counted, and come back with their scale. Which notes get written is only tested. A note shows at
 once, but can't be cleared and isn't saved until the hand lifts, goes a whole tone away, or has left
 it for 1.7 seconds, since a slow wobble may yet take it up again.

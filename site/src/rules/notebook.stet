@@ -27,6 +27,18 @@ pub fn Notebook.written_in(self, scale: Scale) -> List<HeldNote> {
   @notes.filter(held => scale.has(held.note))
 }
 
+// Wherever the notes are cut in two, the earlier ones are read first. So they keep their order, and
+// a note that was played twice is read twice.
+pub proof fn notes_are_read_in_order(
+  whole: Notebook,
+  earlier: Notebook,
+  later: Notebook,
+  scale: Scale,
+) {
+  require whole.notes == earlier.notes + later.notes
+  claim whole.written_in(scale) == earlier.written_in(scale) + later.written_in(scale)
+}
+
 pub fn Notebook.count_outside(self, scale: Scale) -> Int {
   claim result + @written_in(scale).size == @notes.size
 
@@ -42,11 +54,21 @@ pub fn Notebook.write(edit self, held: HeldNote) {
 }
 
 pub fn Notebook.including(take self, unsaved: [HeldNote]) -> Notebook {
+  claim result.notes == followed_by(old @notes, unsaved)
+
   for held in unsaved { @write(held) }
   self
 }
 
 // Puts back notes that were cleared, ahead of any that have been written since.
 pub fn Notebook.restore(edit self, cleared: Notebook) {
+  claim @notes == followed_by(cleared.notes, old @notes)
+
   for held in replace(edit @notes, cleared.notes) { @write(held) }
+}
+
+// Only writing drops notes, even from a saved notebook that's over its capacity.
+spec fn followed_by(earlier: [HeldNote], later: [HeldNote]) -> [HeldNote] {
+  if later.is_empty() { return earlier }
+  (earlier + later)[max(earlier.size + later.size - 300, 0)..]
 }

@@ -15,6 +15,12 @@ test "notes outside the chosen scale are left out and counted" {
   expect notes_in(notebook, Scale { mode: :major }) == [60, 65, 67, 71, 60]
 }
 
+test "notes are read in the order that they were played, with the unsaved ones last" {
+  unsaved = [HeldNote { note: 69, ms: 500 }, HeldNote { note: 62, ms: 500 }]
+  notebook = notebook_of([67, 60, 65, 60, 64]).including(unsaved)
+  expect notes_in(notebook, Scale {}) == [67, 60, 60, 64, 69, 62]
+}
+
 test "a full notebook drops its oldest note" {
   notebook = notebook_of([Note(62)] + List.filled(299, Note(60)) + [Note(64)])
   notes = notes_in(notebook, Scale {})
