@@ -1,12 +1,9 @@
 // The whole instrument, one tick at a time: a hand goes in, and sound and held notes come out.
-import ./drafts { Drafts }
+import ./drafts { Drafts, shortest_note_ms }
 import ./motion { Gesture, tick_ms }
 import ./notebook { HeldNote, Note }
 import ./scale { Pitch, Scale }
 import ./tuner { Aim, Forgiveness, Tuner }
-
-// A pause that's shorter than this is tuned, but isn't worth writing down.
-const shortest_note_ms = 350
 
 // A usual fast wobble has gone on for about this long by the time that it's recognized.
 const wobble_lead_ms = 300
@@ -73,16 +70,18 @@ pub fn Instrument.play(
     }
   }
 
-  was_holding = @holding()
+  (was_holding, was_on) = (@holding(), @growing?.note)
   @sound = @touch.play(hand, scale, forgiveness)
   @growing = grown(@growing, @sound)
-  @drafts.tick()
+  if @sound is not none { @drafts.tick() }
 
   var is_same_note = was_holding is some(held) and held.note == @growing?.note
-  if @touch is :sounding(tuner)
-      and tuner.motion.lead is some(ticks)
-      and edit @growing is some(held) {
-    is_same_note = @drafts.backdate(edit held, ticks * tick_ms)
+  if @touch is :sounding(tuner) and edit @growing is some(held) {
+    if tuner.motion.lead is some(ticks) {
+      is_same_note = @drafts.backdate(edit held, ticks * tick_ms)
+    } else if held.note != was_on {
+      held.ms = @drafts.make_room(max(held.ms, tuner.motion.ticks_at_rest() * tick_ms))
+    }
   }
 
   if @holding() is some(held) { @drafts.write(held, is_same_note) }

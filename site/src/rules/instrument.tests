@@ -18,6 +18,13 @@ test "a note is written once it has lasted 0.35 seconds" {
   expect notes_of(still(6400, 35)) == [HeldNote { note: 64, ms: 350 }]
 }
 
+test "so is one that's only a semitone from the note before" {
+  (before, major) = (still(6400, 50), Scale { mode: :major })
+  expect notes_of(before + still(6500, 34), scale: major) == [HeldNote { note: 64, ms: 500 }]
+  expect notes_of(before + still(6500, 35), scale: major)
+    == [HeldNote { note: 64, ms: 500 }, HeldNote { note: 65, ms: 350 }]
+}
+
 test "a hesitation in a slide isn't written" {
   expect notes_of(slide(6000, 6400, 40) + still(6400, 18) + slide(6400, 6900, 50)) == []
 }
@@ -91,4 +98,79 @@ test "a note is final once the hand is a whole tone away" {
 test "a held note is still joined to a wobble whose second crest lasted long enough to be written" {
   notes = notes_of(still(6400, 100) + sway(6400, each(40, 50, 60), 1.3, 300))
   expect notes == [HeldNote { note: 64, ms: 4000, has_vibrato: true }]
+}
+
+fn lengths(notes: [HeldNote]) -> List<Int> { notes.map(held => Int(held.ms)) }
+
+test "a note ends where the next one begins, though it's tuned for a little longer" {
+  up = still(6400, 45) + slide(6400, 6500, 5) + still(6500, 45)
+  notes = notes_of(up + slide(6500, 6400, 5) + up, scale: Scale { mode: :major })
+  expect lengths(notes) == [490, 500, 500, 460]
+}
+
+test "a fast vibrato isn't written from before the press" {
+  expect lengths(notes_of(sway(6400, 80, 9.0, 100))) == [1000]
+  expect notes_of(sway(6400, 80, 9.0, 34)) == []
+}
+
+// These are close together, so that one note is often still being tuned as the next begins.
+type Nearby = Int where 6300 <= it <= 6600
+type TenthsOfHertz = Int where 10 <= it <= 90
+type Stay = Int where 1 <= it <= 200
+
+type Move =
+  | rest(Nearby, Ticks)
+  | wobble(Nearby, u8, TenthsOfHertz, Stay)
+  | glide(Nearby, Ticks)
+  | lift
+
+test "what's written never lasts longer than the sound has" (scale: Scale, moves: List<Move>) {
+  var hands = List<Hand?>()
+  for move in moves + [:lift] {
+    pitches: List<Pitch> = match move {
+      :rest(place, ticks) => still(place, ticks)
+      :wobble(place, width, rate, ticks) => sway(place, width, F64(rate) / 10.0, ticks)
+      :glide(place, ticks) => slide((hands.last() else none)?.pitch else 6000, place, ticks)
+      :lift => []
+    }
+
+    hands += if move is :lift {
+      [none]
+    } else {
+      pitches.map(pitch => some(Hand { pitch, loudness: 50 }))
+    }
+  }
+
+  var instrument = Instrument(), final = List<HeldNote>(), played_ms = 0
+  for hand in hands {
+    final += instrument.play(hand, scale, 100)
+    if hand is not none { played_ms += 10 }
+    written = lengths(final + instrument.drafts.notes())
+    expect written.sum() <= played_ms and written.all(ms => ms >= 350)
+    if hand is none { (final, played_ms) = ([], 0) }
+  }
+}
+
+type Rest = Int where 35 <= it <= 150
+type Passage = Int where 1 <= it <= 10
+type Interval = Int where -3 <= it <= 3 and it != 0
+type Melody = List<(Interval, Passage, Rest)> where it.size <= 8
+
+test "each note of a tune lasts as long as its rest, and at most the moves on either side more" (
+  melody: Melody,
+) {
+  var pitches = still(6400, 50), notes: List<Int> = [64]
+  for (interval, passage, rest) in melody {
+    from = notes[notes.size - 1]
+    notes.push(from + interval)
+    pitches += slide(from * 100, (from + interval) * 100, passage)
+      + still((from + interval) * 100, rest)
+  }
+
+  written = notes_of(pitches, scale: Scale { mode: :chromatic })
+  expect written.map(held => Int(held.note)) == notes
+  for i, (_, before, rest) in melody {
+    after = melody.get(i + 1)?.1 else 0
+    expect 10 * rest <= written[i + 1].ms <= 10 * (before + rest + after)
+  }
 }

@@ -139,6 +139,16 @@ pub fn Motion.follow(edit self, pitch: Pitch) {
   @lead = if @is_slow and not was_slow { slow?.lead } else { none }
 }
 
+// How long the hand had been still when a held note was recognized. That's over `still_ticks` if
+// the note before it had to be let go first.
+pub fn Motion.ticks_at_rest(self) -> Size {
+  for ticks in still_ticks..resettle_ticks {
+    if range_if_still(@pitches, ticks + 1) is none { return ticks }
+  }
+
+  resettle_ticks
+}
+
 fn read_gesture(
   pitches: [Pitch],
   previous: Gesture,
