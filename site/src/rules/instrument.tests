@@ -89,10 +89,10 @@ test "a note is final once the hand is a whole tone away" {
     expect instrument.play(Hand { pitch, loudness: 50 }, Scale {}, 100) == []
   }
 
-  expect instrument.holding() is none and instrument.drafts.notes().size == 1
+  expect instrument.scribe.holding() is none and instrument.scribe.drafts.notes().size == 1
   expect instrument.play(Hand { pitch: 6620, loudness: 50 }, Scale {}, 100).map(held => held.note)
     == [64]
-  expect instrument.drafts.notes() == []
+  expect instrument.scribe.drafts.notes() == []
 }
 
 test "a held note is still joined to a wobble whose second crest lasted long enough to be written" {
@@ -145,7 +145,7 @@ test "what's written never lasts longer than the sound has" (scale: Scale, moves
   for hand in hands {
     final += instrument.play(hand, scale, 100)
     if hand is not none { played_ms += 10 }
-    written = lengths(final + instrument.drafts.notes())
+    written = lengths(final + instrument.scribe.drafts.notes())
     expect written.sum() <= played_ms and written.all(ms => ms >= 350)
     if hand is none { (final, played_ms) = ([], 0) }
   }

@@ -14,7 +14,7 @@ fn record(pitches: [Pitch], scale: Scale = Scale {}) -> Recording {
   var theremin = Instrument(), recording = Recording { sounds: [], notes: [] }
   for hand in pitches.map(pitch => some(Hand { pitch, loudness: 50 })) + [none] {
     recording.notes += theremin.play(hand, scale, 100)
-    if theremin.drafts.just_written() is not none { recording.announced += 1 }
+    if theremin.scribe.drafts.just_written() is not none { recording.announced += 1 }
     if theremin.sound is some(sound) { recording.sounds.push(sound) }
   }
 

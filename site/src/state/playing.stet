@@ -23,8 +23,8 @@ pub live sound = @theremin.sound
 pub live is_ghost_playing = @recital is not none
 
 // The ghost's notes are never written, since the notebook is the player's.
-live unsaved = if @recital is none { @theremin.drafts.notes() } else { [] }
-pub live is_holding = @recital is none and @theremin.holding() is not none
+live unsaved = if @recital is none { @theremin.scribe.drafts.notes() } else { [] }
+pub live is_holding = @recital is none and @theremin.scribe.holding() is not none
 
 // A note shows as soon as it has been held long enough, though it's only saved once it's final.
 pub live written = notes.book.including(@unsaved).written_in(settings.scale)
@@ -75,7 +75,7 @@ fn play_tick(placed: Hand?) {
   @history.record(@theremin.sound)
   if @recital is not none { return }
   for held in finished { notes.write(held) }
-  if @theremin.drafts.just_written() is some(held) { lesson.hear(held.note) }
+  if @theremin.scribe.drafts.just_written() is some(held) { lesson.hear(held.note) }
 }
 
 fn play_ghosts_tick() {
