@@ -81,6 +81,11 @@ counted, and come back with their scale. Which notes get written is only tested.
 once, but can't be cleared and isn't saved until the hand lifts, goes a whole tone away, or has left
 it for 1.7 seconds, since a slow wobble may yet take it up again.
 
+**Written notes last no longer than they were played.** It's proved that each is at least 0.35
+seconds long, and that a sound's notes never add up to more than the sound lasted. Where one ends
+and the next begins is only tested: in a tune, each note gets its whole rest, and at most the moves
+on either side. A note that's left for a slide runs on for as long as it's still being tuned.
+
 The drawings, the controls, the lessons, the MIDI file and what's sent to the speaker are only
 tested. The tests run the synthesizer, but don't listen to it.
 

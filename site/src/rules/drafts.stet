@@ -12,19 +12,32 @@ pub const shortest_note_ms = 350
 
 // The times are in milliseconds, on the clock `now`. A note is tuned until `held_until`, which is
 // after it ended if the next one turns out to have begun by then.
-data Draft { held: HeldNote, began: Int, written_at: Int, held_until: Int }
+data Draft { held: HeldNote, ended: Int, written_at: Int, held_until: Int }
 
-fn Draft.ended(self) -> Int { @began + @held.ms }
+spec fn Draft.began(self) -> Int { @ended - @held.ms }
 
 // `now` runs only while there's sound. The time before `settled` belongs to notes that are final,
 // or to earlier sounds.
 pub type Drafts { drafts: List<Draft>, now: Int, settled: Int }
+  // The notes follow one another in the time that has been played, and no moment is in two of them.
+  claim @settled <= @now
+  claim every draft in @drafts {
+    @settled <= draft.began() and draft.ended <= @now and draft.held.ms >= 350
+  }
+  claim every later in 0..@drafts.size {
+    every earlier in 0..later { @drafts[earlier].ended <= @drafts[later].began() }
+  }
 
 pub fn Drafts.new() -> Drafts { Drafts { drafts: [], now: 0, settled: 0 } }
 
 pub fn Drafts.tick(edit self) { @now += tick_ms }
 
 pub fn Drafts.notes(self) -> List<HeldNote> { @drafts.map(draft => draft.held) }
+
+pub spec fn Drafts.latest(self) -> HeldNote? { @drafts.last()?.held }
+
+// How much of this sound's time hasn't gone to a final note.
+pub spec fn Drafts.open_ms(self) -> Int { @now - @settled }
 
 // The note that was first written in this tick, if there is one.
 pub fn Drafts.just_written(self) -> HeldNote? {
@@ -33,14 +46,22 @@ pub fn Drafts.just_written(self) -> HeldNote? {
 }
 
 // The time since the latest note ended, or else since the sound began.
-fn Drafts.free_ms(self) -> Int { @now - (@drafts.last()?.ended() else @settled) }
+pub fn Drafts.free_ms(self) -> Int { @now - (@drafts.last()?.ended else @settled) }
+
+spec fn Drafts.room_ms(self, is_latest: Bool) -> Int {
+  if is_latest and @drafts.last() is some(latest) { @now - latest.began() } else { @free_ms() }
+}
 
 // A note has just been recognized that began `lead_ms` ago, so the one before it ends there, unless
 // that would make it too short. Returns how long the new note can be.
 pub fn Drafts.make_room(edit self, lead_ms: Size) -> Size {
+  claim result == min(lead_ms, @free_ms()) and @open_ms() == old @open_ms()
+
   overlap = lead_ms - @free_ms()
   if overlap > 0 and edit @drafts.last() is some(latest) {
-    latest.held.ms = max(latest.held.ms - overlap, shortest_note_ms)
+    cut = min(overlap, latest.held.ms - shortest_note_ms)
+    latest.held.ms -= cut
+    latest.ended -= cut
   }
 
   min(lead_ms, @free_ms())
@@ -48,16 +69,21 @@ pub fn Drafts.make_room(edit self, lead_ms: Size) -> Size {
 
 // Adds the note that's being held, or brings it up to date if it's the latest one.
 pub fn Drafts.write(edit self, held: HeldNote, is_latest: Bool) {
+  proved require held.ms >= 350
+  proved require held.ms <= @room_ms(is_latest)
+  claim @latest() == held and @free_ms() == 0 and @open_ms() == old @open_ms()
+
   written_at = if is_latest and @drafts.pop() is some(latest) { latest.written_at } else { @now }
-  @drafts.push(Draft { held, began: @now - held.ms, written_at, held_until: @now })
+  @drafts.push(Draft { held, ended: @now, written_at, held_until: @now })
 }
 
 // Gives `held` the whole of a wobble that began `lead_ms` ago, in place of whatever was written in
 // that time. Returns true if it carries on the latest note that's left.
 pub fn Drafts.backdate(edit self, edit held: HeldNote, lead_ms: Int) -> Bool {
   began = @now - lead_ms
-  early = @drafts.first_where(draft => draft.written_at > began and draft.held.note == held.note)
-  @drafts.retain(draft => draft.written_at <= began)
+  kept = @drafts.find_where(draft => draft.written_at > began) else @drafts.size
+  early = @drafts[kept..].first_where(draft => draft.held.note == held.note)
+  @drafts.truncate(kept)
   if @drafts.last() is some(latest) and latest.held_until >= began {
     is_same_note = latest.held.note == held.note
     held.ms = @free_ms() + if is_same_note { latest.held.ms } else { 0 }
@@ -68,8 +94,8 @@ pub fn Drafts.backdate(edit self, edit held: HeldNote, lead_ms: Int) -> Bool {
 
   // If a crest was already written as the right note, this mustn't count as a second one.
   draft = early else return false
-  @drafts.push(draft)
   held.ms = max(held.ms, shortest_note_ms)
+  @drafts.push(Draft { ..draft, held, ended: @now })
   true
 }
 
@@ -77,11 +103,15 @@ pub fn Drafts.backdate(edit self, edit held: HeldNote, lead_ms: Int) -> Bool {
 pub fn Drafts.take_final(edit self, hand: Pitch?) -> List<HeldNote> {
   // No note is lost, repeated or put out of order here, and none is left waiting in a silence.
   claim result + @notes() == old @notes()
-  claim if hand is none { @notes().is_empty() }
+  claim if hand is none { @notes().is_empty() and @open_ms() == 0 }
+
+  // Their time is used up, so that it can't be written again.
+  claim result.sum(held => held.ms) + @open_ms() <= old @open_ms()
 
   count = (@drafts.find_last_where(draft => draft.is_final(hand, @now)) else -1) + 1
   finished = @drafts[..count].map(draft => draft.held)
-  @settled = if hand is none { @now } else { @drafts[..count].last()?.ended() else @settled }
+  proof lengths_fit(@drafts[..count], @settled)
+  @settled = if hand is none { @now } else { @drafts[..count].last()?.ended else @settled }
   @drafts.remove_range(0, count)
   finished
 }
@@ -92,4 +122,13 @@ fn Draft.is_final(self, hand: Pitch?, now: Int) -> Bool {
   @held_until < now
     and ((pitch - center).abs() >= wobble.slow_span
       or now - @held_until > motion.remembered_ticks * tick_ms)
+}
+
+proof fn lengths_fit(drafts: [Draft], start: Int) {
+  require every draft in drafts { start <= draft.began() }
+  require every i in 1..drafts.size { drafts[i - 1].ended <= drafts[i].began() }
+  claim start + drafts.map(draft => draft.held).sum(held => held.ms)
+    <= (drafts.last()?.ended else start)
+
+  if not drafts.is_empty() { lengths_fit(drafts[..drafts.size - 1], start) }
 }

@@ -22,12 +22,14 @@ pub type Instrument { touch: Touch, pub readonly sound: Sound?, pub readonly scr
   claim if @sound is some(sound) {
     @touch is :sounding(tuner) and tuner.correction == sound.correction
   } else {
-    @touch is not :sounding(_)
+    @touch is not :sounding(_) and @scribe.drafts.open_ms() == 0
   }
 
 pub fn Instrument.new() -> Instrument {
   Instrument { touch: :lifted, sound: none, scribe: Scribe() }
 }
+
+pub spec fn Instrument.open_ms(self) -> Int { @scribe.drafts.open_ms() }
 
 // Plays one tick, and returns the held notes that have just become final.
 pub fn Instrument.play(
@@ -57,6 +59,13 @@ pub fn Instrument.play(
       none => now.correction.abs() == max(((old @sound)?.correction else 0).abs() - 6, 0)
     }
   }
+
+  // Only a tick of sound adds time to be written, and none is carried over a silence. So a sound's
+  // notes never add up to more than it lasted.
+  claim result.sum(held => held.ms) + @open_ms()
+    <= old @open_ms() + if @sound is none { 0 } else { 10 }
+  claim if @sound is none { @open_ms() == 0 } else { @open_ms() >= 0 }
+  claim every held in result { held.ms >= 350 }
 
   @sound = @touch.play(hand, scale, forgiveness)
   if @sound is some(sound) and @touch is :sounding(tuner) {

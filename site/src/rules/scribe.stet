@@ -8,6 +8,14 @@ import ./notebook { HeldNote, Note }
 const wobble_lead_ms = 300
 
 pub type Scribe { growing: HeldNote?, pub readonly drafts: Drafts }
+  // A note that isn't written yet fits after those that are. Once it's written, it's the latest.
+  claim if @growing is some(held) {
+    if held.ms < 350 {
+      held.ms <= @drafts.free_ms()
+    } else {
+      @drafts.latest() == held and @drafts.free_ms() == 0
+    }
+  }
 
 pub fn Scribe.new() -> Scribe { Scribe { growing: none, drafts: Drafts() } }
 
@@ -19,21 +27,25 @@ pub fn Scribe.holding(self) -> HeldNote? {
 
 // Takes one tick of sound, and returns the notes that have just become final.
 pub fn Scribe.hear(edit self, sound: Sound, movement: Motion) -> List<HeldNote> {
-  (was_holding, was_on) = (@holding(), @growing?.note)
-  @growing = grown(@growing, sound)
-  @drafts.tick()
+  claim result.sum(held => held.ms) + @drafts.open_ms() <= old @drafts.open_ms() + 10
+  claim every held in result { held.ms >= 350 }
 
-  var is_same_note = was_holding is some(held) and held.note == @growing?.note
-  if edit @growing is some(held) {
+  @drafts.tick()
+  var next = grown(@growing, sound)
+  if edit next is some(held) {
+    var is_latest = false
     if movement.lead is some(ticks) {
-      is_same_note = @drafts.backdate(edit held, ticks * tick_ms)
-    } else if held.note != was_on {
+      is_latest = @drafts.backdate(edit held, ticks * tick_ms)
+    } else if @growing is some(so_far) and so_far.note == held.note {
+      is_latest = so_far.ms >= shortest_note_ms
+    } else {
       held.ms = @drafts.make_room(max(held.ms, movement.ticks_at_rest() * tick_ms))
     }
 
-    if held.ms >= shortest_note_ms { @drafts.write(held, is_same_note) }
+    if held.ms >= shortest_note_ms { @drafts.write(held, is_latest) }
   }
 
+  @growing = next
   @drafts.take_final(sound.hand.pitch)
 }
 
