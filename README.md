@@ -75,11 +75,16 @@ within two seconds, in any scale, in whole pixels, and with swings that are up t
 then on they read as vibrato, their centers are tuned to within 10 cents, and each keeps its width
 to within a tenth.
 
-**The written list has only notes from the chosen scale.** It's proved that reading the notebook
-gives the notes that are in the scale, in the order that they were written, and no others. Notes from another scale are hidden and
-counted, and come back with their scale. Which notes get written is only tested. A note shows at
-once, but can't be cleared and isn't saved until the hand lifts, goes a whole tone away, or has left
-it for 1.7 seconds, since a slow wobble may yet take it up again.
+**The written list has only notes from the chosen scale.** It's proved that each note is in the
+scale that it was played in, and that reading the notebook gives the notes that are in the chosen
+one, in their order, and no others. Notes from another scale are hidden and counted, and come back
+with their scale.
+
+**It has the notes that were held, in the order that they were played.** It's proved that a note is
+written only while the sound is aimed at it, once it has lasted 0.35 seconds. None is then repeated
+or moved, and none is lost unless it was written during a slow wobble that takes its place. A note
+shows at once, but can't be cleared and isn't saved until the hand lifts, goes a whole tone away, or
+has left it for 1.7 seconds, since a slow wobble may yet take it up again.
 
 **Written notes last no longer than they were played.** It's proved that each is at least 0.35
 seconds long, and that a sound's notes never add up to more than the sound lasted. Where one ends

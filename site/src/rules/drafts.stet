@@ -28,6 +28,13 @@ pub type Drafts { drafts: List<Draft>, now: Int, settled: Int }
     every earlier in 0..later { @drafts[earlier].ended <= @drafts[later].began() }
   }
 
+  // They were written in that order.
+  claim every later in 0..@drafts.size {
+    every earlier in 0..=later {
+      @drafts[earlier].written_at <= @drafts[later].written_at <= @now
+    }
+  }
+
 pub fn Drafts.new() -> Drafts { Drafts { drafts: [], now: 0, settled: 0 } }
 
 pub fn Drafts.tick(edit self) { @now += tick_ms }
@@ -35,6 +42,10 @@ pub fn Drafts.tick(edit self) { @now += tick_ms }
 pub fn Drafts.notes(self) -> List<HeldNote> { @drafts.map(draft => draft.held) }
 
 pub spec fn Drafts.latest(self) -> HeldNote? { @drafts.last()?.held }
+
+pub spec fn Drafts.was_written_within(self, position: Int, ms: Int) -> Bool {
+  @drafts.get(position) is some(draft) and @now - draft.written_at < ms
+}
 
 // How much of this sound's time hasn't gone to a final note.
 pub spec fn Drafts.open_ms(self) -> Int { @now - @settled }

@@ -24,6 +24,9 @@ pub type Instrument { touch: Touch, pub readonly sound: Sound?, pub readonly scr
   } else {
     @touch is not :sounding(_) and @scribe.drafts.open_ms() == 0
   }
+  claim every held in @scribe.drafts.notes() {
+    @touch is :sounding(tuner) and tuner.scale.has(held.note)
+  }
 
 pub fn Instrument.new() -> Instrument {
   Instrument { touch: :lifted, sound: none, scribe: Scribe() }
@@ -66,6 +69,19 @@ pub fn Instrument.play(
     <= old @open_ms() + if @sound is none { 0 } else { 10 }
   claim if @sound is none { @open_ms() == 0 } else { @open_ms() >= 0 }
   claim every held in result { held.ms >= 350 }
+
+  // A note gets written only by being aimed at, and they're returned in that order, once each.
+  claim if @sound is some(now) and @touch is :sounding(tuner) {
+    @scribe.follows(old @scribe, now, tuner.motion.lead)
+      and @scribe.keeps(old @scribe, result, tuner.motion.lead)
+  } else {
+    result == old @scribe.drafts.notes() and @scribe.drafts.notes().is_empty()
+  }
+
+  // Each is in the scale that it was played in, even if that has just been changed.
+  claim every held in result {
+    old @touch is :sounding(tuner) and tuner.scale.has(held.note)
+  }
 
   @sound = @touch.play(hand, scale, forgiveness)
   if @sound is some(sound) and @touch is :sounding(tuner) {

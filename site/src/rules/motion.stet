@@ -131,6 +131,11 @@ pub fn Motion.follow(edit self, pitch: Pitch) {
   // Whatever came before, a hand that stops ends up holding the very pitch that it's on.
   claim if is_still(@pitches, 84, 0) { @gesture == :hold(pitch) }
 
+  // Only a slow wobble can take back time, once, and no further than the hand is remembered.
+  claim if @lead is some(ticks) {
+    wobble.is_swinging(@pitches) and not old @is_slow and @is_slow and 0 < ticks <= @pitches.size
+  }
+
   @pitches.push(pitch)
   @pitches.remove_range(0, max(@pitches.size - remembered_ticks, 0))
   (slow, was_slow) = (wobble.find_slow(@pitches), @is_slow)

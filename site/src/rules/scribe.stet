@@ -25,10 +25,56 @@ pub fn Scribe.holding(self) -> HeldNote? {
   if held.ms >= shortest_note_ms { held } else { none }
 }
 
+// The note that's growing is the one that the sound is aimed at. Unless a slow wobble has just been
+// recognized, it starts with at most 0.3 seconds, and gains each tick that the hand spends on it.
+pub spec fn Scribe.follows(self, before: Scribe, sound: Sound, lead: Int?) -> Bool {
+  aim = sound.aim else return @growing is none
+  held = @growing else return not 21 <= aim.note <= 108
+  if held.note != aim.note { return false }
+  if lead is not none { return true }
+  if before.growing is some(so_far) and so_far.note == held.note {
+    is_on_it = sound.gesture is :vibrato(_, _) or (sound.hand.pitch - aim.center).abs() <= 16
+    held.ms - so_far.ms == if is_on_it or so_far.ms >= 350 { 10 } else { 0 }
+  } else {
+    0 < held.ms <= 300
+  }
+}
+
+// The notes that are `final`, and then the drafts, are the drafts from `before` in the same order.
+// Only the note that's being held can be added, at the end. One can be left out only if the held
+// note carries it on, or it was written in the `lead` of a slow wobble.
+pub spec fn Scribe.keeps(self, before: Scribe, final: [HeldNote], lead: Int?) -> Bool {
+  (earlier, all) = (before.drafts.notes(), final + @drafts.notes())
+  kept = if @holding() is none { all.size } else { all.size - 1 }
+  final.size <= kept <= earlier.size
+    and (every i in 0..kept { is_cut_from(all[i], earlier[i]) })
+    and (every i in kept..earlier.size {
+      (i == kept and @carries_on(earlier[i]))
+        or (lead is some(ticks) and before.drafts.was_written_within(i, 10 * ticks))
+    })
+    // A note that's simply held on isn't written a second time.
+    and if lead is none and before.holding() is some(held) and @carries_on(held) {
+      kept < earlier.size
+    } else {
+      true
+    }
+}
+
+// A note can lose up to 0.3 seconds to the next one, and is otherwise the same.
+spec fn is_cut_from(held: HeldNote, whole: HeldNote) -> Bool {
+  whole.ms - 300 <= held.ms <= whole.ms and held == HeldNote { ..whole, ms: held.ms }
+}
+
+spec fn Scribe.carries_on(self, earlier: HeldNote) -> Bool {
+  @holding() is some(held) and held.note == earlier.note and held.ms > earlier.ms
+}
+
 // Takes one tick of sound, and returns the notes that have just become final.
 pub fn Scribe.hear(edit self, sound: Sound, movement: Motion) -> List<HeldNote> {
   claim result.sum(held => held.ms) + @drafts.open_ms() <= old @drafts.open_ms() + 10
   claim every held in result { held.ms >= 350 }
+  claim @follows(old self, sound, movement.lead)
+  claim @keeps(old self, result, movement.lead)
 
   @drafts.tick()
   var next = grown(@growing, sound)

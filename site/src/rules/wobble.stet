@@ -121,6 +121,7 @@ spec fn has_swung_slowly(pitches: [Pitch], first: Turn, middle: Turn, last: Turn
 pub fn find_slow(pitches: [Pitch]) -> Wobble? {
   claim if result is not none { is_swinging(pitches) }
   claim if result is some(found) { has_wobbled(pitches, found.center, found.width) }
+  claim if result?.lead is some(ticks) { 0 < ticks <= pitches.size }
 
   (first, middle, last) = try latest_turns(pitches)
   period = last.time() - first.time()
