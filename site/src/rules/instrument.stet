@@ -1,5 +1,5 @@
 // The whole instrument, one tick at a time: a hand goes in, and sound and held notes come out.
-import ./motion { Gesture }
+import ./motion { Gesture, Motion }
 import ./notebook { HeldNote }
 import ./scale { Pitch, Scale }
 import ./scribe { Scribe }
@@ -20,7 +20,10 @@ type Touch = lifted | sounding(Tuner) | cut_off
 
 pub type Instrument { touch: Touch, pub readonly sound: Sound?, pub readonly scribe: Scribe }
   claim if @sound is some(sound) {
-    @touch is :sounding(tuner) and tuner.correction == sound.correction
+    @touch is :sounding(tuner)
+      and tuner.correction == sound.correction
+      and tuner.aim == sound.aim
+      and tuner.gesture() == sound.gesture
   } else {
     @touch is not :sounding(_) and @scribe.drafts.open_ms() == 0
   }
@@ -30,6 +33,11 @@ pub type Instrument { touch: Touch, pub readonly sound: Sound?, pub readonly scr
 
 pub fn Instrument.new() -> Instrument {
   Instrument { touch: :lifted, sound: none, scribe: Scribe() }
+}
+
+// The hand's motion since this sound began.
+pub spec fn Instrument.movement(self) -> Motion {
+  if @touch is :sounding(tuner) { tuner.motion } else { Motion() }
 }
 
 pub spec fn Instrument.open_ms(self) -> Int { @scribe.drafts.open_ms() }
@@ -62,6 +70,21 @@ pub fn Instrument.play(
       none => now.correction.abs() == max(((old @sound)?.correction else 0).abs() - 6, 0)
     }
   }
+
+  // What's promised about gestures holds for this hand, and for the sound that comes out.
+  claim if @sound is some(now) {
+    (before, after) = (old @movement(), @movement())
+    after.pitches == (before.pitches + [now.hand.pitch])[max(before.pitches.size - 169, 0)..]
+      and motion.is_fair_reading(after.gesture, before.gesture, after.pitches)
+      and now.aim?.center == now.gesture.center()
+      and match after.gesture.center() {
+        some(center) if ((old @sound)?.correction else 0).abs() <= scale.half_gap(center) =>
+          now.gesture == after.gesture
+        else => now.gesture is :slide
+      }
+  }
+
+  claim if motion.is_fast_slide(@movement().pitches) { @sound?.aim is none }
 
   // Only a tick of sound adds time to be written, and none is carried over a silence. So a sound's
   // notes never add up to more than it lasted.
