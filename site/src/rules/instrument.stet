@@ -35,11 +35,6 @@ pub fn Instrument.new() -> Instrument {
   Instrument { touch: :lifted, sound: none, scribe: Scribe() }
 }
 
-// The hand's motion since this sound began.
-pub spec fn Instrument.movement(self) -> Motion {
-  if @touch is :sounding(tuner) { tuner.motion } else { Motion() }
-}
-
 pub spec fn Instrument.open_ms(self) -> Int { @scribe.drafts.open_ms() }
 
 // Plays one tick, and returns the held notes that have just become final.
@@ -72,19 +67,8 @@ pub fn Instrument.play(
   }
 
   // What's promised about gestures holds for this hand, and for the sound that comes out.
-  claim if @sound is some(now) {
-    (before, after) = (old @movement(), @movement())
-    after.pitches == (before.pitches + [now.hand.pitch])[max(before.pitches.size - 169, 0)..]
-      and motion.is_fair_reading(after.gesture, before.gesture, after.pitches)
-      and now.aim?.center == now.gesture.center()
-      and match after.gesture.center() {
-        some(center) if ((old @sound)?.correction else 0).abs() <= scale.half_gap(center) =>
-          now.gesture == after.gesture
-        else => now.gesture is :slide
-      }
-  }
-
-  claim if motion.is_fast_slide(@movement().pitches) { @sound?.aim is none }
+  claim if @sound is some(now) { @touch.has_read(old @touch, now, scale) }
+  claim if motion.is_fast_slide(@touch.movement().pitches) { @sound?.aim is none }
 
   // Only a tick of sound adds time to be written, and none is carried over a silence. So a sound's
   // notes never add up to more than it lasted.
@@ -115,6 +99,8 @@ pub fn Instrument.play(
 }
 
 fn Touch.play(edit self, placed: Hand?, scale: Scale, forgiveness: Forgiveness) -> Sound? {
+  claim if result is some(sound) { @has_read(old self, sound, scale) }
+
   hand = placed else {
     self = :lifted
     return none
@@ -128,4 +114,21 @@ fn Touch.play(edit self, placed: Hand?, scale: Scale, forgiveness: Forgiveness) 
 
   self = :cut_off
   none
+}
+
+// The hand's motion since this sound began.
+spec fn Touch.movement(self) -> Motion {
+  if self is :sounding(tuner) { tuner.motion } else { Motion() }
+}
+
+// The sound's own pitch was read fairly. It has that gesture and is tuned by that center, as soon
+// as the correction fits the gap there.
+spec fn Touch.has_read(self, before: Touch, sound: Sound, scale: Scale) -> Bool {
+  (earlier, now) = (before.movement(), @movement())
+  correction = if before is :sounding(tuner) { tuner.correction } else { 0 }
+  fits = now.gesture.center() is some(center) and correction.abs() <= scale.half_gap(center)
+  now.pitches == (earlier.pitches + [sound.hand.pitch])[max(earlier.pitches.size - 169, 0)..]
+    and motion.is_fair_reading(now.gesture, earlier.gesture, now.pitches)
+    and sound.gesture == (if fits { now.gesture } else { :slide })
+    and sound.aim?.center == sound.gesture.center()
 }

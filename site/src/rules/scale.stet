@@ -59,9 +59,24 @@ pub fn Scale.neighbors(self, pitch: Pitch) -> (Int, Int) {
   claim every note in result.0 + 1..result.1 { not @has(note) }
   claim result.1 - result.0 <= 4
 
-  var below = pitch / semitone, above = pitch / semitone + 1
-  while not @has(below) { below -= 1 }
-  while not @has(above) { above += 1 }
+  start = pitch / semitone
+  proof has_a_note_in_every_four(@mode, @key.tonic, start - 4)
+  proof has_a_note_in_every_four(@mode, @key.tonic, start)
+  var below = start, above = start + 1
+  while not @has(below) {
+    invariant start - 4 < below <= start and every note in below + 1..=start { not @has(note) }
+    decreases below
+
+    below -= 1
+  }
+
+  while not @has(above) {
+    invariant start < above <= start + 4 and every note in start + 1..above { not @has(note) }
+    decreases start + 4 - above
+
+    above += 1
+  }
+
   proof has_a_note_in_every_four(@mode, @key.tonic, below)
   (below, above)
 }

@@ -17,7 +17,7 @@ const loyalty = 10
 pub type Forgiveness = Int where 0 <= it <= 100
 
 // The note that a gesture's center is being eased toward.
-pub data Aim { center: Pitch, note: Int }
+pub data Aim { center: Pitch, note: Int } where 0 <= note <= 144
 
 // A tuner lasts for one unbroken sound, in one scale.
 pub type Tuner {
@@ -35,6 +35,7 @@ pub type Tuner {
   // The correction never exceeds half of the gap that the note was held in.
   claim @correction.abs() <= @scale.half_gap(@last_center)
   claim if @aim is some(aim) { aim.center == @last_center and @scale.has(aim.note) }
+  claim @past_aims.size == @motion.pitches.size <= motion.remembered_ticks
   claim every past in @past_aims {
     if past is some(aim) { @scale.has(aim.note) }
   }
@@ -85,6 +86,10 @@ pub fn Tuner.tune(edit self, hand: Pitch, forgiveness: Forgiveness) -> Int {
 
   // Whatever the scale, nobody hears a pitch that's over two semitones from their hand.
   claim (result - hand).abs() <= 200
+
+  // The claims above say nothing of a call that doesn't return, so no way of moving may cause one.
+  claim never panics
+  claim terminates
 
   @motion.follow(hand)
 

@@ -176,7 +176,10 @@ fn end_of_last_rest(pitches: [Pitch], period: Int, width: Int) -> Int? {
 // is about 0.65, and the remainder is room for an uneven hand. Rounding may have added a pixel to
 // the width.
 fn longest_crest(period: Int, width: Int, depth: Int) -> Int {
-  (0.85 * F64(period) * (F64(depth) / F64(width - largest_pixel)).sqrt()).to_int_clamped()
+  (0.85 * F64(period) * (F64(depth) / F64(width - largest_pixel)).sqrt()).to_int_clamped(
+    0,
+    2 * period,
+  )
 }
 
 fn span(pitches: [Pitch]) -> Int { (pitches.max() else 0) - (pitches.min() else 0) }
