@@ -91,8 +91,14 @@ seconds long, and that a sound's notes never add up to more than the sound laste
 and the next begins is only tested: in a tune, each note gets its whole rest, and at most the moves
 on either side. A note that's left for a slide runs on for as long as it's still being tuned.
 
-The drawings, the controls, the lessons, the MIDI file and what's sent to the speaker are only
-tested. The tests run the synthesizer, but don't listen to it.
+**The sound has the pitch that the rules ask for.** That's only tested, by playing the built page in
+Chromium and measuring what comes out. Every note of every voice is within a cent, as is the drone
+in C, and a vibrato keeps its width to within a tenth. On Singer's highest notes the second harmonic
+is up to twice as strong as the first, so a meter that picks the loudest frequency reads an octave
+up. The wave itself repeats at the right pitch.
+
+The drawings, the controls, the lessons and the MIDI file are only tested. So are the steps from the
+pointer to a tick's pitch, and from the rules' answers to the speaker and the saved list.
 
 A note that creeps past the halfway point stays with its old scale note for another 10 cents, so
 that a hand in the middle isn't thrown between the two. The limit of half a gap still holds, so
@@ -112,6 +118,8 @@ by more than that, and then changes note.
 | state/ | The hand, the settings, the notebook, and the frame loop in playing.stet |
 | audio/ | The Speaker port, and the Web Audio synthesizer behind it |
 | views/ | The markup, each file with its own styles |
+
+test/pitch.mjs is the script that listens, and test/listening/ has its parts.
 
 It uses Stet's look, icons and toasts. It leaves out widgets/shortcuts, which runs a command for a
 key press, because these keys act for as long as they're held. It leaves out extra/data_table
