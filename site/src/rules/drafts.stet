@@ -22,7 +22,7 @@ pub type Drafts { drafts: List<Draft>, now: Int, settled: Int }
   // The notes follow one another in the time that has been played, and no moment is in two of them.
   claim @settled <= @now
   claim every draft in @drafts {
-    @settled <= draft.began() and draft.ended <= @now and draft.held.ms >= 350
+    @settled <= draft.began() and draft.ended <= draft.held_until <= @now and draft.held.ms >= 350
   }
   claim every later in 0..@drafts.size {
     every earlier in 0..later { @drafts[earlier].ended <= @drafts[later].began() }
@@ -106,7 +106,7 @@ pub fn Drafts.backdate(edit self, edit held: HeldNote, lead_ms: Int) -> Bool {
   // If a crest was already written as the right note, this mustn't count as a second one.
   draft = early else return false
   held.ms = max(held.ms, shortest_note_ms)
-  @drafts.push(Draft { ..draft, held, ended: @now })
+  @drafts.push(Draft { ..draft, held, ended: @now, held_until: @now })
   true
 }
 

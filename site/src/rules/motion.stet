@@ -67,6 +67,7 @@ pub type Motion {
   // On the tick when that happens, this is how many ticks ago the wobble began.
   pub readonly lead: Int? = none,
 }
+  claim if @lead is some(ticks) { 0 < ticks <= @pitches.size }
 
 pub fn Motion.new() -> Motion { Motion { pitches: [], gesture: :slide } }
 
@@ -131,9 +132,9 @@ pub fn Motion.follow(edit self, pitch: Pitch) {
   // Whatever came before, a hand that stops ends up holding the very pitch that it's on.
   claim if is_still(@pitches, 84, 0) { @gesture == :hold(pitch) }
 
-  // Only a slow wobble can take back time, once, and no further than the hand is remembered.
-  claim if @lead is some(ticks) {
-    wobble.is_swinging(@pitches) and not old @is_slow and @is_slow and 0 < ticks <= @pitches.size
+  // Only a slow wobble can take back time, and only once.
+  claim if @lead is not none {
+    wobble.is_swinging(@pitches) and not old @is_slow and @is_slow
   }
 
   @pitches.push(pitch)

@@ -41,23 +41,19 @@ pub spec fn Scribe.follows(self, before: Scribe, sound: Sound, lead: Int?) -> Bo
 }
 
 // The notes that are `final`, and then the drafts, are the drafts from `before` in the same order.
-// Only the note that's being held can be added, at the end. One can be left out only if the held
-// note carries it on, or it was written in the `lead` of a slow wobble.
+// Only the note that's being held can be added, once, at the end. One can be left out only if the
+// held note carries it on, or it was written in the `lead` of a slow wobble.
 pub spec fn Scribe.keeps(self, before: Scribe, final: [HeldNote], lead: Int?) -> Bool {
   (earlier, all) = (before.drafts.notes(), final + @drafts.notes())
   kept = if @holding() is none { all.size } else { all.size - 1 }
+  is_held_on = before.holding() is some(held) and @growing?.note == held.note
   final.size <= kept <= earlier.size
     and (every i in 0..kept { is_cut_from(all[i], earlier[i]) })
     and (every i in kept..earlier.size {
       (i == kept and @carries_on(earlier[i]))
         or (lead is some(ticks) and before.drafts.was_written_within(i, 10 * ticks))
     })
-    // A note that's simply held on isn't written a second time.
-    and if lead is none and before.holding() is some(held) and @carries_on(held) {
-      kept < earlier.size
-    } else {
-      true
-    }
+    and not (is_held_on and kept == earlier.size)
 }
 
 // A note can lose up to 0.3 seconds to the next one, and is otherwise the same.
