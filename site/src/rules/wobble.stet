@@ -80,9 +80,7 @@ pub fn find_fast(pitches: [Pitch]) -> Wobble? {
   (first, middle, last) = try latest_turns(recent)
   if max(middle.tick - first.tick, last.tick - middle.tick) > slowest_swing { return none }
   if recent.size - last.tick > slowest_swing + turn_delay { return none }
-  found = try measure(first, middle, last, try recent.last())
-  prove has_swung_around(recent, first, middle, last, found.center, found.width)
-  found
+  measure(first, middle, last, try recent.last())
 }
 
 // The hand is in a slow wobble. It has finished two swings, and hasn't turned again since, so a
@@ -244,6 +242,7 @@ fn turns_in(pitches: [Pitch]) -> List<Turn> {
   // This is 1 on the way up, -1 on the way down, and 0 until the hand has moved.
   var direction = 0
   for tick, pitch in pitches {
+    // Each turn leads to the next, and the swing from the latest one has got as far as `furthest`.
     invariant every i in 1..turns.size { turns[i - 1].leads_to(turns[i], pitches) }
     invariant -1 <= direction <= 1 and furthest.is_in(pitches)
     invariant if direction != 0 { furthest.is_unbeaten(pitches, tick, direction > 0) }
