@@ -19,11 +19,18 @@ It's a web page written in Stet, whose pages are experimental. It has been tried
 
 ## The rules that it keeps
 
-The rules run in ticks of 10 ms, on pitches in whole cents. A semitone is 100 cents.
+The rules run in ticks of 10 ms, on pitches in whole cents. A semitone is 100 cents. The proofs
+run from the pitch that `Instrument.play` is given to the sound and the notes that it gives back,
+and cover the notebook. Tuning is also proved never to panic or hang, but writing notes isn't.
 
 **Correction never exceeds half the gap between neighboring scale notes.** Gaps differ within a
 scale, so this means the gap that the note's center is in. Between notes, the correction only
 shrinks. Both are proved.
+
+A note that creeps past the halfway point stays with its old scale note for another 10 cents, so
+that a hand in the middle isn't thrown between the two. The limit of half a gap still holds, so
+that note can be up to 9 cents out of tune. A wide, uneven wobble around the halfway point can stray
+by more than that, and then changes note.
 
 **A note's center is where the hand has been.** It's proved that a new center is the middle of a
 hand that has been still for 0.15 seconds or more, or the middle of its last two swings, give or
@@ -46,17 +53,18 @@ or more, and take at least 0.15 seconds each, with no rest. The glide has to sta
 tone of them, and within their width of their center. So after a held note, a dip or a fast vibrato,
 a quarter of a second is proved to be enough. Telling a rest from a crest is only tested.
 
-**So is a steady slide, down to a semitone and a half a second.** It's proved that no held note
-begins while the hand has kept within 14 cents of that pace for 0.3 seconds, or since the press.
-It's only tested that this covers a real pointer: pixels of up to 10 cents, 60 or more reports a
-second, and 30 to 240 frames. A slide that turns around this slowly can pass for a held note there.
+**A steady slide is left alone too, down to a semitone and a half a second.** It's proved that no
+held note begins while the hand has kept within 14 cents of that pace for 0.3 seconds, or since the
+press. It's only tested that such a slide is then heard as it's played, with pixels of up to 10
+cents, 60 or more pointer reports a second, and 30 to 240 frames. Where a slide this slow turns
+around, it can pass for a held note.
 
 **Vibrato keeps its width.** It's proved that the correction closes in on an amount that's set by
-the gesture's center, and not by where the hand is in its swing, and then stays there. Recognizing
-a held note or a wobble, and finding a steady center for it, are only tested. In those tests, even
-vibrato of 3 to 9 Hz and up to 290 cents keeps its width exactly once the note has settled, and
-uneven vibrato keeps each wobble's width to within a tenth. While a note is still easing in, its
-swings ride on that easing.
+the gesture's center, and not by where the hand is in its swing, and then stays there. It's only
+tested that a wobble is recognized, and that its center holds steady. In those tests, even vibrato
+of 3 to 9 Hz and up to 290 cents keeps its width exactly once the note has settled, and uneven
+vibrato keeps each wobble's width to within a tenth. While a note is still easing in, its swings
+ride on that easing.
 
 **A slow wobble is vibrato too, down to 1.2 a second, if it's narrower than a whole tone.** Below
 about 2.5 a second, anything slower or wider than that is read as moving between notes. Its swings
@@ -81,15 +89,15 @@ one, in their order, and no others. Notes from another scale are hidden and coun
 with their scale.
 
 **It has the notes that were held, in the order that they were played.** It's proved that a note is
-written only while the sound is aimed at it, once it has lasted 0.35 seconds. None is then repeated
-or moved, and none is lost unless it was written during a slow wobble that takes its place. A note
-shows at once, but can't be cleared and isn't saved until the hand lifts, goes a whole tone away, or
-has left it for 1.7 seconds, since a slow wobble may yet take it up again.
+written only while the sound is aimed at it, and just once for as long as that lasts. None is then
+moved, and none is lost unless a slow wobble takes its place within 1.7 seconds. A note shows at
+once, but can't be cleared and isn't saved until the hand lifts, goes a whole tone away, or has left
+it for 1.7 seconds, since a slow wobble may yet take it up again.
 
 **Written notes last no longer than they were played.** It's proved that each is at least 0.35
-seconds long, and that a sound's notes never add up to more than the sound lasted. Where one ends
-and the next begins is only tested: in a tune, each note gets its whole rest, and at most the moves
-on either side. A note that's left for a slide runs on for as long as it's still being tuned.
+seconds long, and that a sound's notes never add up to more than the sound lasted. Where each one
+begins is only tested: in a tune, a note gets its whole rest, and at most the moves on either side.
+A note that's left for a slide runs on for as long as it's still being tuned.
 
 **The sound has the pitch that the rules ask for.** That's only tested, by playing the built page in
 Chromium and measuring what comes out. Every note of every voice is within a cent, as is the drone
@@ -99,11 +107,6 @@ up. The wave itself repeats at the right pitch.
 
 The drawings, the controls, the lessons and the MIDI file are only tested. So are the steps from the
 pointer to a tick's pitch, and from the rules' answers to the speaker and the saved list.
-
-A note that creeps past the halfway point stays with its old scale note for another 10 cents, so
-that a hand in the middle isn't thrown between the two. The limit of half a gap still holds, so
-that note can be up to 9 cents out of tune. A wide, uneven wobble around the halfway point can stray
-by more than that, and then changes note.
 
 ## Working on it
 
