@@ -76,3 +76,19 @@ test "with Hover to play, the field sounds until the pointer leaves it" {
   wait(50ms)
   expect tone() is none
 }
+
+test "Hover to play sounds again after a change of key has cut a note off" {
+  tab = open_tab("/")
+  tab.click("Hover to play")
+  move_to(tab, 6440)
+  wait(100ms)
+  tab.press_in("Key", "down")
+  wait(500ms)
+  expect tone() is none
+
+  tab.hover("Drone")
+  wait(100ms)
+  move_to(tab, 6440)
+  wait(100ms)
+  expect tone()?.pitch == 6540
+}
