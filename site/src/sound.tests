@@ -1,5 +1,5 @@
 // What the page sends to the speaker.
-import test_tabs { open_tab, role, wait }
+import test_tabs { BrowserTab, open_tab, role, wait }
 import ./audio/speaker { Speaker, Tone }
 import ./player {
   FakeSpeaker, field, move_to, place_of, press_at, reading, tone, wobble, wobble_slowly,
@@ -75,4 +75,50 @@ test "a second finger on the same note doesn't make the correction jump" {
   tab.finger_down(field(), x + 80.0, y, finger: 2)
   wait(50ms)
   expect tone()?.pitch == 6400
+}
+
+type Way = pressing | hovering | space_bar
+type Interruption = new_key | hidden_tab | playback
+
+fn Way.begin(self, tab: BrowserTab) {
+  if tab.is_checked("Hover to play") != (self is :hovering) { tab.click("Hover to play") }
+  match self {
+    :pressing => press_at(tab, 7240)
+    :hovering => move_to(tab, 7240)
+    :space_bar => {
+      tab.focus(field())
+      tab.key_down("space")
+    }
+  }
+
+  wait(400ms)
+}
+
+fn Way.end(self, tab: BrowserTab) {
+  if self is :pressing { tab.pointer_up() }
+  if self is :space_bar { tab.key_up("space") } else { tab.hover("Drone") }
+  wait(200ms)
+}
+
+test "a hand that has lifted can always play again, whatever happened to its last note" {
+  set_time_limit(120s)
+  tab = open_tab("/")
+  tab.set_frame_rate(10)
+  tab.store(:local, "notebook", `{"notes": [{"note": 67, "ms": 500}]}`)
+  way = each(Way.all)
+  way.begin(tab)
+  match each(Interruption.all) {
+    :new_key => tab.store(:local, "settings", `{"key": "d"}`)
+    :playback => tab.press_in("Play back", "enter")
+    :hidden_tab => {
+      tab.hide()
+      tab.show()
+    }
+  }
+
+  wait(1s)
+  way.end(tab)
+  expect tone() is none
+  way.begin(tab)
+  expect tone() is not none
 }
