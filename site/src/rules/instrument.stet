@@ -35,6 +35,8 @@ pub fn Instrument.new() -> Instrument {
   Instrument { touch: :lifted, sound: none, scribe: Scribe() }
 }
 
+pub fn Instrument.is_touched(self) -> Bool { @touch is not :lifted }
+
 pub spec fn Instrument.open_ms(self) -> Int { @scribe.drafts.open_ms() }
 
 // Plays one tick, and returns the held notes that have just become final.

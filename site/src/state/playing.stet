@@ -29,8 +29,9 @@ pub live is_holding = @recital is none and @theremin.scribe.holding() is not non
 // A note shows as soon as it has been held long enough, though it's only saved once it's final.
 pub live written = notes.book.including(@unsaved).written_in(settings.scale)
 
+// The frames outlast the hand until the instrument has heard that it's lifted.
 task play_frames {
-  run while hand.is_active or @is_ghost_playing or @history.is_moving()
+  run while hand.is_active or @theremin.is_touched() or @is_ghost_playing or @history.is_moving()
 
   var pacer = Pacer(), last_frame: F64? = none
   loop {
