@@ -84,3 +84,15 @@ test "another tune begins at its first note" {
   tab.type("Learn a tune", "Swan Lake")
   expect tab.texts(css(".prompt")) == ["Note 1 of 16: hold G5"]
 }
+
+test "a crest that was taken back off the staff doesn't count in a lesson" {
+  set_time_limit(120s)
+  tab = open_tab("/")
+  tab.type("Learn a tune", "Ode to Joy")
+
+  // This is nearer to F5, but it begins by swinging down toward E5.
+  press_at(tab, 7655)
+  for _ in 0..3 { wobble_slowly(tab, 7655, -24) }
+  expect written(tab) == "F5"
+  expect tab.texts(css(".prompt")) == ["Note 1 of 15: hold E5"]
+}
