@@ -1,10 +1,14 @@
 // The tune that the player is learning, and how far they've got.
+import ../rules/drafts { Drafts }
+import ../rules/notebook { HeldNote }
+import ../rules/progress { Progress }
 import ../rules/tune { Tune }
 import ./settings
 
 pub var chosen: Tune? = none
-pub var notes_played = 0
+var so_far = Progress()
 
+pub live notes_played = @so_far.played
 pub live notes = @chosen?.notes(settings.scale) else []
 pub live next_note: Int? = @notes.get(@notes_played)
 
@@ -21,9 +25,6 @@ pub fn choose(tune: Tune?) {
   start_over()
 }
 
-pub fn start_over() { @notes_played = 0 }
+pub fn start_over() { @so_far.start_over() }
 
-// A wrong note costs nothing. The lesson just goes on waiting for the right one.
-pub fn hear(note: Int) {
-  if @next_note == note { @notes_played += 1 }
-}
+pub fn hear(final: [HeldNote], drafts: Drafts) { @so_far.follow(@notes, final, drafts) }

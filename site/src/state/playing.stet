@@ -76,7 +76,7 @@ fn play_tick(placed: Hand?) {
   @history.record(@theremin.sound)
   if @recital is not none { return }
   for held in finished { notes.write(held) }
-  if @theremin.scribe.drafts.just_written() is some(held) { lesson.hear(held.note) }
+  lesson.hear(finished, @theremin.scribe.drafts)
 }
 
 fn play_ghosts_tick() {

@@ -1,0 +1,68 @@
+import ./instrument { Hand, Instrument }
+import ./moves { still, sway }
+import ./scale { Pitch, Scale }
+
+// A lesson in C major. `final` has the notes that can't be taken back any more.
+data Pupil {
+  tune: List<Int>,
+  theremin: Instrument = Instrument(),
+  progress: Progress = Progress(),
+  final: List<HeldNote> = [],
+}
+
+fn Pupil.play(edit self, pitches: [Pitch]) {
+  for pitch in pitches {
+    final = @theremin.play(Hand { pitch, loudness: 50 }, Scale { mode: :major }, 100)
+    @progress.follow(@tune, final, @theremin.scribe.drafts)
+    @final += final
+  }
+}
+
+// These wobbles are slow and narrow, and near halfway, so that their crests get written.
+type Center = Int where 6440 <= it <= 6460
+type Width = Int where 20 <= it <= 50
+type TenthsOfHertz = Int where 12 <= it <= 16
+type Place = Int where 6200 <= it <= 6700
+type Move = wobble(Center, Width, TenthsOfHertz) | rest(Place)
+type Moves = List<Move> where it.size <= 5
+type EOrF = Int where 64 <= it <= 65
+
+test "a lesson has always got as far as the notes on the staff take it" (
+  tune: List<EOrF>,
+  moves: Moves,
+) {
+  pitches = moves.flat_map(move => match move {
+    :wobble(center, width, rate) => sway(center, width, F64(rate) / 10.0, 200)
+    :rest(place) => still(place, 50)
+  })
+
+  var pupil = Pupil { tune: tune.map(note => Int(note)) }
+  for pitch in pitches {
+    pupil.play([pitch])
+    var matched = 0
+    for held in pupil.final + pupil.theremin.scribe.drafts.notes() {
+      if matched < tune.size and tune[matched] == held.note { matched += 1 }
+    }
+
+    expect pupil.progress.played == matched
+  }
+}
+
+test "a note from before starting over doesn't count again" {
+  var pupil = Pupil { tune: [64, 65] }
+  pupil.play(still(6400, 50))
+  expect pupil.progress.played == 1
+  pupil.progress.start_over()
+  pupil.play(still(6400, 50) + still(6700, 50))
+  expect pupil.progress.played == 0
+  pupil.play(still(6400, 50))
+  expect pupil.progress.played == 1
+}
+
+test "a note still counts once the tune has moved to another key" {
+  var pupil = Pupil { tune: [64, 65] }
+  pupil.play(still(6400, 50))
+  pupil.tune = [66, 67]
+  pupil.play(still(6700, 50))
+  expect pupil.progress.played == 2
+}
