@@ -50,12 +50,6 @@ pub spec fn Drafts.was_written_within(self, position: Int, ms: Int) -> Bool {
 // How much of this sound's time hasn't gone to a final note.
 pub spec fn Drafts.open_ms(self) -> Int { @now - @settled }
 
-// The note that was first written in this tick, if there is one.
-pub fn Drafts.just_written(self) -> HeldNote? {
-  latest = try @drafts.last()
-  if latest.written_at == @now { latest.held } else { none }
-}
-
 // The time since the latest note ended, or else since the sound began.
 pub fn Drafts.free_ms(self) -> Int { @now - (@drafts.last()?.ended else @settled) }
 
@@ -103,7 +97,7 @@ pub fn Drafts.backdate(edit self, edit held: HeldNote, lead_ms: Int) -> Bool {
 
   held.ms = min(max(held.ms, lead_ms), @free_ms())
 
-  // If a crest was already written as the right note, this mustn't count as a second one.
+  // If a crest was already written as the right note, it stays on the staff.
   draft = early else return false
   held.ms = max(held.ms, shortest_note_ms)
   @drafts.push(Draft { ..draft, held, ended: @now, held_until: @now })

@@ -13,7 +13,7 @@ data Pupil {
 fn Pupil.play(edit self, pitches: [Pitch]) {
   for pitch in pitches {
     final = @theremin.play(Hand { pitch, loudness: 50 }, Scale { mode: :major }, 100)
-    @progress.follow(@tune, final, @theremin.scribe.drafts)
+    @progress.follow(@tune, final, @theremin.scribe.drafts.notes())
     @final += final
   }
 }

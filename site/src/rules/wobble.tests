@@ -4,17 +4,21 @@ import random
 import ./instrument { Hand, Instrument, Sound }
 import ./moves { in_pixels, slide, still, sway }
 import ./notebook { HeldNote }
+import ./progress { Progress }
 import ./scale { Scale }
 
-// `announced` counts the notes that a lesson would have been told of.
-data Recording { sounds: List<Sound>, notes: List<HeldNote>, announced: Int = 0 }
+// `counted` is the furthest that a lesson got, in a tune of two E4s.
+data Recording { sounds: List<Sound>, notes: List<HeldNote>, counted: Int = 0 }
 
 // Plays the pitches at full forgiveness, and lifts the hand.
 fn record(pitches: [Pitch], scale: Scale = Scale {}) -> Recording {
   var theremin = Instrument(), recording = Recording { sounds: [], notes: [] }
+  var lesson = Progress()
   for hand in pitches.map(pitch => some(Hand { pitch, loudness: 50 })) + [none] {
-    recording.notes += theremin.play(hand, scale, 100)
-    if theremin.scribe.drafts.just_written() is not none { recording.announced += 1 }
+    final = theremin.play(hand, scale, 100)
+    lesson.follow([64, 64], final, theremin.scribe.drafts.notes())
+    recording.notes += final
+    recording.counted = max(recording.counted, lesson.played)
     if theremin.sound is some(sound) { recording.sounds.push(sound) }
   }
 
@@ -61,7 +65,7 @@ test "a slow wobble that grows out of a held note marks that note with vibrato" 
 
 test "a slow wobble counts once in a lesson, though it was written before it was recognized" {
   hand = still(6420, each(0, 100)) + sway(6420, each(30, 40, 50, 60, 150), each(1.5, 2.0), 200)
-  expect record(hand).announced == 1
+  expect record(hand).counted == 1
 }
 
 test "a tune that rests on two notes a semitone apart isn't vibrato" {

@@ -1,5 +1,4 @@
 // The tune that the player is learning, and how far they've got.
-import ../rules/drafts { Drafts }
 import ../rules/notebook { HeldNote }
 import ../rules/progress { Progress }
 import ../rules/tune { Tune }
@@ -27,4 +26,4 @@ pub fn choose(tune: Tune?) {
 
 pub fn start_over() { @so_far.start_over() }
 
-pub fn hear(final: [HeldNote], drafts: Drafts) { @so_far.follow(@notes, final, drafts) }
+pub fn hear(final: [HeldNote], drafts: [HeldNote]) { @so_far.follow(@notes, final, drafts) }

@@ -76,7 +76,7 @@ fn play_tick(placed: Hand?) {
   @history.record(@theremin.sound)
   if @recital is not none { return }
   for held in finished { notes.write(held) }
-  lesson.hear(finished, @theremin.scribe.drafts)
+  lesson.hear(finished, @theremin.scribe.drafts.notes())
 }
 
 fn play_ghosts_tick() {
