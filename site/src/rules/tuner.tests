@@ -125,3 +125,12 @@ test "a slow wobble keeps the note that it grew out of, though that has crept pa
   hand = still(6440, 80) + still(6455, 80) + sway(6455, each(60, 150), 1.5, 300)
   expect heard(Scale { mode: :chromatic }, hand)[459] - hand[459] == -50
 }
+
+test "a fast slide isn't bent by the note that it paused on" {
+  hand = still(6540, 15) + slide(6540, 7020, 60)
+  sound = heard(Scale {}, hand)
+  bends = List.filled_by(hand.size, tick => (sound[tick] - hand[tick]).abs())
+
+  // The pause has one tick of easing, and the slide has two before it's 16 cents away.
+  expect bends.max() == 18
+}
