@@ -32,6 +32,12 @@ spec fn has_stayed_by(pitches: [Pitch], center: Pitch) -> Bool {
     and center - 20 <= highest(pitches, 20) <= center + 170
 }
 
+// The hand is within 16 cents of a note's center, or within a vibrato's width of it.
+pub spec fn is_on_note(gesture: Gesture, hand: Pitch) -> Bool {
+  center = gesture.center() else return false
+  (hand - center).abs() <= 16 or (gesture is :vibrato(_, width) and (hand - center).abs() <= width)
+}
+
 pub spec fn is_still(pitches: [Pitch], ticks: Size, cents: Int) -> Bool {
   pitches.size >= ticks and highest(pitches, ticks) - lowest(pitches, ticks) <= cents
 }

@@ -1,4 +1,5 @@
 // The whole instrument, one tick at a time: a hand goes in, and sound and held notes come out.
+import ./centers { is_on_note }
 import ./motion { Gesture, Motion }
 import ./notebook { HeldNote }
 import ./scale { Pitch, Scale }
@@ -66,6 +67,12 @@ pub fn Instrument.play(
       some(aim) => scale.has(aim.note) and now.correction.abs() <= scale.half_gap(aim.center)
       none => now.correction.abs() == max(((old @sound)?.correction else 0).abs() - 6, 0)
     }
+  }
+
+  // A hand that has left its note is bent no further, even before it's known to be sliding.
+  claim if @sound is some(now) and not is_on_note(now.gesture, now.hand.pitch) {
+    before = (old @sound)?.correction else 0
+    min(before, 0) <= now.correction <= max(before, 0)
   }
 
   // What's promised about gestures holds for this hand, and for the sound that comes out.
