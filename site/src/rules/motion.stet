@@ -57,6 +57,15 @@ pub fn Gesture.center(self) -> Pitch? {
   }
 }
 
+// Whether a hand here is still making the gesture, which is kept for a moment after it has left.
+pub fn Gesture.covers(self, pitch: Pitch) -> Bool {
+  match self {
+    :slide => false
+    :hold(center) => (pitch - center).abs() <= still_cents
+    :vibrato(center, width) => (pitch - center).abs() <= max(width, still_cents)
+  }
+}
+
 pub type Motion {
   pub readonly pitches: List<Pitch>,
   pub readonly gesture: Gesture,

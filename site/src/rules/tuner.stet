@@ -2,6 +2,7 @@
 //
 // The correction is worked out from the gesture's center alone, and never from where the hand is
 // within a swing. That's why vibrato keeps its width.
+import ./centers { is_on_note }
 import ./motion { Gesture, Motion }
 import ./scale { Pitch, Scale, semitone }
 
@@ -77,9 +78,15 @@ pub fn Tuner.tune(edit self, hand: Pitch, forgiveness: Forgiveness) -> Int {
   claim if @aim is none { @correction.abs() == max((old @correction).abs() - 6, 0) }
 
   // A note's correction closes in on one amount without overshooting, and then stays there
-  // wherever the hand swings.
+  // wherever the hand swings. While the hand is away from the note, it can't grow.
   claim if @aim is some(aim) {
-    wanted = full_correction(@scale, aim, forgiveness)
+    full = full_correction(@scale, aim, forgiveness)
+    wanted = if is_on_note(@motion.gesture, hand) {
+      full
+    } else {
+      full.clamp(min(old @correction, 0), max(old @correction, 0))
+    }
+
     (wanted - @correction).abs() <= max((wanted - old @correction).abs() - 1, 0)
       and min(wanted, old @correction) <= @correction <= max(wanted, old @correction)
   }
@@ -101,7 +108,14 @@ pub fn Tuner.tune(edit self, hand: Pitch, forgiveness: Forgiveness) -> Int {
   @aim = next_aim(@scale, @motion.gesture, previous, @correction)
   if @aim is some(aim) {
     @last_center = aim.center
-    @correction += easing_step(full_correction(@scale, aim, forgiveness) - @correction)
+    var target = full_correction(@scale, aim, forgiveness)
+
+    // This may be the start of a slide, which mustn't be bent any further.
+    if not @motion.gesture.covers(hand) {
+      target = target.clamp(min(@correction, 0), max(@correction, 0))
+    }
+
+    @correction += easing_step(target - @correction)
   } else {
     @correction -= @correction.clamp(-largest_step, largest_step)
   }
