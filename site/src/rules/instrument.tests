@@ -174,3 +174,15 @@ test "each note of a tune lasts as long as its rest, and at most the moves on ei
     expect 10 * rest <= written[i + 1].ms <= 10 * (before + rest + after)
   }
 }
+
+test "leaving a vibrato doesn't write it a second time" {
+  first = sway(6400, 126, 4.6, 104)
+  hand = first + slide(first[103], 6500, 5) + sway(6500, 148, 7.3, 80)
+  expect notes_of(hand, scale: Scale { mode: :major }).map(held => Int(held.note)) == [64, 65]
+}
+
+test "nor does that take the place of the next note" {
+  first = sway(6514, 212, 6.9, 230)
+  hand = first + slide(first[229], 6712, 5) + still(6712, 48)
+  expect notes_of(hand).map(held => Int(held.note)) == [64, 67]
+}
