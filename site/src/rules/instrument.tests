@@ -186,3 +186,29 @@ test "nor does that take the place of the next note" {
   hand = first + slide(first[229], 6712, 5) + still(6712, 48)
   expect notes_of(hand).map(held => Int(held.note)) == [64, 67]
 }
+
+type VibratoWidth = Int where 30 <= it <= 150
+type FastRate = Int where 40 <= it <= 90
+type Length = Int where 55 <= it <= 120
+
+data Sung {
+  interval: Interval,
+  passage: Passage,
+  width: VibratoWidth,
+  rate: FastRate,
+  ticks: Length,
+}
+
+type Song = List<Sung> where it.size <= 12
+
+test "a tune that's played with vibrato is written as just its notes" (song: Song) {
+  var pitches = still(6400, 50), notes: List<Int> = [64]
+  for sung in song {
+    note = notes[notes.size - 1] + sung.interval
+    notes.push(note)
+    pitches += slide(pitches[pitches.size - 1], note * 100, sung.passage)
+      + sway(note * 100, sung.width, F64(sung.rate) / 10.0, sung.ticks)
+  }
+
+  expect notes_of(pitches, scale: Scale { mode: :chromatic }).map(held => Int(held.note)) == notes
+}
