@@ -3,7 +3,7 @@
 // A slow wobble takes about a second to recognize. By then its first swings may have broken a held
 // note off, or been written as notes themselves, and that has to be put right.
 import ./motion { tick_ms }
-import ./notebook { HeldNote }
+import ./notebook { HeldNote, Note }
 import ./scale { Pitch, semitone }
 import ./wobble
 
@@ -59,11 +59,12 @@ spec fn Drafts.room_ms(self, is_latest: Bool) -> Int {
 
 // A note has just been recognized that began `lead_ms` ago, so the one before it ends there, unless
 // that would make it too short. Returns how long the new note can be.
-pub fn Drafts.make_room(edit self, lead_ms: Size) -> Size {
+pub fn Drafts.make_room(edit self, note: Note, lead_ms: Size) -> Size {
   claim result == min(lead_ms, @free_ms()) and @open_ms() == old @open_ms()
 
+  // A vibrato can be recognized again as the hand leaves it, by swings that are already written.
   overlap = lead_ms - @free_ms()
-  if overlap > 0 and edit @drafts.last() is some(latest) {
+  if overlap > 0 and edit @drafts.last() is some(latest) and latest.held.note != note {
     cut = min(overlap, latest.held.ms - shortest_note_ms)
     latest.held.ms -= cut
     latest.ended -= cut
