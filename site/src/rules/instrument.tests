@@ -212,3 +212,8 @@ test "a tune that's played with vibrato is written as just its notes" (song: Son
 
   expect notes_of(pitches, scale: Scale { mode: :chromatic }).map(held => Int(held.note)) == notes
 }
+
+test "a shake of 0.17 seconds in a slide isn't written" {
+  shake = sway(6400, 80, 9.0, 17)
+  expect notes_of(slide(5800, 6400, 30) + shake + slide(shake[16], 7000, 30)) == []
+}
