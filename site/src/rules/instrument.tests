@@ -217,3 +217,16 @@ test "a shake of 0.17 seconds in a slide isn't written" {
   shake = sway(6400, 80, 9.0, 17)
   expect notes_of(slide(5800, 6400, 30) + shake + slide(shake[16], 7000, 30)) == []
 }
+
+test "a vibrato is written from no earlier than the hand came within its width" (
+  from: Place,
+  arrival: Ticks,
+  width: VibratoWidth,
+  rate: FastRate,
+  ticks: Ticks,
+) {
+  hand = slide(from, 5700, arrival) + sway(5700, width, F64(rate) / 10.0, ticks)
+  notes = notes_of(hand)
+  expect lengths(notes).sum() <= 10 * hand.count(pitch => pitch <= 5700 + width)
+  if ticks >= 45 { expect notes.map(held => Int(held.note)) == [57] }
+}
