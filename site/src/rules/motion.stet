@@ -164,6 +164,12 @@ pub fn Motion.ticks_at_rest(self) -> Size {
   resettle_ticks
 }
 
+// How long the hand has been within its present gesture. This tick always counts.
+pub fn Motion.ticks_since_arrival(self) -> Size {
+  away = @pitches.find_last_where(pitch => not @gesture.covers(pitch)) else -1
+  max(@pitches.size - 1 - away, 1)
+}
+
 fn read_gesture(
   pitches: [Pitch],
   previous: Gesture,

@@ -81,7 +81,8 @@ pub fn Scribe.hear(edit self, sound: Sound, movement: Motion) -> List<HeldNote> 
     } else if @growing is some(so_far) and so_far.note == held.note {
       is_latest = so_far.ms >= shortest_note_ms
     } else {
-      held.ms = @drafts.make_room(held.note, max(held.ms, movement.ticks_at_rest() * tick_ms))
+      lead_ms = max(held.ms, movement.ticks_at_rest() * tick_ms)
+      held.ms = @drafts.make_room(held.note, min(lead_ms, movement.ticks_since_arrival() * tick_ms))
     }
 
     if held.ms >= shortest_note_ms { @drafts.write(held, is_latest) }
