@@ -61,6 +61,8 @@ test "a note that's interrupted is still written" {
   expect written(tab) == "G4"
 }
 
+fn oldest_undo() -> Text { css(".toast:last-child button", text: "Undo") }
+
 test "Undo brings back cleared notes, and keeps those played since" {
   tab = open_tab("/")
   play_notes(tab, [6000, 6200])
@@ -69,6 +71,17 @@ test "Undo brings back cleared notes, and keeps those played since" {
   play_notes(tab, [6900])
   tab.click("Undo")
   expect written(tab) == "C4 D4 A4"
+}
+
+test "two Clears can both be undone, and the notes come back in order" {
+  tab = open_tab("/")
+  for pitch in [6000, 6200] {
+    play_notes(tab, [pitch])
+    tab.click("Clear")
+  }
+
+  for _ in 0..2 { tab.click(oldest_undo()) }
+  expect written(tab) == "C4 D4"
 }
 
 test "a long list scrolls to its newest note" {
