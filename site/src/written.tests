@@ -1,6 +1,6 @@
 import test_tabs { css, open_tab, wait }
 import ./audio/speaker { Speaker }
-import ./player { FakeSpeaker, move_to, play_notes, press_at, tone, wobble, written }
+import ./player { FakeSpeaker, field, move_to, play_notes, press_at, tone, wobble, written }
 import ./rules/midi
 import ./rules/notebook { HeldNote }
 
@@ -63,6 +63,8 @@ test "a note that's interrupted is still written" {
 
 fn oldest_undo() -> Text { css(".toast:last-child button", text: "Undo") }
 
+fn newest_undo() -> Text { css(".toast:first-child button", text: "Undo") }
+
 test "Undo brings back cleared notes, and keeps those played since" {
   tab = open_tab("/")
   play_notes(tab, [6000, 6200])
@@ -82,6 +84,34 @@ test "two Clears can both be undone, and the notes come back in order" {
 
   for _ in 0..2 { tab.click(oldest_undo()) }
   expect written(tab) == "C4 D4"
+}
+
+type Edit = play_and_clear | play | clear | undo_oldest | undo_newest
+type Edits = List<Edit> where it.size <= 8
+
+test "no run of Clears and Undos loses a note or puts one out of order" (edits: Edits) {
+  tab = open_tab("/")
+  tab.set_frame_rate(10)
+  tab.type("Scale", "Chromatic")
+  var played = List<Text>()
+  for step in edits + List.filled(edits.size, Edit.undo_oldest) {
+    if step is :play | :play_and_clear {
+      tab.focus(field())
+      for (key, time) in [("space", 600ms), ("up", 300ms)] {
+        tab.key_down(key)
+        wait(time)
+        tab.key_up(key)
+      }
+
+      played += tab.texts(css("#notes li:last-child b"))
+    }
+
+    if step is :clear | :play_and_clear and tab.is_enabled("Clear") { tab.click("Clear") }
+    if step is :undo_oldest and tab.is_visible("Undo") { tab.click(oldest_undo()) }
+    if step is :undo_newest and tab.is_visible("Undo") { tab.click(newest_undo()) }
+  }
+
+  expect written(tab) == played.join(" ")
 }
 
 test "a long list scrolls to its newest note" {
