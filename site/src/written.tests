@@ -86,6 +86,17 @@ test "two Clears can both be undone, and the notes come back in order" {
   expect written(tab) == "C4 D4"
 }
 
+test "a Clear whose Undo has gone isn't undone with a later one" {
+  tab = open_tab("/")
+  tab.store(:local, "notebook", `{"notes": [{"note": 60, "ms": 500}]}`)
+  tab.click("Clear")
+  wait(1m)
+  tab.store(:local, "notebook", `{"notes": [{"note": 62, "ms": 500}]}`)
+  tab.click("Clear")
+  tab.click("Undo")
+  expect written(tab) == "D4" and not tab.is_visible("Undo")
+}
+
 type Edit = play_and_clear | play | clear | undo_oldest | undo_newest
 type Edits = List<Edit> where it.size <= 8
 
