@@ -163,6 +163,19 @@ test "playing back ends at Stop, at Clear, and at a change of key" {
   expect tone() is none and written(tab) == left and tab.is_visible("Play back")
 }
 
+test "Undo doesn't leave a playback marking the wrong note" {
+  tab = open_tab("/")
+  play_notes(tab, [6000])
+  tab.click("Clear")
+  play_notes(tab, [6700, 6900])
+  tab.click("Play back")
+  wait(100ms)
+  tab.click("Undo")
+  wait(100ms)
+  expect written(tab) == "C4 G4 A4"
+  expect tab.texts(css("#notes .current b")) == [] and tone() is none
+}
+
 test "the player can take over from a playback" {
   tab = open_tab("/")
   tab.store(:local, "notebook", `{"notes": [{"note": 67, "ms": 3000}]}`)
