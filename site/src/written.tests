@@ -1,6 +1,8 @@
-import test_tabs { css, open_tab, wait }
+import test_tabs { BrowserTab, css, open_tab, wait }
 import ./audio/speaker { Speaker }
-import ./player { FakeSpeaker, field, move_to, play_notes, press_at, tone, wobble, written }
+import ./player {
+  FakeSpeaker, field, move_to, play_notes, press_at, reading, tone, wobble, written,
+}
 import ./rules/midi
 import ./rules/notebook { HeldNote }
 
@@ -174,6 +176,41 @@ test "Undo doesn't leave a playback marking the wrong note" {
   wait(100ms)
   expect written(tab) == "C4 G4 A4"
   expect tab.texts(css("#notes .current b")) == [] and tone() is none
+}
+
+type Step = Int where 0 <= it <= 4
+type Phrase = List<Step> where it.size <= 3
+
+fn save_phrase(tab: BrowserTab, phrase: Phrase) {
+  notes = phrase.map(step => `{"ms": 500, "note": ` + "{[60, 62, 64, 65, 67][step]}}")
+  tab.store(:local, "notebook", `{"notes": [` + notes.join(",") + "]}")
+}
+
+test "the marked note is the one that sounds, however the list changes under a playback" (
+  before: Phrase,
+  after: Phrase,
+) {
+  tab = open_tab("/")
+  tab.set_frame_rate(10)
+  save_phrase(tab, before)
+  if tab.is_enabled("Play back") { tab.click("Play back") }
+  save_phrase(tab, after)
+  wait(400ms)
+  for _ in before {
+    sounding = if tone() is none { [] } else { reading(tab)[..1] }
+    expect tab.texts(css("#notes .current b")) == sounding
+    wait(500ms)
+  }
+}
+
+test "Play back includes a note that's still being held" {
+  tab = open_tab("/")
+  tab.click("Hover to play")
+  move_to(tab, 6440)
+  wait(1s)
+  tab.press_in("Play back", "enter")
+  wait(300ms)
+  expect reading(tab) == ["E4", "Held note", "Hand in tune, not eased"]
 }
 
 test "the player can take over from a playback" {
