@@ -67,6 +67,13 @@ task stop_at_new_scale {
   stop_recital()
 }
 
+// A playback marks its notes by their places in the list.
+task stop_at_new_notes {
+  restart on @written
+
+  if place_in(:written_notes) is not none { stop_recital() }
+}
+
 fn players_hand() -> Hand? {
   if hand.is_down { field.hand_at(settings.scale.key, hand.position) } else { none }
 }

@@ -28,11 +28,6 @@ task follow_notes {
   Window.scroll("notes", max(leftmost, 0) * staff.note_width, 0)
 }
 
-fn clear() {
-  if @replayed is not none { playing.stop_recital() }
-  notes.clear()
-}
-
 action copy_names() {
   skip if running
 
@@ -82,7 +77,7 @@ view Buttons() {
     <button class="ghost small" disabled={playing.written.is_empty()} on.click={save_midi()}>
       <Icon name={icons.download}/>"Save MIDI"
     </button>
-    <button class="ghost small" disabled={notes.book.is_empty()} on.click={clear()}>
+    <button class="ghost small" disabled={notes.book.is_empty()} on.click={notes.clear()}>
       <Icon name={icons.eraser}/>"Clear"
     </button>
   </div>
