@@ -61,3 +61,15 @@ test "a shortcut that uses one of the instrument's keys is left to the browser" 
   wait(100ms)
   expect tone() is none
 }
+
+test "V gives vibrato at the top of the field" {
+  tab = open_tab("/")
+  tab.focus(field())
+  tab.key_down("up")
+  wait(3s)
+  tab.key_up("up")
+  tab.key_down("space")
+  tab.key_down("v")
+  wait(1s)
+  expect reading(tab)[..2] == ["C6", "Vibrato"]
+}
