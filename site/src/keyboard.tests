@@ -1,6 +1,6 @@
 import test_tabs { open_tab, wait }
 import ./audio/speaker { Speaker }
-import ./player { FakeSpeaker, field, reading, tone, written }
+import ./player { FakeSpeaker, field, pitches_sent, reading, tone, written }
 
 with test_tabs, Speaker = FakeSpeaker {}
 
@@ -72,4 +72,26 @@ test "V gives vibrato at the top of the field" {
   tab.key_down("v")
   wait(1s)
   expect reading(tab)[..2] == ["C6", "Vibrato"]
+}
+
+type Climb = Int where 0 <= it <= 25
+
+test "V's vibrato has its full width wherever the arrows have left the hand" (
+  is_up: Bool,
+  tenths_of_second: Climb,
+) {
+  tab = open_tab("/")
+  tab.focus(field())
+  arrow = if is_up { "up" } else { "down" }
+  tab.key_down(arrow)
+  wait(100ms * tenths_of_second)
+  tab.key_up(arrow)
+  tab.key_down("v")
+  tab.key_down("space")
+  wait(1500ms)
+  latest = pitches_sent().reversed()
+  (some(low), some(high)) = (latest[..24].min(), latest[..24].max()) else panic("it's silent")
+
+  // Neither a frame nor a tick need fall on a crest, which can cost it 3 cents.
+  expect 64 <= high - low <= 70
 }

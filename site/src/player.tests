@@ -65,4 +65,6 @@ pub FakeSpeaker is Speaker {
 // What the speaker is playing now.
 pub fn tone() -> Tone? { (try Speaker.play.calls.last()).args.tone }
 
+pub fn pitches_sent() -> List<Int> { Speaker.play.calls.filter_map(call => call.args.tone?.pitch) }
+
 pub fn written(tab: BrowserTab) -> Text { tab.texts(css("#notes b")).join(" ") }

@@ -2,12 +2,11 @@
 import test_tabs { BrowserTab, open_tab, role, wait }
 import ./audio/speaker { Speaker, Tone }
 import ./player {
-  FakeSpeaker, field, move_to, place_of, press_at, reading, tone, wobble, wobble_slowly,
+  FakeSpeaker, field, move_to, pitches_sent, place_of, press_at, reading, tone, wobble,
+  wobble_slowly,
 }
 
 with test_tabs, Speaker = FakeSpeaker {}
-
-fn pitches_sent() -> List<Int> { Speaker.play.calls.filter_map(call => call.args.tone?.pitch) }
 
 test "the speaker plays the corrected pitch, which gets there without a jump" {
   tab = open_tab("/")
