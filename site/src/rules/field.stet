@@ -9,6 +9,7 @@ const semitones = 24
 // of a semitone, so that the nearest note is always one that's in view.
 const hand_margin = 95
 const view_margin = 150
+const edge = view_margin - hand_margin
 
 // The field's height, in cents.
 pub const height = semitones * semitone + 2 * view_margin
@@ -17,12 +18,17 @@ pub const height = semitones * semitone + 2 * view_margin
 pub data Position { across: F64, down: F64 }
 
 pub fn hand_at(key: Key, position: Position) -> Hand {
-  edge = view_margin - hand_margin
   cents_down = (position.down * F64(height)).round().to_int_clamped(edge, height - edge)
   Hand {
     pitch: top(key) - cents_down,
     loudness: (position.across * 100.0).round().to_int_clamped(0, 100),
   }
+}
+
+// The nearest place from which a hand can swing this many cents each way.
+pub fn Position.with_room_for(self, cents: F64) -> Position {
+  room = (F64(edge) + cents) / F64(height)
+  Position { ..self, down: @down.clamp(room, 1.0 - room) }
 }
 
 // How many cents a pitch is below the top of the field.

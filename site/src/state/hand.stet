@@ -80,6 +80,8 @@ pub fn follow_keys(seconds: F64) {
     across: (@place.across + direction(:softer, :louder) * swell_rate * seconds).clamp(0.0, 1.0),
     down: (@place.down + direction(:higher, :lower) * climb_rate * seconds).clamp(0.0, 1.0),
   }
+
+  if @held_keys.has(:wobble) { @place = @place.with_room_for(wobble_cents) }
 }
 
 fn direction(back: Control, forward: Control) -> F64 {
