@@ -15,6 +15,17 @@ pub data Sound { hand: Hand, correction: Int, gesture: Gesture, aim: Aim? }
 
 pub fn Sound.heard(self) -> Int { @hand.pitch + @correction }
 
+// It's aimed at the nearest note, or less than ten cents past halfway. Its correction has come
+// closer to making up the forgiven share of the miss, without overshooting, or has stayed there.
+spec fn Sound.is_eased(self, before: Int, scale: Scale, forgiveness: Forgiveness) -> Bool {
+  aim = @aim else return false
+  (miss, limit) = (aim.center - aim.note * 100, scale.half_gap(aim.center))
+  wanted = -miss.clamp(-limit, limit) * forgiveness / 100
+  miss.abs() < (aim.center - scale.nearest(aim.center) * 100).abs() + 20
+    and (wanted - @correction).abs() <= max((wanted - before).abs() - 1, 0)
+    and min(wanted, before) <= @correction <= max(wanted, before)
+}
+
 // A sound is cut off if the scale changes under it, and stays off until the hand lifts. Its
 // correction might be too large for the new scale, and couldn't shrink at once without a jump.
 type Touch = lifted | sounding(Tuner) | cut_off
@@ -79,6 +90,11 @@ pub fn Instrument.play(
   claim if @sound is some(now) { @touch.has_read(old @touch, now, scale) }
   claim if motion.is_fast_slide(@touch.movement().pitches) { @sound?.aim is none }
 
+  // The sound is eased toward the nearest note, by as much as the player asked for.
+  claim if @sound is some(now) and is_on_note(now.gesture, now.hand.pitch) {
+    now.is_eased((old @sound)?.correction else 0, scale, forgiveness)
+  }
+
   // Only a tick of sound adds time to be written, and none is carried over a silence. So a sound's
   // notes never add up to more than it lasted.
   claim result.sum(held => held.ms) + @open_ms()
@@ -109,6 +125,9 @@ pub fn Instrument.play(
 
 fn Touch.play(edit self, placed: Hand?, scale: Scale, forgiveness: Forgiveness) -> Sound? {
   claim if result is some(sound) { @has_read(old self, sound, scale) }
+  claim if result is some(sound) and is_on_note(sound.gesture, sound.hand.pitch) {
+    sound.is_eased(old @correction(), scale, forgiveness)
+  }
 
   hand = placed else {
     self = :lifted
@@ -130,11 +149,15 @@ spec fn Touch.movement(self) -> Motion {
   if self is :sounding(tuner) { tuner.motion } else { Motion() }
 }
 
+spec fn Touch.correction(self) -> Int {
+  if self is :sounding(tuner) { tuner.correction } else { 0 }
+}
+
 // The sound's own pitch was read fairly. It has that gesture and is tuned by that center, as soon
 // as the correction fits the gap there.
 spec fn Touch.has_read(self, before: Touch, sound: Sound, scale: Scale) -> Bool {
   (earlier, now) = (before.movement(), @movement())
-  correction = if before is :sounding(tuner) { tuner.correction } else { 0 }
+  correction = before.correction()
   fits = now.gesture.center() is some(center) and correction.abs() <= scale.half_gap(center)
   now.pitches == (earlier.pitches + [sound.hand.pitch])[max(earlier.pitches.size - 169, 0)..]
     and motion.is_fair_reading(now.gesture, earlier.gesture, now.pitches)

@@ -33,6 +33,7 @@ table beats_of(tune: Tune) -> List<Int> {
 // In a scale that isn't the tune's own, each note bends to the nearest one that the scale has.
 pub fn Tune.notes(self, scale: Scale) -> List<Int> {
   claim every note in result { scale.has(note) }
+  claim result.size == steps_of(self).size
 
   steps_of(self).map(step => scale.nearest((scale.key.tonic + 12 + step) * semitone))
 }
