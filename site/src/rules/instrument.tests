@@ -187,6 +187,12 @@ test "nor does that take the place of the next note" {
   expect notes_of(hand).map(held => Int(held.note)) == [64, 67]
 }
 
+test "a narrow vibrato is written once, though it was first read with a wide one's swings" {
+  first = sway(6700, 147, 4.0, 62)
+  hand = first + slide(first[61], 6800, 6) + sway(6800, 32, 4.2, 74)
+  expect notes_of(hand, scale: Scale { mode: :minor }).map(held => Int(held.note)) == [67, 68]
+}
+
 type VibratoWidth = Int where 30 <= it <= 150
 type FastRate = Int where 40 <= it <= 90
 type Length = Int where 55 <= it <= 120
