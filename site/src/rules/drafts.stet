@@ -3,7 +3,7 @@
 // A slow wobble takes about a second to recognize. By then its first swings may have broken a held
 // note off, or been written as notes themselves, and that has to be put right.
 import ./motion { tick_ms }
-import ./notebook { HeldNote, Note }
+import ./notebook { HeldNote }
 import ./scale { Pitch, semitone }
 import ./wobble
 
@@ -57,14 +57,23 @@ spec fn Drafts.room_ms(self, is_latest: Bool) -> Int {
   if is_latest and @drafts.last() is some(latest) { @now - latest.began() } else { @free_ms() }
 }
 
+// A note can be lost for a moment and recognized again. If `held` is the latest note, and began
+// before that ended, this makes it the whole of both and returns true.
+pub fn Drafts.resume(self, edit held: HeldNote) -> Bool {
+  latest = @drafts.last()?.held else return false
+  if latest.note != held.note or held.ms <= @free_ms() { return false }
+  held.ms = latest.ms + @free_ms()
+  held.has_vibrato = held.has_vibrato or latest.has_vibrato
+  true
+}
+
 // A note has just been recognized that began `lead_ms` ago, so the one before it ends there, unless
 // that would make it too short. Returns how long the new note can be.
-pub fn Drafts.make_room(edit self, note: Note, lead_ms: Size) -> Size {
+pub fn Drafts.make_room(edit self, lead_ms: Size) -> Size {
   claim result == min(lead_ms, @free_ms()) and @open_ms() == old @open_ms()
 
-  // A vibrato can be recognized again as the hand leaves it, by swings that are already written.
   overlap = lead_ms - @free_ms()
-  if overlap > 0 and edit @drafts.last() is some(latest) and latest.held.note != note {
+  if overlap > 0 and edit @drafts.last() is some(latest) {
     cut = min(overlap, latest.held.ms - shortest_note_ms)
     latest.held.ms -= cut
     latest.ended -= cut

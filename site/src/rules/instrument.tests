@@ -83,6 +83,12 @@ test "a note that's left and come back to is written twice" {
   expect notes.map(held => Int(held.note)) == [64, 64]
 }
 
+test "so is one that's left for just a flick" {
+  note = each(still(6400, 60), sway(6400, 80, 5.0, 60))
+  notes = notes_of(note + slide(6400, 6800, 3) + slide(6800, 6400, 3) + note)
+  expect notes.map(held => Int(held.note)) == [64, 64]
+}
+
 test "a note is final once the hand is a whole tone away" {
   var instrument = Instrument()
   for pitch in still(6420, 50) + slide(6420, 6619, 40) {

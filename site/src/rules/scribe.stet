@@ -26,7 +26,8 @@ pub fn Scribe.holding(self) -> HeldNote? {
 }
 
 // The note that's growing is the one that the sound is aimed at. Unless a slow wobble has just been
-// recognized, it starts with at most 0.3 seconds, and gains each tick that the hand spends on it.
+// recognized, it starts with at most 0.3 seconds, or resumes the same note from no longer ago. It
+// gains each tick that the hand spends on it.
 pub spec fn Scribe.follows(self, before: Scribe, sound: Sound, lead: Int?) -> Bool {
   aim = sound.aim else return @growing is none
   held = @growing else return not 21 <= aim.note <= 108
@@ -36,7 +37,9 @@ pub spec fn Scribe.follows(self, before: Scribe, sound: Sound, lead: Int?) -> Bo
     is_on_it = sound.gesture is :vibrato(_, _) or (sound.hand.pitch - aim.center).abs() <= 16
     held.ms - so_far.ms == if is_on_it or so_far.ms >= 350 { 10 } else { 0 }
   } else {
+    lapse = before.drafts.free_ms() + 10
     0 < held.ms <= 300
+      or (before.drafts.latest() is some(latest) and latest.note == held.note and lapse < 300 and held.ms == latest.ms + lapse)
   }
 }
 
@@ -82,7 +85,9 @@ pub fn Scribe.hear(edit self, sound: Sound, movement: Motion) -> List<HeldNote> 
       is_latest = so_far.ms >= shortest_note_ms
     } else {
       lead_ms = max(held.ms, movement.ticks_at_rest() * tick_ms)
-      held.ms = @drafts.make_room(held.note, min(lead_ms, movement.ticks_since_arrival() * tick_ms))
+      held.ms = min(lead_ms, movement.ticks_since_arrival() * tick_ms)
+      is_latest = @drafts.resume(edit held)
+      if not is_latest { held.ms = @drafts.make_room(held.ms) }
     }
 
     if held.ms >= shortest_note_ms { @drafts.write(held, is_latest) }
