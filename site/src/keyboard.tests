@@ -74,17 +74,12 @@ test "V gives vibrato at the top of the field" {
   expect reading(tab)[..2] == ["C6", "Vibrato"]
 }
 
-type Climb = Int where 0 <= it <= 25
-
-test "V's vibrato has its full width wherever the arrows have left the hand" (
-  is_up: Bool,
-  tenths_of_second: Climb,
-) {
+test "V's vibrato has its full width wherever the arrows have left the hand" {
   tab = open_tab("/")
   tab.focus(field())
-  arrow = if is_up { "up" } else { "down" }
+  arrow = each("up", "down")
   tab.key_down(arrow)
-  wait(100ms * tenths_of_second)
+  wait(100ms * each(0..=25))
   tab.key_up(arrow)
   tab.key_down("v")
   tab.key_down("space")
