@@ -6,16 +6,38 @@ shows your hand's pitch, and a glowing one shows the pitch that you hear.
 
 It's a web page written in Stet, whose pages are experimental. It has been tried only in Chromium.
 
+## Open questions
+
+The spec doesn't settle these. Each says what happens today, and then the alternative.
+
+- **Which gap limits the correction after a leap?** It's the gap that the hand left, since the
+  correction mustn't jump. So a leap into a semitone's gap can be up to 194 cents off, and over half
+  that gap for a quarter of a second. A leap could instead start a new, uncorrected sound.
+- **Is a slide with vibrato on it a slide?** It's vibrato if each swing goes at least half of the
+  way back. So at two semitones a second, with 70 cents of vibrato, it's pulled by up to 143 cents
+  toward each note that it passes, and they're written. Leaving it alone would take a limit on how
+  fast a vibrato may drift.
+- **When does a note end?** On the staff and in MIDI it runs on for as long as it's tuned, about a
+  quarter of a second after the hand has left. That can also earn a 0.2-second shake its place. It
+  could end where the hand left.
+- **May notes be lost in these ways?** Clear takes the hidden ones too, and its Undo lasts ten
+  seconds. The 301st note drops the oldest without a word. A browser that's killed can lose the last
+  minute's. Clear could take just what's shown, and the notes could move to storage.records.
+- **Should an earlier finger take over when the newest lifts?** The sound stops.
+
 ## Playing
 
 - **Press the field and move.** Up is higher, and right is louder. Rest on a note to have it
   tuned, and wobble up and down for vibrato. *Hover to play* does away with the pressing.
-- **Or tab to the field.** Hold Space for sound, the arrows to move, and V for vibrato.
+- **Or tab to the field.** Hold Space for sound, the arrows to move, and V for vibrato. At the top
+  or the bottom, V brings the hand in far enough to swing.
 - **Choose** a key, a scale, a voice and a drone. Turn *Forgiveness* down as your aim improves.
 - **A note that you hold for 0.35 seconds is written** on the staff, with how far off your hand
   was. A long one has a hollow head. Play the list back, copy it, or save it as MIDI. The browser
-  keeps your settings and your latest 300 notes, though not the rests between them.
-- **Learn a tune** a note at a time, or listen to a ghost hand that misses every note of it.
+  keeps your settings and your latest 300 notes, though not the rests between them. A playback
+  ends if the list changes, and Undo takes back one Clear at a time, from the latest.
+- **Learn a tune** a note at a time, or listen to a ghost hand that misses every note of it. A
+  lesson follows the staff, so it steps back if a slow wobble takes a note back.
 
 ## The rules that it keeps
 
@@ -47,6 +69,10 @@ of a second in one direction, never slower than two semitones a second. It's pro
 slide is aimed at no note, and that any correction left from the note before fades by the full 6
 cents a tick until it's gone.
 
+Until it's recognized, a slide keeps that correction. It's proved that the correction can't grow
+while the hand is over 16 cents from a held note's center, or over that and a vibrato's width from
+the vibrato's.
+
 A slow wobble's own swings can be that long, so inside one it takes 0.4 seconds. For that, the hand
 has to have finished two swings before the glide began. They have to be much alike, average 20 cents
 or more, and take at least 0.15 seconds each, with no rest. The glide has to stay within a whole
@@ -59,12 +85,12 @@ press. It's only tested that such a slide is then heard as it's played, with pix
 cents, 60 or more pointer reports a second, and 30 to 240 frames. Where a slide this slow turns
 around, it can pass for a held note.
 
-**Vibrato keeps its width.** It's proved that the correction closes in on an amount that's set by
-the gesture's center, and not by where the hand is in its swing, and then stays there. It's only
-tested that a wobble is recognized, and that its center holds steady. In those tests, even vibrato
-of 3 to 9 Hz and up to 290 cents keeps its width exactly once the note has settled, and uneven
-vibrato keeps each wobble's width to within a tenth. While a note is still easing in, its swings
-ride on that easing.
+**Vibrato keeps its width.** It's proved that while the hand is within its gesture, the correction
+closes in on the forgiven share of the center's miss, wherever the hand is in its swing, and then
+stays there. It's only tested that a wobble is recognized, and that its center holds steady. In
+those tests, even vibrato of 3 to 9 Hz and up to 290 cents keeps its width exactly once the note has
+settled, and uneven vibrato keeps each wobble's width to within a tenth. While a note is still
+easing in, its swings ride on that easing.
 
 **A slow wobble is vibrato too, down to 1.2 a second, if it's narrower than a whole tone.** Below
 about 2.5 a second, anything slower or wider than that is read as moving between notes. Its swings
@@ -94,10 +120,14 @@ moved, and none is lost unless a slow wobble takes its place within 1.7 seconds.
 once, but can't be cleared and isn't saved until the hand lifts, goes a whole tone away, or has left
 it for 1.7 seconds, since a slow wobble may yet take it up again.
 
-**Written notes last no longer than they were played.** It's proved that each is at least 0.35
-seconds long, and that a sound's notes never add up to more than the sound lasted. Where each one
-begins is only tested: in a tune, a note gets its whole rest, and at most the moves on either side.
-A note that's left for a slide runs on for as long as it's still being tuned.
+It's only tested that a tune comes out as just its notes, with a still hand or with vibrato of 4 to
+9 Hz and up to 150 cents. Beside a wider vibrato, a note of under half a second can be missed, and a
+note that the swings reach can be added.
+
+**Written notes last no longer than their sound.** It's proved that each is at least 0.35 seconds
+long, and that a sound's notes never add up to more than the sound lasted. Where each one begins is
+only tested: in a tune, a note gets its whole rest, and at most the moves on either side, and a fast
+vibrato begins no earlier than the hand came within its width.
 
 **The sound has the pitch that the rules ask for.** That's only tested, by playing the built page in
 Chromium and measuring what comes out. Every note of every voice is within a cent, as is the drone
