@@ -37,10 +37,14 @@ pub spec fn Scribe.follows(self, before: Scribe, sound: Sound, lead: Int?) -> Bo
     is_on_it = sound.gesture is :vibrato(_, _) or (sound.hand.pitch - aim.center).abs() <= 16
     held.ms - so_far.ms == if is_on_it or so_far.ms >= 350 { 10 } else { 0 }
   } else {
-    lapse = before.drafts.free_ms() + 10
-    0 < held.ms <= 300
-      or (before.drafts.latest() is some(latest) and latest.note == held.note and lapse < 300 and held.ms == latest.ms + lapse)
+    0 < held.ms <= 300 or resumes(held, before.drafts)
   }
+}
+
+spec fn resumes(held: HeldNote, written: Drafts) -> Bool {
+  latest = written.latest() else return false
+  lapse = written.free_ms() + 10
+  held.note == latest.note and lapse < 300 and held.ms == latest.ms + lapse
 }
 
 // The notes that are `final`, and then the drafts, are the drafts from `before` in the same order.
