@@ -70,8 +70,8 @@ slide is aimed at no note, and that any correction left from the note before fad
 cents a tick until it's gone.
 
 Until it's recognized, a slide keeps that correction. It's proved that the correction can't grow
-while the hand is over 16 cents from a held note's center, or over that and a vibrato's width from
-the vibrato's.
+once the hand has left its gesture. A held note reaches 16 cents from its center, and a vibrato
+reaches its own width, if that's more.
 
 A slow wobble's own swings can be that long, so inside one it takes 0.4 seconds. For that, the hand
 has to have finished two swings before the glide began. They have to be much alike, average 20 cents
@@ -120,9 +120,9 @@ moved, and none is lost unless a slow wobble takes its place within 1.7 seconds.
 once, but can't be cleared and isn't saved until the hand lifts, goes a whole tone away, or has left
 it for 1.7 seconds, since a slow wobble may yet take it up again.
 
-It's only tested that a tune comes out as just its notes, with a still hand or with vibrato of 4 to
-9 Hz and up to 150 cents. Beside a wider vibrato, a note of under half a second can be missed, and a
-note that the swings reach can be added.
+It's only tested that a tune comes out as just its notes, with a still hand, or with vibrato of 4 to
+9 Hz and up to 150 cents on notes of 0.55 seconds or more. A shorter note can be missed if it has
+vibrato or follows a wider one, which can also add a note that its swings reach.
 
 **Written notes last no longer than their sound.** It's proved that each is at least 0.35 seconds
 long, and that a sound's notes never add up to more than the sound lasted. Where each one begins is
