@@ -19,6 +19,12 @@ pub fn sway(center: Pitch, width: Int, hertz: F64, ticks: Size) -> List<Pitch> {
   })
 }
 
+// The same movement, with a wobble on it.
+pub fn with_vibrato(centers: [Pitch], width: Int, hertz: F64) -> List<Pitch> {
+  swings = sway(6000, width, hertz, centers.size)
+  List.filled_by(centers.size, tick => Pitch(centers[tick] + swings[tick] - 6000))
+}
+
 // The same movement, by a pointer whose pixels are this many cents apart.
 pub fn in_pixels(pitches: [Pitch], cents: Int) -> List<Pitch> {
   pitches.map(pitch => Pitch((pitch + cents / 2) / cents * cents))

@@ -1,8 +1,9 @@
-// Slow wobbles, and the moves that look like them, played through the whole instrument.
+// Slow wobbles, traveling ones, and the moves that look like them, played through the whole
+// instrument.
 import math { pi }
 import random
 import ./instrument { Hand, Instrument, Sound }
-import ./moves { in_pixels, slide, still, sway }
+import ./moves { in_pixels, slide, still, sway, with_vibrato }
 import ./notebook { HeldNote }
 import ./progress { Progress }
 import ./scale { Scale }
@@ -178,4 +179,37 @@ test "any slow wobble is written as one note, with vibrato, for about as long as
   expect notes.size == 1
   expect suits(scale, wobble.center, notes[0].note) and notes[0].has_vibrato
   expect (notes[0].ms - performance.ms).abs() <= 400
+}
+
+fn is_left_alone(sound: Sound) -> Bool { sound.gesture is :slide and sound.correction == 0 }
+
+test "a slide with vibrato on it is left alone, and writes only the note that it set off from" {
+  hand = with_vibrato(still(6400, 100) + slide(6400, 7200, 400), 70, 5.0)
+  recording = record(in_pixels(hand, each(1, 5, 10)))
+  expect recording.written() == [(64, true)]
+  expect recording.sounds[200..].all(is_left_alone)
+}
+
+test "a wobble that stops traveling is tuned again, at its own width" {
+  centers = still(7200, 100) + slide(7200, 6440, 190) + still(6440, 200)
+  recording = record(with_vibrato(centers, 150, 6.0))
+  expect recording.written() == [(72, true), (64, true)]
+  (width, center) = heard(recording.sounds[440..])
+  expect (width - 150).abs() <= 15 and (center - 6400).abs() <= 10
+}
+
+test "a wobble that drifts across its note is vibrato, and is one note" {
+  recording = record(with_vibrato(slide(6360, 6440, 200), 70, 5.5))
+  expect recording.sounds[50..].all(is_vibrato)
+  expect recording.written() == [(64, true)]
+}
+
+test "a rising scale with vibrato isn't a slide" {
+  var centers = still(6000, 60)
+  for pitch in [6200, 6400, 6500, 6700] {
+    centers += slide(centers[centers.size - 1], pitch, 10) + still(pitch, 60)
+  }
+
+  recording = record(with_vibrato(centers, 70, 5.0), scale: Scale { mode: :major })
+  expect recording.written() == [(60, true), (62, true), (64, true), (65, true), (67, true)]
 }
