@@ -213,3 +213,82 @@ test "a rising scale with vibrato isn't a slide" {
   recording = record(with_vibrato(centers, 70, 5.0), scale: Scale { mode: :major })
   expect recording.written() == [(60, true), (62, true), (64, true), (65, true), (67, true)]
 }
+
+type Depth = Int where 0 <= it <= 150
+type FastRate = Int where 40 <= it <= 90
+type CentsASecond = Int where 200 <= it <= 1500
+
+// This sets where in its round a wobble is as it sets off.
+type Delay = Int where 0 <= it <= 25
+type Outset = press | vibrato | held_note
+
+// The center travels for a second and a half, and then stays where it is for as long again.
+data Journey {
+  outset: Outset,
+  from: Center,
+  speed: CentsASecond,
+  is_up: Bool,
+  width: Depth,
+  rate: FastRate,
+  delay: Delay,
+}
+
+fn Journey.to(self) -> Pitch {
+  @from + (if @is_up { 3 } else { -3 }) * @speed / 2
+}
+
+// The pitches before it sets off, and those from then on.
+fn Journey.perform(self) -> (List<Pitch>, List<Pitch>) {
+  lead_in = if @outset is :held_note { 0 } else { 100 + @delay }
+  centers = still(@from, lead_in) + slide(@from, @to(), 150) + still(@to(), 150)
+  pitches = with_vibrato(centers, @width, F64(@rate) / 10.0)
+  before: List<Pitch> = match @outset {
+    :press => []
+    :vibrato => pitches[..lead_in]
+    :held_note => still(@from, 100)
+  }
+
+  (before, pitches[lead_in..])
+}
+
+test "any traveling wobble is a slide within 0.6 seconds, and writes no note that it passes" (
+  scale: Scale,
+  journey: Journey,
+) {
+  (before, after) = journey.perform()
+  recording = record(before + after[..150], scale: scale)
+  sounds = recording.sounds[before.size..]
+  for tick in 59..150 {
+    expect sounds[tick].gesture is :slide
+    expect sounds[tick].correction.abs() == max(sounds[tick - 1].correction.abs() - 6, 0)
+  }
+
+  expect recording.notes.size <= 1
+  expect recording.notes.all(held => suits(scale, journey.from, held.note))
+}
+
+test "any vibrato is tuned again within a second of the end of its travel" (
+  scale: Scale,
+  journey: Journey,
+  width: Width,
+) {
+  (before, after) = Journey { ..journey, width }.perform()
+  for sound in record(before + after, scale: scale).sounds[before.size + 249..] {
+    expect is_vibrato(sound)
+    expect sound.aim is some(aim) and suits(scale, journey.to(), aim.note)
+  }
+}
+
+type Drift = Int where -50 <= it <= 50
+
+test "any wobble that drifts by half a semitone a second or less is vibrato" (
+  scale: Scale,
+  from: Center,
+  drift: Drift,
+  width: Width,
+  rate: FastRate,
+  delay: Delay,
+) {
+  hand = with_vibrato(slide(from, from + 3 * drift, 300), width, F64(rate) / 10.0)
+  expect record(hand[delay..], scale: scale).sounds[50..].all(is_vibrato)
+}
