@@ -13,10 +13,6 @@ The spec doesn't settle these. Each says what happens today, and then the altern
 - **Which gap limits the correction after a leap?** It's the gap that the hand left, since the
   correction mustn't jump. So a leap into a semitone's gap can be up to 194 cents off, and over half
   that gap for a quarter of a second. A leap could instead start a new, uncorrected sound.
-- **Is a slide with vibrato on it a slide?** It's vibrato if each swing goes at least half of the
-  way back. So at two semitones a second, with 70 cents of vibrato, it's pulled by up to 143 cents
-  toward each note that it passes, and they're written. Leaving it alone would take a limit on how
-  fast a vibrato may drift.
 - **When does a note end?** On the staff and in MIDI it runs on for as long as it's tuned, about a
   quarter of a second after the hand has left. That can also earn a 0.2-second shake its place. It
   could end where the hand left.
@@ -58,7 +54,8 @@ by more than that, and then changes note.
 hand that has been still for 0.15 seconds or more, or the middle of its last two swings, give or
 take a twelfth of their width or 5 cents. An old one is kept only while the hand has passed within
 20 cents of it in the last 0.2 seconds. A hand that stops dead is proved to be read as a note within
-0.16 seconds, and as holding that very pitch within 0.84.
+0.16 seconds, and as holding that very pitch within 0.84. One that's only nearly still can take
+0.22 seconds to be read as a note, if it has just moved as a slide with vibrato does.
 
 **Correction never jumps.** It's proved to start from nothing with each sound, and to change by at
 most 6 cents in a tick, even if the settings change. Changing the scale under a note ends that
@@ -84,6 +81,17 @@ held note begins while the hand has kept within 14 cents of that pace for 0.3 se
 press. It's only tested that such a slide is then heard as it's played, with pixels of up to 10
 cents, 60 or more pointer reports a second, and 30 to 240 frames. Where a slide this slow turns
 around, it can pass for a held note.
+
+**So is a slide with vibrato on it, down to a semitone a second.** A fast wobble, of about 2.5 a
+second or more, is traveling if its latest turn is that far on from the one a wobble before, or from
+two before if that's within 0.3 seconds. A traveling wobble begins no note. It keeps the one that it
+had until the hand is three quarters of its width and 16 cents away, so that an uneven vibrato
+doesn't lose its note. Close to a semitone a second, it can be read as each in turn.
+
+That's only tested, with even wobbles of 4 to 9 a second and up to 150 cents. At 2 to 15 semitones a
+second, they read as slides within 0.6 seconds, and write no note that they pass. Those of 30 cents
+or more are tuned as vibrato within a second of stopping, and stay vibrato if they drift by half a
+semitone a second or less. An uneven wobble, or coarse pixels, can now and then let a note through.
 
 **Vibrato keeps its width.** It's proved that while the hand is within its gesture, the correction
 closes in on the forgiven share of the center's miss, wherever the hand is in its swing, and then

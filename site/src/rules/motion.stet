@@ -33,6 +33,9 @@ const linger_cents = 20
 // To settle again beside its note, a hand has to be still for longer than any swing's crest.
 const resettle_ticks = 30
 
+// A narrow wobble on a slide leaves the hand still at each crest, but never for this long.
+const longest_hesitation = 22
+
 pub type Gesture = slide | hold(center: Pitch) | vibrato(center: Pitch, width: Int)
 
 pub table GestureKind | label: Str {
@@ -117,8 +120,8 @@ pub spec fn is_fair_reading(gesture: Gesture, previous: Gesture, pitches: [Pitch
 
 spec fn suits_pace(gesture: Gesture, previous: Gesture, pitches: [Pitch]) -> Bool {
   match gesture {
-    // A still hand is on a note, unless it's creeping along.
-    :slide => not is_still(pitches, 16, 16) or is_steady_slide(pitches)
+    // A still hand is on a note, unless it's creeping along or hesitating in a traveling wobble.
+    :slide => not is_still(pitches, 16, 16) or is_steady_slide(pitches) or is_hesitating(pitches)
 
     // A steady slide starts no held note, and a center doesn't stay beside a hand that has settled.
     :hold(center) => (gesture == previous or not is_steady_slide(pitches))
@@ -127,6 +130,12 @@ spec fn suits_pace(gesture: Gesture, previous: Gesture, pitches: [Pitch]) -> Boo
     // A vibrato ends when the hand stops.
     :vibrato(_, _) => not is_still(pitches, 84, 0)
   }
+}
+
+spec fn is_hesitating(pitches: [Pitch]) -> Bool {
+  wobble.find_traveling(pitches) is not none
+    and not is_still(pitches, 16, 0)
+    and not is_still(pitches, 22, 16)
 }
 
 // Takes the hand's pitch for the next tick.
@@ -191,6 +200,14 @@ fn read_gesture(
     return :vibrato(slow_center(found, previous, was_slow), found.width)
   }
 
+  // An uneven vibrato can seem to travel for a swing or two. So it keeps its note, which doesn't
+  // follow it, until the hand has gone further than the wobble would take it.
+  if not has_stopped(pitches) and wobble.find_traveling(pitches) is some(width) {
+    center = previous.center() else return :slide
+    if (pitches[pitches.size - 1] - center).abs() > width * 3 / 4 + still_cents { return :slide }
+    if is_lingering(pitches, center) { return previous }
+  }
+
   if wobble.find_fast(pitches) is some(found) {
     // An uneven slow wobble has some fast swings.
     center = if was_slow {
@@ -226,6 +243,12 @@ fn is_gliding(pitches: [Pitch], direction: Int, ticks: Size) -> Bool {
   }
 
   true
+}
+
+// The hand has been dead still, or still for longer than it would be in any wobble.
+fn has_stopped(pitches: [Pitch]) -> Bool {
+  (range_if_still(pitches, still_ticks + 1) is some((low, high)) and low == high)
+    or range_if_still(pitches, longest_hesitation) is not none
 }
 
 fn is_creeping(pitches: [Pitch], direction: Int) -> Bool {

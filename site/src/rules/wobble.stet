@@ -19,6 +19,20 @@ const fast_ticks = 80
 // A turn is only noticed some ticks after it happens.
 const turn_delay = 7
 
+// A wobble is traveling if its turns move on by this many cents a tick, or a semitone a second.
+const travel_cents = 1
+
+// A quick wobble gains too little in one round to show that reliably. So its last two rounds are
+// compared as well, if they fit in this many ticks.
+const two_round_ticks = 30
+
+// A narrow wobble on a slide never turns back, but only hesitates. Its turns show once the slide is
+// taken away, so they're also looked for against slopes of this many cents a tick.
+const slopes = [0, 2, -2]
+
+// Traveling draws out the forward swing, which can fill most of a round at four a second.
+const slowest_traveling_swing = 22
+
 // A slow wobble goes there and back in this many ticks. That's 1.5 to 3 a second, with room for
 // an uneven hand.
 const shortest_slow_period = 31
@@ -39,7 +53,7 @@ const shortest_rest = 15
 pub data Wobble { center: Pitch, width: Int, lead: Int? = none }
 
 // The hand got to `pitch` at `tick`, and was last there at `until`.
-data Turn { tick: Int, until: Int, pitch: Pitch }
+data Turn { tick: Int, until: Int, pitch: Int }
 
 // A slow crest is flat for a while when it's in whole pixels, so it's timed by its middle.
 fn Turn.time(self) -> Int { (@tick + @until) / 2 }
@@ -81,6 +95,34 @@ pub fn find_fast(pitches: [Pitch]) -> Wobble? {
   if max(middle.tick - first.tick, last.tick - middle.tick) > slowest_swing { return none }
   if recent.size - last.tick > slowest_swing + turn_delay { return none }
   measure(first, middle, last, try recent.last())
+}
+
+// The width of a fast wobble whose center is on the move, as it is in a slide with vibrato.
+pub fn find_traveling(pitches: [Pitch]) -> Int? {
+  recent = pitches[max(pitches.size - fast_ticks, 0)..]
+  for slope in slopes {
+    if traveling_width(recent, slope) is some(width) { return width }
+  }
+
+  none
+}
+
+fn traveling_width(pitches: [Pitch], slope: Int) -> Int? {
+  leveled = List.filled_by(pitches.size, tick => pitches[tick] - slope * tick)
+  turns = turns_in(leveled).map(turn => turn.tick)
+  [first, middle, last] = turns[max(turns.size - 3, 0)..] else return none
+  if max(middle - first, last - middle) > slowest_traveling_swing { return none }
+  if pitches.size - last > slowest_swing + turn_delay { return none }
+
+  earlier = turns.get(turns.size - 5) else first
+  is_traveling = has_traveled(pitches, first, last)
+    or (last - earlier <= two_round_ticks and has_traveled(pitches, earlier, last))
+  if not is_traveling { return none }
+  (pitches[first] + pitches[last] - 2 * pitches[middle]).abs() / 2
+}
+
+fn has_traveled(pitches: [Pitch], from: Int, to: Int) -> Bool {
+  (pitches[to] - pitches[from]).abs() >= travel_cents * (to - from)
 }
 
 // The hand is in a slow wobble. It has finished two swings, and hasn't turned again since, so a
@@ -197,7 +239,7 @@ spec fn are_latest_turns(pitches: [Pitch], first: Turn, middle: Turn, last: Turn
 }
 
 // `next` is the furthest that the swing from here got.
-spec fn Turn.leads_to(self, next: Turn, pitches: [Pitch]) -> Bool {
+spec fn Turn.leads_to(self, next: Turn, pitches: [Int]) -> Bool {
   @until < next.tick <= next.until
     and @starts_swing(pitches, next.until)
     and every tick in @tick..next.tick {
@@ -206,7 +248,7 @@ spec fn Turn.leads_to(self, next: Turn, pitches: [Pitch]) -> Bool {
 }
 
 // The hand turned here, and went back the way that it came until `end`, without turning again.
-spec fn Turn.starts_swing(self, pitches: [Pitch], end: Int) -> Bool {
+spec fn Turn.starts_swing(self, pitches: [Int], end: Int) -> Bool {
   if not (@is_in(pitches) and 0 < @tick and @until < end < pitches.size) { return false }
   is_up = pitches[@tick - 1] > @pitch
   pitches[@tick - 1] != @pitch
@@ -217,22 +259,22 @@ spec fn Turn.starts_swing(self, pitches: [Pitch], end: Int) -> Bool {
 }
 
 // The hand got this far, and up to `end` it has neither gone further nor turned back.
-spec fn Turn.is_unbeaten(self, pitches: [Pitch], end: Int, is_up: Bool) -> Bool {
+spec fn Turn.is_unbeaten(self, pitches: [Int], end: Int, is_up: Bool) -> Bool {
   0 < @tick <= @until < end <= pitches.size
     and progress(pitches[@tick - 1], @pitch, is_up) > 0
     and (every tick in @tick..end { 0 <= progress(pitches[tick], @pitch, is_up) < 10 })
     and every tick in @until + 1..end { pitches[tick] != @pitch }
 }
 
-spec fn Turn.is_in(self, pitches: [Pitch]) -> Bool {
+spec fn Turn.is_in(self, pitches: [Int]) -> Bool {
   0 <= @tick <= @until < pitches.size and pitches[@tick] == @pitch and pitches[@until] == @pitch
 }
 
-spec fn progress(from: Pitch, to: Pitch, is_up: Bool) -> Int {
+spec fn progress(from: Int, to: Int, is_up: Bool) -> Int {
   if is_up { to - from } else { from - to }
 }
 
-fn turns_in(pitches: [Pitch]) -> List<Turn> {
+fn turns_in(pitches: [Int]) -> List<Turn> {
   claim every i in 1..result.size { result[i - 1].leads_to(result[i], pitches) }
   claim if result.last() is some(turn) { turn.starts_swing(pitches, pitches.size - 1) }
 
