@@ -76,3 +76,41 @@ test "leaving the tab forgets every finger" {
   wait(100ms)
   expect tone() is none
 }
+
+type Finger = Int where 1 <= it <= 3
+type Note = Int where 0 <= it <= 4
+
+// A finger that's up is put down on the note. One that's down lifts or moves there.
+type Step = press_or_lift(Finger, Note) | press_or_move(Finger, Note) | interrupt
+type Steps = List<Step> where it.size <= 8
+
+test "whatever the fingers do, the newest that's down sounds, with no silence" (steps: Steps) {
+  tab = open_tab("/")
+  tab.set_frame_rate(20)
+  var down = List<(Finger, Int)>()
+  for step in steps {
+    match step {
+      :press_or_lift(finger, note) | :press_or_move(finger, note) => {
+        pitch = [6000, 6200, 6400, 6700, 6900][note]
+        if down.find_where(it => it.0 == finger) is not some(age) {
+          put(tab, finger, pitch)
+          down.push((finger, pitch))
+        } else if step is :press_or_move(_, _) {
+          shift(tab, finger, pitch)
+          down[age].1 = pitch
+        } else {
+          tab.finger_up(finger: finger)
+          _ = down.remove(age)
+        }
+      }
+      :interrupt => {
+        if not down.is_empty() { tab.cancel_touch() }
+        down = []
+      }
+    }
+
+    heard = listen(100ms)
+    expect tone()?.pitch == down.last()?.1
+    expect down.is_empty() or not heard.has(none)
+  }
+}
