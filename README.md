@@ -19,12 +19,14 @@ The spec doesn't settle these. Each says what happens today, and then the altern
 - **May notes be lost in these ways?** Clear takes the hidden ones too, and its Undo lasts ten
   seconds. The 301st note drops the oldest without a word. A browser that's killed can lose the last
   minute's. Clear could take just what's shown, and the notes could move to storage.records.
-- **Should an earlier finger take over when the newest lifts?** The sound stops.
 
 ## Playing
 
 - **Press the field and move.** Up is higher, and right is louder. Rest on a note to have it
   tuned, and wobble up and down for vibrato. *Hover to play* does away with the pressing.
+- **With several fingers,** the newest that's still down plays, from where it is now, and the sound
+  ends when the last one lifts. An interrupted touch counts as lifted, and leaving the tab or the
+  window forgets them all.
 - **Or tab to the field.** Hold Space for sound, the arrows to move, and V for vibrato. At the top
   or the bottom, V brings the hand in far enough to swing.
 - **Choose** a key, a scale, a voice and a drone. Turn *Forgiveness* down as your aim improves.

@@ -1,4 +1,5 @@
 // Playing with several fingers at once.
+import random
 import test_tabs { BrowserTab, open_tab, wait }
 import ./audio/speaker { Speaker }
 import ./player { FakeSpeaker, field, place_of, tone, written }
@@ -15,33 +16,29 @@ fn shift(tab: BrowserTab, finger: Int, pitch: Int) {
   tab.finger_move(field(), x, y, finger: finger)
 }
 
-// Waits, and returns each pitch that the speaker went to in that time, with none for a silence.
-fn listen(time: Duration) -> List<Int?> {
-  earlier = Speaker.play.calls.size
-  wait(time)
-  var heard = List<Int?>()
-  for call in Speaker.play.calls[earlier..] {
+// Each pitch that the speaker has gone to, with none for each silence after the first sound.
+fn heard() -> List<Int?> {
+  var pitches = List<Int?>()
+  for call in Speaker.play.calls {
     pitch = call.args.tone?.pitch
-    if heard.last() != some(pitch) { heard.push(pitch) }
+    if (pitches.last() else none) != pitch { pitches.push(pitch) }
   }
 
-  heard
+  pitches
 }
 
 test "when the newest finger lifts, the first takes over from where it is now" {
   tab = open_tab("/")
   put(tab, 1, 6400)
-  expect listen(600ms) == [6400]
+  wait(600ms)
   put(tab, 2, 6700)
   shift(tab, 1, 6200)
-  second = listen(600ms)
+  wait(600ms)
   tab.finger_up(finger: 2)
-  first_again = listen(600ms)
-  expect second.last() == some(6700) and first_again.last() == some(6200)
-  expect not (second + first_again).has(none)
-
+  wait(600ms)
   tab.finger_up(finger: 1)
-  expect listen(50ms) == [none] and written(tab) == "E4 G4 D4"
+  wait(50ms)
+  expect heard() == [6400, 6700, 6200, none] and written(tab) == "E4 G4 D4"
 }
 
 test "of three fingers, the newest that's still down is the one that sounds" {
@@ -77,40 +74,35 @@ test "leaving the tab forgets every finger" {
   expect tone() is none
 }
 
-type Finger = Int where 1 <= it <= 3
-type Note = Int where 0 <= it <= 4
-
-// A finger that's up is put down on the note. One that's down lifts or moves there.
-type Step = press_or_lift(Finger, Note) | press_or_move(Finger, Note) | interrupt
-type Steps = List<Step> where it.size <= 8
-
-test "whatever the fingers do, the newest that's down sounds, with no silence" (steps: Steps) {
+// Each run opens a real browser, so there are a few long ones.
+test "whatever the fingers do, the newest that's down sounds, with no silence" {
+  set_time_limit(120s)
   tab = open_tab("/")
   tab.set_frame_rate(20)
-  var down = List<(Finger, Int)>()
-  for step in steps {
-    match step {
-      :press_or_lift(finger, note) | :press_or_move(finger, note) => {
-        pitch = [6000, 6200, 6400, 6700, 6900][note]
-        if down.find_where(it => it.0 == finger) is not some(age) {
-          put(tab, finger, pitch)
-          down.push((finger, pitch))
-        } else if step is :press_or_move(_, _) {
-          shift(tab, finger, pitch)
-          down[age].1 = pitch
-        } else {
-          tab.finger_up(finger: finger)
-          _ = down.remove(age)
-        }
-      }
-      :interrupt => {
-        if not down.is_empty() { tab.cancel_touch() }
-        down = []
-      }
+
+  // Fingers that take turns quickly can make a vibrato, whose tuning would hide which is playing.
+  tab.type("Forgiveness", "0")
+  var dice = random.new(each(0..6)), down = List<(Int, Int)>(), silences = 0
+  for _ in 0..30 {
+    (finger, pitch) = (1 + dice.below(3), 6000 + 50 * dice.below(8))
+    was_sounding = not down.is_empty()
+    if was_sounding and dice.below(12) == 0 {
+      tab.cancel_touch()
+      down = []
+    } else if down.find_where(it => it.0 == finger) is not some(age) {
+      put(tab, finger, pitch)
+      down.push((finger, pitch))
+    } else if dice.below(3) == 0 {
+      shift(tab, finger, pitch)
+      down[age].1 = pitch
+    } else {
+      tab.finger_up(finger: finger)
+      _ = down.remove(age)
     }
 
-    heard = listen(100ms)
+    wait(100ms)
+    if was_sounding and down.is_empty() { silences += 1 }
     expect tone()?.pitch == down.last()?.1
-    expect down.is_empty() or not heard.has(none)
+    expect heard().count(sent => sent is none) == silences
   }
 }

@@ -21,9 +21,14 @@ table Control | code: Str {
   wobble      | "KeyV"
 }
 
+// A finger on the field, or a pen or a mouse that's pressed there.
+data Finger { id: Int, place: Position }
+
 var place = Position { across: 0.7, down: 0.5 }
 var wobble_seconds = 0.0
-var pressed_pointer: Int? = none
+
+// In the order that they were pressed. The last one moves the hand.
+var fingers: List<Finger> = []
 var is_hovering = false
 var held_keys = Set<Control>()
 pub var plays_on_hover = false
@@ -32,7 +37,7 @@ live wobble = wobble_cents / F64(field.height) * (tau * wobble_hertz * @wobble_s
 pub live position = Position { ..@place, down: @place.down + @wobble }
 
 pub live is_down =
-  @pressed_pointer is not none or @held_keys.has(:sound) or (@plays_on_hover and @is_hovering)
+  not @fingers.is_empty() or @held_keys.has(:sound) or (@plays_on_hover and @is_hovering)
 
 pub live is_active = @is_down or not @held_keys.is_empty()
 
@@ -40,18 +45,29 @@ pub fn set_plays_on_hover(is_on: Bool) { @plays_on_hover = is_on }
 
 // The newest finger takes over, so that a tune can be tapped out with two.
 pub fn press(event: PointerEvent) {
-  @pressed_pointer = event.id
+  @fingers.retain(finger => finger.id != event.id)
+  @fingers.push(Finger { id: event.id, place: place_of(event) })
   move(event)
 }
 
 pub fn move(event: PointerEvent) {
-  if @pressed_pointer is some(id) and id != event.id { return }
-  @place = Position { across: event.x / event.width, down: event.y / event.height }
+  for edit finger in @fingers {
+    if finger.id == event.id { finger.place = place_of(event) }
+  }
+
+  if @fingers.last() is some(newest) and newest.id != event.id { return }
+  @place = place_of(event)
   @is_hovering = not event.touch
 }
 
 pub fn release(event: PointerEvent) {
-  if @pressed_pointer == event.id { @pressed_pointer = none }
+  was_playing = @fingers.last()?.id == event.id
+  @fingers.retain(finger => finger.id != event.id)
+  if was_playing and @fingers.last() is some(newest) { @place = newest.place }
+}
+
+fn place_of(event: PointerEvent) -> Position {
+  Position { across: event.x / event.width, down: event.y / event.height }
 }
 
 pub fn leave() { @is_hovering = false }
@@ -69,7 +85,7 @@ pub fn release_key(event: KeyEvent) { @held_keys.retain(control => control.code 
 pub fn release_keys() { @held_keys = Set<Control>() }
 
 pub fn lift() {
-  @pressed_pointer = none
+  @fingers = []
   @is_hovering = false
   release_keys()
 }
