@@ -74,6 +74,29 @@ test "leaving the tab forgets every finger" {
   expect tone() is none
 }
 
+test "a second finger on another note owes nothing to the first one's correction" {
+  tab = open_tab("/")
+  put(tab, 1, 6540)
+  wait(1s)
+  expect tone()?.pitch == 6400
+  earlier = heard().size
+  put(tab, 2, 7200)
+  wait(1s)
+  expect heard()[earlier..] == [7200] and written(tab) == "E4 C5"
+}
+
+test "a second finger on the same place carries the note on, and so does its lifting" {
+  tab = open_tab("/")
+  put(tab, 1, 6540)
+  wait(1s)
+  earlier = heard().size
+  put(tab, 2, 6540)
+  wait(600ms)
+  tab.finger_up(finger: 2)
+  wait(600ms)
+  expect heard()[earlier - 1..] == [6400] and written(tab) == "E4"
+}
+
 // Each run opens a real browser, so there are a few long ones.
 test "whatever the fingers do, the newest that's down sounds, with no silence" {
   set_time_limit(120s)
