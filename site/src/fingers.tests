@@ -97,6 +97,31 @@ test "a second finger on the same place carries the note on, and so does its lif
   expect heard()[earlier - 1..] == [6400] and written(tab) == "E4"
 }
 
+// In a swap, one finger lifts and the next is down before a tick has passed.
+type Takeover = press | lift | swap
+
+test "however a finger takes over, it begins a new sound just if it's a semitone or more away" {
+  tab = open_tab("/")
+  takeover = each(Takeover.all)
+  (pitch, notes) = each((6440, "E4 E4"), (6441, "E4"), (6639, "E4 G4"), (6640, "E4 G4"))
+  if takeover is :lift { put(tab, 2, pitch) }
+  put(tab, 1, 6540)
+  wait(1s)
+  earlier = heard().size
+  if takeover is not :press { tab.finger_up(finger: 1) }
+  if takeover is not :lift { put(tab, 2, pitch) }
+  wait(50ms)
+  if (pitch - 6540).abs() >= 100 {
+    expect heard()[earlier..] == [pitch]
+  } else {
+    // The first finger's 140 cents can fade by 6 in each of at most seven ticks.
+    expect tone() is some(now) and 98 <= pitch - now.pitch <= 140
+  }
+
+  wait(600ms)
+  expect written(tab) == notes and not heard().has(none)
+}
+
 // Each run opens a real browser, so there are a few long ones.
 test "whatever the fingers do, the newest that's down sounds, with no silence" {
   set_time_limit(120s)
