@@ -26,7 +26,9 @@ The spec doesn't settle these. Each says what happens today, and then the altern
   tuned, and wobble up and down for vibrato. *Hover to play* does away with the pressing.
 - **With several fingers,** the newest that's still down plays, from where it is now, and the sound
   ends when the last one lifts. An interrupted touch counts as lifted, and leaving the tab or the
-  window forgets them all.
+  window forgets them all. A finger that takes over a semitone or more from the hand, even from the
+  keys or a hovering mouse, begins a new sound with no silence before it. That starts uncorrected,
+  and is read and written as a fresh press is. Nearer than that, the sound carries on.
 - **Or tab to the field.** Hold Space for sound, the arrows to move, and V for vibrato. At the top
   or the bottom, V brings the hand in far enough to swing.
 - **Choose** a key, a scale, a voice and a drone. Turn *Forgiveness* down as your aim improves.

@@ -18,11 +18,19 @@ pub const height = semitones * semitone + 2 * view_margin
 pub data Position { across: F64, down: F64 }
 
 pub fn hand_at(key: Key, position: Position) -> Hand {
-  cents_down = (position.down * F64(height)).round().to_int_clamped(edge, height - edge)
   Hand {
-    pitch: top(key) - cents_down,
+    pitch: top(key) - position.cents_down(),
     loudness: (position.across * 100.0).round().to_int_clamped(0, 100),
   }
+}
+
+// How far apart the pitches at two places are.
+pub fn Position.cents_from(self, other: Position) -> Int {
+  (@cents_down() - other.cents_down()).abs()
+}
+
+fn Position.cents_down(self) -> Int {
+  (@down * F64(height)).round().to_int_clamped(edge, height - edge)
 }
 
 // The nearest place from which a hand can swing this many cents each way.

@@ -2,6 +2,7 @@
 // move the same hand.
 import math { tau }
 import ../rules/field { Position }
+import ../rules/scale { semitone }
 
 // The arrow keys cross these fractions of the field in a second.
 const climb_rate = 0.25
@@ -29,6 +30,7 @@ var wobble_seconds = 0.0
 
 // In the order that they were pressed. The last one moves the hand.
 var fingers: List<Finger> = []
+var wants_new_sound = false
 var is_hovering = false
 var held_keys = Set<Control>()
 pub var plays_on_hover = false
@@ -47,6 +49,7 @@ pub fn set_plays_on_hover(is_on: Bool) { @plays_on_hover = is_on }
 pub fn press(event: PointerEvent) {
   @fingers.retain(finger => finger.id != event.id)
   @fingers.push(Finger { id: event.id, place: place_of(event) })
+  take_over(place_of(event))
   move(event)
 }
 
@@ -63,8 +66,17 @@ pub fn move(event: PointerEvent) {
 pub fn release(event: PointerEvent) {
   was_playing = @fingers.last()?.id == event.id
   @fingers.retain(finger => finger.id != event.id)
-  if was_playing and @fingers.last() is some(newest) { @place = newest.place }
+  if was_playing and @fingers.last() is some(newest) { take_over(newest.place) }
 }
+
+// A finger on another note isn't a leap by the last one, and mustn't inherit its correction.
+fn take_over(landing: Position) {
+  if landing.cents_from(@place) >= semitone { @wants_new_sound = true }
+  @place = landing
+}
+
+// Whether a finger has asked for a new sound since this was last called.
+pub fn take_new_sound() -> Bool { replace(edit @wants_new_sound, false) }
 
 fn place_of(event: PointerEvent) -> Position {
   Position { across: event.x / event.width, down: event.y / event.height }

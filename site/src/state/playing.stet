@@ -37,6 +37,12 @@ task play_frames {
   loop {
     now = await Window.next_frame()
 
+    // The instrument hears a lift and a fresh press, but the speaker gets no silence between them.
+    if hand.take_new_sound() and @recital is none {
+      play_tick(none)
+      (pacer, last_frame) = (Pacer(), none)
+    }
+
     // The first frame counts as one tick, so that a note starts without waiting for a second.
     elapsed_ms = if last_frame is some(before) { now - before } else { F64(tick_ms) }
     hand.follow_keys(elapsed_ms / 1000.0)
@@ -108,8 +114,8 @@ fn end_sound() {
 
 pub fn wake_speaker() { @can_sound = Speaker.wake() }
 
-// The player is about to play. A sound of theirs that's still going carries on, so its correction
-// can't jump, and one that a change of scale cut off can start afresh.
+// The player is about to play. A sound of theirs that's still going isn't ended here, so its
+// correction can't jump, and one that a change of scale cut off can start afresh.
 pub fn get_ready() {
   wake_speaker()
   stop_recital()
