@@ -77,6 +77,20 @@ test "Undo brings back cleared notes, and keeps those played since" {
   expect written(tab) == "C4 D4 A4"
 }
 
+test "Clear says how many notes it took, and how many of them were hidden" {
+  tab = open_tab("/")
+  tab.type("Scale", "Major")
+  play_notes(tab, [6000, 6500, 6700])
+  tab.type("Scale", "Major pentatonic")
+  tab.click("Clear")
+  expect tab.is_visible("3 notes cleared, 1 of them hidden")
+  tab.click("Undo")
+  tab.type("Scale", "Major")
+  expect written(tab) == "C4 F4 G4"
+  tab.click("Clear")
+  expect tab.is_visible("3 notes cleared")
+}
+
 test "two Clears can both be undone, and the notes come back in order" {
   tab = open_tab("/")
   for pitch in [6000, 6200] {
@@ -134,6 +148,27 @@ test "a long list scrolls to its newest note" {
   play_notes(tab, [8100])
   expect tab.is_visible("300 notes")
   expect tab.bounding_box(css("#notes b", text: "A5")).overlaps(tab.bounding_box(css("#notes")))
+}
+
+const full_notice = "The list is full, so each new note drops the oldest."
+
+// The hidden notes are F4s, and are the oldest.
+fn save_notes(tab: BrowserTab, hidden: Size, shown: Size) {
+  notes =
+    List.filled(hidden, `{"note": 65, "ms": 500}`) + List.filled(shown, `{"note": 60, "ms": 500}`)
+  tab.store(:local, "notebook", `{"notes": [` + notes.join(",") + "]}")
+}
+
+fn says_full(tab: BrowserTab) -> Bool { tab.has_text(css(".summary"), full_notice) }
+
+test "the list says that it's full from its 300th note until Clear" {
+  tab = open_tab("/")
+  save_notes(tab, 0, 299)
+  expect tab.is_visible("299 notes") and not says_full(tab)
+  play_notes(tab, [6400])
+  expect tab.is_visible("300 notes") and says_full(tab)
+  tab.click("Clear")
+  expect not says_full(tab)
 }
 
 test "Play back sounds the notes that are shown, marks each in turn, and writes nothing" {
