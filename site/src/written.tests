@@ -152,10 +152,10 @@ test "a long list scrolls to its newest note" {
 
 const full_notice = "The list is full, so each new note drops the oldest."
 
-// The hidden notes are F4s, and are the oldest.
+// The hidden notes are the oldest. The shown ones are E6s, which are the highest on the staff.
 fn save_notes(tab: BrowserTab, hidden: Size, shown: Size) {
   notes =
-    List.filled(hidden, `{"note": 65, "ms": 500}`) + List.filled(shown, `{"note": 60, "ms": 500}`)
+    List.filled(hidden, `{"note": 65, "ms": 500}`) + List.filled(shown, `{"note": 88, "ms": 500}`)
   tab.store(:local, "notebook", `{"notes": [` + notes.join(",") + "]}")
 }
 
@@ -169,6 +169,62 @@ test "the list says that it's full from its 300th note until Clear" {
   expect tab.is_visible("300 notes") and says_full(tab)
   tab.click("Clear")
   expect not says_full(tab)
+}
+
+test "the page counts every note that it has or clears, shown or hidden" {
+  set_time_limit(120s)
+  tab = open_tab("/")
+  tab.set_frame_rate(10)
+  (total, hidden) = (each(1, 2, 298, 299, 300), each(0, 1, 2))
+  if hidden > total { return }
+  save_notes(tab, hidden, total - hidden)
+  expect says_full(tab) == (total == 300)
+
+  // A note that's being held is in the list, where it drops the oldest, even before it's saved.
+  tab.focus(field())
+  tab.key_down("space")
+  wait(600ms)
+  expect says_full(tab) == (total >= 299)
+  still_hidden = if total == 300 { max(hidden - 1, 0) } else { hidden }
+  shown = (min(total + 1, 300) - still_hidden).with_noun("note", "notes")
+  outside = if still_hidden == 0 { "" } else { ", and {still_hidden} hidden outside this scale" }
+  expect tab.is_visible(shown + outside)
+
+  tab.key_up("space")
+  wait(200ms)
+  tab.click("Clear")
+  of_them = if still_hidden == 0 { "" } else { ", {still_hidden} of them hidden" }
+  expect tab.is_visible("{min(total + 1, 300)} notes cleared{of_them}") and not says_full(tab)
+}
+
+test "each Clear keeps its own notice, for when its Undo comes round" {
+  tab = open_tab("/")
+  for (hidden, shown) in [(0, 1), (2, 0)] {
+    save_notes(tab, hidden, shown)
+    tab.click("Clear")
+  }
+
+  expect tab.is_visible("2 notes cleared, 2 of them hidden")
+  tab.click("Undo")
+  expect tab.is_visible("1 note cleared")
+}
+
+test "the full list's notice can be read in any window, and doesn't move the field" {
+  set_time_limit(120s)
+  tab = open_tab("/")
+  (width, height) = each((340, 700), (844, 390), (1000, 620), (1280, 800))
+  tab.resize(width, height)
+  save_notes(tab, 100, 199)
+  before = tab.bounding_box(field())
+  save_notes(tab, 100, 200)
+  expect says_full(tab) and tab.bounding_box(field()) == before
+
+  notice = css(".summary *", text: full_notice)
+  box = tab.bounding_box(notice)
+  expect not tab.overflows_horizontally(notice) and box.x + box.width <= F64(width)
+  for other in ["#field", ".written h2", ".written button > *", "#notes ellipse"] {
+    expect not tab.bounding_boxes(css(other)).any(it => it.overlaps(box))
+  }
 }
 
 test "Play back sounds the notes that are shown, marks each in turn, and writes nothing" {
