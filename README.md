@@ -16,9 +16,6 @@ The spec doesn't settle these. Each says what happens today, and then the altern
 - **When does a note end?** On the staff and in MIDI it runs on for as long as it's tuned, about a
   quarter of a second after the hand has left. That can also earn a 0.2-second shake its place. It
   could end where the hand left.
-- **May notes be lost in these ways?** Clear takes the hidden ones too, and its Undo lasts ten
-  seconds. The 301st note drops the oldest without a word. A browser that's killed can lose the last
-  minute's. Clear could take just what's shown, and the notes could move to storage.records.
 
 ## Playing
 
@@ -36,6 +33,9 @@ The spec doesn't settle these. Each says what happens today, and then the altern
   was. A long one has a hollow head. Play the list back, copy it, or save it as MIDI. The browser
   keeps your settings and your latest 300 notes, though not the rests between them. A playback
   ends if the list changes, and Undo takes back one Clear at a time, from the latest.
+- **Clear takes hidden notes too,** and its notice counts them. Its Undo lasts ten seconds. While
+  the list has 300 notes, counting hidden ones, the page says that each new note drops the oldest.
+  A browser that's killed can lose the last minute's.
 - **Learn a tune** a note at a time, or listen to a ghost hand that misses every note of it. A
   lesson follows the staff, so it steps back if a slow wobble takes a note back.
 

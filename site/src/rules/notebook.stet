@@ -19,6 +19,11 @@ pub fn Notebook.new() -> Notebook { Notebook { notes: [] } }
 
 pub fn Notebook.is_empty(self) -> Bool { @notes.is_empty() }
 
+// This counts the notes of every scale.
+pub fn Notebook.size(self) -> Size { @notes.size }
+
+pub fn Notebook.is_full(self) -> Bool { @notes.size >= capacity }
+
 // Notes from other scales are left out but not erased, so trying another scale loses nothing.
 pub fn Notebook.written_in(self, scale: Scale) -> List<HeldNote> {
   claim every held in result { scale.has(held.note) }
@@ -48,6 +53,9 @@ pub fn Notebook.count_outside(self, scale: Scale) -> Int {
 // When the notebook is full, its oldest note makes room.
 pub fn Notebook.write(edit self, held: HeldNote) {
   claim @notes == (old @notes + [held])[max(old @notes.size + 1 - capacity, 0)..]
+
+  // A note is dropped just when the page has said that the list is full.
+  claim (@notes == old @notes + [held]) == not old @is_full()
 
   @notes.push(held)
   @notes.remove_range(0, max(@notes.size - capacity, 0))

@@ -2,11 +2,14 @@
 import storage
 import widgets/toasts
 import ../rules/notebook { HeldNote, Notebook }
+import ./settings
+
+data Clearing { taken: Notebook, notice: Text }
 
 live saved = storage.slot("notebook", Notebook())
 
 // What each Clear took, for as long as it can be undone.
-var cleared: List<Notebook> = []
+var cleared: List<Clearing> = []
 
 pub live book = @saved.value
 
@@ -16,12 +19,18 @@ pub fn write(held: HeldNote) { @saved.change(it => it.write(held)) }
 pub action clear() {
   restart if running
 
-  @cleared.push(@saved.change(it => replace(edit it, Notebook())))
-  while not @cleared.is_empty() {
-    if not await toasts.show_with_button("Notes cleared", "Undo") { break }
+  taken = @saved.change(it => replace(edit it, Notebook()))
+  @cleared.push(Clearing { taken, notice: describe_clearing(taken) })
+  while @cleared.last()?.notice is some(notice) {
+    if not await toasts.show_with_button(notice, "Undo") { break }
     latest = @cleared.remove(@cleared.size - 1)
-    @saved.change(it => it.restore(latest))
+    @saved.change(it => it.restore(latest.taken))
   }
 
   @cleared = []
+}
+
+fn describe_clearing(taken: Notebook) -> Text {
+  (count, hidden) = (taken.size().with_noun("note", "notes"), taken.count_outside(settings.scale))
+  if hidden == 0 { "{count} cleared" } else { "{count} cleared, {hidden} of them hidden" }
 }

@@ -27,7 +27,8 @@ live unsaved = if @recital is none { @theremin.scribe.drafts.notes() } else { []
 pub live is_holding = @recital is none and @theremin.scribe.holding() is not none
 
 // A note shows as soon as it has been held long enough, though it's only saved once it's final.
-pub live written = notes.book.including(@unsaved).written_in(settings.scale)
+pub live all_notes = notes.book.including(@unsaved)
+pub live written = @all_notes.written_in(settings.scale)
 
 // The frames outlast the hand until the instrument has heard that it's lifted.
 task play_frames {

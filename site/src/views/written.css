@@ -4,16 +4,21 @@ header { display: flex; align-items: center; gap: 0 0.8rem; }
 h2 { margin: 0; font-size: 1.2rem; font-weight: 400; white-space: nowrap; }
 .buttons { display: flex; }
 
-/* This keeps to one line, so that the field above doesn't change size while it's being played. */
 .summary {
+  position: relative;
   flex: 1;
-  overflow: hidden;
+  min-width: 0;
   margin: 0;
   color: var(--muted-foreground);
   font-size: 0.82rem;
-  text-overflow: ellipsis;
+  line-height: 1.2;
   white-space: nowrap;
 }
+
+/* The count keeps to one line, and the notice over it takes no room, so that the field above
+   doesn't change size while it's being played. */
+.count { display: block; overflow: hidden; text-overflow: ellipsis; }
+.full { position: absolute; bottom: 100%; color: var(--hold); }
 
 .paper { position: relative; }
 
@@ -36,4 +41,7 @@ li.current { color: var(--hold); }
 @media (max-width: 52rem) {
   header { flex-wrap: wrap; }
   .buttons { flex-wrap: wrap; justify-content: space-between; width: 100%; }
+
+  /* Here the field's size doesn't depend on what's below it. */
+  .full { position: static; display: block; white-space: normal; }
 }

@@ -12,7 +12,7 @@ import ../state/settings
 import ./recital_button { RecitalButton }
 import ./staff { NoteSymbol, Staff }
 
-live hidden_count = notes.book.count_outside(settings.scale)
+live hidden_count = playing.all_notes.count_outside(settings.scale)
 
 live replayed = playing.place_in(:written_notes)
 
@@ -48,7 +48,12 @@ pub view Written() {
   <section class="written" aria-label="Held notes" tabindex="-1">
     <header>
       <h2>"Held notes"</h2>
-      <p class="summary">{summary(playing.written.size, @hidden_count)}</p>
+      <p class="summary">
+        <span class="count">{summary(playing.written.size, @hidden_count)}</span>
+        if playing.all_notes.is_full() {
+          " "<span class="full">"The list is full, so each new note drops the oldest."</span>
+        }
+      </p>
       <Buttons/>
     </header>
     <div class="paper">
