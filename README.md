@@ -38,6 +38,8 @@ The spec doesn't settle these. Each says what happens today, and then the altern
   A browser that's killed can lose the last minute's.
 - **Learn a tune** a note at a time, or listen to a ghost hand that misses every note of it. A
   lesson follows the staff, so it steps back if a slow wobble takes a note back.
+- **A short field leaves out some labels,** so that none overlap. The home notes and a lesson's next
+  note always have theirs.
 
 ## The rules that it keeps
 

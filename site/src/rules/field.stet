@@ -49,4 +49,15 @@ pub fn notes(scale: Scale) -> List<Int> {
   List.filled_by(semitones + 3, step => scale.key.tonic - 1 + step).filter(note => scale.has(note))
 }
 
+// A short field has no room for two labels a semitone apart, so only these notes keep theirs.
+// `next` is the note that a lesson is waiting for.
+pub fn spaced_notes(scale: Scale, next: Int?) -> List<Int> {
+  var spaced = notes(scale).filter(note => scale.is_home(note) or next == note)
+  for note in notes(scale) {
+    if spaced.all(other => (other - note).abs() > 1) { spaced.push(note) }
+  }
+
+  spaced
+}
+
 fn top(key: Key) -> Int { (key.tonic + semitones) * semitone + view_margin }

@@ -52,6 +52,8 @@ pub data Scale { key: Key = :c, mode: Mode = :major_pentatonic }
 
 pub fn Scale.has(self, note: Int) -> Bool { has_step(@mode, (note - @key.tonic).floor_mod(12)) }
 
+pub fn Scale.is_home(self, note: Int) -> Bool { (note - @key.tonic) % 12 == 0 }
+
 // The scale's notes on either side of a pitch. A pitch that's right on a note counts as above it.
 pub fn Scale.neighbors(self, pitch: Pitch) -> (Int, Int) {
   claim @has(result.0) and @has(result.1)

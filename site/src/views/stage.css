@@ -4,6 +4,7 @@
 #field {
   --label-width: 3.4rem;
   position: relative;
+  container-type: size;
   overflow: hidden;
   background: radial-gradient(110% 130% at 100% 45%, #1a2c4b, #0e1a2c 55%, #0a121e);
   cursor: crosshair;
@@ -28,6 +29,11 @@
 .line.tonic { background: #9db9e866; color: var(--hand); font-weight: 600; }
 .line.lit { background: #ffc86199; box-shadow: 0 0 12px 1px #ffc86155; color: var(--hold); }
 .line.next { background: var(--next); box-shadow: 0 0 0 7px #6ee7b726, 0 0 24px 6px #6ee7b733; color: var(--next); font-weight: 700; }
+
+/* The field is 27 semitones tall, so below this one has less room than a label needs. */
+@container (max-height: 26rem) {
+  .line.crowded span { display: none; }
+}
 
 .loudness {
   position: absolute;

@@ -10,6 +10,8 @@ import ./trails { Trails }
 import ./tunes { Prompt }
 import ./welcome { Welcome }
 
+live spaced_notes = field.spaced_notes(settings.scale, lesson.next_note)
+
 fn press(event: PointerEvent) {
   if event.button != 0 { return }
   playing.get_ready()
@@ -69,7 +71,8 @@ view Field() {
 view NoteLine(note: Int) {
   <div
     class="line"
-    class.tonic={(note - settings.scale.key.tonic) % 12 == 0}
+    class.tonic={settings.scale.is_home(note)}
+    class.crowded={not @spaced_notes.has(note)}
     class.next={lesson.next_note == note and not playing.is_ghost_playing}
     class.lit={playing.sound?.aim?.note == note}
     style.top="{field.percent_down(settings.scale.key, note * 100)}%"
