@@ -6,17 +6,6 @@ shows your hand's pitch, and a glowing one shows the pitch that you hear.
 
 It's a web page written in Stet, whose pages are experimental. It has been tried only in Chromium.
 
-## Open questions
-
-The spec doesn't settle these. Each says what happens today, and then the alternative.
-
-- **Which gap limits the correction after a leap?** It's the gap that the hand left, since the
-  correction mustn't jump. So a leap into a semitone's gap can be up to 194 cents off, and over half
-  that gap for a quarter of a second. A leap could instead start a new, uncorrected sound.
-- **When does a note end?** On the staff and in MIDI it runs on for as long as it's tuned, about a
-  quarter of a second after the hand has left. That can also earn a 0.2-second shake its place. It
-  could end where the hand left.
-
 ## Playing
 
 - **Press the field and move.** Up is higher, and right is louder. Rest on a note to have it
@@ -50,6 +39,9 @@ and cover the notebook. Tuning is also proved never to panic or hang, but writin
 **Correction never exceeds half the gap between neighboring scale notes.** Gaps differ within a
 scale, so this means the gap that the note's center is in. Between notes, the correction only
 shrinks. Both are proved.
+
+When one hand leaps, the limit is the gap that it left, and the correction fades. So a leap into a
+semitone's gap can be up to 194 cents off, and over half that gap for a quarter of a second.
 
 A note that creeps past the halfway point stays with its old scale note for another 10 cents, so
 that a hand in the middle isn't thrown between the two. The limit of half a gap still holds, so
@@ -143,14 +135,19 @@ long, and that a sound's notes never add up to more than the sound lasted. Where
 only tested: in a tune, a note gets its whole rest, and at most the moves on either side, and a fast
 vibrato begins no earlier than the hand came within its width.
 
+A written note runs on for as long as it's tuned, on the staff and in MIDI. That's about a quarter
+of a second after the hand has left, or up to 0.6 into a slide with vibrato. It can also earn a
+0.2-second shake its place.
+
 **The sound has the pitch that the rules ask for.** That's only tested, by playing the built page in
 Chromium and measuring what comes out. Every note of every voice is within a cent, as is the drone
 in C, and a vibrato keeps its width to within a tenth. On Singer's highest notes the second harmonic
 is up to twice as strong as the first, so a meter that picks the loudest frequency reads an octave
 up. The wave itself repeats at the right pitch.
 
-The drawings, the controls, the lessons and the MIDI file are only tested. So are the steps from the
-pointer to a tick's pitch, and from the rules' answers to the speaker and the saved list.
+The drawings, the controls, the notices, the lessons and the MIDI file are only tested. So are which
+finger plays, when it begins a new sound, and the steps from the pointer to a tick's pitch and from
+the rules' answers to the speaker and the saved list.
 
 ## Working on it
 
