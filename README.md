@@ -80,11 +80,12 @@ press. It's only tested that such a slide is then heard as it's played, with pix
 cents, 60 or more pointer reports a second, and 30 to 240 frames. Where a slide this slow turns
 around, it can pass for a held note.
 
-**So is a slide with vibrato on it, down to a semitone a second.** A fast wobble, of about 2.5 a
-second or more, is traveling if its latest turn is that far on from the one a wobble before, or from
-two before if that's within 0.3 seconds. A traveling wobble begins no note. It keeps the one that it
-had until the hand is three quarters of its width and 16 cents away, so that an uneven vibrato
-doesn't lose its note. Close to a semitone a second, it can be read as each in turn.
+**So is a slide with vibrato on it, down to a semitone a second.** A wobble is traveling if its
+latest turn has moved on at that pace from the one a round before, or from two rounds before if
+that's within 0.3 seconds. It then begins no note. It keeps the one that it had until the hand is
+three quarters of its width and 16 cents away, so that an uneven vibrato doesn't lose its note.
+Close to that pace it can be read as each in turn. Below about 3.3 a second, a wobble whose swings
+are much alike is still a slow wobble, and one that's wider than a whole tone can stay vibrato too.
 
 That's only tested, with even wobbles of 4 to 9 a second and up to 150 cents. At 2 to 15 semitones a
 second, they read as slides within 0.6 seconds, and write no note that they pass. Those of 30 cents

@@ -201,7 +201,8 @@ fn read_gesture(
   }
 
   // An uneven vibrato can seem to travel for a swing or two. So it keeps its note, which doesn't
-  // follow it, until the hand has gone further than the wobble would take it.
+  // follow it, until the hand has gone further than the wobble would take it. One that swings too
+  // wide to linger is measured afresh.
   if not has_stopped(pitches) and wobble.find_traveling(pitches) is some(width) {
     center = previous.center() else return :slide
     if (pitches[pitches.size - 1] - center).abs() > width * 3 / 4 + still_cents { return :slide }
