@@ -30,6 +30,36 @@ It's a web page written in Stet, whose pages are experimental. It has been tried
 - **A short field leaves out some labels,** so that none overlap. The home notes and a lesson's next
   note always have theirs.
 
+## The take
+
+- **Record** waits for your next sound, or begins at once if you're sounding, and runs until Stop or
+  for 60 seconds. R on the field does the same. The take has your slides, vibrato, loudness, voices
+  and rests, including the last rest, and never the drone or the ghost hand. Stopping before any
+  sound changes nothing.
+- **There's one take,** shown with its length and the key and scale of its first sound. A new one
+  replaces it, with an Undo for ten seconds. Undo takes back one recording at a time, from the
+  latest. The browser keeps the take, and Clear leaves it alone. If it can't be stored, the page
+  says so and keeps it for this visit.
+- **Play take** plays it from the beginning, whatever the settings are now, and you can play over
+  it. With *Loop* on, each round follows the last with no gap, and begins a new sound. Turning Loop
+  off lets the round finish. Loop is off after a reload. The take stops if Undo or another tab
+  replaces it.
+- **Its trails are violet,** with a dashed one for the hand. They're at their true pitches, so in
+  another key they can run off the field. Once it has stopped, they stay until the next sound.
+- **One at a time.** Of recording, the take and the ghost hand, starting one ends the others, and so
+  does leaving the tab or the window. A recording that ends so is kept.
+- **Save sound** downloads one round as theremin.wav, in 16-bit stereo at 44.1 kHz, with 2.6 more
+  seconds for the echo. It has no drone and none of your playing over it, and it stops nothing.
+
+These must always hold:
+
+- A take sounds as it was played, with the same pitch, loudness and voice at each moment, in every
+  round and after a reload.
+- A take never changes how your own hand is tuned, what's written, or how far a lesson has got.
+- In a take too, correction never jumps within a sound, and never exceeds half the gap that its note
+  was held in.
+- The take, your hand and the drone together don't distort, even at their loudest.
+
 ## The rules that it keeps
 
 The rules run in ticks of 10 ms, on pitches in whole cents. A semitone is 100 cents. The proofs
