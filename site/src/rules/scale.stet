@@ -2,6 +2,7 @@
 //
 // A note is a MIDI number, so middle C is 60. A pitch is in cents, which are hundredths of a
 // semitone, so middle C is 6000. Whole numbers keep the rules exact, and nobody can hear one cent.
+import json { Json }
 
 pub const semitone = 100
 
@@ -49,6 +50,7 @@ table has_step(mode: Mode, step: Int) -> Bool {
 }
 
 pub data Scale { key: Key = :c, mode: Mode = :major_pentatonic }
+pub Scale is Json
 
 pub fn Scale.has(self, note: Int) -> Bool { has_step(@mode, (note - @key.tonic).floor_mod(12)) }
 
