@@ -11,6 +11,7 @@
   --hold: #ffc861;
   --vibrato: #ff86b6;
   --next: #6ee7b7;
+  --recording: #ff8f85;
 }
 
 body { background: var(--night); }

@@ -2,6 +2,7 @@ main {
   display: grid;
   grid-template:
     "title instrument" auto
+    "deck instrument" auto
     "controls instrument" minmax(0, 1fr)
     "controls notes" auto / 15.5rem minmax(0, 1fr);
   gap: 0.85rem 1.5rem;
@@ -29,7 +30,7 @@ h1 small { display: block; color: var(--hand); font-size: 1.3rem; font-style: it
 
 @media (max-width: 52rem) {
   main {
-    grid-template: "title" auto "instrument" max(68svh, 24rem) "notes" auto "controls" 1fr / minmax(0, 1fr);
+    grid-template: "title" auto "instrument" max(68svh, 24rem) "deck" auto "notes" auto "controls" 1fr / minmax(0, 1fr);
     height: auto;
     padding: 0.75rem;
   }

@@ -3,6 +3,7 @@ import ./audio/speaker { Speaker }
 import ./audio/web_speaker { WebSpeaker }
 import ./state/playing
 import ./views/controls { Controls }
+import ./views/deck { Deck }
 import ./views/readout { Readout }
 import ./views/stage { Stage }
 import ./views/written { Written }
@@ -24,6 +25,7 @@ view Page() {
       <Readout/>
       <Stage/>
     </section>
+    <Deck/>
     <Written/>
     <Controls/>
     <toasts.ToastList/>

@@ -68,3 +68,45 @@ pub fn tone() -> Tone? { (try Speaker.play.calls.last()).args.tone }
 pub fn pitches_sent() -> List<Int> { Speaker.play.calls.filter_map(call => call.args.tone?.pitch) }
 
 pub fn written(tab: BrowserTab) -> Text { tab.texts(css("#notes b")).join(" ") }
+
+pub fn take_shown(tab: BrowserTab) -> Text { tab.texts(css(".deck .state")).join("") }
+
+// Holds 6540 for a second, rests for half of one, slides up an octave and to the right in a second,
+// and rests for another half.
+pub fn record_phrase(tab: BrowserTab) {
+  tab.click("Record")
+  wait(2s)
+  press_at(tab, 6540)
+  wait(1s)
+  tab.pointer_up()
+  wait(500ms)
+  move_to(tab, 6000, across: 0.1)
+  tab.pointer_down()
+  ((left, low), (right, high)) =
+    (place_of(tab, 6000, across: 0.1), place_of(tab, 7200, across: 0.9))
+  for step in 1..=20 {
+    wait(25ms)
+    share = F64(step) / 20.0
+    tab.point_at(field(), left + (right - left) * share, low + (high - low) * share)
+    wait(25ms)
+  }
+
+  tab.pointer_up()
+  wait(500ms)
+  tab.press("r")
+}
+
+// Holds Space for a while, which is C5 in the key of C. It needs no layout, so it's quick.
+pub fn hold_space(tab: BrowserTab, time: Duration) {
+  tab.focus(field())
+  tab.key_down("space")
+  wait(time)
+  tab.key_up("space")
+}
+
+pub fn record_space(tab: BrowserTab, time: Duration) {
+  tab.click("Record")
+  hold_space(tab, time)
+  tab.press("r")
+  wait(300ms)
+}

@@ -41,21 +41,26 @@ fn can_follow(earlier: Tick?, later: Tick?) -> Bool {
 
 pub fn Take.ms(self) -> Int { @ticks.size * tick_ms }
 
-// `so_far` is none while it waits for a sound. Its times can be from any steady clock.
-pub type Recorder { pub readonly so_far: Take? = none, sounding: Tick? = none, began_ms: Int }
+// The instrument's ticks aren't a clock. They stop in a rest, lose time in a stalled frame, and can
+// gain or lose some when a finger takes over. So a recorder is told the time too.
+pub type Recorder {
+  // This is none while it waits for a sound.
+  pub readonly so_far: Take? = none,
+  sounding: Tick? = none,
+  began_ms: Int,
+
+  // How many ticks long the take should be, by the clock.
+  due: Int = 1,
+}
 
 pub fn Recorder.new(now_ms: Int) -> Recorder { Recorder { began_ms: now_ms } }
 
-pub fn Recorder.is_full(self) -> Bool { @so_far?.ticks.size == most_ticks }
+pub fn Recorder.is_full(self) -> Bool { @due == most_ticks }
 
 // Takes in each tick that the instrument plays. A silent one needn't stand for any time, so rests
 // are left to `keep_time`.
 pub fn Recorder.hear(edit self, sound: Sound?, voice: Voice, scale: Scale) {
-  now = sound else {
-    @sounding = none
-    return
-  }
-
+  now = sound else return @end_sound()
   tick = Tick {
     pitch: now.hand.pitch,
     correction: now.correction,
@@ -72,12 +77,17 @@ pub fn Recorder.hear(edit self, sound: Sound?, voice: Voice, scale: Scale) {
   }
 }
 
-// Carries the present sound or rest on until now. The instrument's ticks aren't a clock, since they
-// stop in a rest, and lose time in a stalled frame or when a finger takes over.
+// A sound that has run ahead of the clock is cut back only now, when that can't make a jump.
+pub fn Recorder.end_sound(edit self) {
+  @sounding = none
+  if edit @so_far is some(so_far) { so_far.ticks.truncate(@due) }
+}
+
+// Carries the present sound or rest on until now.
 pub fn Recorder.keep_time(edit self, now_ms: Int) {
   if edit @so_far is some(so_far) {
-    due = min((now_ms - @began_ms + tick_ms / 2) / tick_ms, most_ticks)
-    while so_far.ticks.size < due { so_far.ticks.push(@sounding) }
+    @due = ((now_ms - @began_ms + tick_ms / 2) / tick_ms).clamp(1, most_ticks)
+    while so_far.ticks.size < @due { so_far.ticks.push(@sounding) }
   } else {
     @began_ms = now_ms
   }

@@ -19,7 +19,9 @@ test "a take begins with its first sound, in that sound's scale, and keeps its l
   recorder.hear(sound_at(6540, correction: -6), :glass, Scale { key: :d })
   recorder.hear_all([none])
   recorder.keep_time(2030)
-  recorder.hear_all([sound_at(7000), none])
+  recorder.hear_all([sound_at(7000)])
+  recorder.keep_time(2040)
+  recorder.hear_all([none])
   recorder.keep_time(2060)
   expect recorder.pitches() == [6534, none, none, 7000, none, none]
   expect recorder.so_far?.scale == Scale { key: :d }
@@ -30,6 +32,14 @@ test "a finger that takes over begins a new sound, with no rest" {
   var recorder = Recorder(0)
   recorder.hear_all([sound_at(6540, correction: -140), none, sound_at(7200), sound_at(7200)])
   expect recorder.so_far?.ticks.map(tick => tick?.begins_sound) == [true, true, false]
+}
+
+test "a sound that ran ahead of the clock doesn't make the next one late" {
+  var recorder = Recorder(0)
+  recorder.hear_all([sound_at(6400), sound_at(6401), sound_at(6402)])
+  recorder.keep_time(20)
+  recorder.hear_all([none, sound_at(7200)])
+  expect recorder.pitches() == [6400, 6401, 7200]
 }
 
 test "a sound lasts through a stalled frame" {

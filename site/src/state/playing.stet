@@ -9,6 +9,7 @@ import ../rules/trail { Trail }
 import ./hand
 import ./lesson
 import ./notes
+import ./recording
 import ./settings
 
 pub type Piece = written_notes | tune
@@ -31,8 +32,11 @@ pub live all_notes = notes.book.including(@unsaved)
 pub live written = @all_notes.written_in(settings.scale)
 
 // The frames outlast the hand until the instrument has heard that it's lifted.
+live needs_frames =
+  hand.is_active or @theremin.is_touched() or @is_ghost_playing or @history.is_moving()
+
 task play_frames {
-  run while hand.is_active or @theremin.is_touched() or @is_ghost_playing or @history.is_moving()
+  run while @needs_frames
 
   var pacer = Pacer(), last_frame: F64? = none
   loop {
@@ -52,7 +56,17 @@ task play_frames {
     }
 
     update_speaker()
+    recording.keep_time()
     last_frame = now
+  }
+}
+
+task record_rests {
+  run while recording.is_on and not @needs_frames
+
+  loop {
+    _ = await Window.next_frame()
+    recording.keep_time()
   }
 }
 
@@ -61,6 +75,7 @@ task play_frames {
 task stop_when_away {
   loop {
     await Window.wait_for(["blur", "visibilitychange"])
+    recording.stop()
     hand.lift()
     stop_recital()
     if @sound is not none { end_sound() }
@@ -89,6 +104,7 @@ fn play_tick(placed: Hand?) {
   finished = @theremin.play(placed, settings.scale, settings.forgiveness)
   @history.record(@theremin.sound)
   if @recital is not none { return }
+  recording.hear(@theremin.sound)
   for held in finished { notes.write(held) }
   lesson.hear(finished, @theremin.scribe.drafts.notes())
 }
@@ -120,11 +136,23 @@ pub fn wake_speaker() { @can_sound = Speaker.wake() }
 pub fn get_ready() {
   wake_speaker()
   stop_recital()
-  if @sound is none { end_sound() }
+  if @sound is none {
+    end_sound()
+
+    // A rest is timed up to the press itself, which comes between two frames.
+    recording.keep_time()
+  }
+}
+
+pub fn record_or_stop() {
+  if recording.is_on { return recording.stop() }
+  stop_recital()
+  recording.start(@sound)
 }
 
 pub fn start_recital(piece: Piece, take ghost: Ghost) {
   wake_speaker()
+  recording.stop()
   end_sound()
   @recital = Recital { piece, ghost }
 }

@@ -103,7 +103,8 @@ view Help() {
     <p id="keys" class="keys">
       "Tab to the field, and hold "<kbd>"Space"</kbd>" for sound, "
       <kbd>"↑"</kbd>" "<kbd>"↓"</kbd>" to glide, "
-      <kbd>"←"</kbd>" "<kbd>"→"</kbd>" for loudness and "<kbd>"V"</kbd>" for vibrato."
+      <kbd>"←"</kbd>" "<kbd>"→"</kbd>" for loudness and "<kbd>"V"</kbd>" for vibrato. "
+      <kbd>"R"</kbd>" records."
     </p>
     <p>
       "Under each written note is how far off your hand was. There are 100 cents (¢) between piano keys."

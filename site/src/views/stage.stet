@@ -25,6 +25,12 @@ fn release(event: PointerEvent) {
 }
 
 fn press_key(event: KeyEvent) {
+  if event.code == "KeyR" and not (event.ctrl or event.alt or event.meta) {
+    event.prevent_default()
+    if not event.repeat { playing.record_or_stop() }
+    return
+  }
+
   if not hand.press_key(event) { return }
   event.prevent_default()
   if not event.repeat { playing.get_ready() }

@@ -1,0 +1,152 @@
+// Recording a take, and keeping it.
+import json
+import test_tabs { BrowserTab, css, open_tab, role, wait }
+import ./audio/speaker { Speaker }
+import ./player {
+  FakeSpeaker, field, hold_space, place_of, press_at, record_phrase, record_space, take_shown, tone,
+  written,
+}
+import ./rules/recorder { Take }
+
+with test_tabs, Speaker = FakeSpeaker {}
+
+fn stored_take(tab: BrowserTab) -> Take {
+  json.decode<Take>(tab.stored(:local, "take") else panic("no take is stored"))
+}
+
+test "a take runs from the first sound to R, and outlasts a reload, new settings and Clear" {
+  set_time_limit(120s)
+  tab = open_tab("/")
+  expect take_shown(tab) == "No take yet."
+  record_phrase(tab)
+  expect take_shown(tab) == "3.0 seconds in C major pentatonic" and written(tab) == "E4"
+  expect stored_take(tab).ms() == 3000
+
+  tab.type("Key", "D")
+  tab.type("Scale", "Major")
+  tab.click("Clear")
+  tab.reload()
+  expect take_shown(tab) == "3.0 seconds in C major pentatonic"
+}
+
+test "the page says that it's waiting, and then counts through sounds and rests" {
+  tab = open_tab("/")
+  tab.press_in("Record", "enter")
+  wait(2s)
+  expect take_shown(tab) == "Waiting for your sound…" and tab.is_focused("Stop")
+  hold_space(tab, 1s)
+  expect take_shown(tab) == "Recording 1.0 seconds"
+  wait(4s)
+  expect take_shown(tab) == "Recording 5.0 seconds"
+}
+
+test "Stop before any sound changes nothing" {
+  tab = open_tab("/")
+  record_space(tab, 700ms)
+  before = stored_take(tab)
+  tab.click("Record")
+  wait(1s)
+  tab.click("Stop")
+  expect stored_take(tab) == before and take_shown(tab) == "0.7 seconds in C major pentatonic"
+  expect not tab.is_visible("Undo")
+}
+
+test "R in the middle of a note begins at once, and neither R disturbs the note" {
+  set_time_limit(120s)
+  tab = open_tab("/")
+  press_at(tab, 6540)
+  wait(1s)
+  settled = Speaker.play.calls.size
+  tab.key_down("r")
+  tab.key_repeat("r")
+  tab.key_up("r")
+  expect take_shown(tab) == "Recording 0.0 seconds"
+  wait(500ms)
+  tab.press("r")
+  wait(500ms)
+  expect Speaker.play.calls[settled..].all(call => call.args.tone?.pitch == 6400)
+  expect stored_take(tab).ticks.all(tick => tick?.heard() == 6400)
+  expect take_shown(tab) == "0.5 seconds in C major pentatonic" and written(tab) == "E4"
+}
+
+test "R with a modifier is left to the browser" {
+  tab = open_tab("/")
+  tab.press_in(field(), each("ctrl+r", "alt+r", "meta+r"))
+  expect take_shown(tab) == "No take yet."
+}
+
+test "a change of scale cuts the note off, and the take keeps the scale of its first sound" {
+  set_time_limit(120s)
+  tab = open_tab("/")
+  tab.click("Record")
+  tab.type("Key", "G")
+  tab.focus(field())
+  tab.key_down("space")
+  wait(500ms)
+  tab.store(:local, "settings", `{"key": "d", "mode": "blues"}`)
+  wait(500ms)
+  expect tone() is none
+  tab.key_up("space")
+  hold_space(tab, 500ms)
+  tab.press("r")
+  expect take_shown(tab) == "1.5 seconds in G major pentatonic"
+  ticks = stored_take(tab).ticks
+  expect [25, 75, 125].map(at => ticks[at]?.heard()) == [6700, none, 7400]
+}
+
+test "fingers that take turns leave no rests in the take, and don't change its length" {
+  set_time_limit(120s)
+  tab = open_tab("/")
+  tab.click("Record")
+  ((x, low), (_, high)) = (place_of(tab, 6540), place_of(tab, 7200))
+  tab.finger_down(field(), x, low)
+  for _ in 0..10 {
+    wait(100ms)
+    tab.finger_down(field(), x, high, finger: 2)
+    wait(100ms)
+    tab.finger_up(finger: 2)
+  }
+
+  tab.press_in(field(), "r")
+  ticks = stored_take(tab).ticks
+  expect ticks.size == 200 and not ticks.has(none)
+  expect ticks.count(tick => tick?.begins_sound == true) == 20
+}
+
+test "leaving the tab keeps the recording" {
+  tab = open_tab("/")
+  tab.click("Record")
+  press_at(tab, 6400)
+  wait(1s)
+  tab.hide()
+  wait(5s)
+  tab.show()
+  expect tone() is none and take_shown(tab) == "1.0 seconds in C major pentatonic"
+}
+
+test "the ghost ends a recording and Record ends the ghost, so it's never in a take" {
+  tab = open_tab("/")
+  tab.click("Record")
+  hold_space(tab, 1s)
+  tab.click("Play back")
+  wait(300ms)
+  expect tone() is not none and take_shown(tab) == "1.0 seconds in C major pentatonic"
+  tab.click("Record")
+  wait(300ms)
+  expect tone() is none and take_shown(tab) == "Waiting for your sound…"
+}
+
+test "a take that can't be stored is kept for this visit, and the page says so" {
+  tab = open_tab("/")
+  record_space(tab, 200ms)
+  expect tab.count(css(".deck [role=alert]")) == 0
+  tab.set_storage_full(true)
+  record_space(tab, 300ms)
+  wait(1m)
+  expect tab.has_text(role(:alert), "couldn't store the take")
+  expect take_shown(tab) == "0.3 seconds in C major pentatonic"
+
+  tab.set_storage_full(false)
+  record_space(tab, 100ms)
+  expect tab.count(css(".deck [role=alert]")) == 0 and stored_take(tab).ms() == 100
+}

@@ -1,0 +1,53 @@
+// The take's controls.
+import icons { Icon }
+import ../rules/recorder { Take }
+import ../state/playing
+import ../state/recording
+import ../state/takes
+
+pub view Deck() {
+  <section class="deck" aria-label="Take">
+    <div class="buttons">
+      <button class="small" class.recording={recording.is_on} on.click={playing.record_or_stop()}>
+        if recording.is_on {
+          <Icon name={icons.square}/>"Stop"
+        } else {
+          <Icon name={icons.circle}/>"Record"
+        }
+      </button>
+    </div>
+    <Status/>
+    if takes.is_unsaved {
+      <p class="warning" role="alert">
+        "This browser couldn't store the take. It's kept for this visit."
+      </p>
+    }
+  </section>
+}
+
+// The time is outside the status, or a screen reader would read out each tenth of a second.
+view Status() {
+  <p class="state" class.recording={recording.is_on}>
+    <span role="status">
+      if recording.ms_so_far is not none {
+        "Recording"
+      } else if recording.is_on {
+        "Waiting for your sound…"
+      } else if takes.current is some(current) {
+        {describe(current)}
+      } else {
+        "No take yet."
+      }
+    </span>
+    if recording.ms_so_far is some(ms) { " "<span role="timer">{seconds(ms)}</span> }
+  </p>
+}
+
+fn describe(shown: Take) -> Text {
+  "{seconds(shown.ms())} in {shown.scale.key.label} {shown.scale.mode.label.lower_ascii()}"
+}
+
+fn seconds(ms: Int) -> Text {
+  tenths = (ms + 50) / 100
+  "{tenths / 10}.{tenths % 10} seconds"
+}
