@@ -150,3 +150,61 @@ test "a take that can't be stored is kept for this visit, and the page says so" 
   record_space(tab, 100ms)
   expect tab.count(css(".deck [role=alert]")) == 0 and stored_take(tab).ms() == 100
 }
+
+test "a recording ends by itself at 60 seconds, the note sounds on, and Undo brings the old take" {
+  set_time_limit(120s)
+  tab = open_tab("/")
+  tab.set_frame_rate(10)
+  record_space(tab, 3s)
+  tab.click("Clear")
+  tab.click("Record")
+  tab.focus(field())
+  tab.key_down("space")
+  wait(200ms)
+  pressed = Speaker.play.calls.size
+  wait(59s)
+  expect tab.is_visible("Stop")
+  wait(1800ms)
+  expect take_shown(tab) == "60.0 seconds in C major pentatonic" and written(tab) == "C5"
+  expect Speaker.play.calls[pressed..].all(call => call.args.tone?.pitch == 7200)
+  expect stored_take(tab).ticks.count(tick => tick?.heard() == 7200) == 6000
+
+  tab.key_up("space")
+  tab.click("Undo")
+  wait(500ms)
+  tab.reload()
+  expect take_shown(tab) == "3.0 seconds in C major pentatonic" and written(tab) == "C5"
+}
+
+test "the first take has nothing to undo, and a later one's Undo lasts ten seconds" {
+  tab = open_tab("/")
+  record_space(tab, 100ms)
+  expect not tab.is_visible("Undo")
+  record_space(tab, 200ms)
+  wait(9500ms)
+  expect tab.is_visible("Take replaced") and tab.is_visible("Undo")
+  wait(1s)
+  expect not tab.is_visible("Undo")
+
+  record_space(tab, 300ms)
+  tab.click("Undo")
+  expect take_shown(tab) == "0.2 seconds in C major pentatonic" and not tab.is_visible("Undo")
+}
+
+test "two quick recordings can both be undone, even if they couldn't be stored" {
+  tab = open_tab("/")
+  tab.set_storage_full(each(false, true))
+  for time in [100ms, 200ms, 300ms] { record_space(tab, time) }
+  for length in ["0.2", "0.1"] {
+    tab.click("Undo")
+    expect take_shown(tab) == "{length} seconds in C major pentatonic"
+  }
+}
+
+test "a take from another tab shows here, and can't be erased by this tab's Undo" {
+  (tab, other) = (open_tab("/"), open_tab("/"))
+  for time in [100ms, 200ms] { record_space(tab, time) }
+  expect tab.is_visible("Undo")
+  record_space(other, 300ms)
+  expect take_shown(tab) == "0.3 seconds in C major pentatonic" and not tab.is_visible("Undo")
+}

@@ -1,6 +1,6 @@
 // These use the browser's own speaker, so that a call which Web Audio rejects fails a test.
-import test_tabs { css, open_tab, role }
-import ./player { field, play_notes, press_at, wobble }
+import test_tabs { css, open_tab, role, wait }
+import ./player { field, play_notes, press_at, take_shown, wobble }
 
 with test_tabs
 
@@ -14,6 +14,17 @@ test "every voice and the drone play in a real browser" {
 
   tab.click("Drone")
   expect tab.count(role(:alert)) == 0
+}
+
+// A fake speaker can't be called while its page is unloading.
+test "a reload in the middle of a note keeps the recording" {
+  set_time_limit(120s)
+  tab = open_tab("/")
+  tab.click("Record")
+  press_at(tab, 6400)
+  wait(500ms)
+  tab.reload()
+  expect take_shown(tab) == "0.5 seconds in C major pentatonic"
 }
 
 test "the page fits its window, and the field doesn't move while it's played" {
