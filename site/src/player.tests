@@ -21,11 +21,11 @@ pub fn press_at(tab: BrowserTab, pitch: Int) {
   tab.pointer_down()
 }
 
-// Holds each pitch for half a second, and lets go after it.
-pub fn play_notes(tab: BrowserTab, pitches: [Int]) {
+// Holds each pitch, and lets go after it.
+pub fn play_notes(tab: BrowserTab, pitches: [Int], time: Duration = 500ms) {
   for pitch in pitches {
     press_at(tab, pitch)
-    wait(500ms)
+    wait(time)
     tab.pointer_up()
     wait(50ms)
   }
@@ -59,11 +59,14 @@ pub data FakeSpeaker { has_sound: Bool = true }
 pub FakeSpeaker is Speaker {
   fn wake(self) -> Bool { @has_sound }
   fn play(self, _tone: Tone?) {}
+  fn play_take(self, _tone: Tone?) {}
   fn drone(self, _pitches: (Int, Int)?) {}
 }
 
 // What the speaker is playing now.
 pub fn tone() -> Tone? { (try Speaker.play.calls.last()).args.tone }
+
+pub fn takes_tone() -> Tone? { (try Speaker.play_take.calls.last()).args.tone }
 
 pub fn pitches_sent() -> List<Int> { Speaker.play.calls.filter_map(call => call.args.tone?.pitch) }
 

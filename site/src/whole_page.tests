@@ -4,14 +4,19 @@ import ./player { field, play_notes, press_at, take_shown, wobble }
 
 with test_tabs
 
-test "every voice and the drone play in a real browser" {
+test "every voice, the take and the drone play in a real browser" {
+  set_time_limit(120s)
   tab = open_tab("/")
   tab.click("Drone")
+  tab.click("Record")
   for voice in ["Glass", "Singer", "Bowed", "Classic"] {
     tab.click(voice)
     play_notes(tab, [6440])
   }
 
+  tab.click("Stop")
+  tab.click("Play take")
+  wait(2500ms)
   tab.click("Drone")
   expect tab.count(role(:alert)) == 0
 }

@@ -12,6 +12,9 @@ pub port Speaker {
   // Moves smoothly to this tone, or fades out if there's none.
   play(tone: Tone?)
 
+  // Does the same for the take, which sounds alongside.
+  play_take(tone: Tone?)
+
   // Holds two quiet pitches underneath, or fades them out.
   drone(pitches: (Int, Int)?)
 }

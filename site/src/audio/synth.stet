@@ -10,9 +10,22 @@ const concert_a = 6900
 // Each pitch is reached a little over a frame after it's sent, so the ramps join with no steps.
 const ramp_seconds = 0.025
 
-pub type Synth {
-  pub readonly context: AudioContext,
-  pub readonly drone: Drone,
+pub data Synth { context: AudioContext, drone: Drone, for_hand: Lead, for_take: Lead }
+
+pub fn Synth.new() -> Synth {
+  context = AudioContext()
+  echo = room(context)
+  Synth {
+    context,
+    drone: Drone(context),
+    for_hand: Lead(context, echo),
+    for_take: Lead(context, echo),
+  }
+}
+
+// One line of melody.
+pub type Lead {
+  context: BaseAudioContext,
   oscillator: OscillatorNode,
   resonance: BiquadFilterNode,
   cutoff: BiquadFilterNode,
@@ -20,8 +33,7 @@ pub type Synth {
   voice: Voice? = none,
 }
 
-pub fn Synth.new() -> Synth {
-  context = AudioContext()
+fn Lead.new(context: BaseAudioContext, echo: AudioNode) -> Lead {
   oscillator = OscillatorNode(context, frequency: 440)
   resonance = BiquadFilterNode(context, type: :peaking, q: 1.6)
   cutoff = BiquadFilterNode(context, type: :lowpass)
@@ -30,23 +42,26 @@ pub fn Synth.new() -> Synth {
   resonance.connect(cutoff)
   cutoff.connect(volume)
   volume.connect(context.destination)
-  volume.connect(room(context))
+  volume.connect(echo)
   oscillator.start()
-  Synth { context, drone: Drone(context), oscillator, resonance, cutoff, volume }
+  Lead { context, oscillator, resonance, cutoff, volume }
 }
 
-pub fn Synth.sound(edit self, tone: Tone) {
-  if @voice != tone.voice { @use_voice(tone.voice) }
+pub fn Lead.play(edit self, wanted: Tone?) {
   now = @context.current_time
+  @swell(wanted?.loudness, now)
+  tone = wanted else return
+  if @voice != tone.voice { @use_voice(tone.voice) }
   @oscillator.detune.linear_ramp_to_value_at_time(tone.pitch - concert_a, now + ramp_seconds)
-  @volume.gain.set_target_at_time(gain_for(tone.loudness), now, 0.03)
 }
 
-pub fn Synth.fade_out(self) {
-  @volume.gain.set_target_at_time(0, @context.current_time, 0.05)
+// It fades out if there's no loudness.
+fn Lead.swell(self, loudness: Int?, time: F64) {
+  (gain, seconds) = if loudness is some(percent) { (gain_for(percent), 0.03) } else { (0.0, 0.05) }
+  @volume.gain.set_target_at_time(gain, time, seconds)
 }
 
-fn Synth.use_voice(edit self, voice: Voice) {
+fn Lead.use_voice(edit self, voice: Voice) {
   // A wave's first term is its constant offset.
   @oscillator.set_periodic_wave(PeriodicWave(@context, imag: [0.0] + voice.harmonics()))
   @resonance.frequency.value = voice.resonance_hertz
@@ -87,7 +102,7 @@ pub fn Drone.hold(self, pitches: (Int, Int)?) {
 }
 
 // A room's echo is close to a burst of noise that dies away, with different noise for each ear.
-fn room(context: AudioContext) -> AudioNode {
+fn room(context: BaseAudioContext) -> AudioNode {
   length = (2.2 * context.sample_rate).to_int_clamped()
   echo = AudioBuffer(length: length, number_of_channels: 2, sample_rate: context.sample_rate)
   var noise = random.new(1920)

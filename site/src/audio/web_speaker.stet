@@ -10,6 +10,7 @@ pub data WebSpeaker {}
 pub WebSpeaker is Speaker {
   fn wake(self) -> Bool { start() }
   fn play(self, tone: Tone?) { send_tone(tone) }
+  fn play_take(self, tone: Tone?) { send_takes_tone(tone) }
   fn drone(self, pitches: (Int, Int)?) { send_drone(pitches) }
 }
 
@@ -28,9 +29,11 @@ action resume(context: AudioContext) {
 }
 
 fn send_tone(tone: Tone?) {
-  if edit @running is some(running) {
-    if tone is some(sounding) { running.sound(sounding) } else { running.fade_out() }
-  }
+  if edit @running is some(running) { running.for_hand.play(tone) }
+}
+
+fn send_takes_tone(tone: Tone?) {
+  if edit @running is some(running) { running.for_take.play(tone) }
 }
 
 fn send_drone(pitches: (Int, Int)?) {

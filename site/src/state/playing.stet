@@ -10,6 +10,7 @@ import ./hand
 import ./lesson
 import ./notes
 import ./recording
+import ./replay
 import ./settings
 
 pub type Piece = written_notes | tune
@@ -75,9 +76,8 @@ task record_rests {
 task stop_when_away {
   loop {
     await Window.wait_for(["blur", "visibilitychange"])
-    recording.stop()
     hand.lift()
-    stop_recital()
+    stop_all_but_hand()
     if @sound is not none { end_sound() }
   }
 }
@@ -144,15 +144,29 @@ pub fn get_ready() {
   }
 }
 
+// Only one of a recording, the take and the ghost goes on at a time.
+fn stop_all_but_hand() {
+  recording.stop()
+  replay.stop()
+  stop_recital()
+}
+
 pub fn record_or_stop() {
   if recording.is_on { return recording.stop() }
-  stop_recital()
+  stop_all_but_hand()
   recording.start(@sound)
+}
+
+pub fn play_take_or_stop() {
+  if replay.is_on { return replay.stop() }
+  wake_speaker()
+  stop_all_but_hand()
+  replay.start()
 }
 
 pub fn start_recital(piece: Piece, take ghost: Ghost) {
   wake_speaker()
-  recording.stop()
+  stop_all_but_hand()
   end_sound()
   @recital = Recital { piece, ghost }
 }

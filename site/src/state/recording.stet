@@ -11,10 +11,8 @@ pub live is_on = @under_way is not none
 // This is none until the first sound.
 pub live ms_so_far = @under_way?.so_far?.ms()
 
-fn now_ms() -> Int { Clock.monotonic_micros() / 1000 }
-
 pub fn start(sound: Sound?) {
-  @under_way = Recorder(now_ms())
+  @under_way = Recorder(takes.now_ms())
   hear(sound)
 }
 
@@ -23,13 +21,13 @@ pub fn hear(sound: Sound?) {
 }
 
 pub fn keep_time() {
-  if edit @under_way is some(under_way) { under_way.keep_time(now_ms()) }
+  if edit @under_way is some(under_way) { under_way.keep_time(takes.now_ms()) }
   if @under_way?.is_full() == true { stop() }
 }
 
 pub fn stop() {
   var finished = @under_way.take() else return
-  finished.keep_time(now_ms())
+  finished.keep_time(takes.now_ms())
   finished.end_sound()
   if finished.so_far is some(recorded) { takes.keep(recorded) }
 }

@@ -13,6 +13,9 @@ var replaced: List<Take> = []
 pub live current = @saved.value
 pub live is_unsaved = @saved.has_failed
 
+// The clock that takes are recorded and played by.
+pub fn now_ms() -> Int { Clock.monotonic_micros() / 1000 }
+
 pub fn keep(take recorded: Take) {
   if @current is some(earlier) {
     @replaced.push(earlier)

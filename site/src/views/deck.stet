@@ -3,6 +3,7 @@ import icons { Icon }
 import ../rules/recorder { Take }
 import ../state/playing
 import ../state/recording
+import ../state/replay
 import ../state/takes
 
 pub view Deck() {
@@ -15,6 +16,22 @@ pub view Deck() {
           <Icon name={icons.circle}/>"Record"
         }
       </button>
+      <button class="small" disabled={takes.current is none} on.click={playing.play_take_or_stop()}>
+        if replay.is_on {
+          <Icon name={icons.square}/>"Stop"
+        } else {
+          <Icon name={icons.play}/>"Play take"
+        }
+      </button>
+      <label>
+        <input
+          type="checkbox"
+          role="switch"
+          checked={replay.loops}
+          on.change={replay.set_loops(checked)}
+        />
+        "Loop"
+      </label>
     </div>
     <Status/>
     if takes.is_unsaved {
