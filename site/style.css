@@ -11,6 +11,7 @@
   --hold: #ffc861;
   --vibrato: #ff86b6;
   --next: #6ee7b7;
+  --take: #b48cff;
   --recording: #ff8f85;
 }
 

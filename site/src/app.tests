@@ -1,6 +1,8 @@
-import test_tabs { BrowserTab, css, open_tab, wait }
+import test_tabs { css, open_tab, wait }
 import ./audio/speaker { Speaker }
-import ./player { FakeSpeaker, field, is_silent, move_to, place_of, press_at, reading, wobble }
+import ./player {
+  FakeSpeaker, field, is_silent, move_to, pitches_drawn, place_of, press_at, reading, wobble,
+}
 
 with test_tabs, Speaker = FakeSpeaker {}
 
@@ -68,14 +70,6 @@ test "the newest finger plays, and an interrupted touch ends the note" {
   tab.cancel_touch()
   wait(50ms)
   expect is_silent(tab)
-}
-
-// The pitch at each tick of a trail, from the oldest.
-fn pitches_drawn(tab: BrowserTab, selector: Str) -> List<Int> {
-  points = tab.attribute(css(selector), "points") else panic("the trail has no points")
-  points.split(' ')
-    .list()
-    .map(point => 8550 - (point.cut(',').1?.to_int() else panic("a point has no y")))
 }
 
 test "one trail stays with the hand while the other eases to the note" {

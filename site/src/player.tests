@@ -113,3 +113,11 @@ pub fn record_space(tab: BrowserTab, time: Duration) {
   tab.press("r")
   wait(300ms)
 }
+
+// The pitch at each tick of a trail, from the oldest.
+pub fn pitches_drawn(tab: BrowserTab, selector: Str) -> List<Int> {
+  points = tab.attribute(css(selector), "points") else panic("the trail has no points")
+  points.split(' ')
+    .list()
+    .map(point => 8550 - (point.cut(',').1?.to_int() else panic("a point has no y")))
+}

@@ -2,8 +2,8 @@
 import test_tabs { BrowserTab, css, open_tab, wait }
 import ./audio/speaker { Speaker, Tone }
 import ./player {
-  FakeSpeaker, field, hold_space, is_silent, play_notes, press_at, reading, record_phrase,
-  record_space, take_shown, takes_tone, tone, written,
+  FakeSpeaker, field, hold_space, is_silent, pitches_drawn, play_notes, press_at, reading,
+  record_phrase, record_space, take_shown, takes_tone, tone, written,
 }
 
 with test_tabs, Speaker = FakeSpeaker {}
@@ -215,4 +215,25 @@ test "Play take ends a recording and plays it, and Stop or Undo stops it" {
   expect takes_tone() is not none and take_shown(tab) == "1.0 seconds in C major pentatonic"
   tab.click(each("Stop", "Undo"))
   expect takes_tone() is none and tab.is_visible("Play take")
+}
+
+test "the take's trails are at their true pitches in any key, and stay until the next sound" {
+  set_time_limit(120s)
+  tab = open_tab("/")
+  tab.click("Record")
+  play_notes(tab, [6540], time: 700ms)
+  tab.press("r")
+  tab.reload()
+  tab.click("Play take")
+  wait(2s)
+  expect not tab.is_visible("Press anywhere, and glide.")
+  expect pitches_drawn(tab, ".of-take .hand").all(pitch => pitch == 6540)
+  heard = pitches_drawn(tab, ".of-take .heard")
+  expect (heard.first(), heard.last()) == (some(6540), some(6400))
+
+  // In D, the same pitch is two semitones further down the field.
+  tab.type("Key", "D")
+  expect pitches_drawn(tab, ".of-take .heard").last() == 6200
+  hold_space(tab, 100ms)
+  expect tab.count(css(".of-take")) == 0
 }

@@ -1,6 +1,8 @@
 // Plays a take by the clock, so that neither slow frames nor many rounds can make it drift.
+import ./instrument { Hand, Sound }
 import ./motion { tick_ms }
 import ./recorder { Take, Tick }
+import ./trail { Trail }
 
 // `position` counts ticks from the start of the first round.
 pub type Playback { pub readonly source: Take, pub readonly position: Size = 0, began_ms: Int }
@@ -21,4 +23,19 @@ pub fn Playback.advance(edit self, now_ms: Int, loops: Bool) -> Bool {
   is_playing = loops or due <= last
   @position = if is_playing { due } else { last }
   is_playing
+}
+
+// Adds the ticks from this position up to the present one.
+pub fn Playback.draw(self, edit shown: Trail, from: Int) {
+  for position in max(from, @position - trail.length)..=@position {
+    tick = @tick_at(position)
+    if tick?.begins_sound == true { shown.record(none) }
+    shown.record(tick.map(it => as_sound(it)))
+  }
+}
+
+// A take's trail has one color, so it needs no gestures.
+fn as_sound(tick: Tick) -> Sound {
+  hand = Hand { pitch: tick.pitch, loudness: tick.loudness }
+  Sound { hand, correction: tick.correction, gesture: :slide, aim: none }
 }

@@ -41,3 +41,12 @@ test "a take of one tick can loop" {
   expect playback.advance(1000, true) and playback.pitch() == 6000
   expect not playback.advance(1010, false)
 }
+
+test "each round is drawn as a line of its own, with every tick once" {
+  var playback = Playback(rising(3), 0), shown = Trail()
+  playback.draw(edit shown, 0)
+  _ = playback.advance(40, true)
+  playback.draw(edit shown, 1)
+  expect shown.hand_lines(:c).map(line => line.map(point => 8550 - point.y))
+    == [[6000, 6001, 6002], [6000, 6001]]
+}

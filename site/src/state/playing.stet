@@ -82,6 +82,13 @@ task stop_when_away {
   }
 }
 
+// A take that has stopped stays to be looked at, until something else is played.
+task erase_stopped_take {
+  run while @sound is not none and not replay.is_on
+
+  replay.erase_history()
+}
+
 // The ghost's notes belong to the scale that it began in.
 task stop_at_new_scale {
   restart on settings.scale

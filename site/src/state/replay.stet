@@ -2,10 +2,12 @@
 // instrument, so it can't change how the player's hand is tuned or what's written.
 import ../audio/speaker { Speaker, Tone }
 import ../rules/playback { Playback }
+import ../rules/trail { Trail }
 import ./takes
 
 var under_way: Playback? = none
 pub var loops = false
+pub var history = Trail()
 
 pub live is_on = @under_way is not none
 
@@ -14,12 +16,20 @@ task play_frames {
 
   loop {
     _ = await Window.next_frame()
-    if edit @under_way is some(under_way) and under_way.advance(takes.now_ms(), @loops) {
-      update_speaker()
-    } else {
-      stop()
-    }
+    if advance() { update_speaker() } else { stop() }
   }
+}
+
+// Returns false once it's over.
+fn advance() -> Bool {
+  if edit @under_way is some(under_way) {
+    next = under_way.position + 1
+    is_playing = under_way.advance(takes.now_ms(), @loops)
+    under_way.draw(edit @history, next)
+    return is_playing
+  }
+
+  false
 }
 
 task stop_at_new_take {
@@ -32,8 +42,12 @@ pub fn set_loops(turns_on: Bool) { @loops = turns_on }
 
 pub fn start() {
   @under_way = takes.current.map(current => Playback(current, takes.now_ms()))
+  erase_history()
+  if @under_way is some(under_way) { under_way.draw(edit @history, 0) }
   update_speaker()
 }
+
+pub fn erase_history() { @history = Trail() }
 
 pub fn stop() {
   if @under_way.take() is not none { update_speaker() }

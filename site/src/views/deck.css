@@ -7,3 +7,4 @@ p { margin: 0; font-size: 0.78rem; font-variant-numeric: tabular-nums; }
 .state { color: var(--muted-foreground); }
 .recording { color: var(--recording); }
 button.recording { border-color: var(--recording); }
+button.replaying { border-color: var(--take); color: var(--take); }

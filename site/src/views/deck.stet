@@ -16,7 +16,12 @@ pub view Deck() {
           <Icon name={icons.circle}/>"Record"
         }
       </button>
-      <button class="small" disabled={takes.current is none} on.click={playing.play_take_or_stop()}>
+      <button
+        class="small"
+        class.replaying={replay.is_on}
+        disabled={takes.current is none}
+        on.click={playing.play_take_or_stop()}
+      >
         if replay.is_on {
           <Icon name={icons.square}/>"Stop"
         } else {

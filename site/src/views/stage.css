@@ -63,6 +63,9 @@
   width: max(98% - var(--label-width), 36rem);
 }
 
+/* The take's trails are all one color, and its hand is dashed. */
+.of-take { --slide: var(--take); --hand: var(--take); stroke-dasharray: 4 5; opacity: 0.8; }
+
 /* Someone who plays with the keys has no pointer to show where a silent hand is. */
 .resting { display: none; opacity: 0.6; }
 #field:focus-visible .resting { display: block; }

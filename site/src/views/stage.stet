@@ -5,6 +5,7 @@ import ../rules/spelling
 import ../state/hand
 import ../state/lesson
 import ../state/playing
+import ../state/replay
 import ../state/settings
 import ./trails { Trails }
 import ./tunes { Prompt }
@@ -39,7 +40,9 @@ fn press_key(event: KeyEvent) {
 pub view Stage() {
   <div class="stage">
     <Field/>
-    if playing.history.is_empty() and lesson.chosen is none { <Welcome/> }
+    if playing.history.is_empty() and replay.history.is_empty() and lesson.chosen is none {
+      <Welcome/>
+    }
     if playing.is_ghost_playing {
       <button class="take-over small" on.click={playing.stop_recital()}>
         "Stop and take over"
@@ -69,6 +72,9 @@ view Field() {
   >
     for note in field.notes(settings.scale) { <NoteLine note={note}/> }
     <p class="loudness" aria-hidden="true"><span>"← softer"</span><span>"louder →"</span></p>
+    if not replay.history.is_empty() {
+      <div class="history of-take"><Trails shown={replay.history}/></div>
+    }
     <div class="history"><Trails shown={playing.history}/></div>
     if playing.sound is some(sound) { <Orb sound={sound}/> } else { <RestingRing/> }
   </div>

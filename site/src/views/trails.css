@@ -2,7 +2,7 @@
 polyline { fill: none; stroke-linecap: round; stroke-linejoin: round; vector-effect: non-scaling-stroke; }
 
 .glow { fill: var(--gesture); fill-opacity: 0.17; }
-.heard { stroke: var(--gesture); stroke-width: 3.5px; }
+.heard { stroke: var(--gesture); stroke-width: 3.5px; stroke-dasharray: none; }
 .hand { stroke: var(--hand); stroke-width: 1.2px; stroke-opacity: 0.85; }
 
 .legend { display: flex; flex-wrap: wrap; gap: 0 0.65rem; margin: 0; color: var(--muted-foreground); font-size: 0.75rem; }
