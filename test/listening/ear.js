@@ -49,5 +49,7 @@ const ear = (() => {
     return (4 * Math.hypot(x, y)) / samples.length;
   }
 
-  return { hertz, strength };
+  const peak = (samples) => samples.reduce((most, sample) => Math.max(most, Math.abs(sample)), 0);
+
+  return { hertz, peak, strength };
 })();

@@ -1,11 +1,14 @@
 // Runs in the page before it loads, to play it and record what would reach the speakers.
 //
-// The page gets an offline audio context, whose clock also drives the frames. So a recording is the
-// same on a slow machine as on a fast one.
+// The page gets an offline audio context, whose clock also drives the frames and the page's own
+// clock. So a recording is the same on a slow machine as on a fast one.
 const studio = (() => {
   let context, makeContext;
   let frameCallbacks = new Map();
   let lastFrameId = 0;
+  let now = 0;
+
+  performance.now = () => now * 1000;
 
   window.AudioContext = function () {
     return (context = makeContext());
@@ -35,20 +38,29 @@ const studio = (() => {
 
   // Points this many cents above the line that's labeled with the note. The field spans 2700.
   function point(type, note, cents = 0) {
+    const box = document.querySelector("#field").getBoundingClientRect();
+    const line = (find(".line", note).getBoundingClientRect().top - box.top) / box.height;
+    pointAt(type, 0.7, line - cents / 2700);
+  }
+
+  // Points at these fractions of the field's width and height.
+  function pointAt(type, across, down) {
     const field = document.querySelector("#field");
     const box = field.getBoundingClientRect();
-    const clientX = box.left + box.width * 0.7;
-    const clientY = find(".line", note).getBoundingClientRect().top - (box.height * cents) / 2700;
+    const [clientX, clientY] = [box.left + box.width * across, box.top + box.height * down];
     const pointer = { pointerId: 1, pointerType: "mouse", isPrimary: true, bubbles: true };
     field.dispatchEvent(new PointerEvent(type, { ...pointer, clientX, clientY }));
   }
 
-  // `play` is given the time of each frame, and has to start the sound at 0. Returns the left ear.
+  const click = (text) => find("button", text).click();
+
+  // `play` is given the time of each frame, and has to start the sound at 0. Returns a function that
+  // cuts a stretch from the left ear, or from the right if it's given a 1.
   async function record({ key, scale, voice, seconds, rate, framesASecond = 60 }, play) {
     while (!document.querySelector("#field")) await settle();
     await choose(key);
     await choose(scale);
-    find("button", voice).click();
+    click(voice);
     makeContext = () => {
       const offline = new OfflineAudioContext(2, seconds * rate, rate);
       return Object.defineProperty(offline, "state", { value: "running" });
@@ -63,6 +75,7 @@ const studio = (() => {
       if (rendering) context.resume();
       rendering ??= context.startRendering();
       await paused;
+      now = time;
       play(time);
       const due = frameCallbacks;
       frameCallbacks = new Map();
@@ -71,9 +84,10 @@ const studio = (() => {
     }
 
     context.resume();
-    const samples = (await rendering).getChannelData(0);
-    return (from, to) => samples.subarray(Math.round(from * rate), Math.round(to * rate));
+    const sound = await rendering;
+    return (from, to, side = 0) =>
+      sound.getChannelData(side).subarray(Math.round(from * rate), Math.round(to * rate));
   }
 
-  return { point, record };
+  return { click, point, pointAt, record };
 })();

@@ -49,15 +49,15 @@ fn Lead.new(context: BaseAudioContext, echo: AudioNode) -> Lead {
 
 pub fn Lead.play(edit self, wanted: Tone?) {
   now = @context.current_time
-  @swell(wanted?.loudness, now)
+  @swell(wanted, now)
   tone = wanted else return
   if @voice != tone.voice { @use_voice(tone.voice) }
   @oscillator.detune.linear_ramp_to_value_at_time(tone.pitch - concert_a, now + ramp_seconds)
 }
 
-// It fades out if there's no loudness.
-fn Lead.swell(self, loudness: Int?, time: F64) {
-  (gain, seconds) = if loudness is some(percent) { (gain_for(percent), 0.03) } else { (0.0, 0.05) }
+// It fades out if there's no tone.
+fn Lead.swell(self, wanted: Tone?, time: F64) {
+  (gain, seconds) = if wanted is some(tone) { (gain_for(tone), 0.03) } else { (0.0, 0.05) }
   @volume.gain.set_target_at_time(gain, time, seconds)
 }
 
@@ -70,8 +70,12 @@ fn Lead.use_voice(edit self, voice: Voice) {
   @voice = voice
 }
 
-// The field spans 24 decibels, and its loudest leaves room for the resonance and the echo.
-fn gain_for(loudness: Int) -> F64 { 0.3 * (10.0).pow(F64(loudness - 100) * 0.24 / 20.0) }
+// The field spans 24 decibels. With its resonance and echo, a lead at its loudest stays under half
+// of what a speaker can take, so two of them and the drone fit without a limiter to duck them.
+fn gain_for(tone: Tone) -> F64 {
+  decibels = F64(tone.loudness - 100) * 0.24 - tone.voice.trim_decibels(tone.pitch)
+  0.2 * (10.0).pow(decibels / 20.0)
+}
 
 pub type Drone { lower: OscillatorNode, upper: OscillatorNode, volume: GainNode }
 
@@ -97,7 +101,7 @@ pub fn Drone.hold(self, pitches: (Int, Int)?) {
     @upper.detune.value = upper - concert_a
   }
 
-  gain = if pitches is none { 0.0 } else { 0.03 }
+  gain = if pitches is none { 0.0 } else { 0.02 }
   @volume.gain.set_target_at_time(gain, @volume.context.current_time, 0.25)
 }
 

@@ -18,3 +18,9 @@ pub fn Voice.harmonics(self) -> List<F64> {
     :bowed => List.filled_by(24, index => 1.0 / F64(index + 1))
   }
 }
+
+// From F5 up, Singer's second harmonic climbs into its resonance, which would nearly double its
+// peaks. Turning it down there spares the other notes from making room for that.
+pub fn Voice.trim_decibels(self, pitch: Int) -> F64 {
+  if self is :singer { F64(max(pitch - 7700, 0)) * 0.005 } else { 0.0 }
+}
