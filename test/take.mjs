@@ -19,9 +19,7 @@ const loudest = [
 
 // Records a note at the right edge, plays the take alone, and then adds the hand and the drone.
 async function playLoudly(take) {
-  const slider = document.querySelector("#forgiveness");
-  slider.value = 0;
-  slider.dispatchEvent(new Event("input", { bubbles: true }));
+  await studio.forgive(0);
 
   // In E♭, the top of the field is 8850 cents.
   const touch = (type) => studio.pointAt(type, 1, (8850 - take.pitch) / 2700);
@@ -43,6 +41,86 @@ async function playLoudly(take) {
     drone: peak(6.5, 7),
     together: peak(7, 8.5),
   };
+}
+
+// Records three seconds of an A that's 40 cents sharp over the drone, and saves it in D and Glass.
+async function saveNote(take) {
+  await studio.forgive(100);
+  const live = await studio.record({ ...take, seconds: 3.2 }, (time) => {
+    if (time === 0) {
+      document.querySelector("[aria-label=Drone]").click();
+      studio.click("Record");
+      studio.point("pointerdown", "A4", 40);
+    }
+
+    if (time === 3) studio.click("Stop");
+  });
+
+  await studio.choose("D");
+  studio.click("Glass");
+  const { seconds, cut } = await studio.save();
+  const strengths = (from) => [130.8, 440, 880].map((it) => ear.strength(from(2, 3), 44100, it));
+  return {
+    seconds,
+    hertz: ear.hertz(cut(2, 3), 44100),
+    live: strengths(live),
+    saved: strengths(cut),
+    end: ear.peak(cut(seconds - 0.05, seconds)),
+  };
+}
+
+// Plays a note, a rest and a swelling slide that changes voice. Measures the page and the file.
+async function savePhrase(take) {
+  // The echo would mix in earlier pitches, so the room is left unplugged.
+  ConvolverNode.prototype.connect = (destination) => destination;
+  const live = await studio.record({ ...take, seconds: 3.2 }, (time) => {
+    if (time === 0) (studio.click("Record"), studio.point("pointerdown", "E4", 140));
+    if (time === 1) studio.point("pointerup", "E4", 140);
+    if (time >= 1.5 && time <= 2.5) {
+      const type = { 1.5: "pointerdown", 2.5: "pointerup" }[time] ?? "pointermove";
+      studio.pointAt(type, time - 1.5, (2550 - 1200 * (time - 1.5)) / 2700);
+    }
+
+    if (time === 2) studio.click("Glass");
+    if (time === 3) studio.click("Stop");
+  });
+
+  const { cut } = await studio.save();
+  const measure = (from, time) => {
+    const samples = from(time, time + 0.02);
+    const hertz = ear.hertz(samples, 44100);
+    const [first, second] = [1, 2].map((it) => ear.strength(samples, 44100, it * hertz));
+    const level = 20 * Math.log10(ear.peak(samples));
+    return { pitch: 1200 * Math.log2(hertz), level, overtone: second / first };
+  };
+
+  const times = [0.1, 0.3, 0.9, 1.1, 1.7, 1.9, 2.1, 2.4, 2.6];
+  return times.map((time) => ({
+    time,
+    live: [-0.05, 0.05].map((slack) => measure(live, time + slack)),
+    saved: measure(cut, time),
+  }));
+}
+
+// Stores a minute that leaps about at full loudness in every voice, as another tab might.
+async function saveLongest(voices) {
+  await studio.forgive(100);
+  const ticks = Array.from({ length: 6000 }, (_, at) => ({
+    pitch: at < 3000 ? 5105 + ((Math.floor(at / 40) * 1543) % 3690) : 7600 + (at % 1195),
+    correction: 0,
+    loudness: 100,
+    voice: voices[Math.floor(at / 170) % 4].toLowerCase(),
+    begins_sound: at === 0,
+  }));
+
+  localStorage.setItem("take", JSON.stringify({ scale: {}, ticks }));
+  dispatchEvent(new StorageEvent("storage", { key: "take", storageArea: localStorage }));
+  while (!document.body.textContent.includes("60.0 seconds")) await new Promise(setTimeout);
+  const began = Date.now();
+  const { seconds, cut } = await studio.save();
+  const waited = (Date.now() - began) / 1000;
+  const peak = Math.max(...[0, 1].map((side) => ear.peak(cut(0, seconds, side))));
+  return { seconds, waited, peak };
 }
 
 function expectNear(what, found, wanted, tolerance) {
@@ -73,4 +151,33 @@ await withBrowser(preload, async (evaluate) => {
     const worst = Math.max(hand + replayed + drone, together);
     expect(hand > 0.2 && drone > 0.02 && worst < 0.9, `${name}: the peaks come to ${worst}`);
   }
+
+  const usual = { key: "C", scale: "Major pentatonic", voice: "Classic", rate: 44100 };
+  const note = await perform(saveNote, usual);
+  expectNear("The file's length", note.seconds, 5.6, 0.01);
+  expectNear("The file's pitch", cents(note.hertz), 6900, 2);
+  expect(note.live[0] > 0.005, "The page has no drone");
+  expect(note.saved[0] < 0.00001, "The file has the drone");
+  for (const harmonic of [1, 2]) {
+    const share = note.saved[harmonic] / note.live[harmonic];
+    expectNear(`The file's share of harmonic ${harmonic}`, share, 1, 0.02);
+  }
+
+  expect(note.end < 0.001, `The file ends at a level of ${note.end}`);
+
+  for (const { time, live, saved } of await perform(savePhrase, usual)) {
+    // The file has what the page had within 0.05 seconds. These are cents, decibels and a ratio.
+    for (const [what, tolerance] of Object.entries({ pitch: 1, level: 0.2, overtone: 0.01 })) {
+      const [before, after] = live.map((it) => it[what]);
+      const reach = Math.abs(after - before) / 2 + tolerance;
+      expectNear(`At ${time}, the file's ${what}`, saved[what], (before + after) / 2, reach);
+    }
+  }
+
+  const longest = await perform(saveLongest, ["Classic", "Glass", "Singer", "Bowed"]);
+  expectNear("The longest file's length", longest.seconds, 62.6, 0.01);
+  expect(longest.waited < 30, `Saving a minute took ${longest.waited} seconds`);
+
+  // Two such leads and the drone would still fit.
+  expect(longest.peak > 0.2 && longest.peak < 0.45, `The longest file's peak is ${longest.peak}`);
 });

@@ -52,10 +52,22 @@ const studio = (() => {
     field.dispatchEvent(new PointerEvent(type, { ...pointer, clientX, clientY }));
   }
 
+  async function forgive(percent) {
+    while (!document.querySelector("#forgiveness")) await settle();
+    const slider = document.querySelector("#forgiveness");
+    slider.value = percent;
+    slider.dispatchEvent(new Event("input", { bubbles: true }));
+  }
+
   const click = (text) => find("button", text).click();
 
-  // `play` is given the time of each frame, and has to start the sound at 0. Returns a function that
-  // cuts a stretch from the left ear, or from the right if it's given a 1.
+  // Returns a function that cuts a stretch from the left ear, or from the right if it's given a 1.
+  function cutter(sound) {
+    const at = (time) => Math.round(time * sound.sampleRate);
+    return (from, to, side = 0) => sound.getChannelData(side).subarray(at(from), at(to));
+  }
+
+  // `play` is given the time of each frame, and has to start the sound at 0.
   async function record({ key, scale, voice, seconds, rate, framesASecond = 60 }, play) {
     while (!document.querySelector("#field")) await settle();
     await choose(key);
@@ -84,10 +96,21 @@ const studio = (() => {
     }
 
     context.resume();
-    const sound = await rendering;
-    return (from, to, side = 0) =>
-      sound.getChannelData(side).subarray(Math.round(from * rate), Math.round(to * rate));
+    return cutter(await rendering);
   }
 
-  return { click, point, pointAt, record };
+  // Presses Save sound, and has the browser's own decoder read the file in place of downloading it.
+  async function save() {
+    HTMLAnchorElement.prototype.click = () => {};
+    const file = await new Promise((resolve) => {
+      URL.createObjectURL = (blob) => (resolve(blob), "about:blank");
+      click("Save sound");
+    });
+
+    const decoder = new OfflineAudioContext(2, 1, 44100);
+    const sound = await decoder.decodeAudioData(await file.arrayBuffer());
+    return { seconds: sound.duration, cut: cutter(sound) };
+  }
+
+  return { choose, click, forgive, point, pointAt, record, save };
 })();

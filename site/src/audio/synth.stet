@@ -1,6 +1,8 @@
 // The theremin's sound: an oscillator, two filters and an echoing room, in Web Audio.
 import browser
 import random
+import ../rules/motion { tick_ms }
+import ../rules/recorder { Take }
 import ./speaker { Tone }
 import ./voice { Voice }
 
@@ -14,14 +16,38 @@ pub data Synth { context: AudioContext, drone: Drone, for_hand: Lead, for_take: 
 
 pub fn Synth.new() -> Synth {
   context = AudioContext()
-  echo = room(context)
+  output = room(context)
   Synth {
     context,
     drone: Drone(context),
-    for_hand: Lead(context, echo),
-    for_take: Lead(context, echo),
+    for_hand: Lead(context, output),
+    for_take: Lead(context, output),
   }
 }
+
+// Sets out a whole take in advance, from the context's start. A change of wave can't be scheduled,
+// so each voice plays all of it, and is let through in its turn.
+pub fn perform(context: BaseAudioContext, source: Take) {
+  output = room(context)
+  for voice in Voice.all.filter(it => source.ticks.any(tick => tick?.voice == it)) {
+    gate = GainNode(context, gain: 0)
+    gate.connect(output)
+    var lead = Lead(context, gate), is_open = false
+    lead.use_voice(voice)
+    lead.schedule(source)
+    for at, tick in source.ticks {
+      if tick is some(now) and (now.voice == voice) != is_open {
+        is_open = not is_open
+        gate.gain.set_value_at_time(if is_open { 1 } else { 0 }, seconds_at(at))
+      }
+    }
+
+    // This lets a frame through, for whatever is playing meanwhile.
+    await sleep(1ms)
+  }
+}
+
+fn seconds_at(tick: Int) -> F64 { F64(tick * tick_ms) / 1000.0 }
 
 // One line of melody.
 pub type Lead {
@@ -29,35 +55,67 @@ pub type Lead {
   oscillator: OscillatorNode,
   resonance: BiquadFilterNode,
   cutoff: BiquadFilterNode,
+
+  // The voice's trim has to keep up with a leap in pitch, which the volume is too smooth to do.
+  trim: GainNode,
   volume: GainNode,
   voice: Voice? = none,
 }
 
-fn Lead.new(context: BaseAudioContext, echo: AudioNode) -> Lead {
+fn Lead.new(context: BaseAudioContext, output: AudioNode) -> Lead {
   oscillator = OscillatorNode(context, frequency: 440)
   resonance = BiquadFilterNode(context, type: :peaking, q: 1.6)
   cutoff = BiquadFilterNode(context, type: :lowpass)
-  volume = GainNode(context, gain: 0)
-  oscillator.connect(resonance)
+  (trim, volume) = (GainNode(context), GainNode(context, gain: 0))
+  oscillator.connect(trim)
+  trim.connect(resonance)
   resonance.connect(cutoff)
   cutoff.connect(volume)
-  volume.connect(context.destination)
-  volume.connect(echo)
+  volume.connect(output)
   oscillator.start()
-  Lead { context, oscillator, resonance, cutoff, volume }
+  Lead { context, oscillator, resonance, cutoff, trim, volume }
 }
 
 pub fn Lead.play(edit self, wanted: Tone?) {
   now = @context.current_time
-  @swell(wanted, now)
+  @swell(wanted?.loudness, now)
   tone = wanted else return
-  if @voice != tone.voice { @use_voice(tone.voice) }
-  @oscillator.detune.linear_ramp_to_value_at_time(tone.pitch - concert_a, now + ramp_seconds)
+  if @voice != tone.voice {
+    @use_voice(tone.voice)
+    @trim.gain.cancel_scheduled_values(now).set_value_at_time(@trim_at(tone.pitch), now)
+  }
+
+  @glide(tone.pitch, now + ramp_seconds)
 }
 
-// It fades out if there's no tone.
-fn Lead.swell(self, wanted: Tone?, time: F64) {
-  (gain, seconds) = if wanted is some(tone) { (gain_for(tone), 0.03) } else { (0.0, 0.05) }
+fn Lead.schedule(self, source: Take) {
+  for at, tick in source.ticks {
+    time = seconds_at(at)
+    @swell(tick?.loudness, time)
+    now = tick else continue
+
+    // A ramp to a new sound would bend the last one as it faded.
+    if now.begins_sound { @jump(now.heard(), time) } else { @glide(now.heard(), time) }
+  }
+
+  @swell(none, seconds_at(source.ticks.size))
+}
+
+fn Lead.jump(self, pitch: Int, time: F64) {
+  @oscillator.detune.set_value_at_time(pitch - concert_a, time)
+  @trim.gain.set_value_at_time(@trim_at(pitch), time)
+}
+
+fn Lead.glide(self, pitch: Int, arrival: F64) {
+  @oscillator.detune.linear_ramp_to_value_at_time(pitch - concert_a, arrival)
+  @trim.gain.exponential_ramp_to_value_at_time(@trim_at(pitch), arrival)
+}
+
+fn Lead.trim_at(self, pitch: Int) -> F64 { gain_of(-(@voice?.trim_decibels(pitch) else 0.0)) }
+
+// It fades out if there's no loudness.
+fn Lead.swell(self, loudness: Int?, time: F64) {
+  (gain, seconds) = if loudness is some(percent) { (gain_for(percent), 0.03) } else { (0.0, 0.05) }
   @volume.gain.set_target_at_time(gain, time, seconds)
 }
 
@@ -72,10 +130,9 @@ fn Lead.use_voice(edit self, voice: Voice) {
 
 // The field spans 24 decibels. With its resonance and echo, a lead at its loudest stays under half
 // of what a speaker can take, so two of them and the drone fit without a limiter to duck them.
-fn gain_for(tone: Tone) -> F64 {
-  decibels = F64(tone.loudness - 100) * 0.24 - tone.voice.trim_decibels(tone.pitch)
-  0.2 * (10.0).pow(decibels / 20.0)
-}
+fn gain_for(loudness: Int) -> F64 { 0.2 * gain_of(F64(loudness - 100) * 0.24) }
+
+fn gain_of(decibels: F64) -> F64 { (10.0).pow(decibels / 20.0) }
 
 pub type Drone { lower: OscillatorNode, upper: OscillatorNode, volume: GainNode }
 
@@ -105,7 +162,8 @@ pub fn Drone.hold(self, pitches: (Int, Int)?) {
   @volume.gain.set_target_at_time(gain, @volume.context.current_time, 0.25)
 }
 
-// A room's echo is close to a burst of noise that dies away, with different noise for each ear.
+// What's played into the room is heard directly, and as an echo. That's close to a burst of noise
+// that dies away, with different noise for each ear.
 fn room(context: BaseAudioContext) -> AudioNode {
   length = (2.2 * context.sample_rate).to_int_clamped()
   echo = AudioBuffer(length: length, number_of_channels: 2, sample_rate: context.sample_rate)
@@ -121,5 +179,8 @@ fn room(context: BaseAudioContext) -> AudioNode {
   (convolver, level) = (ConvolverNode(context, buffer: echo), GainNode(context, gain: 0.4))
   convolver.connect(level)
   level.connect(context.destination)
-  convolver
+  entrance = GainNode(context)
+  entrance.connect(convolver)
+  entrance.connect(context.destination)
+  entrance
 }

@@ -55,9 +55,5 @@ pub fn stop() {
 
 fn update_speaker() {
   tick = if @under_way is some(now) { now.tick_at(now.position) } else { none }
-  Speaker.play_take(tick.map(it => Tone {
-    pitch: it.heard(),
-    loudness: it.loudness,
-    voice: it.voice,
-  }))
+  Speaker.play_take(tick.map(it => Tone.of(it)))
 }

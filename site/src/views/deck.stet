@@ -1,10 +1,22 @@
 // The take's controls.
 import icons { Icon }
+import widgets/toasts
+import ../audio/sound_file
 import ../rules/recorder { Take }
 import ../state/playing
 import ../state/recording
 import ../state/replay
 import ../state/takes
+
+action save_sound(source: Take) {
+  skip if running
+
+  if await sound_file.make(source) is some(file) {
+    Files.download(file)
+  } else {
+    toasts.show("This browser couldn't make the sound file.", kind: :error)
+  }
+}
 
 pub view Deck() {
   <section class="deck" aria-label="Take">
@@ -37,6 +49,14 @@ pub view Deck() {
         />
         "Loop"
       </label>
+      <button
+        class="small"
+        disabled={takes.current is none}
+        aria-busy={save_sound.running}
+        on.click={if takes.current is some(current) { save_sound(current) }}
+      >
+        <Icon name={icons.download}/>"Save sound"
+      </button>
     </div>
     <Status/>
     if takes.is_unsaved {

@@ -1,0 +1,21 @@
+// Saving the take's sound. test/take.mjs listens to the file.
+import test_tabs { becomes_true, open_tab, wait }
+import ./audio/speaker { Speaker }
+import ./player { FakeSpeaker, field, record_space, takes_tone, tone }
+
+with test_tabs, Speaker = FakeSpeaker {}
+
+test "Save sound downloads one round and its echo, and stops nothing" {
+  set_time_limit(120s)
+  tab = open_tab("/")
+  expect tab.is_disabled("Save sound")
+  record_space(tab, 1s)
+  tab.click("Loop")
+  tab.click(each("Play take", "Record"))
+  was_replaying = takes_tone() is not none
+  tab.click("Save sound")
+  expect becomes_true(500ms, () => not tab.downloads().is_empty())
+  [file] = tab.downloads() else panic("there should be one download")
+  expect file.name == "theremin.wav" and file.body.size == 44 + 4 * 44_100 * 36 / 10
+  expect tab.is_visible("Stop") and tone() is none and (takes_tone() is not none) == was_replaying
+}
