@@ -3,7 +3,7 @@
   grid-area: controls;
   display: flex;
   flex-direction: column;
-  gap: clamp(0.8rem, 2.4vh, 1.4rem);
+  gap: clamp(0.8rem, 1.6vh, 1.4rem);
   overflow-y: auto;
   margin-inline: -0.3rem;
   padding: 0.5rem 0.3rem 0;

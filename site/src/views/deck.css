@@ -1,10 +1,18 @@
 /* It's beside the field or below it, so nothing that it says can move the field. */
 .deck { grid-area: deck; display: grid; gap: 0.35rem; }
 
-.buttons { display: grid; grid-template-columns: 1fr 1fr; gap: 0.35rem; }
+.buttons { display: grid; grid-template-columns: 1fr 1fr; align-items: center; gap: 0.35rem; }
+label { justify-self: center; }
 
 p { margin: 0; font-size: 0.78rem; font-variant-numeric: tabular-nums; }
 .state { color: var(--muted-foreground); }
 .recording { color: var(--recording); }
-button.recording { border-color: var(--recording); }
-button.replaying { border-color: var(--take); color: var(--take); }
+.replaying { color: var(--take); }
+
+/* On a phone, a second row would push the written notes further out of view. */
+@media (max-width: 52rem) {
+  .buttons { grid-template-columns: 1fr 1fr auto 1.2fr; }
+  .buttons :global(svg) { display: none; }
+  button { padding-inline: 0; }
+  label { padding-inline: 0.2rem; }
+}

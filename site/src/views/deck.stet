@@ -1,4 +1,5 @@
 // The take's controls.
+import browser
 import icons { Icon }
 import widgets/toasts
 import ../audio/sound_file
@@ -18,29 +19,39 @@ action save_sound(source: Take) {
   }
 }
 
+// The field would let go of its keys if a click took the focus, and would no longer hear R.
+fn keep_focus_on_field(event: PointerEvent) {
+  event.prevent_default()
+  document.element("div#field").focus(focus_visible: false, prevent_scroll: true)
+}
+
+// A browser makes no click of a tap while another finger is down, as one that's playing is.
+fn is_second_finger(event: PointerEvent) -> Bool {
+  event.touch and browser.event_of(event.handle)?.as<browser.PointerEvent>()?.is_primary == false
+}
+
 pub view Deck() {
   <section class="deck" aria-label="Take">
-    <div class="buttons">
-      <button class="small" class.recording={recording.is_on} on.click={playing.record_or_stop()}>
+    <div class="buttons" on.mousedown={keep_focus_on_field(event)}>
+      <DeckButton class.recording={recording.is_on} on.press={playing.record_or_stop()}>
         if recording.is_on {
           <Icon name={icons.square}/>"Stop"
         } else {
           <Icon name={icons.circle}/>"Record"
         }
-      </button>
-      <button
-        class="small"
+      </DeckButton>
+      <DeckButton
         class.replaying={replay.is_on}
         disabled={takes.current is none}
-        on.click={playing.play_take_or_stop()}
+        on.press={playing.play_take_or_stop()}
       >
         if replay.is_on {
           <Icon name={icons.square}/>"Stop"
         } else {
           <Icon name={icons.play}/>"Play take"
         }
-      </button>
-      <label>
+      </DeckButton>
+      <label on.pointerup={if is_second_finger(event) { replay.set_loops(not replay.loops) }}>
         <input
           type="checkbox"
           role="switch"
@@ -49,14 +60,13 @@ pub view Deck() {
         />
         "Loop"
       </label>
-      <button
-        class="small"
+      <DeckButton
         disabled={takes.current is none}
         aria-busy={save_sound.running}
-        on.click={if takes.current is some(current) { save_sound(current) }}
+        on.press={if takes.current is some(current) { save_sound(current) }}
       >
         <Icon name={icons.download}/>"Save sound"
-      </button>
+      </DeckButton>
     </div>
     <Status/>
     if takes.is_unsaved {
@@ -65,6 +75,18 @@ pub view Deck() {
       </p>
     }
   </section>
+}
+
+view DeckButton(children: view(), on.press, disabled: Bool = false, ...button) {
+  <button
+    class="small"
+    disabled={disabled}
+    on.click={on.press()}
+    on.pointerup={if is_second_finger(event) and not disabled { on.press() }}
+    ...
+  >
+    children()
+  </button>
 }
 
 // The time is outside the status, or a screen reader would read out each tenth of a second.

@@ -1,0 +1,87 @@
+// Reaching the take's controls, in the middle of playing.
+import test_tabs { css, open_blank_tab, open_tab, wait }
+import ./audio/speaker { Speaker }
+import ./player {
+  FakeSpeaker, field, hold_space, place_of, record_space, take_shown, takes_tone, tone,
+}
+
+with test_tabs, Speaker = FakeSpeaker {}
+
+test "the controls come straight after the field, and work by keyboard" {
+  tab = open_tab("/")
+  record_space(tab, 500ms)
+  for control in ["Record", "Play take", "Loop", "Save sound"] {
+    tab.press("tab")
+    expect tab.is_focused(control)
+    if control is "Play take" | "Loop" { tab.press("space") }
+  }
+
+  wait(1s)
+  expect takes_tone() is not none
+}
+
+test "clicking Record or Stop doesn't end a note that Space is holding" {
+  tab = open_tab("/")
+  tab.focus(field())
+  tab.key_down("space")
+  for control in ["Record", "Stop", "Loop", "Play take", "Stop"] {
+    wait(300ms)
+    tab.click(control)
+  }
+
+  wait(100ms)
+  expect Speaker.play.calls[1..].all(call => call.args.tone?.pitch == 7200)
+  expect take_shown(tab) == "0.3 seconds in C major pentatonic"
+}
+
+test "after a click on Record, R stops it, even for a hand that only hovers" {
+  tab = open_tab("/")
+  tab.click("Record")
+  tab.press("r")
+  expect take_shown(tab) == "No take yet."
+}
+
+test "a second finger can tap Record and Stop while the first holds a note" {
+  set_time_limit(120s)
+  tab = open_tab("/")
+  (x, y) = place_of(tab, 6400)
+  tab.finger_down(field(), x, y)
+  for control in ["Record", "Stop", "Loop"] {
+    wait(300ms)
+    tab.finger_down(control, 10.0, 10.0, finger: 2)
+    tab.finger_up(finger: 2)
+  }
+
+  expect take_shown(tab) == "0.3 seconds in C major pentatonic" and tone()?.pitch == 6400
+  expect tab.is_checked("Loop")
+
+  // A finger on its own is a click, and mustn't count twice.
+  tab.finger_up()
+  tab.tap("Play take")
+  expect takes_tone() is not none
+}
+
+test "the field and the controls are in view, and the field stays put from no take to looping" {
+  set_time_limit(120s)
+  tab = open_blank_tab()
+  (width, height) = each((1280, 800), (390, 844))
+  if width == 390 { tab.add_touch_screen() }
+  tab.visit("/")
+  tab.set_frame_rate(10)
+  tab.resize(width, height)
+  tab.store(:local, "settings", `{"key": "c_sharp"}`)
+  tab.set_storage_full(true)
+  before = tab.bounding_box(field())
+  for step in ["Record", "play", "Stop", "Record", "play", "Stop", "Loop", "Play take"] {
+    if step == "play" { hold_space(tab, 400ms) } else { tab.click(step) }
+    wait(200ms)
+    expect tab.bounding_box(field()) == before
+    controls = tab.bounding_boxes(css(".deck button, .deck label"))
+    expect controls.size == 4 and not tab.overflows_horizontally(css(".deck"))
+    for box in controls + [before] {
+      expect 0.0 <= box.x and box.x + box.width <= F64(width)
+      expect 0.0 <= box.y and box.y + box.height <= F64(height)
+      if tab.is_visible("Undo") { expect not tab.bounding_box(css(".toast")).overlaps(box) }
+    }
+  }
+}
