@@ -8,15 +8,28 @@ import ./trail { Trail }
 pub type Playback { pub readonly source: Take, pub readonly position: Size = 0, began_ms: Int }
 
 pub fn Playback.new(take source: Take, now_ms: Int) -> Playback {
+  claim result.source == source and result.position == 0 and result.began_ms == now_ms
+
   Playback { source, began_ms: now_ms }
 }
 
 pub fn Playback.tick_at(self, position: Size) -> Tick? {
+  // Every round is the take itself.
+  claim every at, tick in @source.ticks {
+    if position % @source.ticks.size == at { result == tick }
+  }
+
   @source.ticks[position % @source.ticks.size]
 }
 
 // Returns false once it's over, and then stays on the round's last tick.
 pub fn Playback.advance(edit self, now_ms: Int, loops: Bool) -> Bool {
+  spec on_time = max((now_ms - old @began_ms) / 10, old @position)
+  spec round = old @position / old @source.ticks.size
+  claim @source == old @source and @began_ms == old @began_ms
+  claim result == (loops or on_time / @source.ticks.size == round)
+  claim @position == if result { on_time } else { (round + 1) * @source.ticks.size - 1 }
+
   due = max((now_ms - @began_ms) / tick_ms, @position)
   length = @source.ticks.size
   last = @position - @position % length + length - 1
