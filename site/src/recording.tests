@@ -143,6 +143,9 @@ test "a take that can't be stored is kept for this visit, and the page says so" 
   tab.set_storage_full(true)
   record_space(tab, 300ms)
   wait(1m)
+  tab.hide()
+  tab.store(:local, "settings", `{"voice": "glass"}`)
+  tab.show()
   expect tab.has_text(role(:alert), "couldn't store the take")
   expect take_shown(tab) == "0.3 seconds in C major pentatonic"
 

@@ -19,3 +19,13 @@ test "Save sound downloads one round and its echo, and stops nothing" {
   expect file.name == "theremin.wav" and file.body.size == 44 + 4 * 44_100 * 36 / 10
   expect tab.is_visible("Stop") and tone() is none and (takes_tone() is not none) == was_replaying
 }
+
+test "a save finishes without waiting on timers once the tab is hidden" {
+  set_time_limit(120s)
+  tab = open_tab("/")
+  record_space(tab, 1s)
+  tab.click("Save sound")
+  tab.hide()
+  wait(1ms)
+  expect tab.downloads().size == 1
+}

@@ -15,12 +15,11 @@ pub fn make(source: Take) -> File? {
   await synth.perform(context, source)
   sound = await context.start_rendering() catch _ { return none }
 
-  // It's encoded a second at a time, since a long pause would be heard in whatever is playing.
   var parts: List<Uint8Array> = [Uint8Array(wav.header(frames))]
   for start in 0..frames by wav.rate {
     count = min(frames - start, wav.rate)
     parts.push(Uint8Array(wav.samples(cut(sound, 0, start, count), cut(sound, 1, start, count))))
-    await sleep(1ms)
+    await synth.let_frame_through()
   }
 
   File(parts, "theremin.wav", type: "audio/wav")

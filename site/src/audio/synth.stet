@@ -42,9 +42,14 @@ pub fn perform(context: BaseAudioContext, source: Take) {
       }
     }
 
-    // This lets a frame through, for whatever is playing meanwhile.
-    await sleep(1ms)
+    await let_frame_through()
   }
+}
+
+// A long pause would be heard in whatever is playing. Nothing plays in a hidden tab, where even the
+// shortest sleep can take a second.
+pub fn let_frame_through() {
+  if Window.is_visible() { await sleep(1ms) }
 }
 
 fn seconds_at(tick: Int) -> F64 { F64(tick * tick_ms) / 1000.0 }
