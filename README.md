@@ -49,9 +49,12 @@ It's a web page written in Stet, whose pages are experimental. It has been tried
 - **One at a time.** Of recording, the take and the ghost hand, starting one ends the others, and so
   does leaving the tab or the window. A recording that ends so is kept.
 - **Save sound** downloads one round as theremin.wav, in 16-bit stereo at 44.1 kHz, with 2.6 more
-  seconds for the echo. It has no drone and none of your playing over it, and it stops nothing.
+  seconds for the echo. It has no drone and none of your playing over it, and it stops nothing. A
+  browser that asks where to save takes you out of the window, though, which does.
+- **The controls can be pressed in mid-note,** by a second finger too. Clicking one puts the focus
+  on the field, so that Space and R still work.
 
-These must always hold:
+These must always hold. The end of the next section says how each is checked.
 
 - A take sounds as it was played, with the same pitch, loudness and voice at each moment, in every
   round and after a reload.
@@ -176,6 +179,25 @@ in C, and a vibrato keeps its width to within a tenth. On Singer's highest notes
 is up to twice as strong as the first, so a meter that picks the loudest frequency reads an octave
 up. The wave itself repeats at the right pitch.
 
+**A take keeps what the instrument played.** It's proved that the recorder adds each tick that it's
+given with its pitch, correction, loudness and voice unchanged, for up to 60 seconds. To keep to the
+clock, it may repeat the latest tick, add rests in a silence, or cut the end off a sound that has
+run ahead, and does nothing else. So a take has only corrections that the instrument made, within
+their half gaps. It's proved that no take has a jump of over 6 cents within a sound, and a stored
+one that does isn't read. A take that begins in mid-note begins with that note's correction.
+
+It's proved that a playback is at the tick that the clock calls for, that every round has the same
+ticks, and that without Loop it ends with its round. The speaker gets one tick a frame, as it does
+from the hand. It's only tested that the page gives the recorder every tick of yours and none of the
+ghost's, that a take comes back whole after a reload, and that your hand sounds and is written just
+the same over a take.
+
+**Nothing distorts.** That's only tested, in Chromium, at each voice's loudest pitch and through a
+minute of leaps. There's no limiter, which would turn the take down under a loud hand. Instead each
+stays under half of what a speaker can take, and Singer is turned down by half a decibel a semitone
+from F5 up, against its resonance. The saved file is tested to have the page's pitch, level and
+voice to within 0.05 seconds.
+
 The drawings, the controls, the notices, the lessons and the MIDI file are only tested. So are which
 finger plays, when it begins a new sound, and the steps from the pointer to a tick's pitch and from
 the rules' answers to the speaker and the saved list.
@@ -190,13 +212,14 @@ the rules' answers to the speaker and the saved list.
 | In site/src | |
 |-|-|
 | rules/ | Plain functions and their claims. Start with motion.stet, tuner.stet and instrument.stet |
-| state/ | The hand, the settings, the notebook, and the frame loop in playing.stet |
-| audio/ | The Speaker port, and the Web Audio synthesizer behind it |
+| state/ | The hand, the settings, the notebook, the take, and the frame loop in playing.stet |
+| audio/ | The Speaker port, the Web Audio synthesizer behind it, and the sound file |
 | views/ | The markup, each file with its own styles |
 
-test/pitch.mjs is the script that listens, and test/listening/ has its parts.
+test/pitch.mjs and test/take.mjs are the scripts that listen, and test/listening/ has their parts.
 
 It uses Stet's look, icons and toasts. It leaves out widgets/shortcuts, which runs a command for a
-key press, because these keys act for as long as they're held. It leaves out extra/data_table
-because the held notes are a line of music and not a table, and widgets/dialog because Clear has
-an Undo in place of a question.
+key press, because these keys act for as long as they're held, and R, the only one that doesn't, is
+heard with them on the field. It leaves out extra/data_table because the held notes are a line of
+music and not a table, and widgets/dialog because Clear and a new take have an Undo in place of a
+question.
