@@ -44,23 +44,32 @@ It's a web page written in Stet, whose pages are experimental. It has been tried
   it. With *Loop* on, each round follows the last with no gap, and begins a new sound. Turning Loop
   off lets the round finish. Loop is off after a reload. The take stops if Undo or another tab
   replaces it.
-- **Its trails are violet,** with a dashed one for the hand. They're at their true pitches, so in
-  another key they can run off the field. Once it has stopped, they stay until the next sound.
+- **Unaided** plays the take at the pitch that your hand had, with its timing, loudness and voices as
+  recorded. Flip it as the take plays, and the take keeps its place. A note that's sounding starts
+  to glide over at once, since correction never jumps, and gets there within 0.34 seconds. The next
+  sound begins as the switch stands. It does nothing to your own hand, a recording or the ghost
+  hand, and is off after a reload.
+- **Its trails are violet,** as the color key says, with a dashed one for the hand. The glowing one
+  shows what you heard, so with Unaided it lies on the dashed one. They're at their true pitches, so
+  in another key they can run off the field. Once it has stopped, they stay until the next sound.
 - **One at a time.** Of recording, the take and the ghost hand, starting one ends the others, and so
   does leaving the tab or the window. A recording that ends so is kept.
 - **Save sound** downloads one round as theremin.wav, in 16-bit stereo at 44.1 kHz, with 2.6 more
   seconds for the echo. It has no drone and none of your playing over it, and it stops nothing. A
-  browser that asks where to save takes you out of the window, though, which does.
+  browser that asks where to save takes you out of the window, though, which does. If Unaided is on
+  when you press it, the whole file is unaided, and is named theremin-unaided.wav.
 - **The controls can be pressed in mid-note,** by a second finger too. Clicking one puts the focus
   on the field, so that Space and R still work.
 
 These must always hold. The end of the next section says how each is checked.
 
-- A take sounds as it was played, with the same pitch, loudness and voice at each moment, in every
-  round and after a reload.
-- A take never changes how your own hand is tuned, what's written, or how far a lesson has got.
+- Played from the start with Unaided off, a take sounds as it was played, with the same pitch,
+  loudness and voice at each moment, in every round and after a reload.
+- Unaided never changes the take that's kept.
+- Neither a take nor Unaided ever changes how your own hand is tuned, what's written, or how far a
+  lesson has got.
 - In a take too, correction never jumps within a sound, and never exceeds half the gap that its note
-  was held in.
+  was held in, however Unaided is flipped.
 - The take, your hand and the drone together don't distort, even at their loudest.
 
 ## The rules that it keeps
