@@ -34,6 +34,27 @@ test "clicking Record or Stop doesn't end a note that Space is holding" {
   expect take_shown(tab) == "0.3 seconds in C major pentatonic"
 }
 
+test "a click on a switch's knob or on its word flips it once, and doesn't end Space's note" {
+  set_time_limit(120s)
+  tab = open_tab("/")
+  name = "Loop"
+  label = css(".deck label", text: name)
+  width = tab.bounding_box(label).width
+  tab.focus(field())
+  tab.key_down("space")
+  for x in [10.0, width - 10.0] {
+    for turns_on in [true, false] {
+      tab.point_at(label, x, 10.0)
+      tab.pointer_down()
+      tab.pointer_up()
+      wait(100ms)
+      expect tab.is_checked(name) == turns_on and tab.is_focused(field())
+    }
+  }
+
+  expect Speaker.play.calls[1..].all(call => call.args.tone?.pitch == 7200)
+}
+
 test "after a click on Record, R stops it, even for a hand that only hovers" {
   tab = open_tab("/")
   tab.click("Record")

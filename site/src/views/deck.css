@@ -2,7 +2,11 @@
 .deck { grid-area: deck; display: grid; gap: 0.35rem; }
 
 .buttons { display: grid; grid-template-columns: 1fr 1fr; align-items: center; gap: 0.35rem; }
-label { justify-self: center; }
+label { position: relative; justify-self: center; }
+
+/* A switch covers its whole label, since a click on the label itself would take the field's focus. */
+input { position: static; }
+input::after { content: ""; position: absolute; inset: 0; }
 
 p { margin: 0; font-size: 0.78rem; font-variant-numeric: tabular-nums; }
 .state { color: var(--muted-foreground); }

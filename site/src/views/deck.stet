@@ -51,15 +51,7 @@ pub view Deck() {
           <Icon name={icons.play}/>"Play take"
         }
       </DeckButton>
-      <label on.pointerup={if is_second_finger(event) { replay.set_loops(not replay.loops) }}>
-        <input
-          type="checkbox"
-          role="switch"
-          checked={replay.loops}
-          on.change={replay.set_loops(checked)}
-        />
-        "Loop"
-      </label>
+      <DeckSwitch label="Loop" is_on={replay.loops} on.flip={replay.set_loops(value)}/>
       <DeckButton
         disabled={takes.current is none}
         aria-busy={save_sound.running}
@@ -87,6 +79,13 @@ view DeckButton(children: view(), on.press, disabled: Bool = false, ...button) {
   >
     children()
   </button>
+}
+
+view DeckSwitch(label: Str, is_on: Bool, on.flip: Bool) {
+  <label on.pointerup={if is_second_finger(event) { on.flip(not is_on) }}>
+    <input type="checkbox" role="switch" checked={is_on} on.change={on.flip(checked)}/>
+    {label}
+  </label>
 }
 
 // The time is outside the status, or a screen reader would read out each tenth of a second.
