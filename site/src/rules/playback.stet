@@ -3,17 +3,27 @@ import ./instrument { Hand, Sound }
 import ./motion { tick_ms }
 import ./recorder { Take, Tick }
 import ./trail { Trail }
+import ./tuner { largest_step }
 
-// `position` counts ticks from the start of the first round.
-pub type Playback { pub readonly source: Take, pub readonly position: Size = 0, began_ms: Int }
+pub type Playback {
+  pub readonly source: Take,
 
-pub fn Playback.new(take source: Take, now_ms: Int) -> Playback {
-  claim result.source == source and result.position == 0 and result.began_ms == now_ms
+  // This counts ticks from the start of the first round.
+  pub readonly position: Size = 0,
+  began_ms: Int,
 
-  Playback { source, began_ms: now_ms }
+  // The present tick, as it's heard.
+  pub readonly sounding: Tick?,
 }
 
-pub fn Playback.tick_at(self, position: Size) -> Tick? {
+pub fn Playback.new(take source: Take, now_ms: Int, is_unaided: Bool) -> Playback {
+  claim result.source == source and result.position == 0 and result.began_ms == now_ms
+
+  sounding = follow(none, source.ticks[0], is_unaided)
+  Playback { source, began_ms: now_ms, sounding }
+}
+
+fn Playback.tick_at(self, position: Size) -> Tick? {
   // Every round is the take itself.
   claim every at, tick in @source.ticks {
     if position % @source.ticks.size == at { result == tick }
@@ -22,8 +32,15 @@ pub fn Playback.tick_at(self, position: Size) -> Tick? {
   @source.ticks[position % @source.ticks.size]
 }
 
-// Returns false once it's over, and then stays on the round's last tick.
-pub fn Playback.advance(edit self, now_ms: Int, loops: Bool) -> Bool {
+// Plays and draws each tick up to now. Returns false once it's over, and then stays on the round's
+// last tick.
+pub fn Playback.advance(
+  edit self,
+  now_ms: Int,
+  loops: Bool,
+  is_unaided: Bool,
+  edit shown: Trail,
+) -> Bool {
   spec on_time = max((now_ms - old @began_ms) / 10, old @position)
   spec round = old @position / old @source.ticks.size
   claim @source == old @source and @began_ms == old @began_ms
@@ -34,17 +51,39 @@ pub fn Playback.advance(edit self, now_ms: Int, loops: Bool) -> Bool {
   length = @source.ticks.size
   last = @position - @position % length + length - 1
   is_playing = loops or due <= last
-  @position = if is_playing { due } else { last }
+  @play_until(if is_playing { due } else { last }, is_unaided, edit shown)
   is_playing
 }
 
-// Adds the ticks from this position up to the present one.
-pub fn Playback.draw(self, edit shown: Trail, from: Int) {
-  for position in max(from, @position - trail.length)..=@position {
-    tick = @tick_at(position)
-    if tick?.begins_sound == true { shown.record(none) }
-    shown.record(tick.map(it => as_sound(it)))
+fn Playback.play_until(edit self, end: Size, is_unaided: Bool, edit shown: Trail) {
+  // After a long stall, the oldest ticks wouldn't be seen, and any glide would be over.
+  if end - @position > trail.length {
+    @position = end - trail.length
+    @sounding = follow(none, @tick_at(@position), is_unaided)
+    @draw(edit shown)
   }
+
+  while @position < end {
+    @position += 1
+    @sounding = follow(@sounding, @tick_at(@position), is_unaided)
+    @draw(edit shown)
+  }
+}
+
+// How a recorded tick is heard after another. Correction never jumps within a sound, so it glides
+// when the switch has been flipped. A new sound owes nothing to the one before.
+fn follow(before: Tick?, recorded: Tick?, is_unaided: Bool) -> Tick? {
+  tick = try recorded
+  wanted = if is_unaided { tick.unaided() } else { tick }
+  if tick.begins_sound { return wanted }
+  from = before?.correction else wanted.correction
+  Tick { ..tick, correction: wanted.correction.clamp(from - largest_step, from + largest_step) }
+}
+
+// Adds the present tick to a trail.
+pub fn Playback.draw(self, edit shown: Trail) {
+  if @sounding?.begins_sound == true { shown.record(none) }
+  shown.record(@sounding.map(it => as_sound(it)))
 }
 
 // A take's trail has one color, so it needs no gestures.

@@ -13,40 +13,109 @@ fn rising(ticks: Int) -> Take {
   recorder.so_far else panic("nothing was recorded")
 }
 
-fn Playback.pitch(self) -> Int? { @tick_at(@position)?.heard() }
+fn Playback.pitch(self) -> Int? { @sounding?.heard() }
+
+fn Playback.go_to(edit self, now_ms: Int, loops: Bool, is_unaided: Bool = false) -> Bool {
+  var shown = Trail()
+  @advance(now_ms, loops, is_unaided, edit shown)
+}
 
 test "a take plays from its first tick to its last" {
-  var playback = Playback(rising(300), 500)
+  var playback = Playback(rising(300), 500, false)
   expect playback.pitch() == 6000
-  expect playback.advance(3499, false) and playback.pitch() == 6299
-  expect not playback.advance(3500, false)
+  expect playback.go_to(3499, false) and playback.pitch() == 6299
+  expect not playback.go_to(3500, false)
 }
 
 test "the 21st round of three seconds begins after sixty, however long the frames are" {
-  var playback = Playback(rising(300), 0)
+  var playback = Playback(rising(300), 0, false)
   frame_ms = each(1, 7, 16, 100, 4000)
-  for now_ms in 0..60_000 by frame_ms { expect playback.advance(now_ms, true) }
-  expect playback.advance(59_999, true) and playback.pitch() == 6299
-  expect playback.advance(60_000, true) and playback.pitch() == 6000
+  for now_ms in 0..60_000 by frame_ms { expect playback.go_to(now_ms, true) }
+  expect playback.go_to(59_999, true) and playback.pitch() == 6299
+  expect playback.go_to(60_000, true) and playback.pitch() == 6000
 }
 
 test "without its loop, it finishes the round that it's in" {
-  var playback = Playback(rising(300), 0)
-  expect playback.advance(each(3000, 4000, 5999), true)
-  expect playback.advance(5999, false) and not playback.advance(6000, false)
+  var playback = Playback(rising(300), 0, false)
+  expect playback.go_to(each(3000, 4000, 5999), true)
+  expect playback.go_to(5999, false) and not playback.go_to(6000, false)
 }
 
 test "a take of one tick can loop" {
-  var playback = Playback(rising(1), 0)
-  expect playback.advance(1000, true) and playback.pitch() == 6000
-  expect not playback.advance(1010, false)
+  var playback = Playback(rising(1), 0, false)
+  expect playback.go_to(1000, true) and playback.pitch() == 6000
+  expect not playback.go_to(1010, false)
 }
 
 test "each round is drawn as a line of its own, with every tick once" {
-  var playback = Playback(rising(3), 0), shown = Trail()
-  playback.draw(edit shown, 0)
-  _ = playback.advance(40, true)
-  playback.draw(edit shown, 1)
+  var playback = Playback(rising(3), 0, false), shown = Trail()
+  playback.draw(edit shown)
+  _ = playback.advance(40, true, false, edit shown)
   expect shown.hand_lines(:c).map(line => line.map(point => 8550 - point.y))
     == [[6000, 6001, 6002], [6000, 6001]]
+}
+
+// One sound at 6600, with these corrections.
+fn corrected_by(corrections: [Int]) -> Take {
+  var recorder = Recorder(0)
+  for correction in corrections {
+    hand = Hand { pitch: 6600, loudness: 50 }
+    recorder.hear(Sound { hand, correction, gesture: :slide, aim: none }, :classic, Scale {})
+  }
+
+  recorder.so_far else panic("nothing was recorded")
+}
+
+// Plays a tick for each position of the switch, in a loop, and returns the corrections heard.
+fn heard_with(source: Take, switch: [Bool]) -> List<Int> {
+  var playback = Playback(source, 0, switch[0]), heard = List<Int>()
+  for at, is_unaided in switch {
+    expect playback.go_to(at * 10, true, is_unaided: is_unaided)
+    heard.push((playback.pitch() else panic("the take has no rests")) - 6600)
+  }
+
+  heard
+}
+
+fn flips(pattern: Str) -> List<Bool> { pattern.bytes.map(it => it == 'U') }
+
+test "a flip in mid-note glides over, and can turn back on the way" {
+  source = corrected_by(List.filled(20, -20))
+  expect heard_with(source, flips("-UUUUU-----"))
+    == [-20, -14, -8, -2, 0, 0, -6, -12, -18, -20, -20]
+  expect heard_with(source, flips("-UU-U---")) == [-20, -14, -8, -14, -8, -14, -20, -20]
+}
+
+test "a glide doesn't add to the take's own easing, or outlast its correction" {
+  expect heard_with(corrected_by([6, 12, 18, 24, 27, 28, 28]), flips("UU-----"))
+    == [0, 0, 6, 12, 18, 24, 28]
+  expect heard_with(corrected_by([15, 9, 3, -3, -9]), flips("-UUUU")) == [15, 9, 3, 0, 0]
+}
+
+test "each round begins as the switch stands, even if the take begins in mid-note" {
+  source = corrected_by([-140, -140, -140])
+  expect heard_with(source, flips("UU--UUU")) == [0, 0, -6, -140, -134, -128, 0]
+}
+
+test "the widest glide takes 0.34 seconds, however long the frames are" {
+  is_unaided = each(true, false)
+  var playback = Playback(corrected_by(List.filled(1000, 200)), 0, not is_unaided)
+  for now_ms in 0..330 by each(1, 16, 200) {
+    expect playback.go_to(now_ms, true, is_unaided: is_unaided)
+  }
+
+  expect playback.go_to(330, true, is_unaided: is_unaided)
+  expect playback.pitch() == if is_unaided { 6602 } else { 6798 }
+  expect playback.go_to(each(340, 9000, 86_405_000), true, is_unaided: is_unaided)
+  expect playback.pitch() == if is_unaided { 6600 } else { 6800 }
+}
+
+test "the glowing trail has what was heard, and the dashed one has the hand" {
+  var playback = Playback(corrected_by(List.filled(20, -10)), 0, false), shown = Trail()
+  playback.draw(edit shown)
+  _ = playback.advance(30, false, true, edit shown)
+  expect shown.heard_strokes(:c).map(stroke => stroke.line.map(point => 8550 - point.y))
+    == [[6590, 6596, 6600, 6600]]
+  expect shown.hand_lines(:c).map(line => line.map(point => 8550 - point.y))
+    == [[6600, 6600, 6600, 6600]]
 }

@@ -26,6 +26,8 @@ pub Tick is Json
 
 pub fn Tick.heard(self) -> Int { @pitch + @correction }
 
+pub fn Tick.unaided(self) -> Tick { Tick { ..self, correction: 0 } }
+
 // `scale` is the one that it began in, and each none is a tick of rest.
 pub type Take { pub readonly scale: Scale, pub readonly ticks: List<Tick?> }
   claim 1 <= @ticks.size <= 6000

@@ -7,7 +7,7 @@ import ./motion { Gesture, Motion }
 import ./scale { Pitch, Scale, semitone }
 
 // The most that the correction changes in a tick, in cents.
-const largest_step = 6
+pub const largest_step = 6
 
 // A center has to pass the halfway point by this many cents before the next note takes over.
 // Otherwise a hand that was right between two notes would be thrown from one to the other. The

@@ -7,6 +7,7 @@ import ./takes
 
 var under_way: Playback? = none
 pub var loops = false
+pub var is_unaided = false
 pub var history = Trail()
 
 pub live is_on = @under_way is not none
@@ -23,10 +24,7 @@ task play_frames {
 // Returns false once it's over.
 fn advance() -> Bool {
   if edit @under_way is some(under_way) {
-    next = under_way.position + 1
-    is_playing = under_way.advance(takes.now_ms(), @loops)
-    under_way.draw(edit @history, next)
-    return is_playing
+    return under_way.advance(takes.now_ms(), @loops, @is_unaided, edit @history)
   }
 
   false
@@ -41,9 +39,9 @@ task stop_at_new_take {
 pub fn set_loops(turns_on: Bool) { @loops = turns_on }
 
 pub fn start() {
-  @under_way = takes.current.map(current => Playback(current, takes.now_ms()))
+  @under_way = takes.current.map(current => Playback(current, takes.now_ms(), @is_unaided))
   erase_history()
-  if @under_way is some(under_way) { under_way.draw(edit @history, 0) }
+  if @under_way is some(under_way) { under_way.draw(edit @history) }
   update_speaker()
 }
 
@@ -53,7 +51,4 @@ pub fn stop() {
   if @under_way.take() is not none { update_speaker() }
 }
 
-fn update_speaker() {
-  tick = if @under_way is some(now) { now.tick_at(now.position) } else { none }
-  Speaker.play_take(tick.map(it => Tone.of(it)))
-}
+fn update_speaker() { Speaker.play_take((@under_way?.sounding).map(it => Tone.of(it))) }
