@@ -10,21 +10,21 @@ with test_tabs, Speaker = FakeSpeaker {}
 test "the controls come straight after the field, and work by keyboard" {
   tab = open_tab("/")
   record_space(tab, 500ms)
-  for control in ["Record", "Play take", "Loop", "Save sound"] {
+  for control in ["Record", "Play take", "Loop", "Unaided", "Save sound"] {
     tab.press("tab")
     expect tab.is_focused(control)
-    if control is "Play take" | "Loop" { tab.press("space") }
+    if control is "Play take" | "Loop" | "Unaided" { tab.press("space") }
   }
 
   wait(1s)
-  expect takes_tone() is not none
+  expect takes_tone() is not none and tab.is_checked("Unaided")
 }
 
 test "clicking Record or Stop doesn't end a note that Space is holding" {
   tab = open_tab("/")
   tab.focus(field())
   tab.key_down("space")
-  for control in ["Record", "Stop", "Loop", "Play take", "Stop"] {
+  for control in ["Record", "Stop", "Loop", "Play take", "Unaided", "Stop"] {
     wait(300ms)
     tab.click(control)
   }
@@ -37,7 +37,7 @@ test "clicking Record or Stop doesn't end a note that Space is holding" {
 test "a click on a switch's knob or on its word flips it once, and doesn't end Space's note" {
   set_time_limit(120s)
   tab = open_tab("/")
-  name = "Loop"
+  name = each("Loop", "Unaided")
   label = css(".deck label", text: name)
   width = tab.bounding_box(label).width
   tab.focus(field())
@@ -67,14 +67,14 @@ test "a second finger can tap Record and Stop while the first holds a note" {
   tab = open_tab("/")
   (x, y) = place_of(tab, 6400)
   tab.finger_down(field(), x, y)
-  for control in ["Record", "Stop", "Loop"] {
+  for control in ["Record", "Stop", "Loop", "Unaided"] {
     wait(300ms)
     tab.finger_down(control, 10.0, 10.0, finger: 2)
     tab.finger_up(finger: 2)
   }
 
   expect take_shown(tab) == "0.3 seconds in C major pentatonic" and tone()?.pitch == 6400
-  expect tab.is_checked("Loop")
+  expect tab.is_checked("Loop") and tab.is_checked("Unaided")
 
   // A finger on its own is a click, and mustn't count twice.
   tab.finger_up()
@@ -93,12 +93,13 @@ test "the field and the controls are in view, and the field stays put from no ta
   tab.store(:local, "settings", `{"key": "c_sharp"}`)
   tab.set_storage_full(true)
   before = tab.bounding_box(field())
-  for step in ["Record", "play", "Stop", "Record", "play", "Stop", "Loop", "Play take"] {
+  recordings = ["Record", "play", "Stop", "Record", "play", "Stop"]
+  for step in recordings[..] + ["Loop", "Unaided", "Play take", "Unaided"] {
     if step == "play" { hold_space(tab, 400ms) } else { tab.click(step) }
     wait(200ms)
     expect tab.bounding_box(field()) == before
     controls = tab.bounding_boxes(css(".deck button, .deck label"))
-    expect controls.size == 4 and not tab.overflows_horizontally(css(".deck"))
+    expect controls.size == 5 and not tab.overflows_horizontally(css(".deck"))
     for box in controls + [before] {
       expect 0.0 <= box.x and box.x + box.width <= F64(width)
       expect 0.0 <= box.y and box.y + box.height <= F64(height)

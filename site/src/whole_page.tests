@@ -35,7 +35,7 @@ test "a reload in the middle of a note keeps the recording" {
 test "the page fits its window, and the field doesn't move while it's played" {
   set_time_limit(120s)
   tab = open_tab("/")
-  (width, height) = each((340, 700), (900, 620))
+  (width, height) = each((320, 700), (340, 700), (900, 620))
   tab.resize(width, height)
   before = tab.bounding_box(field())
   press_at(tab, 6570)

@@ -38,6 +38,8 @@ task stop_at_new_take {
 
 pub fn set_loops(turns_on: Bool) { @loops = turns_on }
 
+pub fn set_unaided(turns_on: Bool) { @is_unaided = turns_on }
+
 pub fn start() {
   @under_way = takes.current.map(current => Playback(current, takes.now_ms(), @is_unaided))
   erase_history()

@@ -52,6 +52,7 @@ pub view Deck() {
         }
       </DeckButton>
       <DeckSwitch label="Loop" is_on={replay.loops} on.flip={replay.set_loops(value)}/>
+      <DeckSwitch label="Unaided" is_on={replay.is_unaided} on.flip={replay.set_unaided(value)}/>
       <DeckButton
         disabled={takes.current is none}
         aria-busy={save_sound.running}
@@ -59,8 +60,8 @@ pub view Deck() {
       >
         <Icon name={icons.download}/>"Save sound"
       </DeckButton>
+      <Status/>
     </div>
-    <Status/>
     if takes.is_unsaved {
       <p class="warning" role="alert">
         "This browser couldn't store the take. It's kept for this visit."
