@@ -69,6 +69,34 @@ async function saveNote(take) {
   };
 }
 
+// Records three seconds of an A that's 40 cents sharp, and flips Unaided on and off as it plays
+// again. Then it saves the take both ways, and flips the switch while each file is being made.
+async function compareUnaided(take) {
+  // The echo would mix in earlier pitches, so the room is left unplugged.
+  ConvolverNode.prototype.connect = (destination) => destination;
+  await studio.forgive(100);
+  const touch = (type) => studio.pointAt(type, 0.7, (8550 - 6940) / 2700);
+  const steps = {
+    0: () => (studio.click("Record"), touch("pointerdown")),
+    3: () => (studio.click("Stop"), touch("pointerup")),
+    3.5: () => studio.click("Play take"),
+    4.5: () => studio.flip("Unaided"),
+    5.5: () => studio.flip("Unaided"),
+  };
+
+  const settings = { ...take, seconds: 6.6, framesASecond: 20 };
+  const live = await studio.record(settings, (time) => steps[time]?.());
+  const files = [];
+  for (const _ of ["aided", "unaided"]) {
+    const saving = studio.save();
+    studio.flip("Unaided");
+    const { seconds, cut } = await saving;
+    files.push({ seconds, hertz: ear.hertz(cut(2, 3), 44100) });
+  }
+
+  return { files, live: [4.3, 4.7, 5.7].map((time) => ear.hertz(live(time, time + 0.1), 44100)) };
+}
+
 // Plays a note, a rest and a swelling slide that changes voice. Measures the page and the file.
 async function savePhrase(take) {
   // The echo would mix in earlier pitches, so the room is left unplugged.
@@ -164,6 +192,16 @@ await withBrowser(preload, async (evaluate) => {
   }
 
   expect(note.end < 0.001, `The file ends at a level of ${note.end}`);
+
+  const compared = await perform(compareUnaided, usual);
+  for (const [at, pitch] of [6900, 6940, 6900].entries()) {
+    expectNear(`After ${at} flips, the take's pitch`, cents(compared.live[at]), pitch, 1);
+  }
+
+  const [aided, unaided] = compared.files;
+  expectNear("The aided file's pitch", cents(aided.hertz), cents(440), 2);
+  expectNear("The unaided file's pitch", cents(unaided.hertz), cents(450.3), 2);
+  expectNear("The unaided file's length", unaided.seconds, aided.seconds, 0);
 
   for (const { time, live, saved } of await perform(savePhrase, usual)) {
     // The file has what the page had within 0.05 seconds. These are cents, decibels and a ratio.

@@ -1,7 +1,7 @@
 // Saving the take's sound. test/take.mjs listens to the file.
 import test_tabs { becomes_true, open_tab, wait }
 import ./audio/speaker { Speaker }
-import ./player { FakeSpeaker, field, record_space, takes_tone, tone }
+import ./player { FakeSpeaker, field, play_notes, record_space, takes_tone, tone }
 
 with test_tabs, Speaker = FakeSpeaker {}
 
@@ -18,6 +18,27 @@ test "Save sound downloads one round and its echo, and stops nothing" {
   [file] = tab.downloads() else panic("there should be one download")
   expect file.name == "theremin.wav" and file.body.size == 44 + 4 * 44_100 * 36 / 10
   expect tab.is_visible("Stop") and tone() is none and (takes_tone() is not none) == was_replaying
+}
+
+test "Save sound follows the switch as it stood at the press, even if it's flipped at once" {
+  set_time_limit(120s)
+  tab = open_tab("/")
+  tab.click("Record")
+  play_notes(tab, [6940])
+  tab.press("r")
+  kept = tab.stored(:local, "take")
+  for count in 1..=3 {
+    tab.click("Save sound")
+    tab.click("Unaided")
+    expect tab.downloads().size == count - 1
+    expect becomes_true(500ms, () => tab.downloads().size == count)
+  }
+
+  [before, unaided, after] = tab.downloads() else panic("there should be three downloads")
+  expect [before.name, unaided.name, after.name]
+    == ["theremin.wav", "theremin-unaided.wav", "theremin.wav"]
+  expect unaided.body.size == before.body.size and unaided.body != before.body
+  expect after.body == before.body and tab.stored(:local, "take") == kept
 }
 
 test "a save finishes without waiting on timers once the tab is hidden" {

@@ -60,6 +60,7 @@ const studio = (() => {
   }
 
   const click = (text) => find("button", text).click();
+  const flip = (text) => find("label", text).control.click();
 
   // Returns a function that cuts a stretch from the left ear, or from the right if it's given a 1.
   function cutter(sound) {
@@ -112,5 +113,5 @@ const studio = (() => {
     return { seconds: sound.duration, cut: cutter(sound) };
   }
 
-  return { choose, click, forgive, point, pointAt, record, save };
+  return { choose, click, flip, forgive, point, pointAt, record, save };
 })();

@@ -8,7 +8,7 @@ import ./synth
 const tail_ms = 2600
 
 // Returns none if this browser can't.
-pub fn make(source: Take) -> File? {
+pub fn make(source: Take, name: Str) -> File? {
   if not window.supports("OfflineAudioContext") { return none }
   frames = (source.ms() + tail_ms) * wav.rate / 1000
   context = OfflineAudioContext(2, frames, wav.rate)
@@ -22,7 +22,7 @@ pub fn make(source: Take) -> File? {
     await synth.let_frame_through()
   }
 
-  File(parts, "theremin.wav", type: "audio/wav")
+  File(parts, name, type: "audio/wav")
 }
 
 fn cut(sound: AudioBuffer, channel: Int, start: Int, count: Int) -> List<F32> {

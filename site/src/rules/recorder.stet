@@ -44,6 +44,10 @@ fn can_follow(earlier: Tick?, later: Tick?) -> Bool {
 
 pub fn Take.ms(self) -> Int { @ticks.size * tick_ms }
 
+pub fn Take.unaided(self) -> Take {
+  Take { scale: @scale, ticks: @ticks.map(tick => tick.map(it => it.unaided())) }
+}
+
 // The instrument's ticks aren't a clock. They stop in a rest, lose time in a stalled frame, and can
 // gain or lose some when a finger takes over. So a recorder is told the time too.
 pub type Recorder {

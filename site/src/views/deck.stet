@@ -9,10 +9,19 @@ import ../state/recording
 import ../state/replay
 import ../state/takes
 
-action save_sound(source: Take) {
+fn save_as_switched() {
+  source = takes.current else return
+  if replay.is_unaided {
+    save_sound(source.unaided(), "theremin-unaided.wav")
+  } else {
+    save_sound(source, "theremin.wav")
+  }
+}
+
+action save_sound(source: Take, name: Text) {
   skip if running
 
-  if await sound_file.make(source) is some(file) {
+  if await sound_file.make(source, name) is some(file) {
     Files.download(file)
   } else {
     toasts.show("This browser couldn't make the sound file.", kind: :error)
@@ -56,7 +65,7 @@ pub view Deck() {
       <DeckButton
         disabled={takes.current is none}
         aria-busy={save_sound.running}
-        on.press={if takes.current is some(current) { save_sound(current) }}
+        on.press={save_as_switched()}
       >
         <Icon name={icons.download}/>"Save sound"
       </DeckButton>
