@@ -100,7 +100,9 @@ test "the field and the controls are in view, and the field stays put from no ta
     expect tab.bounding_box(field()) == before
     controls = tab.bounding_boxes(css(".deck button, .deck label"))
     expect controls.size == 5 and not tab.overflows_horizontally(css(".deck"))
-    for box in controls + [before] {
+    key_entry = tab.bounding_box(css(".legend .swatch", text: "take"))
+    expect key_entry.y == tab.bounding_box(css(".legend")).y
+    for box in controls + [before, key_entry] {
       expect 0.0 <= box.x and box.x + box.width <= F64(width)
       expect 0.0 <= box.y and box.y + box.height <= F64(height)
       if tab.is_visible("Undo") { expect not tab.bounding_box(css(".toast")).overlaps(box) }

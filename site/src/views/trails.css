@@ -10,3 +10,12 @@ polyline { fill: none; stroke-linecap: round; stroke-linejoin: round; vector-eff
 .swatch::before { content: ""; width: 0.85rem; height: 4px; border-radius: 2px; background: var(--gesture); }
 .swatch.thin { margin-right: 0.5rem; }
 .swatch.thin::before { height: 1px; background: var(--hand); }
+.swatch.take::before { background: var(--take); }
+
+/* On a phone, a second line would come out of the field's height. */
+@media (max-width: 26rem) {
+  .legend { column-gap: 0.4rem; }
+  .swatch { gap: 0.2rem; }
+  .swatch::before { width: 0.55rem; }
+  .swatch.thin { margin-right: 0.2rem; }
+}

@@ -34,5 +34,6 @@ pub view Legend() {
     for kind in GestureKind.all {
       <span class="swatch is-{kind.name}">{kind.label.lower_ascii()}</span>
     }
+    <span class="swatch take">"take"</span>
   </p>
 }
