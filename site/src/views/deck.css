@@ -19,5 +19,5 @@ p { margin: 0; font-size: 0.78rem; font-variant-numeric: tabular-nums; }
   .state { grid-column: span 3; }
   .buttons :global(svg) { display: none; }
   button { padding-inline: 0; }
-  label { align-self: stretch; align-items: center; gap: 0.3rem; padding-inline: 0.15rem; font-size: 0.8rem; }
+  label { gap: 0.3rem; padding: 0.2rem 0.15rem; font-size: 0.8rem; }
 }
