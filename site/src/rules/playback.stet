@@ -15,9 +15,41 @@ pub type Playback {
   // The present tick, as it's heard.
   pub readonly sounding: Tick?,
 }
+  claim is_version_of(@sounding, @source.ticks[@position % @source.ticks.size])
+
+// Only the correction can differ, and it's between none and the recorded one. So however the switch
+// is flipped, it's within the half gap that the instrument kept to.
+spec fn is_version_of(heard: Tick?, recorded: Tick?) -> Bool {
+  tick = recorded else return heard is none
+  heard is some(now)
+    and now == Tick { ..tick, correction: now.correction }
+    and min(tick.correction, 0) <= now.correction <= max(tick.correction, 0)
+}
+
+// It's heard at the hand's pitch if the switch is on, and otherwise just as it was recorded.
+spec fn Playback.is_settled(self, is_unaided: Bool) -> Bool {
+  recorded = @source.ticks[@position % @source.ticks.size]
+  if is_unaided { @sounding?.heard() == recorded?.pitch } else { @sounding == recorded }
+}
+
+// How many cents of a glide may be left. No correction is over 200.
+spec fn Playback.glide_left(self, is_unaided: Bool) -> Int {
+  if @is_settled(is_unaided) { return 0 }
+  size = (@sounding?.correction else 0).abs()
+  if is_unaided { size } else { 200 - size }
+}
+
+// If it's been in one sound since `before`, its correction has moved by at most 6 cents a tick.
+spec fn Playback.is_smooth_since(self, before: Playback) -> Bool {
+  moved = (@sounding?.correction else 0) - (before.sounding?.correction else 0)
+  moved.abs() <= 6 * (@position - before.position) or any at in before.position + 1..=@position {
+    @source.ticks[at % @source.ticks.size]?.begins_sound != false
+  }
+}
 
 pub fn Playback.new(take source: Take, now_ms: Int, is_unaided: Bool) -> Playback {
   claim result.source == source and result.position == 0 and result.began_ms == now_ms
+  claim result.is_settled(is_unaided)
 
   sounding = follow(none, source.ticks[0], is_unaided)
   Playback { source, began_ms: now_ms, sounding }
@@ -47,6 +79,14 @@ pub fn Playback.advance(
   claim result == (loops or on_time / @source.ticks.size == round)
   claim @position == if result { on_time } else { (round + 1) * @source.ticks.size - 1 }
 
+  // However the switch was flipped, correction doesn't jump.
+  claim @is_smooth_since(old self)
+
+  // While the switch is left alone, a glide is over within 34 ticks, and no other begins.
+  claim @glide_left(is_unaided)
+    <= max((old self).glide_left(is_unaided) - 6 * (@position - old @position), 0)
+  claim (@glide_left(is_unaided) == 0) == @is_settled(is_unaided)
+
   due = max((now_ms - @began_ms) / tick_ms, @position)
   length = @source.ticks.size
   last = @position - @position % length + length - 1
@@ -56,18 +96,45 @@ pub fn Playback.advance(
 }
 
 fn Playback.play_until(edit self, end: Size, is_unaided: Bool, edit shown: Trail) {
+  require end >= @position
+  claim @position == end and @source == old @source and @began_ms == old @began_ms
+  claim @glide_left(is_unaided)
+    <= max((old self).glide_left(is_unaided) - 6 * (end - old @position), 0)
+  claim @is_smooth_since(old self)
+
   // After a long stall, the oldest ticks wouldn't be seen, and any glide would be over.
-  if end - @position > trail.length {
+  if end - @position > 2 * trail.length {
+    @sounding = follow(none, @tick_at(end - trail.length), is_unaided)
     @position = end - trail.length
-    @sounding = follow(none, @tick_at(@position), is_unaided)
     @draw(edit shown)
   }
 
   while @position < end {
-    @position += 1
-    @sounding = follow(@sounding, @tick_at(@position), is_unaided)
+    invariant @position <= end and @source == old @source and @began_ms == old @began_ms
+    invariant @is_smooth_since(old self)
+    invariant @glide_left(is_unaided)
+      <= max((old self).glide_left(is_unaided) - 6 * (@position - old @position), 0)
+
+    @step(is_unaided)
     @draw(edit shown)
   }
+}
+
+fn Playback.step(edit self, is_unaided: Bool) {
+  claim @position == old @position + 1 and @source == old @source and @began_ms == old @began_ms
+  claim @glide_left(is_unaided) <= max((old self).glide_left(is_unaided) - 6, 0)
+
+  // Correction never jumps within a sound, and a new sound begins as the switch stands.
+  claim if @sounding is some(now) {
+    if now.begins_sound {
+      @is_settled(is_unaided)
+    } else {
+      old @sounding is some(before) and (now.correction - before.correction).abs() <= 6
+    }
+  }
+
+  @sounding = follow(@sounding, @tick_at(@position + 1), is_unaided)
+  @position += 1
 }
 
 // How a recorded tick is heard after another. Correction never jumps within a sound, so it glides

@@ -106,7 +106,7 @@ test "the widest glide takes 0.34 seconds, however long the frames are" {
 
   expect playback.go_to(330, true, is_unaided: is_unaided)
   expect playback.pitch() == if is_unaided { 6602 } else { 6798 }
-  expect playback.go_to(each(340, 9000, 86_405_000), true, is_unaided: is_unaided)
+  expect playback.go_to(each(340, 6340, 15_000, 86_405_000), true, is_unaided: is_unaided)
   expect playback.pitch() == if is_unaided { 6600 } else { 6800 }
 }
 

@@ -45,6 +45,14 @@ fn can_follow(earlier: Tick?, later: Tick?) -> Bool {
 pub fn Take.ms(self) -> Int { @ticks.size * tick_ms }
 
 pub fn Take.unaided(self) -> Take {
+  // Each tick is heard at the hand's pitch, and nothing else about it changes.
+  claim result.ticks.size == @ticks.size
+  claim every at, tick in result.ticks {
+    tick?.heard() == @ticks[at]?.pitch
+      and (tick?.loudness, tick?.voice, tick?.begins_sound)
+        == (@ticks[at]?.loudness, @ticks[at]?.voice, @ticks[at]?.begins_sound)
+  }
+
   Take { scale: @scale, ticks: @ticks.map(tick => tick.map(it => it.unaided())) }
 }
 

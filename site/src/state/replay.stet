@@ -53,4 +53,6 @@ pub fn stop() {
   if @under_way.take() is not none { update_speaker() }
 }
 
-fn update_speaker() { Speaker.play_take((@under_way?.sounding).map(it => Tone.of(it))) }
+fn update_speaker() {
+  Speaker.play_take((@under_way?.sounding).map(it => Tone.of(it)))
+}
