@@ -57,7 +57,8 @@ It's a web page written in Stet, whose pages are experimental. It has been tried
 - **Save sound** downloads one round as theremin.wav, in 16-bit stereo at 44.1 kHz, with 2.6 more
   seconds for the echo. It has no drone and none of your playing over it, and it stops nothing. A
   browser that asks where to save takes you out of the window, though, which does. If Unaided is on
-  when you press it, the whole file is unaided, and is named theremin-unaided.wav.
+  when you press it, the whole file is unaided, and is named theremin-unaided.wav. It makes one
+  file at a time, and takes no presses while it shows that it's busy.
 - **The controls can be pressed in mid-note,** by a second finger too. Clicking one puts the focus
   on the field, so that Space and R still work.
 
@@ -200,6 +201,17 @@ ticks, and that without Loop it ends with its round. The speaker gets one tick a
 from the hand. It's only tested that the page gives the recorder every tick of yours and none of the
 ghost's, that a take comes back whole after a reload, and that your hand sounds and is written just
 the same over a take.
+
+**Unaided changes only the correction.** However it's flipped, it's proved that a playback keeps its
+take and its place, and that each tick has its recorded hand, loudness and voice. The correction
+that's heard is between none and the recorded one, so it's within the same half gap, and it changes
+by at most 6 cents a tick within a sound. It's proved that each sound begins as the switch stands,
+at the hand's pitch or just as recorded, that a flipped one gets there within 0.34 seconds, and that
+both stay so until the next flip. The ticks that an unaided file is made from are proved to have the
+hand's pitch, with the same timing, loudness and voices.
+
+It's only tested that the switch reaches the speaker, the trail and the file, and that it leaves the
+stored take, your hand, the written notes, a recording and the ghost alone.
 
 **Nothing distorts.** That's only tested, in Chromium, at each voice's loudest pitch and through a
 minute of leaps. There's no limiter, which would turn the take down under a loud hand. Instead each
