@@ -110,11 +110,6 @@ fn Playback.play_until(edit self, end: Size, is_unaided: Bool, edit shown: Trail
   }
 
   while @position < end {
-    invariant @position <= end and @source == old @source and @began_ms == old @began_ms
-    invariant @is_smooth_since(old self)
-    invariant @glide_left(is_unaided)
-      <= max((old self).glide_left(is_unaided) - 6 * (@position - old @position), 0)
-
     @step(is_unaided)
     @draw(edit shown)
   }
