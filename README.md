@@ -62,7 +62,7 @@ It's a web page written in Stet, whose pages are experimental. It has been tried
 - **The controls can be pressed in mid-note,** by a second finger too. Clicking one puts the focus
   on the field, so that Space and R still work.
 
-These must always hold. The end of the next section says how each is checked.
+These must always hold. The next section says how each is checked.
 
 - Played from the start with Unaided off, a take sounds as it was played, with the same pitch,
   loudness and voice at each moment, in every round and after a reload.
@@ -75,16 +75,24 @@ These must always hold. The end of the next section says how each is checked.
 
 ## The rules that it keeps
 
-The rules run in ticks of 10 ms, on pitches in whole cents. A semitone is 100 cents. The proofs
-run from the pitch that `Instrument.play` is given to the sound and the notes that it gives back,
-and cover the notebook. Tuning is also proved never to panic or hang, but writing notes isn't.
+The page reads your hand every 10 ms, which is a *tick*, and counts pitch in whole cents. A semitone
+is 100 cents. The *correction* is what it adds to your hand's pitch, and a *sound* lasts from a press
+to a lift.
+
+The proofs start from the hand's pitch at each tick, and end at the pitch to play and the notes to
+write. What comes before and after is only tested: reading the pointer and the keys, which finger
+plays and when it begins a new sound, the speaker, storage, the drawings, the controls, the notices,
+the lessons and the files. So is which notes each scale has. Tuning is proved never to crash or
+hang, but writing notes isn't.
 
 **Correction never exceeds half the gap between neighboring scale notes.** Gaps differ within a
 scale, so this means the gap that the note's center is in. Between notes, the correction only
 shrinks. Both are proved.
 
-When one hand leaps, the limit is the gap that it left, and the correction fades. So a leap into a
-semitone's gap can be up to 194 cents off, and over half that gap for a quarter of a second.
+After a leap, the limit is still that of the gap that the hand left, while the correction fades. So
+a leap into a semitone's gap can sound up to 194 cents from the hand, and be more than half that gap
+from it for a quarter of a second. Until the correction fits the new gap, the page shows a slide,
+even if the hand has stopped.
 
 A note that creeps past the halfway point stays with its old scale note for another 10 cents, so
 that a hand in the middle isn't thrown between the two. The limit of half a gap still holds, so
@@ -94,9 +102,9 @@ by more than that, and then changes note.
 **A note's center is where the hand has been.** It's proved that a new center is the middle of a
 hand that has been still for 0.15 seconds or more, or the middle of its last two swings, give or
 take a twelfth of their width or 5 cents. An old one is kept only while the hand has passed within
-20 cents of it in the last 0.2 seconds. A hand that stops dead is proved to be read as a note within
-0.16 seconds, and as holding that very pitch within 0.84. One that's only nearly still can take
-0.22 seconds to be read as a note, if it has just moved as a slide with vibrato does.
+20 cents of it in the last 0.2 seconds. Apart from that wait after a leap, a hand that stops dead is
+proved to be read as a note within 0.16 seconds, and as holding that very pitch within 0.84. After a
+slide with vibrato, one that's only nearly still can take 0.22 seconds to be read as a note.
 
 **Correction never jumps.** It's proved to start from nothing with each sound, and to change by at
 most 6 cents in a tick, even if the settings change. Changing the scale under a note ends that
@@ -105,17 +113,19 @@ note, since its correction might not fit the new scale.
 **A fast slide is left alone.** That's a leap of over three semitones in 0.15 seconds, or a quarter
 of a second in one direction, never slower than two semitones a second. It's proved that such a
 slide is aimed at no note, and that any correction left from the note before fades by the full 6
-cents a tick until it's gone.
+cents a tick until it's gone. The proof needs the hand to move in every tick, so a slide that pauses
+between pixels comes under the rule for steady slides, below.
 
-Until it's recognized, a slide keeps that correction. It's proved that the correction can't grow
-once the hand has left its gesture. A held note reaches 16 cents from its center, and a vibrato
-reaches its own width, if that's more.
+Until it's recognized, a slide keeps the old correction. It's proved that this can't grow once the
+hand has left its note, by going over 16 cents from the center, or over a vibrato's width if that's
+more.
 
-A slow wobble's own swings can be that long, so inside one it takes 0.4 seconds. For that, the hand
-has to have finished two swings before the glide began. They have to be much alike, average 20 cents
-or more, and take at least 0.15 seconds each, with no rest. The glide has to stay within a whole
-tone of them, and within their width of their center. So after a held note, a dip or a fast vibrato,
-a quarter of a second is proved to be enough. Telling a rest from a crest is only tested.
+Inside a slow wobble, a slide takes 0.4 seconds to recognize, since the wobble's own swings can last
+a quarter of a second. That applies only just after two similar swings, which average 20 cents or
+more and take at least 0.15 seconds each, with no rest. It ends once the hand is a whole tone from
+any part of them, or more than their width from their center. So after a held note, a dip or a fast
+vibrato, a quarter of a second is proved to be enough. Telling a rest from the top of a swing is
+only tested.
 
 **A steady slide is left alone too, down to a semitone and a half a second.** It's proved that no
 held note begins while the hand has kept within 14 cents of that pace for 0.3 seconds, or since the
@@ -123,24 +133,25 @@ press. It's only tested that such a slide is then heard as it's played, with pix
 cents, 60 or more pointer reports a second, and 30 to 240 frames. Where a slide this slow turns
 around, it can pass for a held note.
 
-**So is a slide with vibrato on it, down to a semitone a second.** A wobble is traveling if its
-latest turn has moved on at that pace from the one a round before, or from two rounds before if
-that's within 0.3 seconds. It then begins no note. It keeps the one that it had until the hand is
-three quarters of its width and 16 cents away, so that an uneven vibrato doesn't lose its note.
-Close to that pace it can be read as each in turn. Below about 3.3 a second, a wobble whose swings
-are much alike is still a slow wobble, and one that's wider than a whole tone can stay vibrato too.
+**So is a slide with vibrato on it, down to a semitone a second.** A wobble is traveling if it has
+moved on at that pace over its last cycle, or over its last two if they fit in 0.3 seconds. It then
+begins no new note. So that an uneven vibrato doesn't lose its note, it keeps the old one until the
+hand is further away than 16 cents plus three quarters of the wobble's width. Close to that pace,
+it can be read as a slide and as vibrato in turn. Below about 3.3 wobbles a second, it stays vibrato
+if its swings are much alike, and may if it's wider than a whole tone.
 
-That's only tested, with even wobbles of 4 to 9 a second and up to 150 cents. At 2 to 15 semitones a
-second, they read as slides within 0.6 seconds, and write no note that they pass. Those of 30 cents
-or more are tuned as vibrato within a second of stopping, and stay vibrato if they drift by half a
-semitone a second or less. An uneven wobble, or coarse pixels, can now and then let a note through.
+That's only tested, with even wobbles of 4 to 9 a second and up to 150 cents. Traveling at 2 to 15
+semitones a second, they read as slides within 0.6 seconds, and write no note that they pass. Those
+of 30 cents or more are tuned as vibrato within a second of the end of their travel, and stay
+vibrato if they drift by half a semitone a second or less. An uneven wobble, or coarse pixels, can
+now and then let a note through.
 
-**Vibrato keeps its width.** It's proved that while the hand is within its gesture, the correction
-closes in on the forgiven share of the center's miss, wherever the hand is in its swing, and then
-stays there. It's only tested that a wobble is recognized, and that its center holds steady. In
-those tests, even vibrato of 3 to 9 Hz and up to 290 cents keeps its width exactly once the note has
-settled, and uneven vibrato keeps each wobble's width to within a tenth. While a note is still
-easing in, its swings ride on that easing.
+**Vibrato keeps its width.** It's proved that while the hand stays on its note, the correction
+settles on one amount, wherever the hand is in its swing. That amount is the center's miss, scaled
+by Forgiveness. It's only tested that a wobble is recognized, and that its center holds steady. In
+those tests, even vibrato of 3 to 9 a second and up to 290 cents keeps its width exactly once the
+note has settled, and uneven vibrato keeps each wobble's width to within a tenth. While a note is
+still easing in, its swings ride on that easing.
 
 **A slow wobble is vibrato too, down to 1.2 a second, if it's narrower than a whole tone.** Below
 about 2.5 a second, anything slower or wider than that is read as moving between notes. Its swings
@@ -171,8 +182,9 @@ once, but can't be cleared and isn't saved until the hand lifts, goes a whole to
 it for 1.7 seconds, since a slow wobble may yet take it up again.
 
 It's only tested that a tune comes out as just its notes, with a still hand, or with vibrato of 4 to
-9 Hz and up to 150 cents on notes of 0.55 seconds or more. A shorter note can be missed if it has
-vibrato or follows a wider one, which can also add a note that its swings reach.
+9 a second and up to 150 cents on notes of 0.55 seconds or more. A shorter note can be missed if it
+has vibrato or follows a wider one, which can also add a note that its swings reach. The miss that's
+shown under a note, and its vibrato mark, are only tested too.
 
 **Written notes last no longer than their sound.** It's proved that each is at least 0.35 seconds
 long, and that a sound's notes never add up to more than the sound lasted. Where each one begins is
@@ -180,8 +192,8 @@ only tested: in a tune, a note gets its whole rest, and at most the moves on eit
 vibrato begins no earlier than the hand came within its width.
 
 A written note runs on for as long as it's tuned, on the staff and in MIDI. That's about a quarter
-of a second after the hand has left, or up to 0.6 into a slide with vibrato. It can also earn a
-0.2-second shake its place.
+of a second after the hand has left, or up to 0.6 into a slide with vibrato. That extra time can be
+enough to get a shake of only 0.2 seconds written.
 
 **The sound has the pitch that the rules ask for.** That's only tested, by playing the built page in
 Chromium and measuring what comes out. Every note of every voice is within a cent, as is the drone
@@ -191,24 +203,29 @@ up. The wave itself repeats at the right pitch.
 
 **A take keeps what the instrument played.** It's proved that the recorder adds each tick that it's
 given with its pitch, correction, loudness and voice unchanged, for up to 60 seconds. To keep to the
-clock, it may repeat the latest tick, add rests in a silence, or cut the end off a sound that has
-run ahead, and does nothing else. So a take has only corrections that the instrument made, within
-their half gaps. It's proved that no take has a jump of over 6 cents within a sound, and a stored
-one that does isn't read. A take that begins in mid-note begins with that note's correction.
+clock, it may also repeat the latest tick, add rests in a silence, or cut the take short when a sound
+ends. It's only tested that it does so by the right amounts, so that a take keeps your timing and
+loses no more than the ticks that ran ahead of the clock.
+
+It's proved that a take has only corrections that the instrument made, and no jump of over 6 cents
+within a sound. A stored take is checked for such jumps, and isn't read if it has one. A take that
+begins in mid-note begins with that note's correction.
 
 It's proved that a playback is at the tick that the clock calls for, that every round has the same
-ticks, and that without Loop it ends with its round. The speaker gets one tick a frame, as it does
-from the hand. It's only tested that the page gives the recorder every tick of yours and none of the
-ghost's, that a take comes back whole after a reload, and that your hand sounds and is written just
-the same over a take.
+ticks, and that without Loop it ends with its round. The speaker gets only the latest tick of each
+frame, as it does from the hand. It's only tested that the page gives the recorder every tick of
+yours and none of the ghost's, that a take comes back whole after a reload, and that your hand sounds
+and is written just the same over a take.
 
 **Unaided changes only the correction.** However it's flipped, it's proved that a playback keeps its
 take and its place, and that each tick has its recorded hand, loudness and voice. The correction
 that's heard is between none and the recorded one, so it's within the same half gap, and it changes
-by at most 6 cents a tick within a sound. It's proved that each sound begins as the switch stands,
-at the hand's pitch or just as recorded, that a flipped one gets there within 0.34 seconds, and that
-both stay so until the next flip. The ticks that an unaided file is made from are proved to have the
-hand's pitch, with the same timing, loudness and voices.
+by at most 6 cents a tick within a sound.
+
+It's proved that each sound begins at the hand's pitch if the switch is on, and as recorded if it's
+off. After a flip in mid-note, it gets to the other within 0.34 seconds, and stays there until the
+next flip. The ticks that an unaided file is made from are proved to have the hand's pitch, with the
+same timing, loudness and voices.
 
 It's only tested that the switch reaches the speaker, the trail and the file, and that it leaves the
 stored take, your hand, the written notes, a recording and the ghost alone.
@@ -218,10 +235,6 @@ minute of leaps. There's no limiter, which would turn the take down under a loud
 stays under half of what a speaker can take, and Singer is turned down by half a decibel a semitone
 from F5 up, against its resonance. The saved file is tested to have the page's pitch, level and
 voice to within 0.05 seconds.
-
-The drawings, the controls, the notices, the lessons and the MIDI file are only tested. So are which
-finger plays, when it begins a new sound, and the steps from the pointer to a tick's pitch and from
-the rules' answers to the speaker and the saved list.
 
 ## Working on it
 
