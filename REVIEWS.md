@@ -60,3 +60,81 @@ README.md admits the first two, and the others may be deliberate.
   records. V is looked up in the same way. The page's help names the letters.
 - **Clicking Play take while it's disabled ends a note that Space is holding,** though the controls
   that are enabled keep it.
+
+## 2027-01-08, of 6c5adc1
+
+This looks where the review above didn't. The code hasn't changed since, so its two bugs still stand.
+I gave the rules some 20,000 made-up gestures, and then played the ones below on the built page in
+headless Chromium. Pitches and settings are as above, and the window is 1280 by 800 unless another
+is named.
+
+These were all right:
+
+- 5,000 steady vibratos of 20 to 290 cents, in every scale, at 30 to 144 frames a second and in
+  pixels of 3 to 10 cents. Each kept its width to within a tenth or 10 cents, and was one note.
+- Swan Lake in E♭ and Sakura in E, played to the end by touch, and the bytes of a MIDI file.
+- Hover to play with a recording, with Play back and with a release off the field.
+- A double click on Undo, storage that's blocked, and leaving and coming back with an unstored take.
+- Saving a 60-second take in all four voices while it played, which took ten seconds.
+
+Nobody listened, the touches and key repeats were emulated, and the pitches are those that the page
+sent to its oscillator.
+
+### Bugs
+
+**1. A vibrato that swells out of a held note can lose its tuning, and be written as two notes.**
+
+- *Input:* press at 6490 and hold still for a second. Without lifting, start an even vibrato around
+  that place, five times a second and downward first. Let it grow steadily to 150 cents over half a
+  second, and keep it up for another second or two.
+- *Right:* one E4 with vibrato, which stays between about 6325 and 6475. The center never moved.
+  SPEC.md says that vibrato keeps its width, and README.md that a tune with such vibrato "comes out
+  as just its notes".
+- *Seen:* the reading went to Slide for a third of a second, and the whole correction was let go.
+  The sound rose to 6564, so it spanned about 240 cents, and the staff got E4 twice. That happened
+  in both runs, and in one of two that began upward.
+- *In a lesson,* the one note counts twice. In Ode to Joy, one press at 7600 that swelled in the same
+  way to 180 cents, four times a second, went from note 1 to note 3, in all three runs.
+- *How often:* of 3,000 random swells of 40 to 280 cents, 322 weren't written as one note. Narrower
+  ones can lose just the tuning. At 100 cents, six times a second, grown over 0.3 seconds, three
+  runs of four did, and the worst reached 6507 in place of 6450.
+- *With the keys,* a short pause in V can drop the tuning too. Hold Space at 6490, hold V for about
+  1.05 seconds, let it go for 0.18, and hold it again. The sound rose to 6509 in place of 6435. Four
+  of eight runs overshot, with V first held for 1.00 to 1.16 seconds.
+
+**2. A note that was held exactly in tune is marked a semitone sharp if the hand leaves it slowly.**
+
+- *Input:* hold 6700 for three seconds, glide evenly up to 6900 over two, and hold that for one.
+- *Right:* G4 with a miss of about 0¢, and then A4. The page says "Under each written note is how far
+  off your hand was", and the hand was on G4 for the whole time that it was held.
+- *Seen:* "G4 +102¢", which is further from G4 than from A4. A glide of three seconds gave +100¢.
+  README.md says that a slide this slow may be tuned, but not that it replaces the note's miss.
+
+**3. A tap on one of the take's controls is lost if a note begins before that finger lifts.**
+
+- *Input:* on a touch screen of 390 by 844, touch Record. Put another finger on the field 40 ms
+  later, and lift the first after 60 ms more, as a player does who starts with both thumbs.
+- *Right:* it records. It does if the tap ends just before the note, or begins during it.
+- *Seen:* the note sounded, and nothing was recorded. Play take, Loop and Unaided ignored such a tap
+  too.
+
+**4. A setting that's clicked while Space holds a note is undone when Space is let go.**
+
+- *Input:* hold Space on the field, so that the key repeats. Click Drone, and then let Space go.
+- *Right:* the drone stays on, since it was clicked once.
+- *Seen:* it came on at the click, and went off at the release. So did Hover to play, and Play back
+  started and then stopped.
+
+### For the owner to decide
+
+- **The staff has no natural sign.** In C blues, G♭4 and then G4 are on the same line, with a flat on
+  the first and nothing on the second. Someone who reads music would play G♭ twice. The names
+  underneath are right.
+- **A nudge of the mouse throws a note that's played by the keys.** With the pointer resting on the
+  field, I held Space and arrowed up to G5. Moving the mouse by a pixel, with no button down, took
+  the note to A4.
+- **A second finger can't change the voice or the drone, or press Clear,** though it works the take's
+  controls. On those, it counts as a press even if it slides far off the button before it lifts.
+- **With forced colors, as in Windows' contrast themes, the field has no lines.** The note lines, a
+  lesson's lit line, the ball and the color key's swatches all vanish. The labels and trails stay.
+- **The drone sounds on in a hidden tab,** where the hand, the take and the ghost all stop.
