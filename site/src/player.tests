@@ -21,13 +21,31 @@ pub fn press_at(tab: BrowserTab, pitch: Int) {
   tab.pointer_down()
 }
 
+pub fn lift(tab: BrowserTab) {
+  tab.pointer_up()
+  wait(50ms)
+}
+
+// Moves to the pitch that `path` gives for the seconds so far, 40 times a second, and returns each
+// reading.
+pub fn trace_path(tab: BrowserTab, time: Duration, path: fn(F64) -> F64) -> List<Text> {
+  box = tab.bounding_box(field())
+  var readings = List<Text>()
+  for ms in 25..=time.ms() by 25 {
+    tab.point_at(field(), box.width / 2.0, box.height * (8550.0 - path(F64(ms) / 1000.0)) / 2700.0)
+    wait(25ms)
+    readings.push(reading(tab)[1])
+  }
+
+  readings
+}
+
 // Holds each pitch, and lets go after it.
 pub fn play_notes(tab: BrowserTab, pitches: [Int], time: Duration = 500ms) {
   for pitch in pitches {
     press_at(tab, pitch)
     wait(time)
-    tab.pointer_up()
-    wait(50ms)
+    lift(tab)
   }
 }
 
@@ -71,6 +89,12 @@ pub fn takes_tone() -> Tone? { (try Speaker.play_take.calls.last()).args.tone }
 pub fn pitches_sent() -> List<Int> { Speaker.play.calls.filter_map(call => call.args.tone?.pitch) }
 
 pub fn written(tab: BrowserTab) -> Text { tab.texts(css("#notes b")).join(" ") }
+
+// The cents under each written note.
+pub fn misses(tab: BrowserTab) -> List<Int> {
+  tab.texts(css("#notes small"))
+    .map(text => text.replace("−", "-").replace("¢", "").to_int() else panic("a miss is a number"))
+}
 
 pub fn take_shown(tab: BrowserTab) -> Text { tab.texts(css(".deck .state")).join("") }
 

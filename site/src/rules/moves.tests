@@ -19,6 +19,19 @@ pub fn sway(center: Pitch, width: Int, hertz: F64, ticks: Size) -> List<Pitch> {
   })
 }
 
+// An even wobble that has its own width at each tick. It sets off upward, from this share of a round.
+pub fn swell(center: Pitch, widths: [Int], hertz: F64, phase: F64) -> List<Pitch> {
+  List.filled_by(widths.size, tick => {
+    offset = F64(widths[tick]) / 2.0 * (tau * (phase + hertz * F64(tick) / 100.0)).sin()
+    Pitch(center + offset.round().to_int_clamped())
+  })
+}
+
+// A width that changes steadily, and then stays as it is for `stay` ticks.
+pub fn ramp(from: Int, to: Int, ticks: Size, stay: Size) -> List<Int> {
+  List.filled_by(ticks, tick => from + (to - from) * tick / ticks) + List.filled(stay, to)
+}
+
 // The same movement, with a wobble on it.
 pub fn with_vibrato(centers: [Pitch], width: Int, hertz: F64) -> List<Pitch> {
   swings = sway(6000, width, hertz, centers.size)

@@ -1,9 +1,9 @@
-// Slow wobbles, traveling ones, and the moves that look like them, played through the whole
-// instrument.
+// Slow wobbles, traveling ones, swelling ones, and the moves that look like them, played through
+// the whole instrument.
 import math { pi }
 import random
 import ./instrument { Hand, Instrument, Sound }
-import ./moves { in_pixels, slide, still, sway, with_vibrato }
+import ./moves { in_pixels, ramp, slide, still, sway, swell, with_vibrato }
 import ./notebook { HeldNote }
 import ./progress { Progress }
 import ./scale { Scale }
@@ -291,4 +291,15 @@ test "any wobble that drifts by half a semitone a second or less is vibrato" (
 ) {
   hand = with_vibrato(slide(from, from + 3 * drift, 300), width, F64(rate) / 10.0)
   expect record(hand[delay..], scale: scale).sounds[50..].all(is_vibrato)
+}
+
+test "a vibrato that swells out of a held note keeps its tuning, and is one note" {
+  (width, hertz, growth, reach) = each((150, 5.0, 50, 85), (100, 6.0, 30, 60))
+  swings = swell(6490, ramp(0, width, growth, 150), hertz, each(0.5, 0.0))
+  recording = record(in_pixels(still(6490, 100) + swings, each(1, 5)))
+  for sound in recording.sounds[100..] {
+    expect sound.gesture is not :slide and (sound.heard() - 6400).abs() <= reach
+  }
+
+  expect recording.written() == [(64, true)] and (recording.notes[0].miss - 90).abs() <= 10
 }
