@@ -303,3 +303,41 @@ test "a vibrato that swells out of a held note keeps its tuning, and is one note
 
   expect recording.written() == [(64, true)] and (recording.notes[0].miss - 90).abs() <= 10
 }
+
+type Swing = Int where 0 <= it <= 200
+type Growth = Int where 0 <= it <= 150
+type Spell = Int where 30 <= it <= 80
+type Pause = Int where 4 <= it <= 60
+type Percent = Int where 0 <= it < 100
+
+// The width changes steadily to `width`, and stays there for `stay` ticks.
+data Stage { width: Swing, growth: Growth, stay: Spell }
+
+// It begins from a still hand, at any point of its round, and stops dead for `pause` ticks.
+data Burst { phase: Percent, first: Stage, second: Stage, third: Stage, pause: Pause }
+
+fn Burst.perform(self, center: Pitch, rate: FastRate) -> List<Pitch> {
+  var widths = List<Int>()
+  for stage in [@first, @second, @third] {
+    widths += ramp(widths.last() else 0, stage.width, stage.growth, stage.stay)
+  }
+
+  swell(center, widths, F64(rate) / 10.0, F64(@phase) / 100.0) + still(center, @pause)
+}
+
+test "any even vibrato around a held note keeps it and its correction, as it comes and goes" (
+  scale: Scale,
+  center: Center,
+  rate: FastRate,
+  bursts: (Burst, Burst),
+  pixel: Pixel,
+) {
+  hand = still(center, 100) + bursts.0.perform(center, rate) + bursts.1.perform(center, rate)
+  recording = record(in_pixels(hand, pixel), scale: scale)
+  held = recording.sounds[99]
+  for sound in recording.sounds[100..] {
+    expect sound.aim?.note == held.aim?.note and (sound.correction - held.correction).abs() <= 10
+  }
+
+  expect recording.notes.map(note => some(Int(note.note))) == [held.aim?.note]
+}
