@@ -153,6 +153,14 @@ those tests, even vibrato of 3 to 9 a second and up to 290 cents keeps its width
 note has settled, and uneven vibrato keeps each wobble's width to within a tenth. While a note is
 still easing in, its swings ride on that easing.
 
+**A vibrato can swell out of a held note, die away and come back.** If it's even, 4 to 9 a second,
+no wider than a whole tone and around the place that was held, it stays one note and keeps its
+correction to within 10 cents, however quickly it changes. Past those limits, a swell can pass for a
+slide, and its note can be written twice. While it's growing fast, it can still read as a held note.
+
+That's only tested, with pixels of up to 10 cents and pauses of 0.04 seconds or more. At 30 frames a
+second, the page sees too little of the fastest vibrato to be sure of it.
+
 **A slow wobble is vibrato too, down to 1.2 a second, if it's narrower than a whole tone.** Below
 about 2.5 a second, anything slower or wider than that is read as moving between notes. Its swings
 are slides, and a turn where the hand is nearly still for 0.15 seconds is tuned as a held note. So

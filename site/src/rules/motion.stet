@@ -200,13 +200,15 @@ fn read_gesture(
     return :vibrato(slow_center(found, previous, was_slow), found.width)
   }
 
-  // An uneven vibrato can seem to travel for a swing or two. So it keeps its note, which doesn't
-  // follow it, until the hand has gone further than the wobble would take it. One that swings too
-  // wide to linger is measured afresh.
+  // A vibrato seems to travel while it grows or dies away, and an uneven one can for a swing or
+  // two. So it keeps its note, which doesn't follow it, until the hand has gone further than the
+  // wobble would take it. One that swings too wide to linger is measured afresh.
   if not has_stopped(pitches) and wobble.find_traveling(pitches) is some(width) {
     center = previous.center() else return :slide
+    if is_circling(pitches, center, wobble.largest_pixel / 2) { return previous }
     if (pitches[pitches.size - 1] - center).abs() > width * 3 / 4 + still_cents { return :slide }
     if is_lingering(pitches, center) { return previous }
+    if width <= wobble.widest_swell { return :slide }
   }
 
   if wobble.find_fast(pitches) is some(found) {
@@ -214,7 +216,7 @@ fn read_gesture(
     center = if was_slow {
       slow_center(found, previous, was_slow)
     } else {
-      steady_center(found, previous)
+      steady_center(pitches, found, previous)
     }
 
     return :vibrato(center, found.width)
@@ -264,9 +266,10 @@ fn is_creeping(pitches: [Pitch], direction: Int) -> Bool {
 
 // No two swings are alike. A center that followed each of them would make the correction wobble
 // too, which would change the vibrato's width. So it's only pulled along, with some slack, unless
-// the whole wobble has plainly moved.
-fn steady_center(found: wobble.Wobble, previous: Gesture) -> Pitch {
+// the whole wobble has plainly moved. A change of width doesn't move it at all.
+fn steady_center(pitches: [Pitch], found: wobble.Wobble, previous: Gesture) -> Pitch {
   center = previous.center() else return found.center
+  if is_circling(pitches, center, 2) { return center }
   if (found.center - center).abs() > found.width / 3 { return found.center }
   slack = max(found.width / 12, 2)
   center.clamp(found.center - slack, found.center + slack)
@@ -291,6 +294,10 @@ fn range_if_still(pitches: [Pitch], ticks: Size) -> (Pitch, Pitch)? {
 
   (low, high) = try recent_range(pitches, ticks)
   if pitches.size >= ticks and high - low <= still_cents { (low, high) } else { none }
+}
+
+fn is_circling(pitches: [Pitch], center: Pitch, least_slack: Int) -> Bool {
+  is_lingering(pitches, center) and wobble.is_around(pitches, center, least_slack)
 }
 
 fn is_lingering(pitches: [Pitch], center: Pitch) -> Bool {

@@ -19,7 +19,8 @@ pub fn sway(center: Pitch, width: Int, hertz: F64, ticks: Size) -> List<Pitch> {
   })
 }
 
-// An even wobble that has its own width at each tick. It sets off upward, from this share of a round.
+// An even wobble that has its own width at each tick. It sets off upward, from this share of a
+// round.
 pub fn swell(center: Pitch, widths: [Int], hertz: F64, phase: F64) -> List<Pitch> {
   List.filled_by(widths.size, tick => {
     offset = F64(widths[tick]) / 2.0 * (tau * (phase + hertz * F64(tick) / 100.0)).sin()

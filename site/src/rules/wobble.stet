@@ -33,10 +33,16 @@ const slopes = [0, 2, -2]
 // Traveling draws out the forward swing, which can fill most of a round at four a second.
 const slowest_traveling_swing = 22
 
+// A vibrato keeps the note that it's around if it's no wider than a whole tone, and if it comes
+// back there within this many ticks. That's four wobbles a second, with room for a late report.
+pub const widest_swell = 200
+const longest_absence = 15
+
 // A slow wobble goes there and back in this many ticks. That's 1.5 to 3 a second, with room for
 // an uneven hand.
 const shortest_slow_period = 31
 const longest_slow_period = 84
+const quickest_slow_swing = shortest_slow_period / 2
 
 // It's wider than a still hand's drift, and stays within a whole tone.
 const least_slow_width = 20
@@ -125,6 +131,39 @@ fn has_traveled(pitches: [Pitch], from: Int, to: Int) -> Bool {
   (pitches[to] - pitches[from]).abs() >= travel_cents * (to - from)
 }
 
+// Whether the hand is swinging around `center`, however its swings grow or die away.
+//
+// Each swing's middle is to one side of the center if it ends further out than it began. So the
+// middles fall on either side in turn, and never three in a row on one, as a traveling wobble's do.
+pub fn is_around(pitches: [Pitch], center: Pitch, least_slack: Int) -> Bool {
+  swing = pitches[max(pitches.size - longest_absence, 0)..]
+  crests = latest_crests(pitches[max(pitches.size - fast_ticks, 0)..], 4)
+  reach = widest_swell / 2 + largest_pixel
+  if (swing + crests).any(pitch => (pitch - center).abs() > reach) { return false }
+  if not surrounds(swing, center, largest_pixel) { return false }
+
+  // It takes three swings to show that it's elsewhere.
+  if crests.size < 4 { return true }
+  middles = List.filled_by(3, i => Pitch((crests[i] + crests[i + 1]) / 2))
+  surrounds(middles, center, max(span(crests) / 12, least_slack))
+}
+
+fn surrounds(pitches: [Pitch], center: Pitch, slack: Int) -> Bool {
+  pitches.any(pitch => pitch <= center + slack) and pitches.any(pitch => pitch >= center - slack)
+}
+
+// Up to `count` places where the hand turned since its last pause, from the latest.
+fn latest_crests(pitches: [Pitch], count: Size) -> List<Pitch> {
+  turns = turns_in(pitches)
+  var crests = List<Pitch>()
+  for i in reverse max(turns.size - count, 0)..turns.size {
+    crests.push(pitches[turns[i].tick])
+    if i > 0 and turns[i].tick - turns[i - 1].tick > slowest_traveling_swing { break }
+  }
+
+  crests
+}
+
 // The hand is in a slow wobble. It has finished two swings, and hasn't turned again since, so a
 // glide that's under way is neither of them.
 pub spec fn is_swinging(pitches: [Pitch]) -> Bool {
@@ -167,7 +206,7 @@ pub fn find_slow(pitches: [Pitch]) -> Wobble? {
   period = last.time() - first.time()
   if period < shortest_slow_period or period > longest_slow_period { return none }
   quicker_swing = min(middle.time() - first.time(), last.time() - middle.time())
-  if quicker_swing < max(period / 3, shortest_slow_period / 2) { return none }
+  if quicker_swing < max(period / 3, quickest_slow_swing) { return none }
   if pitches.size - last.time() > period { return none }
 
   found = try measure(first, middle, last, try pitches.last())
@@ -176,6 +215,10 @@ pub fn find_slow(pitches: [Pitch]) -> Wobble? {
 
   rested = end_of_last_rest(pitches, period, found.width) else 0
   if rested > first.tick { return none }
+
+  // A pause in a fast vibrato looks like one slow crest between two others.
+  before = turns_in(pitches).last_where(turn => turn.tick < first.tick)
+  if before is some(turn) and first.time() - turn.time() < quickest_slow_swing { return none }
 
   // It began when the hand last came within its reach, or left a rest there, and at most a
   // long swing before the first turn.

@@ -304,6 +304,17 @@ test "a vibrato that swells out of a held note keeps its tuning, and is one note
   expect recording.written() == [(64, true)] and (recording.notes[0].miss - 90).abs() <= 10
 }
 
+test "so does one that bursts out of a sway too small to have turns" {
+  hand = still(5600, 100) + sway(5600, 16, 6.5, 50) + sway(5600, 104, 6.5, 60)[each(0..15)..]
+  expect record(hand).sounds[100..].all(sound => sound.aim?.center == 5600)
+}
+
+test "a pause in a fast vibrato isn't the crest of a slow one" {
+  recording =
+    record(still(6490, 100) + sway(6490, 50, 4.0, 113) + still(6490, 20) + sway(6490, 50, 4.0, 100))
+  expect recording.sounds[100..].all(sound => sound.correction == -90)
+}
+
 type Swing = Int where 0 <= it <= 200
 type Growth = Int where 0 <= it <= 150
 type Spell = Int where 30 <= it <= 80
