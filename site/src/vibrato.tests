@@ -1,4 +1,4 @@
-// Vibrato that comes and goes, as the page reads, sounds and writes it.
+// Vibrato that comes and goes, and sways that aren't vibrato, as the page reads and writes them.
 import math { tau }
 import test_tabs { BrowserTab, css, open_tab, wait }
 import ./audio/speaker { Speaker }
@@ -65,4 +65,20 @@ test "a note keeps its tuning through a pause in V" {
   wait(50ms)
   expect pitches_sent()[settled..].all(pitch => 6355 <= pitch <= 6445)
   expect written(tab) == "E4"
+}
+
+test "a barely trembling hand reads as a held note, gets no mark, and is played back plain" {
+  set_time_limit(120s)
+  tab = open_tab("/")
+  tab.set_frame_rate(40)
+  press_at(tab, 6470)
+  readings = trace_path(tab, 3s, seconds => 6470.0 + 5.0 * (tau * 2.7 * seconds).sin())
+  lift(tab)
+  expect readings[8..].all(it => it == "Held note")
+  expect written(tab) == "E4" and tab.count(css(".wave")) == 0
+
+  played = pitches_sent().size
+  tab.click("Play back")
+  wait(1500ms)
+  expect pitches_sent()[played..].size > 50 and pitches_sent()[played..].all(pitch => pitch == 6400)
 }

@@ -352,3 +352,18 @@ test "any even vibrato around a held note keeps it and its correction, as it com
 
   expect recording.notes.map(note => some(Int(note.note))) == [held.aim?.note]
 }
+
+// Once it has read as a held note, it does so to the end.
+fn is_held_steadily(sounds: [Sound]) -> Bool {
+  first = sounds.find_where(sound => sound.gesture is not :slide) else return false
+  sounds[first..].all(sound => sound.gesture is :hold(_))
+}
+
+test "a sway of under 20 cents is a plain held note, and one of 30 is vibrato" {
+  (width, hertz) = each((10, 2.7), (14, 6.0), (18, 5.0), (30, 5.0))
+  recording = record(sway(6470, width, hertz, 300))
+  expect recording.written() == [(64, width == 30)]
+  expect is_held_steadily(recording.sounds) == (width < 30)
+  expect recording.sounds[50..].all(is_vibrato) == (width == 30)
+  expect recording.sounds[150..].all(sound => (sound.correction + 70).abs() <= 2)
+}
