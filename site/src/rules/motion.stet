@@ -81,6 +81,9 @@ pub type Motion {
 }
   claim if @lead is some(ticks) { 0 < ticks <= @pitches.size }
 
+  // A hand that has only swayed, by less than 20 cents, isn't playing vibrato.
+  claim if @gesture is :vibrato(_, _) { highest(@pitches, 170) - lowest(@pitches, 170) >= 20 }
+
 pub fn Motion.new() -> Motion { Motion { pitches: [], gesture: :slide } }
 
 // What the page promises to leave alone: a leap of over three semitones in 0.15 seconds, or a

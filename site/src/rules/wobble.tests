@@ -367,3 +367,43 @@ test "a sway of under 20 cents is a plain held note, and one of 30 is vibrato" {
   expect recording.sounds[50..].all(is_vibrato) == (width == 30)
   expect recording.sounds[150..].all(sound => (sound.correction + 70).abs() <= 2)
 }
+
+type SwayWidth = Int where 0 <= it < 20
+type AnyRate = Int where 1 <= it <= 300
+
+// It's as wide as it says, even if that's an odd number of cents. A jerky one has only two places.
+data Sway { bottom: Center, width: SwayWidth, rate: AnyRate, phase: Percent, is_jerky: Bool }
+
+fn Sway.perform(self, ticks: Size) -> List<Pitch> {
+  swell(6000, List.filled(ticks, 200), F64(@rate) / 10.0, F64(@phase) / 100.0).map(pitch => {
+    percent = if @is_jerky { (pitch / 6000) * 100 } else { (pitch - 5900) / 2 }
+    Pitch(@bottom + (@width * percent + 50) / 100)
+  })
+}
+
+test "any sway of under 20 cents reads steadily as a held note, and is written as a plain one" (
+  scale: Scale,
+  hand: Sway,
+  opening: Opening,
+) {
+  pitches = hand.perform(300)
+  before: List<Pitch> = match opening {
+    :press => []
+    :slide => slide(hand.bottom - 300, pitches[0], 30)
+    :held_note => still(pitches[0], 50)
+  }
+
+  recording = record(before + pitches, scale: scale)
+  sounds = recording.sounds[before.size..]
+  expect is_held_steadily(sounds) and sounds[50].gesture is :hold(_)
+  expect not recording.notes.is_empty() and not recording.notes.any(held => held.has_vibrato)
+}
+
+test "any vibrato that dies down to such a sway is a held note within 0.4 seconds" (
+  hand: Sway,
+  width: Width,
+  rate: FastRate,
+) {
+  vibrato = sway(hand.bottom + hand.width / 2, width, F64(rate) / 10.0, 100)
+  expect record(vibrato + hand.perform(150)).sounds[139..].all(sound => sound.gesture is :hold(_))
+}
