@@ -100,11 +100,12 @@ that note can be up to 9 cents out of tune. A wide, uneven wobble around the hal
 by more than that, and then changes note.
 
 **A note's center is where the hand has been.** It's proved that a new center is the middle of a
-hand that has been still for 0.15 seconds or more, or the middle of its last two swings, give or
-take a twelfth of their width or 5 cents. An old one is kept only while the hand has passed within
-20 cents of it in the last 0.2 seconds. Apart from that wait after a leap, a hand that stops dead is
-proved to be read as a note within 0.16 seconds, and as holding that very pitch within 0.84. After a
-slide with vibrato, one that's only nearly still can take 0.22 seconds to be read as a note.
+hand that has been still for 0.15 seconds or has swayed for 0.3, or the middle of its last two
+swings, give or take a twelfth of their width or 5 cents. An old one is kept only while the hand has
+passed within 20 cents of it in the last 0.2 seconds. Apart from that wait after a leap, a hand that
+stops dead is proved to be read as a note within 0.16 seconds, and as holding that very pitch within
+0.84. After a slide with vibrato, one that's only nearly still can take 0.22 seconds to be read as a
+note.
 
 **Correction never jumps.** It's proved to start from nothing with each sound, and to change by at
 most 6 cents in a tick, even if the settings change. Changing the scale under a note ends that
@@ -161,17 +162,21 @@ slide, and its note can be written twice. While it's growing fast, it can still 
 That's only tested, with pixels of up to 10 cents and pauses of 0.04 seconds or more. At 30 frames a
 second, the page sees too little of the fastest vibrato to be sure of it.
 
+**A sway of less than 20 cents is a held note, at any speed.** It's proved that a hand which has
+never moved that far isn't read as vibrato, and that one which has stayed within it for 0.4 seconds
+is read as a held note, unless it's at the crest of a wider, slow wobble. It's only tested that the
+reading is steady from the press, or from 0.3 seconds after a slide, and that the note gets no mark.
+
 **A slow wobble is vibrato too, down to 1.2 a second, if it's narrower than a whole tone.** Below
 about 2.5 a second, anything slower or wider than that is read as moving between notes. Its swings
 are slides, and a turn where the hand is nearly still for 0.15 seconds is tuned as a held note. So
 it can sound wider or narrower than it's played, and be written as several notes or as none.
 
 A slow wobble has to be smooth. A hand that rests for 0.2 seconds on each of two notes is playing a
-tune, and one that sways by less than 20 cents is holding a note. It takes three turns to tell, or
-up to about 1.3 seconds, and until then a wobble sounds as moving between notes does. Then it's
-written as one note from where it began, in place of whatever its first swings wrote. A hand that
-stops in mid-wobble can pass for a crest, and keep the wobble's tuning, for up to about a third of
-a second.
+tune. It takes three turns to tell, or up to about 1.3 seconds, and one more straight after a fast
+vibrato. Until then a wobble sounds as moving between notes does. Then it's written as one note from
+where it began, in place of whatever its first swings wrote. A hand that stops in mid-wobble can
+pass for a crest, and keep the wobble's tuning, for up to about a third of a second.
 
 All of that is only tested. In those tests, wobbles of 1.5 to 3 a second and 30 to 150 cents settle
 within two seconds, in any scale, in whole pixels, and with swings that are up to 15% uneven. From

@@ -9,21 +9,29 @@ pub spec fn is_grounded(gesture: Gesture, previous: Gesture, pitches: [Pitch]) -
   is_measured(gesture, pitches) or (previous.center() == center and has_stayed_by(pitches, center))
 }
 
-// A held note is in the middle of a hand that's been still for 0.15 or 0.3 seconds. A vibrato is
-// in the middle of the last two swings, give or take a twelfth of their width or 5 cents.
+// A held note is in the middle of a hand that's been still for 0.15 seconds, or has at most swayed
+// for 0.3. A vibrato is in the middle of the last two swings, as a sway can be too.
 spec fn is_measured(gesture: Gesture, pitches: [Pitch]) -> Bool {
   match gesture {
     :slide => false
-    :hold(center) => rests_on(pitches, 15, center) or rests_on(pitches, 30, center)
-    :vibrato(center, width) => any middle: Pitch {
-      (has_wobbled(pitches, middle, width) or has_wobbled(latest(pitches, 80), middle, width))
-        and (center - middle).abs() <= max(width / 12, 5)
-    }
+    :hold(center) => rests_on(pitches, 15, 16, center)
+      or rests_on(pitches, 30, 19, center)
+      or any width: Int { swings_on(pitches, center, width) }
+    :vibrato(center, width) => swings_on(pitches, center, width)
   }
 }
 
-spec fn rests_on(pitches: [Pitch], ticks: Size, center: Pitch) -> Bool {
-  is_still(pitches, ticks, 16) and center == (lowest(pitches, ticks) + highest(pitches, ticks)) / 2
+// That's give or take a twelfth of their width, or 5 cents.
+spec fn swings_on(pitches: [Pitch], center: Pitch, width: Int) -> Bool {
+  any middle: Pitch {
+    (has_wobbled(pitches, middle, width) or has_wobbled(latest(pitches, 80), middle, width))
+      and (center - middle).abs() <= max(width / 12, 5)
+  }
+}
+
+spec fn rests_on(pitches: [Pitch], ticks: Size, cents: Int, center: Pitch) -> Bool {
+  is_still(pitches, ticks, cents)
+    and center == (lowest(pitches, ticks) + highest(pitches, ticks)) / 2
 }
 
 // In the last 0.2 seconds the hand has passed within 20 cents, and hasn't been over 170 away.

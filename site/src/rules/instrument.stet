@@ -104,7 +104,7 @@ pub fn Instrument.play(
 
   // A note gets written only by being aimed at, and they're returned in that order, once each.
   claim if @sound is some(now) and @touch is :sounding(tuner) {
-    @scribe.follows(old @scribe, now, tuner.motion.lead)
+    @scribe.follows(old @scribe, now, tuner.motion)
       and @scribe.keeps(old @scribe, result, tuner.motion.lead)
   } else {
     result == old @scribe.drafts.notes() and @scribe.drafts.notes().is_empty()

@@ -25,6 +25,10 @@ test "so is one that's only a semitone from the note before" {
     == [HeldNote { note: 64, ms: 500 }, HeldNote { note: 65, ms: 350 }]
 }
 
+test "a note that sways too far to be still is written from its start" {
+  expect notes_of(sway(6400, 18, each(7.0, 9.0), 35)) == [HeldNote { note: 64, ms: 350 }]
+}
+
 test "a hesitation in a slide isn't written" {
   expect notes_of(slide(6000, 6400, 40) + still(6400, 18) + slide(6400, 6900, 50)) == []
 }

@@ -36,6 +36,9 @@ const resettle_ticks = 30
 // A narrow wobble on a slide leaves the hand still at each crest, but never for this long.
 const longest_hesitation = 22
 
+// A vibrato has died down once it has been only a sway for a whole round of any fast wobble.
+const dying_ticks = 40
+
 pub type Gesture = slide | hold(center: Pitch) | vibrato(center: Pitch, width: Int)
 
 pub table GestureKind | label: Str {
@@ -82,7 +85,7 @@ pub type Motion {
   claim if @lead is some(ticks) { 0 < ticks <= @pitches.size }
 
   // A hand that has only swayed, by less than 20 cents, isn't playing vibrato.
-  claim if @gesture is :vibrato(_, _) { highest(@pitches, 170) - lowest(@pitches, 170) >= 20 }
+  claim if @gesture is :vibrato(_, _) { wobble.spans(@pitches, 20) }
 
 pub fn Motion.new() -> Motion { Motion { pitches: [], gesture: :slide } }
 
@@ -119,6 +122,13 @@ pub spec fn is_fair_reading(gesture: Gesture, previous: Gesture, pitches: [Pitch
   (gesture is :slide or not is_fast_slide(pitches))
     and is_grounded(gesture, previous, pitches)
     and suits_pace(gesture, previous, pitches)
+    and suits_sway(gesture, pitches)
+}
+
+// A hand that has stayed within less than 20 cents for 0.4 seconds is holding a note, unless that's
+// the crest of a wider, slow wobble.
+spec fn suits_sway(gesture: Gesture, pitches: [Pitch]) -> Bool {
+  gesture is :hold(_) or not is_still(pitches, 40, 19) or wobble.is_swinging(pitches)
 }
 
 spec fn suits_pace(gesture: Gesture, previous: Gesture, pitches: [Pitch]) -> Bool {
@@ -130,8 +140,9 @@ spec fn suits_pace(gesture: Gesture, previous: Gesture, pitches: [Pitch]) -> Boo
     :hold(center) => (gesture == previous or not is_steady_slide(pitches))
       and (not is_still(pitches, 30, 16) or lowest(pitches, 30) <= center <= highest(pitches, 30))
 
-    // A vibrato ends when the hand stops.
-    :vibrato(_, _) => not is_still(pitches, 84, 0)
+    // A vibrato begins at 20 cents or more, and ends when the hand stops.
+    :vibrato(_, width) =>
+      (width >= 20 or previous is :vibrato(_, _)) and not is_still(pitches, 84, 0)
   }
 }
 
@@ -160,21 +171,25 @@ pub fn Motion.follow(edit self, pitch: Pitch) {
 
   @pitches.push(pitch)
   @pitches.remove_range(0, max(@pitches.size - remembered_ticks, 0))
-  (slow, was_slow) = (wobble.find_slow(@pitches), @is_slow)
+  was_slow = @is_slow
+  var slow = wobble.find_slow(@pitches)
+  if slow?.is_wide == false and not was_slow { slow = none }
   @gesture = read_gesture(@pitches, @gesture, slow, was_slow)
   @is_slow = @gesture is :vibrato(_, _) and (was_slow or slow is not none)
   @lead = if @is_slow and not was_slow { slow?.lead } else { none }
 }
 
-// How long the hand had been still when a held note was recognized. That's over `still_ticks` if
-// the note before it had to be let go first.
+// How long the hand had been at rest when a held note was recognized. That's over `still_ticks` if
+// the note before it had to be let go first, or if the hand sways.
 pub fn Motion.ticks_at_rest(self) -> Size {
   for ticks in still_ticks..resettle_ticks {
-    if range_if_still(@pitches, ticks + 1) is none { return ticks }
+    if range_if_swaying(@pitches, ticks + 1) is none { return ticks }
   }
 
   resettle_ticks
 }
+
+pub fn Motion.is_swaying(self) -> Bool { is_swaying(@pitches) }
 
 // How long the hand has been within its present gesture. This tick always counts.
 pub fn Motion.ticks_since_arrival(self) -> Size {
@@ -190,9 +205,14 @@ fn read_gesture(
 ) -> Gesture {
   proved require slow is none or wobble.is_swinging(pitches)
   proved require if slow is some(found) { wobble.has_wobbled(pitches, found.center, found.width) }
+  proved require if slow is some(found) { found.width >= 20 and wobble.spans(pitches, 20) }
   claim if is_fast_slide(pitches) { result is :slide }
   claim is_grounded(result, previous, pitches)
   claim suits_pace(result, previous, pitches)
+  claim suits_sway(result, pitches)
+  claim if result is :vibrato(_, _) and not wobble.spans(pitches, 20) {
+    previous is :vibrato(_, _) and pitches.size < 40
+  }
 
   ticks = if slow is none { glide_ticks } else { long_glide_ticks }
   if has_leapt(pitches) or is_gliding(pitches, 1, ticks) or is_gliding(pitches, -1, ticks) {
@@ -222,19 +242,52 @@ fn read_gesture(
       steady_center(pitches, found, previous)
     }
 
-    return :vibrato(center, found.width)
+    prove is_grounded(:vibrato(center, found.width), previous, pitches)
+    is_wide = found.is_wide or previous is :vibrato(_, _)
+    if is_wide and not has_died_down(pitches) { return :vibrato(center, found.width) }
+    if could_hold(pitches, center) { return :hold(center) }
   }
+
+  read_rest(pitches, previous)
+}
+
+// Reads a hand that's neither in a fast slide nor in a wobble that can be measured.
+fn read_rest(pitches: [Pitch], previous: Gesture) -> Gesture {
+  claim is_grounded(result, previous, pitches)
+  claim suits_pace(result, previous, pitches)
+  claim result is :hold(_) or not is_still(pitches, 40, 19)
+  claim if result is :vibrato(_, _) { result == previous }
 
   // The first swing of a vibrato looks like the start of a slide, and its crest looks like a new
   // note. So a hand that stays near its note keeps it, until it has come to rest to one side.
   if previous.center() is some(center) and is_lingering(pitches, center) {
-    (low, high) = range_if_still(pitches, resettle_ticks) else return previous
+    (low, high) = range_if_still(pitches, resettle_ticks) else {
+      return if has_died_down(pitches) { :hold(center) } else { previous }
+    }
+
     return :hold(if low <= center <= high { center } else { (low + high) / 2 })
   }
 
-  (low, high) = range_if_still(pitches, still_ticks) else return :slide
+  // A sway can be a little too wide to be still, and have no turns that show.
+  (low, high) = range_if_still(pitches, still_ticks)
+    else range_if_swaying(pitches, resettle_ticks)
+    else return :slide
   if is_creeping(pitches, 1) or is_creeping(pitches, -1) { return :slide }
   :hold((low + high) / 2)
+}
+
+fn is_swaying(pitches: [Pitch]) -> Bool { range_if_swaying(pitches, resettle_ticks) is not none }
+
+fn has_died_down(pitches: [Pitch]) -> Bool { range_if_swaying(pitches, dying_ticks) is not none }
+
+// A sway's center is a held note, unless the hand is arriving, creeping along or settled beside it.
+fn could_hold(pitches: [Pitch], center: Pitch) -> Bool {
+  claim if result { suits_pace(:hold(center), :slide, pitches) }
+
+  if not is_lingering(pitches, center) { return false }
+  if is_creeping(pitches, 1) or is_creeping(pitches, -1) { return false }
+  (low, high) = range_if_still(pitches, resettle_ticks) else return true
+  low <= center <= high
 }
 
 fn has_leapt(pitches: [Pitch]) -> Bool {
@@ -251,10 +304,11 @@ fn is_gliding(pitches: [Pitch], direction: Int, ticks: Size) -> Bool {
   true
 }
 
-// The hand has been dead still, or still for longer than it would be in any wobble.
+// The hand has been dead still, or still or swaying for longer than it would be in any wobble.
 fn has_stopped(pitches: [Pitch]) -> Bool {
   (range_if_still(pitches, still_ticks + 1) is some((low, high)) and low == high)
     or range_if_still(pitches, longest_hesitation) is not none
+    or is_swaying(pitches)
 }
 
 fn is_creeping(pitches: [Pitch], direction: Int) -> Bool {
@@ -269,10 +323,14 @@ fn is_creeping(pitches: [Pitch], direction: Int) -> Bool {
 
 // No two swings are alike. A center that followed each of them would make the correction wobble
 // too, which would change the vibrato's width. So it's only pulled along, with some slack, unless
-// the whole wobble has plainly moved. A change of width doesn't move it at all.
+// the whole wobble has plainly moved. A change in a vibrato's width doesn't move it at all.
 fn steady_center(pitches: [Pitch], found: wobble.Wobble, previous: Gesture) -> Pitch {
+  claim (result - found.center).abs() <= max(found.width / 12, 2)
+    or (previous.center() == result and is_lingering(pitches, result))
+
   center = previous.center() else return found.center
-  if is_circling(pitches, center, 2) { return center }
+  is_sway = found.width < wobble.narrowest and is_swaying(pitches)
+  if not is_sway and is_circling(pitches, center, 2) { return center }
   if (found.center - center).abs() > found.width / 3 { return found.center }
   slack = max(found.width / 12, 2)
   center.clamp(found.center - slack, found.center + slack)
@@ -297,6 +355,16 @@ fn range_if_still(pitches: [Pitch], ticks: Size) -> (Pitch, Pitch)? {
 
   (low, high) = try recent_range(pitches, ticks)
   if pitches.size >= ticks and high - low <= still_cents { (low, high) } else { none }
+}
+
+fn range_if_swaying(pitches: [Pitch], ticks: Size) -> (Pitch, Pitch)? {
+  claim if result is not none {
+    0 < ticks <= pitches.size
+      and (pitches[pitches.size - 1] - pitches[pitches.size - ticks]).abs() < 20
+  }
+
+  (low, high) = try recent_range(pitches, ticks)
+  if pitches.size >= ticks and high - low < wobble.narrowest { (low, high) } else { none }
 }
 
 fn is_circling(pitches: [Pitch], center: Pitch, least_slack: Int) -> Bool {

@@ -28,13 +28,15 @@ pub fn Scribe.holding(self) -> HeldNote? {
 // The note that's growing is the one that the sound is aimed at. Unless a slow wobble has just been
 // recognized, it starts with at most 0.3 seconds, or resumes the same note from no longer ago. It
 // gains each tick that the hand spends on it.
-pub spec fn Scribe.follows(self, before: Scribe, sound: Sound, lead: Int?) -> Bool {
+pub spec fn Scribe.follows(self, before: Scribe, sound: Sound, movement: Motion) -> Bool {
   aim = sound.aim else return @growing is none
   held = @growing else return not 21 <= aim.note <= 108
   if held.note != aim.note { return false }
-  if lead is not none { return true }
+  if movement.lead is not none { return true }
   if before.growing is some(so_far) and so_far.note == held.note {
-    is_on_it = sound.gesture is :vibrato(_, _) or (sound.hand.pitch - aim.center).abs() <= 16
+    is_on_it = sound.gesture is :vibrato(_, _)
+      or movement.is_swaying()
+      or (sound.hand.pitch - aim.center).abs() <= 16
     held.ms - so_far.ms == if is_on_it or so_far.ms >= 350 { 10 } else { 0 }
   } else {
     0 < held.ms <= 300 or resumes(held, before.drafts)
@@ -76,11 +78,11 @@ spec fn Scribe.carries_on(self, earlier: HeldNote) -> Bool {
 pub fn Scribe.hear(edit self, sound: Sound, movement: Motion) -> List<HeldNote> {
   claim result.sum(held => held.ms) + @drafts.open_ms() <= old @drafts.open_ms() + 10
   claim every held in result { held.ms >= 350 }
-  claim @follows(old self, sound, movement.lead)
+  claim @follows(old self, sound, movement)
   claim @keeps(old self, result, movement.lead)
 
   @drafts.tick()
-  var next = grown(@growing, sound)
+  var next = grown(@growing, sound, movement.is_swaying())
   if edit next is some(held) {
     var is_latest = false
     if movement.lead is some(ticks) {
@@ -107,13 +109,14 @@ pub fn Scribe.finish(edit self) -> List<HeldNote> {
   @drafts.take_final(none)
 }
 
-fn grown(so_far: HeldNote?, sound: Sound) -> HeldNote? {
+fn grown(so_far: HeldNote?, sound: Sound, is_swaying: Bool) -> HeldNote? {
   aim = try sound.aim
   note = try Note.of(aim.note)
   (miss, has_vibrato) = (i16(aim.miss()), sound.gesture is :vibrato(_, _))
   if so_far is some(held) and held.note == note {
     // A hand that's on its way out is tuned for a moment longer, but that can't earn it a note.
-    is_straying = not has_vibrato and (sound.hand.pitch - aim.center).abs() > motion.still_cents
+    is_straying =
+      not (has_vibrato or is_swaying) and (sound.hand.pitch - aim.center).abs() > motion.still_cents
     if is_straying and held.ms < shortest_note_ms { return held }
     return HeldNote {
       note,

@@ -7,6 +7,9 @@ import ./scale { Pitch }
 // The widest swing that counts as a wobble, in cents from its bottom to its top.
 pub const widest = 300
 
+// A hand that stays within less than this is only swaying, at any speed, and is holding a note.
+pub const narrowest = 20
+
 // The hand has turned once it has come back by this many cents, which is about two pixels.
 const least_turn = 10
 
@@ -44,8 +47,7 @@ const shortest_slow_period = 31
 const longest_slow_period = 84
 const quickest_slow_swing = shortest_slow_period / 2
 
-// It's wider than a still hand's drift, and stays within a whole tone.
-const least_slow_width = 20
+// It stays within a whole tone.
 pub const slow_span = 200
 
 // A pixel's size in cents depends on the window, and is largest on the shortest field.
@@ -55,8 +57,10 @@ const pixel_sizes = [5, 7, largest_pixel]
 // Any hand may pause for a moment as it turns. A rest lasts at least this many ticks.
 const shortest_rest = 15
 
-// A slow wobble is recognized late, so it also tells how many ticks ago it began.
-pub data Wobble { center: Pitch, width: Int, lead: Int? = none }
+// It's wide if it's more than a sway, in its latest swing too, since the one before may have been
+// the end of a slide. A slow wobble is recognized late, so it also tells how many ticks ago it
+// began.
+pub data Wobble { center: Pitch, width: Int, is_wide: Bool, lead: Int? = none }
 
 // The hand got to `pitch` at `tick`, and was last there at `until`.
 data Turn { tick: Int, until: Int, pitch: Int }
@@ -90,11 +94,20 @@ spec fn has_swung_around(
     and (pitches[pitches.size - 1] - center).abs() <= width <= 300
 }
 
+// Two of the pitches are at least this far apart.
+pub spec fn spans(pitches: [Pitch], cents: Int) -> Bool {
+  any high in pitches {
+    any low in pitches { high - low >= cents }
+  }
+}
+
 // `pitches` has one pitch for each tick, and ends with the present one.
 pub fn find_fast(pitches: [Pitch]) -> Wobble? {
   claim if result is some(found) {
     has_wobbled(pitches[max(pitches.size - 80, 0)..], found.center, found.width)
   }
+
+  claim if result is some(found) and found.is_wide { found.width >= 20 and spans(pitches, 20) }
 
   recent = pitches[max(pitches.size - fast_ticks, 0)..]
   (first, middle, last) = try latest_turns(recent)
@@ -114,6 +127,9 @@ pub fn find_traveling(pitches: [Pitch]) -> Int? {
 }
 
 fn traveling_width(pitches: [Pitch], slope: Int) -> Int? {
+  proved require -2 <= slope <= 2 and pitches.size <= 80
+  claim never panics
+
   leveled = List.filled_by(pitches.size, tick => pitches[tick] - slope * tick)
   turns = turns_in(leveled).map(turn => turn.tick)
   [first, middle, last] = turns[max(turns.size - 3, 0)..] else return none
@@ -137,7 +153,7 @@ fn has_traveled(pitches: [Pitch], from: Int, to: Int) -> Bool {
 // middles fall on either side in turn, and never three in a row on one, as a traveling wobble's do.
 pub fn is_around(pitches: [Pitch], center: Pitch, least_slack: Int) -> Bool {
   swing = pitches[max(pitches.size - longest_absence, 0)..]
-  crests = latest_crests(pitches[max(pitches.size - fast_ticks, 0)..], 4)
+  crests = latest_crests(pitches, 4)
   reach = widest_swell / 2 + largest_pixel
   if (swing + crests).any(pitch => (pitch - center).abs() > reach) { return false }
   if not surrounds(swing, center, largest_pixel) { return false }
@@ -200,6 +216,7 @@ spec fn has_swung_slowly(pitches: [Pitch], first: Turn, middle: Turn, last: Turn
 pub fn find_slow(pitches: [Pitch]) -> Wobble? {
   claim if result is not none { is_swinging(pitches) }
   claim if result is some(found) { has_wobbled(pitches, found.center, found.width) }
+  claim if result is some(found) { found.width >= 20 and spans(pitches, 20) }
   claim if result?.lead is some(ticks) { 0 < ticks <= pitches.size }
 
   (first, middle, last) = try latest_turns(pitches)
@@ -210,7 +227,7 @@ pub fn find_slow(pitches: [Pitch]) -> Wobble? {
   if pitches.size - last.time() > period { return none }
 
   found = try measure(first, middle, last, try pitches.last())
-  if found.width < least_slow_width or span(pitches[first.tick..]) >= slow_span { return none }
+  if found.width < narrowest or span(pitches[first.tick..]) >= slow_span { return none }
   if (last.pitch - first.pitch).abs() > found.width / 4 + largest_pixel { return none }
 
   rested = end_of_last_rest(pitches, period, found.width) else 0
@@ -237,7 +254,7 @@ fn measure(first: Turn, middle: Turn, last: Turn, now: Pitch) -> Wobble? {
   center = (first.pitch + 2 * middle.pitch + last.pitch) / 4
   width = (out + back) / 2
   if (now - center).abs() > width { return none }
-  Wobble { center, width }
+  Wobble { center, width, is_wide: min(width, back) >= narrowest }
 }
 
 // A rest is a stay on two neighboring pixels that's too long to be this wobble's crest.
@@ -318,6 +335,7 @@ spec fn progress(from: Int, to: Int, is_up: Bool) -> Int {
 }
 
 fn turns_in(pitches: [Int]) -> List<Turn> {
+  claim every turn in result { 0 <= turn.tick < pitches.size }
   claim every i in 1..result.size { result[i - 1].leads_to(result[i], pitches) }
   claim if result.last() is some(turn) { turn.starts_swing(pitches, pitches.size - 1) }
 

@@ -395,8 +395,26 @@ test "any sway of under 20 cents reads steadily as a held note, and is written a
 
   recording = record(before + pitches, scale: scale)
   sounds = recording.sounds[before.size..]
-  expect is_held_steadily(sounds) and sounds[50].gesture is :hold(_)
+  expect sounds[29..].all(sound => sound.gesture is :hold(_))
+
+  // Until then, the end of a slide is part of what's being read.
+  expect opening is :slide or is_held_steadily(sounds)
   expect not recording.notes.is_empty() and not recording.notes.any(held => held.has_vibrato)
+}
+
+test "so is one that hops between two places" {
+  rate = each(17, 35)
+  pitches = Sway { bottom: 6389, width: 18, rate, phase: each(0..100), is_jerky: true }.perform(300)
+  recording = record(pitches)
+  expect is_held_steadily(recording.sounds) and recording.sounds[29].gesture is :hold(_)
+  expect recording.written() == [(64, false)]
+}
+
+test "a sway isn't vibrato for having begun with one wider swing" {
+  before = each(sway(5608, 30, 5.1, 100), slide(5400, 5625, 20))
+  hand = before + sway(5608, 18, each(1.0, 2.0, 5.0), 200)[each(0, 10, 25)..]
+  expect record(hand).sounds[before.size + 39..].all(sound => sound.gesture is :hold(_))
+  expect record(hand).notes.map(held => held.has_vibrato) == [before.size == 100]
 }
 
 test "any vibrato that dies down to such a sway is a held note within 0.4 seconds" (
