@@ -243,6 +243,8 @@ test "a vibrato is written from no earlier than the hand came within its width" 
 ) {
   hand = slide(from, 5700, arrival) + sway(5700, width, F64(rate) / 10.0, ticks)
   notes = notes_of(hand)
-  expect lengths(notes).sum() <= 10 * hand.count(pitch => pitch <= 5700 + width)
+
+  // An odd width is played a cent wider, since each crest is rounded outward.
+  expect lengths(notes).sum() <= 10 * hand.count(pitch => pitch <= 5700 + width + width % 2)
   if ticks >= 45 { expect notes.map(held => Int(held.note)) == [57] }
 }
