@@ -30,6 +30,21 @@ test "a note is written while it's held, once, and a slide past other notes adds
   expect written(tab) == "C4 A4"
 }
 
+test "a note that's held in tune says so, though the hand leaves it slowly" {
+  set_time_limit(120s)
+  tab = open_tab("/")
+  tab.set_frame_rate(20)
+  press_at(tab, 6700)
+  wait(3s)
+  for step in 1..=40 {
+    move_to(tab, 6700 + 5 * step)
+    wait(50ms)
+  }
+
+  wait(1s)
+  expect written(tab) == "G4 A4" and tab.texts(css("#notes small")) == ["0¢", "0¢"]
+}
+
 test "the staff shows each note's height, length and vibrato" {
   tab = open_tab("/")
   play_notes(tab, [6400])

@@ -248,3 +248,10 @@ test "a vibrato is written from no earlier than the hand came within its width" 
   expect lengths(notes).sum() <= 10 * hand.count(pitch => pitch <= 5700 + width + width % 2)
   if ticks >= 45 { expect notes.map(held => Int(held.note)) == [57] }
 }
+
+test "a slow glide away from a note doesn't change its miss" {
+  (from, stay, glide) = each((6700, 300, 200), (6730, 100, 300))
+  notes = notes_of(still(from, stay) + slide(from, 6900, glide) + still(6900, 100))
+  expect notes.map(held => Int(held.note)) == [67, 69]
+  expect notes[0].miss == from - 6700 and notes[1].miss.abs() <= 10
+}
