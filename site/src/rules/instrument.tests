@@ -1,4 +1,4 @@
-import ./moves { slide, still, sway }
+import ./moves { slide, still, sway, with_vibrato }
 
 // Plays the pitches and lifts the hand.
 fn notes_of(pitches: [Pitch], scale: Scale = Scale {}) -> List<HeldNote> {
@@ -254,4 +254,30 @@ test "a slow glide away from a note doesn't change its miss" {
   notes = notes_of(still(from, stay) + slide(from, 6900, glide) + still(6900, 100))
   expect notes.map(held => Int(held.note)) == [67, 69]
   expect notes[0].miss == from - 6700 and notes[1].miss.abs() <= 10
+}
+
+type GlideSpeed = Int where 50 <= it <= 300
+type Distance = Int where -250 <= it <= 250
+type LongStay = Int where 100 <= it <= 200
+type WobbleWidth = Int where 0 <= it <= 150
+
+// `speed` is in cents a second.
+data Glide { distance: Distance, speed: GlideSpeed }
+
+fn Glide.ticks(self) -> Size { @distance.abs() * 100 / @speed }
+
+test "any glide to or from a place that's held for a second leaves its miss within 10 cents" (
+  scale: Scale,
+  place: Place,
+  stay: LongStay,
+  arrival: Glide,
+  departure: Glide,
+  width: WobbleWidth,
+  rate: FastRate,
+) {
+  centers = slide(place + arrival.distance, place, arrival.ticks())
+    + still(place, stay)
+    + slide(place, place + departure.distance, departure.ticks())
+  hand = with_vibrato(centers, each(0, Int(width)), F64(rate) / 10.0)
+  expect notes_of(hand, scale: scale).any(held => (held.note * 100 + held.miss - place).abs() <= 10)
 }
