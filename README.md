@@ -196,8 +196,13 @@ it for 1.7 seconds, since a slow wobble may yet take it up again.
 
 It's only tested that a tune comes out as just its notes, with a still hand, or with vibrato of 4 to
 9 a second and up to 150 cents on notes of 0.55 seconds or more. A shorter note can be missed if it
-has vibrato or follows a wider one, which can also add a note that its swings reach. The miss that's
-shown under a note, and its vibrato mark, are only tested too.
+has vibrato or follows a wider one, which can also add a note that its swings reach. A note's vibrato
+mark is only tested too.
+
+**The miss under a note is from the place where the hand stayed longest, in all.** Time within 20
+cents of a place counts partly toward it, and a wobble counts at its middle. So if you hold a place
+for a second, gliding to or from it at half a semitone a second or faster changes the miss by 10
+cents at most. A slow wobble needs two seconds, since it takes longer to tell. That's only tested.
 
 **Written notes last no longer than their sound.** It's proved that each is at least 0.35 seconds
 long, and that a sound's notes never add up to more than the sound lasted. Where each one begins is

@@ -4,15 +4,24 @@
 // note off, or been written as notes themselves, and that has to be put right.
 import ./motion { tick_ms }
 import ./notebook { HeldNote }
-import ./scale { Pitch, semitone }
+import ./scale { Pitch }
+import ./stays { Stays }
 import ./wobble
 
 // A pause that's shorter than this is tuned, but isn't worth writing down.
 pub const shortest_note_ms = 350
 
 // The times are in milliseconds, on the clock `now`. A note is tuned until `held_until`, which is
-// after it ended if the next one turns out to have begun by then.
-data Draft { held: HeldNote, ended: Int, written_at: Int, held_until: Int }
+// after it ended if the next one turns out to have begun by then. `center` is where it was last
+// tuned from.
+data Draft {
+  held: HeldNote,
+  stays: Stays,
+  center: Pitch,
+  ended: Int,
+  written_at: Int,
+  held_until: Int,
+}
 
 spec fn Draft.began(self) -> Int { @ended - @held.ms }
 
@@ -42,6 +51,11 @@ pub fn Drafts.tick(edit self) { @now += tick_ms }
 pub fn Drafts.notes(self) -> List<HeldNote> { @drafts.map(draft => draft.held) }
 
 pub spec fn Drafts.latest(self) -> HeldNote? { @drafts.last()?.held }
+
+// A note that carries on the latest one carries on its stays, and any other starts with none.
+pub fn Drafts.stays_so_far(self, is_latest: Bool) -> Stays {
+  if is_latest and @drafts.last() is some(latest) { latest.stays } else { Stays() }
+}
 
 pub spec fn Drafts.was_written_within(self, position: Int, ms: Int) -> Bool {
   @drafts.get(position) is some(draft) and @now - draft.written_at < ms
@@ -83,13 +97,13 @@ pub fn Drafts.make_room(edit self, lead_ms: Size) -> Size {
 }
 
 // Adds the note that's being held, or brings it up to date if it's the latest one.
-pub fn Drafts.write(edit self, held: HeldNote, is_latest: Bool) {
+pub fn Drafts.write(edit self, held: HeldNote, stays: Stays, center: Pitch, is_latest: Bool) {
   proved require held.ms >= 350
   proved require held.ms <= @room_ms(is_latest)
   claim @latest() == held and @free_ms() == 0 and @open_ms() == old @open_ms()
 
   written_at = if is_latest and @drafts.pop() is some(latest) { latest.written_at } else { @now }
-  @drafts.push(Draft { held, ended: @now, written_at, held_until: @now })
+  @drafts.push(Draft { held, stays, center, ended: @now, written_at, held_until: @now })
 }
 
 // Gives `held` the whole of a wobble that began `lead_ms` ago, in place of whatever was written in
@@ -97,7 +111,7 @@ pub fn Drafts.write(edit self, held: HeldNote, is_latest: Bool) {
 pub fn Drafts.backdate(edit self, edit held: HeldNote, lead_ms: Int) -> Bool {
   began = @now - lead_ms
   kept = @drafts.find_where(draft => draft.written_at > began) else @drafts.size
-  early = @drafts[kept..].first_where(draft => draft.held.note == held.note)
+  early = copy @drafts[kept..].first_where(draft => draft.held.note == held.note)
   @drafts.truncate(kept)
   if @drafts.last() is some(latest) and latest.held_until >= began {
     is_same_note = latest.held.note == held.note
@@ -133,9 +147,8 @@ pub fn Drafts.take_final(edit self, hand: Pitch?) -> List<HeldNote> {
 
 fn Draft.is_final(self, hand: Pitch?, now: Int) -> Bool {
   pitch = hand else return true
-  center = @held.note * semitone + @held.miss
   @held_until < now
-    and ((pitch - center).abs() >= wobble.slow_span
+    and ((pitch - @center).abs() >= wobble.slow_span
       or now - @held_until > motion.remembered_ticks * tick_ms)
 }
 

@@ -281,3 +281,18 @@ test "any glide to or from a place that's held for a second leaves its miss with
   hand = with_vibrato(centers, each(0, Int(width)), F64(rate) / 10.0)
   expect notes_of(hand, scale: scale).any(held => (held.note * 100 + held.miss - place).abs() <= 10)
 }
+
+test "a note that's held in several places has the miss of the one where it stayed longest in all" {
+  (middle, miss) = each((90, -40), (140, 50))
+  hand = still(6660, 60)
+    + slide(6660, 6750, 90)
+    + still(6750, middle)
+    + slide(6750, 6660, 90)
+    + still(6660, 60)
+  expect notes_of(hand).map(held => (Int(held.note), Int(held.miss))) == [(67, miss)]
+}
+
+test "a note that a slow wobble takes up again keeps the miss of its longer rest" {
+  hand = still(6400, 400) + slide(6400, 6450, 80) + still(6450, 50) + sway(6450, 150, 1.5, 200)
+  expect notes_of(hand).map(held => (Int(held.note), Int(held.miss))) == [(64, 0)]
+}

@@ -191,6 +191,14 @@ pub fn Motion.ticks_at_rest(self) -> Size {
 
 pub fn Motion.is_swaying(self) -> Bool { is_swaying(@pitches) }
 
+// Where the hand is now, apart from any wobble. A gesture's center lags this, so as to hold steady.
+pub fn Motion.middle(self) -> Pitch {
+  if @is_slow and wobble.find_slow(@pitches) is some(found) { return found.center }
+  if wobble.find_fast(@pitches) is some(found) { return found.center }
+  (low, high) = recent_range(@pitches, still_ticks) else panic("the hand hasn't been followed")
+  (low + high) / 2
+}
+
 // How long the hand has been within its present gesture. This tick always counts.
 pub fn Motion.ticks_since_arrival(self) -> Size {
   away = @pitches.find_last_where(pitch => not @gesture.covers(pitch)) else -1

@@ -7,7 +7,7 @@ pub const capacity = 300
 // The notes of a piano, which go well past both ends of the instrument.
 pub type Note = Int where 21 <= it <= 108
 
-// `miss` is how many cents sharp the hand was, as the note ended.
+// `miss` is how many cents sharp the hand was, where it stayed longest.
 pub data HeldNote { note: Note, ms: Size, miss: i16 = 0, has_vibrato: Bool = false }
 pub HeldNote is Json
 

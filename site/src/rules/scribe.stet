@@ -3,11 +3,13 @@ import ./drafts { Drafts, shortest_note_ms }
 import ./instrument { Sound }
 import ./motion { Motion, tick_ms }
 import ./notebook { HeldNote, Note }
+import ./scale { semitone }
+import ./stays { Stays }
 
 // A usual fast wobble has gone on for about this long by the time that it's recognized.
 const wobble_lead_ms = 300
 
-pub type Scribe { growing: HeldNote?, pub readonly drafts: Drafts }
+pub type Scribe { growing: HeldNote?, stays: Stays, pub readonly drafts: Drafts }
   // A note that isn't written yet fits after those that are. Once it's written, it's the latest.
   claim if @growing is some(held) {
     if held.ms < 350 {
@@ -17,7 +19,7 @@ pub type Scribe { growing: HeldNote?, pub readonly drafts: Drafts }
     }
   }
 
-pub fn Scribe.new() -> Scribe { Scribe { growing: none, drafts: Drafts() } }
+pub fn Scribe.new() -> Scribe { Scribe { growing: none, stays: Stays(), drafts: Drafts() } }
 
 // The note that's being held now, once it has lasted long enough to be written.
 pub fn Scribe.holding(self) -> HeldNote? {
@@ -83,10 +85,11 @@ pub fn Scribe.hear(edit self, sound: Sound, movement: Motion) -> List<HeldNote> 
 
   @drafts.tick()
   var next = grown(@growing, sound, movement.is_swaying())
-  if edit next is some(held) {
+  if edit next is some(held) and sound.aim is some(aim) {
     var is_latest = false
     if movement.lead is some(ticks) {
       is_latest = @drafts.backdate(edit held, ticks * tick_ms)
+      @stays = @drafts.stays_so_far(is_latest)
     } else if @growing is some(so_far) and so_far.note == held.note {
       is_latest = so_far.ms >= shortest_note_ms
     } else {
@@ -94,9 +97,13 @@ pub fn Scribe.hear(edit self, sound: Sound, movement: Motion) -> List<HeldNote> 
       held.ms = min(lead_ms, movement.ticks_since_arrival() * tick_ms)
       is_latest = @drafts.resume(edit held)
       if not is_latest { held.ms = @drafts.make_room(held.ms) }
+      @stays = @drafts.stays_so_far(is_latest)
     }
 
-    if held.ms >= shortest_note_ms { @drafts.write(held, is_latest) }
+    // A slow wobble's middle is known late, but has been there since it began.
+    @stays.add(i16(movement.middle() - aim.note * semitone), (movement.lead else 1) * tick_ms)
+    held.miss = @stays.longest
+    if held.ms >= shortest_note_ms { @drafts.write(held, @stays, aim.center, is_latest) }
   }
 
   @growing = next
@@ -112,21 +119,16 @@ pub fn Scribe.finish(edit self) -> List<HeldNote> {
 fn grown(so_far: HeldNote?, sound: Sound, is_swaying: Bool) -> HeldNote? {
   aim = try sound.aim
   note = try Note.of(aim.note)
-  (miss, has_vibrato) = (i16(aim.miss()), sound.gesture is :vibrato(_, _))
+  has_vibrato = sound.gesture is :vibrato(_, _)
   if so_far is some(held) and held.note == note {
     // A hand that's on its way out is tuned for a moment longer, but that can't earn it a note.
     is_straying =
       not (has_vibrato or is_swaying) and (sound.hand.pitch - aim.center).abs() > motion.still_cents
     if is_straying and held.ms < shortest_note_ms { return held }
-    return HeldNote {
-      note,
-      ms: held.ms + tick_ms,
-      miss,
-      has_vibrato: held.has_vibrato or has_vibrato,
-    }
+    return HeldNote { ..held, ms: held.ms + tick_ms, has_vibrato: held.has_vibrato or has_vibrato }
   }
 
   // The hand was already there for as long as it took to recognize the note.
   ms = if has_vibrato and so_far is none { wobble_lead_ms } else { motion.still_ticks * tick_ms }
-  HeldNote { note, ms, miss, has_vibrato }
+  HeldNote { note, ms, has_vibrato }
 }
