@@ -1,10 +1,18 @@
 // Steps that the page tests share. They play in the key of C, where the field runs from 8550 cents
 // at its top to 5850 at its bottom.
 import math { tau }
-import test_tabs { BrowserTab, css, wait }
+import test_tabs { BrowserTab, css, open_blank_tab, wait }
 import ./audio/speaker { Speaker, Tone }
 
 pub fn field() -> Text { css("#field") }
+
+pub fn open_phone(width: Int, height: Int) -> BrowserTab {
+  tab = open_blank_tab()
+  tab.add_touch_screen()
+  tab.visit("/")
+  tab.resize(width, height)
+  tab
+}
 
 pub fn place_of(tab: BrowserTab, pitch: Int, across: F64 = 0.5) -> (F64, F64) {
   box = tab.bounding_box(field())
