@@ -59,8 +59,10 @@ It's a web page written in Stet, whose pages are experimental. It has been tried
   browser that asks where to save takes you out of the window, though, which does. If Unaided is on
   when you press it, the whole file is unaided, and is named theremin-unaided.wav. It makes one
   file at a time, and takes no presses while it shows that it's busy.
-- **The controls can be pressed in mid-note,** by a second finger too. Clicking one puts the focus
-  on the field, so that Space and R still work.
+- **The controls can be pressed in mid-note,** by a second finger too. A tap counts once, when it
+  lifts, whenever a note begins or ends. A touch that scrolls the page, or slides off the control,
+  doesn't count, even if it comes back. Pressing one puts the focus on the field, so that Space and
+  R still work.
 
 These must always hold. The next section says how each is checked.
 
@@ -71,6 +73,7 @@ These must always hold. The next section says how each is checked.
   lesson has got.
 - In a take too, correction never jumps within a sound, and never exceeds half the gap that its note
   was held in, however Unaided is flipped.
+- A tap on one of the take's controls does what it says, once, and nothing else.
 - The take, your hand and the drone together don't distort, even at their loudest.
 
 ## The rules that it keeps

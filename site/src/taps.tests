@@ -137,3 +137,37 @@ test "a tap on a button's icon counts once, though the tap replaces the icon" {
   wait(500ms)
   expect take_shown(tab) == "Waiting for your sound…" and tab.is_focused(field())
 }
+
+test "a note that moves during a tap isn't taken for a pinch" {
+  set_time_limit(120s)
+  tab = open_phone(390, 844)
+  tab.finger_down("Loop", 20.0, 12.0, finger: tapping_finger)
+  begin_note(tab)
+  (x, y) = place_of(tab, 7200)
+  tab.finger_move(field(), x, y, finger: playing_finger)
+  tab.finger_up(finger: tapping_finger)
+  wait(500ms)
+  expect tab.is_checked("Loop") and tone()?.pitch == 7200
+}
+
+test "a touch that lands just beside a control counts, as it does for a browser's own click" {
+  set_time_limit(120s)
+  tab = open_phone(390, 844)
+  (page, button) = (tab.bounding_box(css("main")), tab.bounding_box("Record"))
+  tab.finger_down(css("main"), button.x - 1.0, button.y + 12.0 - page.y, finger: tapping_finger)
+  tab.finger_up(finger: tapping_finger)
+  expect switched_on(tab)[0]
+}
+
+test "a mouse that's pressed on a control and let go elsewhere doesn't count" {
+  set_time_limit(120s)
+  tab = open_phone(390, 844)
+  for control in ["Record", "Loop"] {
+    tab.point_at(control, 20.0, 12.0)
+    tab.pointer_down()
+    tab.point_at(control, 20.0, -100.0)
+    tab.pointer_up()
+  }
+
+  expect switched_on(tab) == [false; 4]
+}

@@ -8,6 +8,7 @@ import ../state/playing
 import ../state/recording
 import ../state/replay
 import ../state/takes
+import ../state/taps
 
 fn save_as_switched() {
   source = takes.current else return
@@ -29,19 +30,25 @@ action save_sound(source: Take, name: Text) {
 }
 
 // The field would let go of its keys if a click took the focus, and would no longer hear R.
-fn keep_focus_on_field(event: PointerEvent) {
-  event.prevent_default()
+fn focus_field() {
   document.element("div#field").focus(focus_visible: false, prevent_scroll: true)
-}
-
-// A browser makes no click of a tap while another finger is down, as one that's playing is.
-fn is_second_finger(event: PointerEvent) -> Bool {
-  event.touch and browser.event_of(event.handle)?.as<browser.PointerEvent>()?.is_primary == false
 }
 
 pub view Deck() {
   <section class="deck" aria-label="Take">
-    <div class="buttons" on.mousedown={keep_focus_on_field(event)}>
+    // A control that heard the moves itself would capture the mouse, and be clicked from anywhere.
+    <div
+      class="buttons"
+      on.mousedown.prevent={focus_field()}
+      on.pointermove={taps.follow(event)}
+      on.pointercancel={taps.cancel(event)}
+      on.touchend={
+        if taps.take_lift() {
+          event.prevent_default()
+          focus_field()
+        }
+      }
+    >
       <DeckButton class.recording={recording.is_on} on.press={playing.record_or_stop()}>
         if recording.is_on {
           <Icon name={icons.square}/>"Stop"
@@ -84,7 +91,8 @@ view DeckButton(children: view(), on.press, disabled: Bool = false, ...button) {
     class="small"
     disabled={disabled}
     on.click={on.press()}
-    on.pointerup={if is_second_finger(event) and not disabled { on.press() }}
+    on.pointerdown={taps.begin(event)}
+    on.pointerup={if taps.finish(event) and not disabled { on.press() }}
     ...
   >
     children()
@@ -92,7 +100,10 @@ view DeckButton(children: view(), on.press, disabled: Bool = false, ...button) {
 }
 
 view DeckSwitch(label: Str, is_on: Bool, on.flip: Bool) {
-  <label on.pointerup={if is_second_finger(event) { on.flip(not is_on) }}>
+  <label
+    on.pointerdown={taps.begin(event)}
+    on.pointerup={if taps.finish(event) { on.flip(not is_on) }}
+  >
     <input type="checkbox" role="switch" checked={is_on} on.change={on.flip(checked)}/>
     {label}
   </label>
