@@ -1,7 +1,7 @@
 // Where a notice about the take appears.
 import test_tabs { BoundingBox, BrowserTab, css, wait }
 import ./audio/speaker { Speaker }
-import ./player { FakeSpeaker, field, open_phone, take_shown, takes_tone }
+import ./player { FakeSpeaker, field, open_phone, record_space, take_shown, takes_tone }
 
 with test_tabs, Speaker = FakeSpeaker {}
 
@@ -46,4 +46,24 @@ test "on a phone, the notice of a new take is clear of its controls, and Play ta
   expect takes_tone() is not none and take_shown(tab) == "2.2 seconds in C major pentatonic"
   tab.tap("Undo")
   expect take_shown(tab) == "0.7 seconds in C major pentatonic"
+}
+
+test "in any window, however it's scrolled, the notice is in view and takes the room that's free" {
+  set_time_limit(120s)
+  (width, height) = each((320, 480), (667, 331), (768, 700), (844, 260), (1280, 330))
+  tab = open_phone(width, height)
+  tab.set_frame_rate(10)
+  for _ in 0..2 { record_space(tab, 200ms) }
+  tab.scroll_by(css("html"), 0.0, -2000.0)
+  for _ in 0..12 {
+    wait(100ms)
+    expect is_undo_in_view(tab, width, height)
+    expect not notice_covers(tab, ".deck button, .deck label")
+
+    (notice, stage) = (tab.bounding_box(css(".toast")), tab.bounding_box(field()))
+    lowest = max(bottom(stage), bottom(tab.bounding_box(css(".deck"))))
+    has_room = max(stage.y, F64(height) - lowest) > notice.height + 2.0
+    expect not (has_room and notice.overlaps(stage))
+    tab.scroll_by(css("html"), 0.0, 55.0)
+  }
 }
