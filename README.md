@@ -40,6 +40,8 @@ It's a web page written in Stet, whose pages are experimental. It has been tried
   replaces it, with an Undo for ten seconds. Undo takes back one recording at a time, from the
   latest. The browser keeps the take, and Clear leaves it alone. If it can't be stored, the page
   says so and keeps it for this visit.
+- **A notice about the take keeps off its controls,** and off the field if there's any other room.
+  It stays in view as the page scrolls, unless the window is too small to show it beside them.
 - **Play take** plays it from the beginning, whatever the settings are now, and you can play over
   it. With *Loop* on, each round follows the last with no gap, and begins a new sound. Turning Loop
   off lets the round finish. Loop is off after a reload. The take stops if Undo or another tab
@@ -251,6 +253,11 @@ same timing, loudness and voices.
 It's only tested that the switch reaches the speaker, the trail and the file, and that it leaves the
 stored take, your hand, the written notes, a recording and the ghost alone.
 
+**A tap reaches the control that it's meant for.** Given where the controls and the field are, it's
+proved that the place chosen for a notice is off the controls, that it's in view if any such place
+is, and that it's off the field too if one of those is. Measuring the page and putting the notice
+there are only tested, as is counting taps, with touches that Chromium emulates.
+
 **Nothing distorts.** That's only tested, in Chromium, at each voice's loudest pitch and through a
 minute of leaps. There's no limiter, which would turn the take down under a loud hand. Instead each
 stays under half of what a speaker can take, and Singer is turned down by half a decibel a semitone
@@ -267,7 +274,7 @@ voice to within 0.05 seconds.
 | In site/src | |
 |-|-|
 | rules/ | Plain functions and their claims. Start with motion.stet, tuner.stet and instrument.stet |
-| state/ | The hand, the settings, the notebook, the take, and the frame loop in playing.stet |
+| state/ | The hand, the settings, the notebook, the take, its taps and notices, and the frame loop in playing.stet |
 | audio/ | The Speaker port, the Web Audio synthesizer behind it, and the sound file |
 | views/ | The markup, each file with its own styles |
 
@@ -277,4 +284,5 @@ It uses Stet's look, icons and toasts. It leaves out widgets/shortcuts, which ru
 key press, because these keys act for as long as they're held, and R, the only one that doesn't, is
 heard with them on the field. It leaves out extra/data_table because the held notes are a line of
 music and not a table, and widgets/dialog because Clear and a new take have an Undo in place of a
-question.
+question. It places a notice itself because widgets/floating keeps a box beside one element, and a
+notice has to keep away from two.

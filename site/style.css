@@ -23,5 +23,5 @@ h2 { font-family: var(--font-heading); }
 .is-hold { --gesture: var(--hold); }
 .is-vibrato { --gesture: var(--vibrato); }
 
-/* In its usual corner, a toast would cover the newest notes. */
-.toasts { --toasts-inset: auto auto 1rem 1rem; max-width: 16rem; }
+/* A toast has to fit beside the field. */
+.toasts { max-width: 16rem; }

@@ -1,6 +1,7 @@
 import widgets/toasts
 import ./audio/speaker { Speaker }
 import ./audio/web_speaker { WebSpeaker }
+import ./state/notices
 import ./state/playing
 import ./views/controls { Controls }
 import ./views/deck { Deck }
@@ -28,6 +29,15 @@ view Page() {
     <Deck/>
     <Written/>
     <Controls/>
-    <toasts.ToastList/>
+    // In the look's own corner, a toast would cover the newest notes.
+    <toasts.ToastList
+      style.--toasts-inset={
+        if notices.spot is some(spot) {
+          "{spot.top}px auto auto {spot.left}px"
+        } else {
+          "auto auto 1rem 1rem"
+        }
+      }
+    />
   </main>
 }

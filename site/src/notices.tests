@@ -7,10 +7,12 @@ with test_tabs, Speaker = FakeSpeaker {}
 
 fn bottom(box: BoundingBox) -> F64 { box.y + box.height }
 
-// Plays near the bottom of the field, which is in view whenever Record is.
+// Plays near the bottom of the field, which is in view whenever Record is. A step that named the
+// field would scroll to it.
 fn record_by_touch(tab: BrowserTab, time: Duration) {
+  (page, stage) = (tab.bounding_box(css("main")), tab.bounding_box(field()))
   tab.tap("Record")
-  tab.finger_down(field(), 100.0, tab.bounding_box(field()).height - 30.0)
+  tab.finger_down(css("main"), stage.x + 100.0, bottom(stage) - 30.0 - page.y)
   wait(time)
   tab.finger_up()
   tab.tap("Stop")

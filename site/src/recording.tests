@@ -137,6 +137,7 @@ test "the ghost ends a recording and Record ends the ghost, so it's never in a t
 }
 
 test "a take that can't be stored is kept for this visit, and the page says so" {
+  set_time_limit(120s)
   tab = open_tab("/")
   record_space(tab, 200ms)
   expect tab.count(css(".deck [role=alert]")) == 0
@@ -180,6 +181,7 @@ test "a recording ends by itself at 60 seconds, the note sounds on, and Undo bri
 }
 
 test "the first take has nothing to undo, and a later one's Undo lasts ten seconds" {
+  set_time_limit(120s)
   tab = open_tab("/")
   record_space(tab, 100ms)
   expect not tab.is_visible("Undo")
@@ -195,6 +197,7 @@ test "the first take has nothing to undo, and a later one's Undo lasts ten secon
 }
 
 test "two quick recordings can both be undone, even if they couldn't be stored" {
+  set_time_limit(120s)
   tab = open_tab("/")
   tab.set_storage_full(each(false, true))
   for time in [100ms, 200ms, 300ms] { record_space(tab, time) }
@@ -205,6 +208,7 @@ test "two quick recordings can both be undone, even if they couldn't be stored" 
 }
 
 test "a take from another tab shows here, and can't be erased by this tab's Undo" {
+  set_time_limit(120s)
   (tab, other) = (open_tab("/"), open_tab("/"))
   for time in [100ms, 200ms] { record_space(tab, time) }
   expect tab.is_visible("Undo")

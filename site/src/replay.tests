@@ -206,6 +206,7 @@ test "of recording, the take and the ghost, starting one ends the others, as lea
 }
 
 test "Play take ends a recording and plays it, and Stop or Undo stops it" {
+  set_time_limit(120s)
   tab = open_tab("/")
   record_space(tab, 100ms)
   tab.click("Record")

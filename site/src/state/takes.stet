@@ -2,6 +2,7 @@
 import storage
 import widgets/toasts
 import ../rules/recorder { Take }
+import ./notices
 
 // An Undo here would erase a take that another tab has recorded since.
 live saved =
@@ -30,6 +31,7 @@ action offer_undo() {
   restart if running
 
   while not @replaced.is_empty() {
+    notices.keep_clear()
     if not await toasts.show_with_button("Take replaced", "Undo") { break }
     @saved.set(@replaced.remove(@replaced.size - 1))
   }

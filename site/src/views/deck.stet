@@ -4,6 +4,7 @@ import icons { Icon }
 import widgets/toasts
 import ../audio/sound_file
 import ../rules/recorder { Take }
+import ../state/notices
 import ../state/playing
 import ../state/recording
 import ../state/replay
@@ -26,6 +27,7 @@ action save_sound(source: Take, name: Text) {
     Files.download(file)
   } else {
     toasts.show("This browser couldn't make the sound file.", kind: :error)
+    notices.keep_clear()
   }
 }
 
