@@ -141,10 +141,11 @@ around, it can pass for a held note.
 
 **So is a slide with vibrato on it, down to a semitone a second.** A wobble is traveling if it has
 moved on at that pace over its last cycle, or over its last two if they fit in 0.3 seconds. It then
-begins no new note. So that an uneven vibrato doesn't lose its note, it keeps the old one until the
-hand is further away than 16 cents plus three quarters of the wobble's width. Close to that pace,
-it can be read as a slide and as vibrato in turn. Below about 3.3 wobbles a second, it stays vibrato
-if its swings are much alike, and may if it's wider than a whole tone.
+begins no new note. So that an uneven or swelling vibrato doesn't lose its note, it keeps the old one
+until the hand has stopped swinging around that, and is further away than 16 cents plus three
+quarters of the wobble's width. Close to that pace, it can be read as a slide and as vibrato in
+turn. Below about 3.3 wobbles a second, it stays vibrato if its swings are much alike, and may if
+it's wider than a whole tone.
 
 That's only tested, with even wobbles of 4 to 9 a second and up to 150 cents. Traveling at 2 to 15
 semitones a second, they read as slides within 0.6 seconds, and write no note that they pass. Those

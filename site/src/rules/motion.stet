@@ -171,6 +171,8 @@ pub fn Motion.follow(edit self, pitch: Pitch) {
 
   @pitches.push(pitch)
   @pitches.remove_range(0, max(@pitches.size - remembered_ticks, 0))
+
+  // A slow wobble can carry on through a swing that's too narrow to begin one.
   was_slow = @is_slow
   var slow = wobble.find_slow(@pitches)
   if slow?.is_wide == false and not was_slow { slow = none }
@@ -337,6 +339,8 @@ fn steady_center(pitches: [Pitch], found: wobble.Wobble, previous: Gesture) -> P
     or (previous.center() == result and is_lingering(pitches, result))
 
   center = previous.center() else return found.center
+
+  // A sway is too narrow for such a change to matter, so its center is always followed.
   is_sway = found.width < wobble.narrowest and is_swaying(pitches)
   if not is_sway and is_circling(pitches, center, 2) { return center }
   if (found.center - center).abs() > found.width / 3 { return found.center }
@@ -375,6 +379,7 @@ fn range_if_swaying(pitches: [Pitch], ticks: Size) -> (Pitch, Pitch)? {
   if pitches.size >= ticks and high - low < wobble.narrowest { (low, high) } else { none }
 }
 
+// The hand is swinging around `center`, give or take a twelfth of its width or `least_slack` cents.
 fn is_circling(pitches: [Pitch], center: Pitch, least_slack: Int) -> Bool {
   is_lingering(pitches, center) and wobble.is_around(pitches, center, least_slack)
 }
