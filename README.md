@@ -265,6 +265,24 @@ stays under half of what a speaker can take, and Singer is turned down by half a
 from F5 up, against its resonance. The saved file is tested to have the page's pitch, level and
 voice to within 0.05 seconds.
 
+## Meant to be so
+
+- An accidental on the staff is for its own note alone.
+- A moving mouse takes the hand back from the arrows.
+- R and V go by their place on the keyboard, whatever letters those keys type.
+- The drone sounds until it's switched off, even in a hidden tab.
+
+## Known limits
+
+- If you click Drone, Hover to play or Play back while Space holds a note, it flips back when Space
+  is let go. Clicking a disabled Play take ends that note.
+- A recording that's ended by leaving the tab replaces the take, and its Undo can run out unseen.
+- A second finger can't work the settings or Clear. Clear's notice can cover the take's controls.
+- At 844 by 390, the field's bottom edge is cut off. Forced colors hide its lines and the color
+  key's swatches.
+- A step of about a semitone can keep the last note's correction for 0.2 seconds. A slide of a
+  semitone a second or slower writes each note that it passes.
+
 ## Working on it
 
     stet run --watch                 # serves the page, and shows each change that you save
