@@ -2,7 +2,7 @@
 import random
 import test_tabs { BrowserTab, open_tab, wait }
 import ./audio/speaker { Speaker }
-import ./player { FakeSpeaker, field, place_of, tone, written }
+import ./player { FakeSpeaker, field, move_to, place_of, tone, written }
 
 with test_tabs, Speaker = FakeSpeaker {}
 
@@ -153,4 +153,39 @@ test "whatever the fingers do, the newest that's down sounds, with no silence" {
     expect tone()?.pitch == down.last()?.1
     expect heard().count(sent => sent is none) == silences
   }
+}
+
+test "a finger takes over from Space with no silence, and Space holds its note once it lifts" {
+  set_time_limit(120s)
+  tab = open_tab("/")
+  move_to(tab, 6540)
+  tab.focus(field())
+  tab.key_down("space")
+  wait(1s)
+  expect tone()?.pitch == 6400
+  earlier = heard().size
+  put(tab, 1, 7200)
+  wait(600ms)
+  tab.finger_up()
+  wait(600ms)
+  expect heard()[earlier..] == [7200]
+  tab.key_up("space")
+  wait(50ms)
+  expect heard()[earlier..] == [7200, none] and written(tab) == "E4 C5"
+}
+
+test "a finger takes over from a hovering mouse with no silence, and its lift ends the sound" {
+  set_time_limit(120s)
+  tab = open_tab("/")
+  tab.click("Hover to play")
+  move_to(tab, 6540)
+  wait(1s)
+  expect tone()?.pitch == 6400
+  earlier = heard().size
+  put(tab, 1, 7200)
+  wait(600ms)
+  expect heard()[earlier..] == [7200]
+  tab.finger_up()
+  wait(50ms)
+  expect heard()[earlier..] == [7200, none] and written(tab) == "E4 C5"
 }

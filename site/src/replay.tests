@@ -122,6 +122,33 @@ test "a take with no last rest loops with no silence" {
   expect Speaker.play_take.calls.all(call => call.args.tone?.pitch == 7200)
 }
 
+test "Loop is off after a reload, so the take stops by itself" {
+  tab = open_tab("/")
+  record_space(tab, 1s)
+  tab.click("Loop")
+  expect tab.is_checked("Loop")
+  tab.reload()
+  expect not tab.is_checked("Loop")
+  tab.click("Play take")
+  wait(900ms)
+  expect takes_tone() is not none
+  wait(300ms)
+  expect takes_tone() is none and tab.is_visible("Play take")
+}
+
+test "a take from another tab stops the one that's looping here, and leaves Loop on" {
+  set_time_limit(120s)
+  (tab, other) = (open_tab("/"), open_tab("/"))
+  record_space(tab, 1s)
+  tab.click("Loop")
+  tab.click("Play take")
+  wait(1200ms)
+  expect takes_tone() is not none
+  record_space(other, 300ms)
+  expect takes_tone() is none and tab.is_visible("Play take") and tab.is_checked("Loop")
+  expect take_shown(tab) == "0.3 seconds in C major pentatonic"
+}
+
 test "a take never moves a lesson on" {
   set_time_limit(120s)
   tab = open_tab("/")

@@ -92,6 +92,17 @@ test "Undo brings back cleared notes, and keeps those played since" {
   expect written(tab) == "C4 D4 A4"
 }
 
+test "Clear's Undo lasts ten seconds, and the list then stays empty" {
+  tab = open_tab("/")
+  play_notes(tab, [6400])
+  expect written(tab) == "E4"
+  tab.click("Clear")
+  wait(9500ms)
+  expect tab.is_visible("Undo") and written(tab) == ""
+  wait(1s)
+  expect not tab.is_visible("Undo") and written(tab) == ""
+}
+
 test "Clear says how many notes it took, and how many of them were hidden" {
   tab = open_tab("/")
   tab.type("Scale", "Major")
