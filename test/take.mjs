@@ -1,7 +1,6 @@
 #!/usr/bin/env node
 // Records takes on the built page in Chromium, and measures the sound that comes out.
-import { readFileSync } from "node:fs";
-import { withBrowser } from "./listening/browser.mjs";
+import { centsAbove, expect, expectNear, usual, voices, withStudio } from "./listening/session.mjs";
 
 // The echo rings at some pitches. These are each voice's loudest, from its response at every cent,
 // and then the top of the instrument, where Singer's resonance is strongest.
@@ -15,14 +14,14 @@ const loudest = [
   { voice: "Singer", rate: 48000, pitch: 8795 },
 ];
 
-// The functions up to `expectNear` run in the page.
+// The functions up to `cents` run in the page.
 
 // Records a note at the right edge, plays the take alone, and then adds the hand and the drone.
-async function playLoudly(take) {
+async function playLoudly(setup) {
   await studio.forgive(0);
 
   // In E♭, the top of the field is 8850 cents.
-  const touch = (type) => studio.pointAt(type, 1, (8850 - take.pitch) / 2700);
+  const touch = (type) => studio.pointAt(type, 1, (8850 - setup.pitch) / 2700);
   const steps = {
     0: () => (studio.click("Record"), touch("pointerdown")),
     1.5: () => (studio.click("Stop"), touch("pointerup")),
@@ -31,11 +30,11 @@ async function playLoudly(take) {
     7: () => (studio.click("Play take"), touch("pointerdown")),
   };
 
-  const settings = { ...take, key: "E♭", scale: "Chromatic", seconds: 8.5, framesASecond: 10 };
-  const cut = await studio.record(settings, (time) => steps[time]?.());
+  const settings = { ...setup, key: "E♭", scale: "Chromatic", seconds: 8.5, framesASecond: 10 };
+  const cut = await studio.capture(settings, (time) => steps[time]?.());
   const peak = (from, to) => Math.max(ear.peak(cut(from, to, 0)), ear.peak(cut(from, to, 1)));
   return {
-    hertz: ear.hertz(cut(4.3, 4.4), take.rate),
+    hertz: ear.hertz(cut(4.3, 4.4), setup.rate),
     hand: peak(0, 3),
     replayed: peak(3, 5),
     drone: peak(6.5, 7),
@@ -44,9 +43,9 @@ async function playLoudly(take) {
 }
 
 // Records three seconds of an A that's 40 cents sharp over the drone, and saves it in D and Glass.
-async function saveNote(take) {
+async function saveNote(setup) {
   await studio.forgive(100);
-  const live = await studio.record({ ...take, seconds: 3.2 }, (time) => {
+  const live = await studio.capture({ ...setup, seconds: 3.2 }, (time) => {
     if (time === 0) {
       document.querySelector("[aria-label=Drone]").click();
       studio.click("Record");
@@ -71,7 +70,7 @@ async function saveNote(take) {
 
 // Records three seconds of an A that's 40 cents sharp, and flips Unaided on and off as it plays
 // again. Then it saves the take both ways, and flips the switch while each file is being made.
-async function compareUnaided(take) {
+async function compareUnaided(setup) {
   // The echo would mix in earlier pitches, so the room is left unplugged.
   ConvolverNode.prototype.connect = (destination) => destination;
   await studio.forgive(100);
@@ -84,8 +83,8 @@ async function compareUnaided(take) {
     5.5: () => studio.flip("Unaided"),
   };
 
-  const settings = { ...take, seconds: 6.6, framesASecond: 20 };
-  const live = await studio.record(settings, (time) => steps[time]?.());
+  const settings = { ...setup, seconds: 6.6, framesASecond: 20 };
+  const live = await studio.capture(settings, (time) => steps[time]?.());
   const files = [];
   for (const _ of ["aided", "unaided"]) {
     const saving = studio.save();
@@ -98,10 +97,10 @@ async function compareUnaided(take) {
 }
 
 // Plays a note, a rest and a swelling slide that changes voice. Measures the page and the file.
-async function savePhrase(take) {
+async function savePhrase(setup) {
   // The echo would mix in earlier pitches, so the room is left unplugged.
   ConvolverNode.prototype.connect = (destination) => destination;
-  const live = await studio.record({ ...take, seconds: 3.2 }, (time) => {
+  const live = await studio.capture({ ...setup, seconds: 3.2 }, (time) => {
     if (time === 0) (studio.click("Record"), studio.point("pointerdown", "E4", 140));
     if (time === 1) studio.point("pointerup", "E4", 140);
     if (time >= 1.5 && time <= 2.5) {
@@ -151,28 +150,13 @@ async function saveLongest(voices) {
   return { seconds, waited, peak };
 }
 
-function expectNear(what, found, wanted, tolerance) {
-  expect(Math.abs(found - wanted) <= tolerance, `${what} is ${found}, and should be ${wanted}`);
-}
+const cents = (hertz) => 6900 + centsAbove(440, hertz);
 
-function expect(holds, complaint) {
-  if (holds) return;
-  console.error(complaint);
-  process.exitCode = 1;
-}
-
-const cents = (hertz) => 6900 + 1200 * Math.log2(hertz / 440);
-
-const preload = ["studio.js", "ear.js"]
-  .map((name) => readFileSync(new URL(`listening/${name}`, import.meta.url), "utf8"))
-  .join("\n");
-
-await withBrowser(preload, async (evaluate) => {
-  const perform = (steps, take) => evaluate(`(${steps})(${JSON.stringify(take)})`);
-  for (const take of loudest) {
-    const name = `${take.voice} at ${take.pitch}`;
-    const { hertz, hand, replayed, drone, together } = await perform(playLoudly, take);
-    expectNear(`${name}: the take's pitch`, cents(hertz), take.pitch, 1);
+await withStudio(async (perform) => {
+  for (const setup of loudest) {
+    const name = `${setup.voice} at ${setup.pitch}`;
+    const { hertz, hand, replayed, drone, together } = await perform(playLoudly, setup);
+    expectNear(`${name}: the take's pitch`, cents(hertz), setup.pitch, 1);
     expectNear(`${name}: the take's share of the hand's peak`, replayed / hand, 1, 0.03);
 
     // The waves can meet in any phase, so their peaks have to fit even if they all coincide.
@@ -180,8 +164,8 @@ await withBrowser(preload, async (evaluate) => {
     expect(hand > 0.2 && drone > 0.02 && worst < 0.9, `${name}: the peaks come to ${worst}`);
   }
 
-  const usual = { key: "C", scale: "Major pentatonic", voice: "Classic", rate: 44100 };
-  const note = await perform(saveNote, usual);
+  const atFileRate = { ...usual, rate: 44100 };
+  const note = await perform(saveNote, atFileRate);
   expectNear("The file's length", note.seconds, 5.6, 0.01);
   expectNear("The file's pitch", cents(note.hertz), 6900, 2);
   expect(note.live[0] > 0.005, "The page has no drone");
@@ -193,7 +177,7 @@ await withBrowser(preload, async (evaluate) => {
 
   expect(note.end < 0.001, `The file ends at a level of ${note.end}`);
 
-  const compared = await perform(compareUnaided, usual);
+  const compared = await perform(compareUnaided, atFileRate);
   for (const [at, pitch] of [6900, 6940, 6900].entries()) {
     expectNear(`After ${at} flips, the take's pitch`, cents(compared.live[at]), pitch, 1);
   }
@@ -203,7 +187,7 @@ await withBrowser(preload, async (evaluate) => {
   expectNear("The unaided file's pitch", cents(unaided.hertz), cents(450.3), 2);
   expectNear("The unaided file's length", unaided.seconds, aided.seconds, 0);
 
-  for (const { time, live, saved } of await perform(savePhrase, usual)) {
+  for (const { time, live, saved } of await perform(savePhrase, atFileRate)) {
     // The file has what the page had within 0.05 seconds. These are cents, decibels and a ratio.
     for (const [what, tolerance] of Object.entries({ pitch: 1, level: 0.2, overtone: 0.01 })) {
       const [before, after] = live.map((it) => it[what]);
@@ -212,7 +196,7 @@ await withBrowser(preload, async (evaluate) => {
     }
   }
 
-  const longest = await perform(saveLongest, ["Classic", "Glass", "Singer", "Bowed"]);
+  const longest = await perform(saveLongest, voices);
   expectNear("The longest file's length", longest.seconds, 62.6, 0.01);
   expect(longest.waited < 30, `Saving a minute took ${longest.waited} seconds`);
 

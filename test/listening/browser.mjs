@@ -8,8 +8,8 @@ import { extname, join } from "node:path";
 
 const contentTypes = { ".html": "text/html", ".css": "text/css", ".js": "text/javascript" };
 
-// Gives `use` a function that evaluates an expression in a newly loaded page, in which `preload`
-// has run first.
+// Gives `use` a tab. Its `load` opens the page afresh, with `preload` run first, and its `run`
+// calls a function there.
 export async function withBrowser(preload, use) {
   const server = await serve(process.env.SITE);
   const profile = await mkdtemp(join(tmpdir(), "theremin-"));
@@ -29,17 +29,19 @@ export async function withBrowser(preload, use) {
     const page = (method, params) => send(method, params, sessionId);
     await page("Page.enable");
     await page("Page.addScriptToEvaluateOnNewDocument", { source: preload });
-    await use(async (expression) => {
-      const url = `http://127.0.0.1:${server.address().port}/`;
-      await Promise.all([next("Page.loadEventFired"), page("Page.navigate", { url })]);
-      const reply = await page("Runtime.evaluate", {
-        expression,
-        awaitPromise: true,
-        returnByValue: true,
-      });
+    const url = `http://127.0.0.1:${server.address().port}/`;
+    await use({
+      load: () => Promise.all([next("Page.loadEventFired"), page("Page.navigate", { url })]),
+      async run(steps, argument) {
+        const reply = await page("Runtime.evaluate", {
+          expression: `(${steps})(${JSON.stringify(argument)})`,
+          awaitPromise: true,
+          returnByValue: true,
+        });
 
-      if (reply.exceptionDetails) throw new Error(reply.result.description);
-      return reply.result.value;
+        if (reply.exceptionDetails) throw new Error(reply.result.description);
+        return reply.result.value;
+      },
     });
   } finally {
     chromium.kill();

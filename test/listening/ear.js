@@ -1,4 +1,4 @@
-// Measures a recording. It shares nothing with the synthesizer.
+// Measures captured sound. It shares nothing with the synthesizer.
 const ear = (() => {
   // This is 0 if the wave repeats after `lag` samples, and about 1 if it's then unrelated.
   function mismatch(samples, lag) {

@@ -1,7 +1,7 @@
-// Runs in the page before it loads, to play it and record what would reach the speakers.
+// Runs in the page before it loads, to play it and capture what would reach the speakers.
 //
 // The page gets an offline audio context, whose clock also drives the frames and the page's own
-// clock. So a recording is the same on a slow machine as on a fast one.
+// clock. So what it captures is the same on a slow machine as on a fast one.
 const studio = (() => {
   let context, makeContext;
   let frameCallbacks = new Map();
@@ -69,7 +69,7 @@ const studio = (() => {
   }
 
   // `play` is given the time of each frame, and has to start the sound at 0.
-  async function record({ key, scale, voice, seconds, rate, framesASecond = 60 }, play) {
+  async function capture({ key, scale, voice, seconds, rate, framesASecond = 60 }, play) {
     while (!document.querySelector("#field")) await settle();
     await choose(key);
     await choose(scale);
@@ -113,5 +113,5 @@ const studio = (() => {
     return { seconds: sound.duration, cut: cutter(sound) };
   }
 
-  return { choose, click, flip, forgive, point, pointAt, record, save };
+  return { capture, choose, click, flip, forgive, point, pointAt, save };
 })();
