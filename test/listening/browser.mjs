@@ -9,7 +9,7 @@ import { extname, join } from "node:path";
 const contentTypes = { ".html": "text/html", ".css": "text/css", ".js": "text/javascript" };
 
 // Gives `use` a tab. Its `load` opens the page afresh, with `preload` run first, and its `run`
-// calls a function there.
+// calls a function there. Its `send` takes any command of the protocol.
 export async function withBrowser(preload, use) {
   const server = await serve(process.env.SITE);
   const profile = await mkdtemp(join(tmpdir(), "theremin-"));
@@ -31,6 +31,7 @@ export async function withBrowser(preload, use) {
     await page("Page.addScriptToEvaluateOnNewDocument", { source: preload });
     const url = `http://127.0.0.1:${server.address().port}/`;
     await use({
+      send: page,
       load: () => Promise.all([next("Page.loadEventFired"), page("Page.navigate", { url })]),
       async run(steps, argument) {
         const reply = await page("Runtime.evaluate", {
