@@ -24,7 +24,7 @@ spec fn is_measured(gesture: Gesture, pitches: [Pitch]) -> Bool {
 // That's give or take a twelfth of their width, or 5 cents.
 spec fn swings_on(pitches: [Pitch], center: Pitch, width: Int) -> Bool {
   any middle: Pitch {
-    (has_wobbled(pitches, middle, width) or has_wobbled(latest(pitches, 80), middle, width))
+    (has_wobbled(pitches, middle, width) or has_wobbled(pitches.last_items(80), middle, width))
       and (center - middle).abs() <= max(width / 12, 5)
   }
 }
@@ -50,8 +50,6 @@ pub spec fn is_still(pitches: [Pitch], ticks: Size, cents: Int) -> Bool {
   pitches.size >= ticks and highest(pitches, ticks) - lowest(pitches, ticks) <= cents
 }
 
-pub spec fn lowest(pitches: [Pitch], ticks: Size) -> Int { latest(pitches, ticks).min() else 0 }
+pub spec fn lowest(pitches: [Pitch], ticks: Size) -> Int { pitches.last_items(ticks).min() else 0 }
 
-pub spec fn highest(pitches: [Pitch], ticks: Size) -> Int { latest(pitches, ticks).max() else 0 }
-
-spec fn latest(pitches: [Pitch], ticks: Size) -> [Pitch] { pitches[max(pitches.size - ticks, 0)..] }
+pub spec fn highest(pitches: [Pitch], ticks: Size) -> Int { pitches.last_items(ticks).max() else 0 }

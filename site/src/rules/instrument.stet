@@ -159,7 +159,7 @@ spec fn Touch.has_read(self, before: Touch, sound: Sound, scale: Scale) -> Bool 
   (earlier, now) = (before.movement(), @movement())
   correction = before.correction()
   fits = now.gesture.center() is some(center) and correction.abs() <= scale.half_gap(center)
-  now.pitches == (earlier.pitches + [sound.hand.pitch])[max(earlier.pitches.size - 169, 0)..]
+  now.pitches == (earlier.pitches + [sound.hand.pitch]).last_items(170)
     and motion.is_fair_reading(now.gesture, earlier.gesture, now.pitches)
     and sound.gesture == (if fits { now.gesture } else { :slide })
     and sound.aim?.center == sound.gesture.center()

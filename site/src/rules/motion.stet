@@ -154,7 +154,7 @@ spec fn is_hesitating(pitches: [Pitch]) -> Bool {
 
 // Takes the hand's pitch for the next tick.
 pub fn Motion.follow(edit self, pitch: Pitch) {
-  claim @pitches == (old @pitches + [pitch])[max(old @pitches.size - 169, 0)..]
+  claim @pitches == (old @pitches + [pitch]).last_items(170)
   claim if is_fast_slide(@pitches) { @gesture is :slide }
   claim is_fair_reading(@gesture, old @gesture, @pitches)
 
@@ -391,6 +391,6 @@ fn is_lingering(pitches: [Pitch], center: Pitch) -> Bool {
 }
 
 fn recent_range(pitches: [Pitch], ticks: Size) -> (Pitch, Pitch)? {
-  recent = pitches[max(pitches.size - ticks, 0)..]
+  recent = pitches.last_items(ticks)
   (try recent.min(), try recent.max())
 }

@@ -55,7 +55,7 @@ pub fn Tuner.gesture(self) -> Gesture {
 // Takes the hand's pitch for the next tick, and returns the pitch to be heard.
 pub fn Tuner.tune(edit self, hand: Pitch, forgiveness: Forgiveness) -> Int {
   claim result == hand + @correction and @scale == old @scale
-  claim @motion.pitches == (old @motion.pitches + [hand])[max(old @motion.pitches.size - 169, 0)..]
+  claim @motion.pitches == (old @motion.pitches + [hand]).last_items(170)
   claim motion.is_fair_reading(@motion.gesture, old @motion.gesture, @motion.pitches)
 
   // Every held note and vibrato is tuned, as soon as the correction fits its gap. It's aimed at

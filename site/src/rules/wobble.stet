@@ -104,12 +104,12 @@ pub spec fn spans(pitches: [Pitch], cents: Int) -> Bool {
 // `pitches` has one pitch for each tick, and ends with the present one.
 pub fn find_fast(pitches: [Pitch]) -> Wobble? {
   claim if result is some(found) {
-    has_wobbled(pitches[max(pitches.size - 80, 0)..], found.center, found.width)
+    has_wobbled(pitches.last_items(80), found.center, found.width)
   }
 
   claim if result is some(found) and found.is_wide { found.width >= 20 and spans(pitches, 20) }
 
-  recent = pitches[max(pitches.size - fast_ticks, 0)..]
+  recent = pitches.last_items(fast_ticks)
   (first, middle, last) = try latest_turns(recent)
   if max(middle.tick - first.tick, last.tick - middle.tick) > slowest_swing { return none }
   if recent.size - last.tick > slowest_swing + turn_delay { return none }
@@ -118,7 +118,7 @@ pub fn find_fast(pitches: [Pitch]) -> Wobble? {
 
 // The width of a fast wobble whose center is on the move, as it is in a slide with vibrato.
 pub fn find_traveling(pitches: [Pitch]) -> Int? {
-  recent = pitches[max(pitches.size - fast_ticks, 0)..]
+  recent = pitches.last_items(fast_ticks)
   for slope in slopes {
     if traveling_width(recent, slope) is some(width) { return width }
   }
@@ -132,7 +132,7 @@ fn traveling_width(pitches: [Pitch], slope: Int) -> Int? {
 
   leveled = List.filled_by(pitches.size, tick => pitches[tick] - slope * tick)
   turns = turns_in(leveled).map(turn => turn.tick)
-  [first, middle, last] = turns[max(turns.size - 3, 0)..] else return none
+  [first, middle, last] = turns.last_items(3) else return none
   if max(middle - first, last - middle) > slowest_traveling_swing { return none }
   if pitches.size - last > slowest_swing + turn_delay { return none }
 
@@ -152,7 +152,7 @@ fn has_traveled(pitches: [Pitch], from: Int, to: Int) -> Bool {
 // Each swing's middle is to one side of the center if it ends further out than it began. So the
 // middles fall on either side in turn, and never three in a row on one, as a traveling wobble's do.
 pub fn is_around(pitches: [Pitch], center: Pitch, least_slack: Int) -> Bool {
-  swing = pitches[max(pitches.size - longest_absence, 0)..]
+  swing = pitches.last_items(longest_absence)
   crests = latest_crests(pitches, 4)
   reach = widest_swell / 2 + largest_pixel
   if (swing + crests).any(pitch => (pitch - center).abs() > reach) { return false }
@@ -170,11 +170,11 @@ fn surrounds(pitches: [Pitch], center: Pitch, slack: Int) -> Bool {
 
 // Up to `count` places where the hand turned since its last pause, from the latest.
 fn latest_crests(pitches: [Pitch], count: Size) -> List<Pitch> {
-  turns = turns_in(pitches)
+  turns = turns_in(pitches).last_items(count)
   var crests = List<Pitch>()
-  for i in reverse max(turns.size - count, 0)..turns.size {
-    crests.push(pitches[turns[i].tick])
-    if i > 0 and turns[i].tick - turns[i - 1].tick > slowest_traveling_swing { break }
+  for i, turn in reverse turns {
+    crests.push(pitches[turn.tick])
+    if i > 0 and turn.tick - turns[i - 1].tick > slowest_traveling_swing { break }
   }
 
   crests
@@ -287,8 +287,7 @@ fn span(pitches: [Pitch]) -> Int { (pitches.max() else 0) - (pitches.min() else 
 fn latest_turns(pitches: [Pitch]) -> (Turn, Turn, Turn)? {
   claim if result is some((first, middle, last)) { are_latest_turns(pitches, first, middle, last) }
 
-  turns = turns_in(pitches)
-  [first, middle, last] = turns[max(turns.size - 3, 0)..] else return none
+  [first, middle, last] = turns_in(pitches).last_items(3) else return none
   (first, middle, last)
 }
 
