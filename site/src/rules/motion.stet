@@ -1,6 +1,7 @@
 // Reads the hand's recent motion as a slide, a held note or vibrato. It knows nothing of scales.
 import ./centers { highest, is_grounded, is_still, lowest }
 import ./scale { Pitch }
+import ./stillness { Stillness, has_been, range_if, recent_range, still_cents }
 import ./wobble
 
 // The rules run a hundred times a second, whatever the screen's frame rate is.
@@ -9,9 +10,8 @@ pub const tick_ms = 10
 // This is enough for three turns of the slowest wobble, and for the swings on either side of them.
 pub const remembered_ticks = 170
 
-// A hand is still once it has stayed within `still_cents` for `still_ticks`.
-pub const still_ticks = 15
-pub const still_cents = 16
+// A hand has leapt if it has gone further than any wobble in this many ticks.
+const leap_ticks = 15
 
 // A hand is gliding once it has moved the same way by `glide_cents` in each of `glide_ticks`.
 const glide_ticks = 25
@@ -29,15 +29,6 @@ const creep_slack = wobble.largest_pixel + 4
 // A hand hasn't left its note if it has been within `linger_cents` in the last `linger_ticks`.
 const linger_ticks = 20
 const linger_cents = 20
-
-// To settle again beside its note, a hand has to be still for longer than any swing's crest.
-const resettle_ticks = 30
-
-// A narrow wobble on a slide leaves the hand still at each crest, but never for this long.
-const longest_hesitation = 22
-
-// A vibrato has died down once it has been only a sway for a whole round of any fast wobble.
-const dying_ticks = 40
 
 pub type Gesture = slide | hold(center: Pitch) | vibrato(center: Pitch, width: Int)
 
@@ -181,23 +172,24 @@ pub fn Motion.follow(edit self, pitch: Pitch) {
   @lead = if @is_slow and not was_slow { slow?.lead } else { none }
 }
 
-// How long the hand had been at rest when a held note was recognized. That's over `still_ticks` if
+// How long the hand had been at rest when a held note was recognized. That's longer than usual if
 // the note before it had to be let go first, or if the hand sways.
 pub fn Motion.ticks_at_rest(self) -> Size {
-  for ticks in still_ticks..resettle_ticks {
-    if range_if_swaying(@pitches, ticks + 1) is none { return ticks }
+  for ticks in Stillness.still.ticks..Stillness.swaying.ticks {
+    if stillness.range_within(@pitches, ticks + 1, stillness.sway_cents) is none { return ticks }
   }
 
-  resettle_ticks
+  Stillness.swaying.ticks
 }
 
-pub fn Motion.is_swaying(self) -> Bool { is_swaying(@pitches) }
+pub fn Motion.is_swaying(self) -> Bool { has_been(@pitches, :swaying) }
 
 // Where the hand is now, apart from any wobble. A gesture's center lags this, so as to hold steady.
 pub fn Motion.middle(self) -> Pitch {
   if @is_slow and wobble.find_slow(@pitches) is some(found) { return found.center }
   if wobble.find_fast(@pitches) is some(found) { return found.center }
-  (low, high) = recent_range(@pitches, still_ticks) else panic("the hand hasn't been followed")
+  (low, high) =
+    recent_range(@pitches, Stillness.still.ticks) else panic("the hand hasn't been followed")
   (low + high) / 2
 }
 
@@ -236,7 +228,7 @@ fn read_gesture(
   // A vibrato seems to travel while it grows or dies away, and an uneven one can for a swing or
   // two. So it keeps its note, which doesn't follow it, until the hand has gone further than the
   // wobble would take it. One that swings too wide to linger is measured afresh.
-  if not has_stopped(pitches) and wobble.find_traveling(pitches) is some(width) {
+  if not is_too_still_to_travel(pitches) and wobble.find_traveling(pitches) is some(width) {
     center = previous.center() else return :slide
     if is_circling(pitches, center, wobble.largest_pixel / 2) { return previous }
     if (pitches[pitches.size - 1] - center).abs() > width * 3 / 4 + still_cents { return :slide }
@@ -254,7 +246,10 @@ fn read_gesture(
 
     prove is_grounded(:vibrato(center, found.width), previous, pitches)
     is_wide = found.is_wide or previous is :vibrato(_, _)
-    if is_wide and not has_died_down(pitches) { return :vibrato(center, found.width) }
+    if is_wide and not has_been(pitches, :swaying_for_a_round) {
+      return :vibrato(center, found.width)
+    }
+
     if could_hold(pitches, center) { return :hold(center) }
   }
 
@@ -271,24 +266,18 @@ fn read_rest(pitches: [Pitch], previous: Gesture) -> Gesture {
   // The first swing of a vibrato looks like the start of a slide, and its crest looks like a new
   // note. So a hand that stays near its note keeps it, until it has come to rest to one side.
   if previous.center() is some(center) and is_lingering(pitches, center) {
-    (low, high) = range_if_still(pitches, resettle_ticks) else {
-      return if has_died_down(pitches) { :hold(center) } else { previous }
+    (low, high) = range_if(pitches, :still_past_crest) else {
+      return if has_been(pitches, :swaying_for_a_round) { :hold(center) } else { previous }
     }
 
     return :hold(if low <= center <= high { center } else { (low + high) / 2 })
   }
 
   // A sway can be a little too wide to be still, and have no turns that show.
-  (low, high) = range_if_still(pitches, still_ticks)
-    else range_if_swaying(pitches, resettle_ticks)
-    else return :slide
+  (low, high) = range_if(pitches, :still) else range_if(pitches, :swaying) else return :slide
   if is_creeping(pitches, 1) or is_creeping(pitches, -1) { return :slide }
   :hold((low + high) / 2)
 }
-
-fn is_swaying(pitches: [Pitch]) -> Bool { range_if_swaying(pitches, resettle_ticks) is not none }
-
-fn has_died_down(pitches: [Pitch]) -> Bool { range_if_swaying(pitches, dying_ticks) is not none }
 
 // A sway's center is a held note, unless the hand is arriving, creeping along or settled beside it.
 fn could_hold(pitches: [Pitch], center: Pitch) -> Bool {
@@ -296,13 +285,13 @@ fn could_hold(pitches: [Pitch], center: Pitch) -> Bool {
 
   if not is_lingering(pitches, center) { return false }
   if is_creeping(pitches, 1) or is_creeping(pitches, -1) { return false }
-  (low, high) = range_if_still(pitches, resettle_ticks) else return true
+  (low, high) = range_if(pitches, :still_past_crest) else return true
   low <= center <= high
 }
 
 fn has_leapt(pitches: [Pitch]) -> Bool {
   now = pitches.size - 1
-  now >= still_ticks and (pitches[now] - pitches[now - still_ticks]).abs() > wobble.widest
+  now >= leap_ticks and (pitches[now] - pitches[now - leap_ticks]).abs() > wobble.widest
 }
 
 fn is_gliding(pitches: [Pitch], direction: Int, ticks: Size) -> Bool {
@@ -314,11 +303,10 @@ fn is_gliding(pitches: [Pitch], direction: Int, ticks: Size) -> Bool {
   true
 }
 
-// The hand has been dead still, or still or swaying for longer than it would be in any wobble.
-fn has_stopped(pitches: [Pitch]) -> Bool {
-  (range_if_still(pitches, still_ticks + 1) is some((low, high)) and low == high)
-    or range_if_still(pitches, longest_hesitation) is not none
-    or is_swaying(pitches)
+fn is_too_still_to_travel(pitches: [Pitch]) -> Bool {
+  has_been(pitches, :dead_still)
+    or has_been(pitches, :still_past_hesitation)
+    or has_been(pitches, :swaying)
 }
 
 fn is_creeping(pitches: [Pitch], direction: Int) -> Bool {
@@ -341,7 +329,7 @@ fn steady_center(pitches: [Pitch], found: wobble.Wobble, previous: Gesture) -> P
   center = previous.center() else return found.center
 
   // A sway is too narrow for such a change to matter, so its center is always followed.
-  is_sway = found.width < wobble.narrowest and is_swaying(pitches)
+  is_sway = found.width < wobble.narrowest and has_been(pitches, :swaying)
   if not is_sway and is_circling(pitches, center, 2) { return center }
   if (found.center - center).abs() > found.width / 3 { return found.center }
   slack = max(found.width / 12, 2)
@@ -359,26 +347,6 @@ fn slow_center(found: wobble.Wobble, previous: Gesture, was_slow: Bool) -> Pitch
   center.clamp(found.center - slack, found.center + slack)
 }
 
-fn range_if_still(pitches: [Pitch], ticks: Size) -> (Pitch, Pitch)? {
-  claim if result is not none {
-    0 < ticks <= pitches.size
-      and (pitches[pitches.size - 1] - pitches[pitches.size - ticks]).abs() <= 16
-  }
-
-  (low, high) = try recent_range(pitches, ticks)
-  if pitches.size >= ticks and high - low <= still_cents { (low, high) } else { none }
-}
-
-fn range_if_swaying(pitches: [Pitch], ticks: Size) -> (Pitch, Pitch)? {
-  claim if result is not none {
-    0 < ticks <= pitches.size
-      and (pitches[pitches.size - 1] - pitches[pitches.size - ticks]).abs() < 20
-  }
-
-  (low, high) = try recent_range(pitches, ticks)
-  if pitches.size >= ticks and high - low < wobble.narrowest { (low, high) } else { none }
-}
-
 // The hand is swinging around `center`, give or take a twelfth of its width or `least_slack` cents.
 fn is_circling(pitches: [Pitch], center: Pitch, least_slack: Int) -> Bool {
   is_lingering(pitches, center) and wobble.is_around(pitches, center, least_slack)
@@ -388,9 +356,4 @@ fn is_lingering(pitches: [Pitch], center: Pitch) -> Bool {
   (low, high) = recent_range(pitches, linger_ticks) else return false
   reach = wobble.widest / 2 + linger_cents
   low - linger_cents <= center <= high + linger_cents and max(center - low, high - center) <= reach
-}
-
-fn recent_range(pitches: [Pitch], ticks: Size) -> (Pitch, Pitch)? {
-  recent = pitches.last_items(ticks)
-  (try recent.min(), try recent.max())
 }

@@ -5,6 +5,7 @@ import ./motion { Motion, tick_ms }
 import ./notebook { HeldNote, Note }
 import ./scale { semitone }
 import ./stays { Stays }
+import ./stillness { Stillness, still_cents }
 
 // A usual fast wobble has gone on for about this long by the time that it's recognized.
 const wobble_lead_ms = 300
@@ -123,12 +124,12 @@ fn grown(so_far: HeldNote?, sound: Sound, is_swaying: Bool) -> HeldNote? {
   if so_far is some(held) and held.note == note {
     // A hand that's on its way out is tuned for a moment longer, but that can't earn it a note.
     is_straying =
-      not (has_vibrato or is_swaying) and (sound.hand.pitch - aim.center).abs() > motion.still_cents
+      not (has_vibrato or is_swaying) and (sound.hand.pitch - aim.center).abs() > still_cents
     if is_straying and held.ms < shortest_note_ms { return held }
     return HeldNote { ..held, ms: held.ms + tick_ms, has_vibrato: held.has_vibrato or has_vibrato }
   }
 
   // The hand was already there for as long as it took to recognize the note.
-  ms = if has_vibrato and so_far is none { wobble_lead_ms } else { motion.still_ticks * tick_ms }
+  ms = if has_vibrato and so_far is none { wobble_lead_ms } else { Stillness.still.ticks * tick_ms }
   HeldNote { note, ms, has_vibrato }
 }
