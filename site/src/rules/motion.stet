@@ -199,6 +199,7 @@ pub fn Motion.ticks_since_arrival(self) -> Size {
   max(@pitches.size - 1 - away, 1)
 }
 
+// Each reading is tried in turn, and the first that fits is taken.
 fn read_gesture(
   pitches: [Pitch],
   previous: Gesture,
@@ -216,44 +217,61 @@ fn read_gesture(
     previous is :vibrato(_, _) and pitches.size < 40
   }
 
-  ticks = if slow is none { glide_ticks } else { long_glide_ticks }
-  if has_leapt(pitches) or is_gliding(pitches, 1, ticks) or is_gliding(pitches, -1, ticks) {
-    return :slide
-  }
-
+  if is_sliding_fast(pitches, slow is not none) { return :slide }
   if slow is some(found) {
     return :vibrato(slow_center(found, previous, was_slow), found.width)
   }
 
-  // A vibrato seems to travel while it grows or dies away, and an uneven one can for a swing or
-  // two. So it keeps its note, which doesn't follow it, until the hand has gone further than the
-  // wobble would take it. One that swings too wide to linger is measured afresh.
-  if not is_too_still_to_travel(pitches) and wobble.find_traveling(pitches) is some(width) {
-    center = previous.center() else return :slide
-    if is_circling(pitches, center, wobble.largest_pixel / 2) { return previous }
-    if (pitches[pitches.size - 1] - center).abs() > width * 3 / 4 + still_cents { return :slide }
-    if is_lingering(pitches, center) { return previous }
-    if width <= wobble.widest_swell { return :slide }
+  read_traveling_wobble(pitches, previous)
+    else read_fast_wobble(pitches, previous, was_slow)
+    else read_rest(pitches, previous)
+}
+
+// A wobble that's on the move is a slide, once it has left its note. This is none if there's no
+// such wobble, or if it has to be measured afresh.
+fn read_traveling_wobble(pitches: [Pitch], previous: Gesture) -> Gesture? {
+  if is_too_still_to_travel(pitches) { return none }
+  match judge_travel(pitches, previous, try wobble.find_traveling(pitches)) {
+    :on_note => previous
+    :off_note => :slide
+    :too_wide_to_tell => none
+  }
+}
+
+type Travel = on_note | off_note | too_wide_to_tell
+
+// A vibrato seems to travel while it grows or dies away, and an uneven one can for a swing or two.
+// So it keeps its note, which doesn't follow it, until the hand has gone further than a wobble of
+// this width would take it.
+fn judge_travel(pitches: [Pitch], previous: Gesture, width: Int) -> Travel {
+  center = previous.center() else return :off_note
+  is_in_reach = (pitches[pitches.size - 1] - center).abs() <= width * 3 / 4 + still_cents
+  if is_lingering(pitches, center)
+      and (is_in_reach or wobble.is_around(pitches, center, wobble.largest_pixel / 2)) {
+    :on_note
+  } else if is_in_reach and width > wobble.widest_swell {
+    :too_wide_to_tell
+  } else {
+    :off_note
+  }
+}
+
+// A fast wobble is vibrato, or a held note if it's only a sway.
+fn read_fast_wobble(pitches: [Pitch], previous: Gesture, was_slow: Bool) -> Gesture? {
+  found = try wobble.find_fast(pitches)
+
+  // An uneven slow wobble has some fast swings.
+  center = if was_slow {
+    slow_center(found, previous, was_slow)
+  } else {
+    steady_center(pitches, found, previous)
   }
 
-  if wobble.find_fast(pitches) is some(found) {
-    // An uneven slow wobble has some fast swings.
-    center = if was_slow {
-      slow_center(found, previous, was_slow)
-    } else {
-      steady_center(pitches, found, previous)
-    }
-
-    prove is_grounded(:vibrato(center, found.width), previous, pitches)
-    is_wide = found.is_wide or previous is :vibrato(_, _)
-    if is_wide and not has_been(pitches, :swaying_for_a_round) {
-      return :vibrato(center, found.width)
-    }
-
-    if could_hold(pitches, center) { return :hold(center) }
-  }
-
-  read_rest(pitches, previous)
+  prove is_grounded(:vibrato(center, found.width), previous, pitches)
+  is_vibrato =
+    (found.is_wide or previous is :vibrato(_, _)) and not has_been(pitches, :swaying_for_a_round)
+  if is_vibrato { return :vibrato(center, found.width) }
+  if could_hold(pitches, center) { :hold(center) } else { none }
 }
 
 // Reads a hand that's neither in a fast slide nor in a wobble that can be measured.
@@ -287,6 +305,11 @@ fn could_hold(pitches: [Pitch], center: Pitch) -> Bool {
   if is_creeping(pitches, 1) or is_creeping(pitches, -1) { return false }
   (low, high) = range_if(pitches, :still_past_crest) else return true
   low <= center <= high
+}
+
+fn is_sliding_fast(pitches: [Pitch], is_in_slow_wobble: Bool) -> Bool {
+  ticks = if is_in_slow_wobble { long_glide_ticks } else { glide_ticks }
+  has_leapt(pitches) or is_gliding(pitches, 1, ticks) or is_gliding(pitches, -1, ticks)
 }
 
 fn has_leapt(pitches: [Pitch]) -> Bool {
@@ -330,7 +353,10 @@ fn steady_center(pitches: [Pitch], found: wobble.Wobble, previous: Gesture) -> P
 
   // A sway is too narrow for such a change to matter, so its center is always followed.
   is_sway = found.width < wobble.narrowest and has_been(pitches, :swaying)
-  if not is_sway and is_circling(pitches, center, 2) { return center }
+  if not is_sway and is_lingering(pitches, center) and wobble.is_around(pitches, center, 2) {
+    return center
+  }
+
   if (found.center - center).abs() > found.width / 3 { return found.center }
   slack = max(found.width / 12, 2)
   center.clamp(found.center - slack, found.center + slack)
@@ -345,11 +371,6 @@ fn slow_center(found: wobble.Wobble, previous: Gesture, was_slow: Bool) -> Pitch
   // A pixel more or less at one crest mustn't move it.
   slack = max(found.width / 20, wobble.largest_pixel / 2)
   center.clamp(found.center - slack, found.center + slack)
-}
-
-// The hand is swinging around `center`, give or take a twelfth of its width or `least_slack` cents.
-fn is_circling(pitches: [Pitch], center: Pitch, least_slack: Int) -> Bool {
-  is_lingering(pitches, center) and wobble.is_around(pitches, center, least_slack)
 }
 
 fn is_lingering(pitches: [Pitch], center: Pitch) -> Bool {

@@ -147,7 +147,8 @@ fn has_traveled(pitches: [Pitch], from: Int, to: Int) -> Bool {
   (pitches[to] - pitches[from]).abs() >= travel_cents * (to - from)
 }
 
-// Whether the hand is swinging around `center`, however its swings grow or die away.
+// Whether the hand is swinging around `center`, however its swings grow or die away. That's give or
+// take a twelfth of their width, or `least_slack` cents.
 //
 // Each swing's middle is to one side of the center if it ends further out than it began. So the
 // middles fall on either side in turn, and never three in a row on one, as a traveling wobble's do.
