@@ -3,9 +3,9 @@
 // A slow wobble takes about a second to recognize. By then its first swings may have broken a held
 // note off, or been written as notes themselves, and that has to be put right.
 import ./motion { tick_ms }
-import ./notebook { HeldNote }
+import ./notebook { HeldNote, Note }
 import ./scale { Pitch }
-import ./stays { Stays }
+import ./sketch { Sketch }
 import ./wobble
 
 // A pause that's shorter than this is tuned, but isn't worth writing down.
@@ -14,16 +14,11 @@ pub const shortest_note_ms = 350
 // The times are in milliseconds, on the clock `now`. A note is tuned until `held_until`, which is
 // after it ended if the next one turns out to have begun by then. `center` is where it was last
 // tuned from.
-data Draft {
-  held: HeldNote,
-  stays: Stays,
-  center: Pitch,
-  ended: Int,
-  written_at: Int,
-  held_until: Int,
-}
+data Draft { sketch: Sketch, center: Pitch, ended: Int, written_at: Int, held_until: Int }
 
-spec fn Draft.began(self) -> Int { @ended - @held.ms }
+fn Draft.held(self) -> HeldNote { @sketch.held }
+
+spec fn Draft.began(self) -> Int { @ended - @held().ms }
 
 // `now` runs only while there's sound. The time before `settled` belongs to notes that are final,
 // or to earlier sounds.
@@ -31,7 +26,7 @@ pub type Drafts { drafts: List<Draft>, now: Int, settled: Int }
   // The notes follow one another in the time that has been played, and no moment is in two of them.
   claim @settled <= @now
   claim every draft in @drafts {
-    @settled <= draft.began() and draft.ended <= draft.held_until <= @now and draft.held.ms >= 350
+    @settled <= draft.began() and draft.ended <= draft.held_until <= @now and draft.held().ms >= 350
   }
   claim every later in 0..@drafts.size {
     every earlier in 0..later { @drafts[earlier].ended <= @drafts[later].began() }
@@ -48,14 +43,9 @@ pub fn Drafts.new() -> Drafts { Drafts { drafts: [], now: 0, settled: 0 } }
 
 pub fn Drafts.tick(edit self) { @now += tick_ms }
 
-pub fn Drafts.notes(self) -> List<HeldNote> { @drafts.map(draft => draft.held) }
+pub fn Drafts.notes(self) -> List<HeldNote> { @drafts.map(draft => draft.held()) }
 
-pub spec fn Drafts.latest(self) -> HeldNote? { @drafts.last()?.held }
-
-// A note that carries on the latest one carries on its stays, and any other starts with none.
-pub fn Drafts.stays_so_far(self, is_latest: Bool) -> Stays {
-  if is_latest and @drafts.last() is some(latest) { latest.stays } else { Stays() }
-}
+pub spec fn Drafts.latest(self) -> HeldNote? { @drafts.last()?.held() }
 
 pub spec fn Drafts.was_written_within(self, position: Int, ms: Int) -> Bool {
   @drafts.get(position) is some(draft) and @now - draft.written_at < ms
@@ -67,65 +57,69 @@ pub spec fn Drafts.open_ms(self) -> Int { @now - @settled }
 // The time since the latest note ended, or else since the sound began.
 pub fn Drafts.free_ms(self) -> Int { @now - (@drafts.last()?.ended else @settled) }
 
-spec fn Drafts.room_ms(self, is_latest: Bool) -> Int {
-  if is_latest and @drafts.last() is some(latest) { @now - latest.began() } else { @free_ms() }
+// The latest note, carried on until now.
+fn Drafts.carry_on(self, latest: Draft) -> Sketch {
+  latest.sketch.lasting(latest.held().ms + @free_ms())
 }
 
-// A note can be lost for a moment and recognized again. If `held` is the latest note, and began
-// before that ended, this makes it the whole of both and returns true.
-pub fn Drafts.resume(self, edit held: HeldNote) -> Bool {
-  latest = @drafts.last()?.held else return false
-  if latest.note != held.note or held.ms <= @free_ms() { return false }
-  held.ms = latest.ms + @free_ms()
-  held.has_vibrato = held.has_vibrato or latest.has_vibrato
-  true
+// A note can be lost for a moment and recognized again. If this one is the latest note, and its
+// lead goes back to before that ended, the two are one.
+pub fn Drafts.resume(self, note: Note, lead_ms: Size) -> Sketch? {
+  latest = try @drafts.last()
+  if latest.held().note == note and lead_ms > @free_ms() { @carry_on(latest) } else { none }
 }
 
-// A note has just been recognized that began `lead_ms` ago, so the one before it ends there, unless
-// that would make it too short. Returns how long the new note can be.
-pub fn Drafts.make_room(edit self, lead_ms: Size) -> Size {
-  claim result == min(lead_ms, @free_ms()) and @open_ms() == old @open_ms()
+// A new note began `lead_ms` ago, so the one before it ends there, unless that would make it too
+// short.
+pub fn Drafts.begin(edit self, note: Note, lead_ms: Size) -> Sketch {
+  claim result.held.ms == min(lead_ms, @free_ms()) and @open_ms() == old @open_ms()
 
   overlap = lead_ms - @free_ms()
   if overlap > 0 and edit @drafts.last() is some(latest) {
-    cut = min(overlap, latest.held.ms - shortest_note_ms)
-    latest.held.ms -= cut
+    cut = min(overlap, latest.held().ms - shortest_note_ms)
+    latest.sketch.cut(cut)
     latest.ended -= cut
   }
 
-  min(lead_ms, @free_ms())
+  Sketch(note, min(lead_ms, @free_ms()))
 }
 
-// Adds the note that's being held, or brings it up to date if it's the latest one.
-pub fn Drafts.write(edit self, held: HeldNote, stays: Stays, center: Pitch, is_latest: Bool) {
-  proved require held.ms >= 350
-  proved require held.ms <= @room_ms(is_latest)
-  claim @latest() == held and @free_ms() == 0 and @open_ms() == old @open_ms()
-
-  written_at = if is_latest and @drafts.pop() is some(latest) { latest.written_at } else { @now }
-  @drafts.push(Draft { held, stays, center, ended: @now, written_at, held_until: @now })
-}
-
-// Gives `held` the whole of a wobble that began `lead_ms` ago, in place of whatever was written in
-// that time. Returns true if it carries on the latest note that's left.
-pub fn Drafts.backdate(edit self, edit held: HeldNote, lead_ms: Int) -> Bool {
+// Gives a note the whole of a wobble that began `lead_ms` ago, in place of whatever was written in
+// that time. `held_ms` is how long it had been held anyway.
+pub fn Drafts.backdate(edit self, note: Note, lead_ms: Int, held_ms: Size) -> Sketch {
   began = @now - lead_ms
   kept = @drafts.find_where(draft => draft.written_at > began) else @drafts.size
-  early = copy @drafts[kept..].first_where(draft => draft.held.note == held.note)
+  early = copy @drafts[kept..].first_where(draft => draft.held().note == note)
   @drafts.truncate(kept)
+
+  // The wobble grew out of the latest note, so it's either more of that or comes straight after.
   if @drafts.last() is some(latest) and latest.held_until >= began {
-    is_same_note = latest.held.note == held.note
-    held.ms = @free_ms() + if is_same_note { latest.held.ms } else { 0 }
-    return is_same_note
+    return if latest.held().note == note { @carry_on(latest) } else { Sketch(note, @free_ms()) }
   }
 
-  held.ms = min(max(held.ms, lead_ms), @free_ms())
+  ms = min(max(held_ms, lead_ms), @free_ms())
 
   // If a crest was already written as the right note, it stays on the staff.
-  draft = early else return false
-  held.ms = max(held.ms, shortest_note_ms)
-  @drafts.push(Draft { ..draft, held, ended: @now, held_until: @now })
-  true
+  crest = early else return Sketch(note, ms)
+  sketch = crest.sketch.lasting(max(ms, shortest_note_ms))
+  @drafts.push(Draft { ..crest, sketch, ended: @now, held_until: @now })
+  sketch
+}
+
+// Writes the note that's being held. One that reaches back into the latest note is that note,
+// carried on, and takes its place.
+pub fn Drafts.write(edit self, sketch: Sketch, center: Pitch) {
+  proved require sketch.held.ms >= 350
+  proved require sketch.held.ms <= @free_ms() or @is_carried_on_by(sketch.held)
+  claim @latest() == sketch.held and @free_ms() == 0 and @open_ms() == old @open_ms()
+
+  replaced = if sketch.held.ms > @free_ms() { @drafts.pop() } else { none }
+  written_at = replaced?.written_at else @now
+  @drafts.push(Draft { sketch, center, ended: @now, written_at, held_until: @now })
+}
+
+spec fn Drafts.is_carried_on_by(self, held: HeldNote) -> Bool {
+  @latest() is some(latest) and latest.note == held.note and held.ms == latest.ms + @free_ms()
 }
 
 // Removes and returns the notes that no wobble can change any more. `hand` is none if it's lifted.
@@ -138,7 +132,7 @@ pub fn Drafts.take_final(edit self, hand: Pitch?) -> List<HeldNote> {
   claim result.sum(held => held.ms) + @open_ms() <= old @open_ms()
 
   count = (@drafts.find_last_where(draft => draft.is_final(hand, @now)) else -1) + 1
-  finished = @drafts[..count].map(draft => draft.held)
+  finished = @drafts[..count].map(draft => draft.held())
   proof lengths_fit(@drafts[..count], @settled)
   @settled = if hand is none { @now } else { @drafts[..count].last()?.ended else @settled }
   @drafts.remove_range(0, count)
@@ -155,7 +149,7 @@ fn Draft.is_final(self, hand: Pitch?, now: Int) -> Bool {
 proof fn lengths_fit(drafts: [Draft], start: Int) {
   require every draft in drafts { start <= draft.began() }
   require every i in 1..drafts.size { drafts[i - 1].ended <= drafts[i].began() }
-  claim start + drafts.map(draft => draft.held).sum(held => held.ms)
+  claim start + drafts.map(draft => draft.held()).sum(held => held.ms)
     <= (drafts.last()?.ended else start)
 
   if not drafts.is_empty() { lengths_fit(drafts[..drafts.size - 1], start) }

@@ -4,15 +4,15 @@ import ./instrument { Sound }
 import ./motion { Motion, tick_ms }
 import ./notebook { HeldNote, Note }
 import ./scale { semitone }
-import ./stays { Stays }
-import ./stillness { Stillness, still_cents }
+import ./sketch { Sketch }
+import ./stillness { still_cents }
 
 // A usual fast wobble has gone on for about this long by the time that it's recognized.
-const wobble_lead_ms = 300
+const wobble_lead_ticks = 30
 
-pub type Scribe { growing: HeldNote?, stays: Stays, pub readonly drafts: Drafts }
+pub type Scribe { growing: Sketch?, pub readonly drafts: Drafts }
   // A note that isn't written yet fits after those that are. Once it's written, it's the latest.
-  claim if @growing is some(held) {
+  claim if @growing?.held is some(held) {
     if held.ms < 350 {
       held.ms <= @drafts.free_ms()
     } else {
@@ -20,11 +20,11 @@ pub type Scribe { growing: HeldNote?, stays: Stays, pub readonly drafts: Drafts 
     }
   }
 
-pub fn Scribe.new() -> Scribe { Scribe { growing: none, stays: Stays(), drafts: Drafts() } }
+pub fn Scribe.new() -> Scribe { Scribe { growing: none, drafts: Drafts() } }
 
 // The note that's being held now, once it has lasted long enough to be written.
 pub fn Scribe.holding(self) -> HeldNote? {
-  held = try @growing
+  held = try @growing?.held
   if held.ms >= shortest_note_ms { held } else { none }
 }
 
@@ -33,10 +33,10 @@ pub fn Scribe.holding(self) -> HeldNote? {
 // gains each tick that the hand spends on it.
 pub spec fn Scribe.follows(self, before: Scribe, sound: Sound, movement: Motion) -> Bool {
   aim = sound.aim else return @growing is none
-  held = @growing else return not 21 <= aim.note <= 108
+  held = @growing?.held else return not 21 <= aim.note <= 108
   if held.note != aim.note { return false }
   if movement.lead is not none { return true }
-  if before.growing is some(so_far) and so_far.note == held.note {
+  if before.growing?.held is some(so_far) and so_far.note == held.note {
     is_on_it = sound.gesture is :vibrato(_, _)
       or movement.is_swaying()
       or (sound.hand.pitch - aim.center).abs() <= 16
@@ -58,7 +58,7 @@ spec fn resumes(held: HeldNote, written: Drafts) -> Bool {
 pub spec fn Scribe.keeps(self, before: Scribe, final: [HeldNote], lead: Int?) -> Bool {
   (earlier, all) = (before.drafts.notes(), final + @drafts.notes())
   kept = if @holding() is none { all.size } else { all.size - 1 }
-  is_held_on = before.holding() is some(held) and @growing?.note == held.note
+  is_held_on = before.holding() is some(held) and @growing?.held.note == held.note
   final.size <= kept <= earlier.size
     and (every i in 0..kept { is_cut_from(all[i], earlier[i]) })
     and (every i in kept..earlier.size {
@@ -85,29 +85,18 @@ pub fn Scribe.hear(edit self, sound: Sound, movement: Motion) -> List<HeldNote> 
   claim @keeps(old self, result, movement.lead)
 
   @drafts.tick()
-  var next = grown(@growing, sound, movement.is_swaying())
-  if edit next is some(held) and sound.aim is some(aim) {
-    var is_latest = false
-    if movement.lead is some(ticks) {
-      is_latest = @drafts.backdate(edit held, ticks * tick_ms)
-      @stays = @drafts.stays_so_far(is_latest)
-    } else if @growing is some(so_far) and so_far.note == held.note {
-      is_latest = so_far.ms >= shortest_note_ms
-    } else {
-      lead_ms = max(held.ms, movement.ticks_at_rest() * tick_ms)
-      held.ms = min(lead_ms, movement.ticks_since_arrival() * tick_ms)
-      is_latest = @drafts.resume(edit held)
-      if not is_latest { held.ms = @drafts.make_room(held.ms) }
-      @stays = @drafts.stays_so_far(is_latest)
-    }
+  if sound.aim is some(aim) and Note.of(aim.note) is some(note) {
+    var sketch = grow(edit @drafts, @growing.take(), note, sound, movement)
+    if sound.gesture is :vibrato(_, _) { sketch.mark_vibrato() }
 
     // A slow wobble's middle is known late, but has been there since it began.
-    @stays.add(i16(movement.middle() - aim.note * semitone), (movement.lead else 1) * tick_ms)
-    held.miss = @stays.longest
-    if held.ms >= shortest_note_ms { @drafts.write(held, @stays, aim.center, is_latest) }
+    sketch.stay(i16(movement.middle() - note * semitone), (movement.lead else 1) * tick_ms)
+    if sketch.held.ms >= shortest_note_ms { @drafts.write(sketch, aim.center) }
+    @growing = sketch
+  } else {
+    @growing = none
   }
 
-  @growing = next
   @drafts.take_final(sound.hand.pitch)
 }
 
@@ -117,19 +106,52 @@ pub fn Scribe.finish(edit self) -> List<HeldNote> {
   @drafts.take_final(none)
 }
 
-fn grown(so_far: HeldNote?, sound: Sound, is_swaying: Bool) -> HeldNote? {
-  aim = try sound.aim
-  note = try Note.of(aim.note)
-  has_vibrato = sound.gesture is :vibrato(_, _)
-  if so_far is some(held) and held.note == note {
-    // A hand that's on its way out is tuned for a moment longer, but that can't earn it a note.
-    is_straying =
-      not (has_vibrato or is_swaying) and (sound.hand.pitch - aim.center).abs() > still_cents
-    if is_straying and held.ms < shortest_note_ms { return held }
-    return HeldNote { ..held, ms: held.ms + tick_ms, has_vibrato: held.has_vibrato or has_vibrato }
+// The note that the sound is aimed at, with its length up to this tick. `before` is the one that
+// was growing a tick ago.
+fn grow(
+  edit written: Drafts,
+  take before: Sketch?,
+  note: Note,
+  sound: Sound,
+  movement: Motion,
+) -> Sketch {
+  follows_note = before is not none
+  so_far = if before?.held.note == note { before } else { none }
+
+  // A slow wobble has just been recognized.
+  if movement.lead is some(ticks) {
+    return written.backdate(note, ticks * tick_ms, (so_far?.held.ms else 0) + tick_ms)
   }
 
-  // The hand was already there for as long as it took to recognize the note.
-  ms = if has_vibrato and so_far is none { wobble_lead_ms } else { Stillness.still.ticks * tick_ms }
-  HeldNote { note, ms, has_vibrato }
+  if take so_far is some(sketch) { return continued(sketch, sound, movement) }
+  lead_ms = lead_of_new_note(follows_note, sound, movement)
+  written.resume(note, lead_ms) else written.begin(note, lead_ms)
+}
+
+// A hand that's on its way out is tuned for a moment longer, but that can't earn it a note.
+fn continued(take so_far: Sketch, sound: Sound, movement: Motion) -> Sketch {
+  ms = so_far.held.ms
+  if ms < shortest_note_ms and is_straying(sound, movement) {
+    so_far
+  } else {
+    so_far.lasting(ms + tick_ms)
+  }
+}
+
+fn is_straying(sound: Sound, movement: Motion) -> Bool {
+  sound.gesture is not :vibrato(_, _)
+    and sound.aim is some(aim)
+    and (sound.hand.pitch - aim.center).abs() > still_cents
+    and not movement.is_swaying()
+}
+
+// The hand was already on a new note for as long as it took to recognize it.
+fn lead_of_new_note(follows_note: Bool, sound: Sound, movement: Motion) -> Size {
+  ticks = if sound.gesture is :vibrato(_, _) and not follows_note {
+    wobble_lead_ticks
+  } else {
+    movement.ticks_at_rest()
+  }
+
+  min(ticks, movement.ticks_since_arrival()) * tick_ms
 }
