@@ -87,6 +87,8 @@ pub fn Drafts.begin(edit self, note: Note, lead_ms: Size) -> Sketch {
 // Gives a note the whole of a wobble that began `lead_ms` ago, in place of whatever was written in
 // that time. `held_ms` is how long it had been held anyway.
 pub fn Drafts.backdate(edit self, note: Note, lead_ms: Int, held_ms: Size) -> Sketch {
+  claim result.held.note == note and @has_room_for(result.held) and @open_ms() == old @open_ms()
+
   began = @now - lead_ms
   kept = @drafts.find_where(draft => draft.written_at > began) else @drafts.size
   early = copy @drafts[kept..].first_where(draft => draft.held().note == note)
@@ -110,7 +112,7 @@ pub fn Drafts.backdate(edit self, note: Note, lead_ms: Int, held_ms: Size) -> Sk
 // carried on, and takes its place.
 pub fn Drafts.write(edit self, sketch: Sketch, center: Pitch) {
   proved require sketch.held.ms >= 350
-  proved require sketch.held.ms <= @free_ms() or @is_carried_on_by(sketch.held)
+  proved require @has_room_for(sketch.held)
   claim @latest() == sketch.held and @free_ms() == 0 and @open_ms() == old @open_ms()
 
   replaced = if sketch.held.ms > @free_ms() { @drafts.pop() } else { none }
@@ -118,8 +120,12 @@ pub fn Drafts.write(edit self, sketch: Sketch, center: Pitch) {
   @drafts.push(Draft { sketch, center, ended: @now, written_at, held_until: @now })
 }
 
-spec fn Drafts.is_carried_on_by(self, held: HeldNote) -> Bool {
-  @latest() is some(latest) and latest.note == held.note and held.ms == latest.ms + @free_ms()
+// The note fits after the latest one, or is that one carried on until now.
+pub spec fn Drafts.has_room_for(self, held: HeldNote) -> Bool {
+  held.ms <= @free_ms()
+    or (@latest() is some(latest)
+      and latest.note == held.note
+      and held.ms == latest.ms + @free_ms())
 }
 
 // Removes and returns the notes that no wobble can change any more. `hand` is none if it's lifted.

@@ -147,6 +147,8 @@ fn is_straying(sound: Sound, movement: Motion) -> Bool {
 
 // The hand was already on a new note for as long as it took to recognize it.
 fn lead_of_new_note(follows_note: Bool, sound: Sound, movement: Motion) -> Size {
+  claim 0 < result <= 300
+
   ticks = if sound.gesture is :vibrato(_, _) and not follows_note {
     wobble_lead_ticks
   } else {

@@ -24,6 +24,8 @@ pub fn Sketch.cut(edit self, ms: Int) { @held.ms -= ms }
 pub fn Sketch.mark_vibrato(edit self) { @held.has_vibrato = true }
 
 pub fn Sketch.stay(edit self, miss: i16, ms: Int) {
+  claim @held == HeldNote { ..old @held, miss: @held.miss }
+
   if @ms_at.is_empty() { @held.miss = miss }
   @ms_at.get_or_insert(miss, 0) += ms
   if @weight_of(miss) >= @weight_of(@held.miss) { @held.miss = miss }
