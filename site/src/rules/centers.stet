@@ -1,7 +1,7 @@
 // Where a gesture's center may be, given where the hand has been. Only claims use these.
 import ./motion { Gesture }
 import ./scale { Pitch }
-import ./wobble { has_wobbled }
+import ./wobble { has_swayed, has_wobbled }
 
 // A center is either measured now, or kept from the tick before while the hand stays by it.
 pub spec fn is_grounded(gesture: Gesture, previous: Gesture, pitches: [Pitch]) -> Bool {
@@ -10,13 +10,13 @@ pub spec fn is_grounded(gesture: Gesture, previous: Gesture, pitches: [Pitch]) -
 }
 
 // A held note is in the middle of a hand that's been still for 0.15 seconds, or has at most swayed
-// for 0.3. A vibrato is in the middle of the last two swings, as a sway can be too.
+// for 0.3. A vibrato is in the middle of the last two swings, and so is a sway that has turns.
 spec fn is_measured(gesture: Gesture, pitches: [Pitch]) -> Bool {
   match gesture {
     :slide => false
     :hold(center) => rests_on(pitches, 15, 16, center)
       or rests_on(pitches, 30, 19, center)
-      or any width: Int { swings_on(pitches, center, width) }
+      or sways_on(pitches, center)
     :vibrato(center, width) => swings_on(pitches, center, width)
   }
 }
@@ -27,6 +27,21 @@ spec fn swings_on(pitches: [Pitch], center: Pitch, width: Int) -> Bool {
     (has_wobbled(pitches, middle, width) or has_wobbled(pitches.last_items(80), middle, width))
       and (center - middle).abs() <= max(width / 12, 5)
   }
+}
+
+// A held note is measured from swings only if they were a sway, and while the hand is by it.
+spec fn sways_on(pitches: [Pitch], center: Pitch) -> Bool {
+  has_stayed_by(pitches, center) and any middle: Pitch {
+    any width: Int { is_sway_around(pitches, center, middle, width) }
+  }
+}
+
+// The last two swings were that narrow, or have died down to it for the last 0.4 seconds.
+pub spec fn is_sway_around(pitches: [Pitch], center: Pitch, middle: Pitch, width: Int) -> Bool {
+  recent = pitches.last_items(80)
+  has_wobbled(recent, middle, width)
+    and (has_swayed(recent, middle, width) or is_still(pitches, 40, 19))
+    and (center - middle).abs() <= max(width / 12, 5)
 }
 
 spec fn rests_on(pitches: [Pitch], ticks: Size, cents: Int, center: Pitch) -> Bool {

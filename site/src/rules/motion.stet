@@ -1,5 +1,5 @@
 // Reads the hand's recent motion as a slide, a held note or vibrato. It knows nothing of scales.
-import ./centers { highest, is_grounded, is_still, lowest }
+import ./centers { highest, is_grounded, is_still, is_sway_around, lowest }
 import ./scale { Pitch }
 import ./stillness { Stillness, has_been, range_if, recent_range, still_cents }
 import ./wobble
@@ -227,9 +227,19 @@ fn read_gesture(
     else read_rest(pitches, previous)
 }
 
+// What `read_gesture` needs of a reading that's neither a fast slide nor a slow wobble.
+spec fn is_fair_without_slow_wobble(gesture: Gesture, previous: Gesture, pitches: [Pitch]) -> Bool {
+  is_grounded(gesture, previous, pitches)
+    and suits_pace(gesture, previous, pitches)
+    and (gesture is :hold(_) or not is_still(pitches, 40, 19))
+    and (gesture is not :vibrato(_, _) or previous is :vibrato(_, _) or wobble.spans(pitches, 20))
+}
+
 // A wobble that's on the move is a slide, once it has left its note. This is none if there's no
 // such wobble, or if it has to be measured afresh.
 fn read_traveling_wobble(pitches: [Pitch], previous: Gesture) -> Gesture? {
+  claim if result is some(gesture) { is_fair_without_slow_wobble(gesture, previous, pitches) }
+
   if is_too_still_to_travel(pitches) { return none }
   match judge_travel(pitches, previous, try wobble.find_traveling(pitches)) {
     :on_note => previous
@@ -258,6 +268,8 @@ fn judge_travel(pitches: [Pitch], previous: Gesture, width: Int) -> Travel {
 
 // A fast wobble is vibrato, or a held note if it's only a sway.
 fn read_fast_wobble(pitches: [Pitch], previous: Gesture, was_slow: Bool) -> Gesture? {
+  claim if result is some(gesture) { is_fair_without_slow_wobble(gesture, previous, pitches) }
+
   found = try wobble.find_fast(pitches)
 
   // An uneven slow wobble has some fast swings.
@@ -271,6 +283,7 @@ fn read_fast_wobble(pitches: [Pitch], previous: Gesture, was_slow: Bool) -> Gest
   is_vibrato =
     (found.is_wide or previous is :vibrato(_, _)) and not has_been(pitches, :swaying_for_a_round)
   if is_vibrato { return :vibrato(center, found.width) }
+  prove previous.center() == center or is_sway_around(pitches, center, found.center, found.width)
   if could_hold(pitches, center) { :hold(center) } else { none }
 }
 
@@ -299,7 +312,9 @@ fn read_rest(pitches: [Pitch], previous: Gesture) -> Gesture {
 
 // A sway's center is a held note, unless the hand is arriving, creeping along or settled beside it.
 fn could_hold(pitches: [Pitch], center: Pitch) -> Bool {
-  claim if result { suits_pace(:hold(center), :slide, pitches) }
+  claim if result {
+    suits_pace(:hold(center), :slide, pitches) and is_lingering(pitches, center)
+  }
 
   if not is_lingering(pitches, center) { return false }
   if is_creeping(pitches, 1) or is_creeping(pitches, -1) { return false }
@@ -308,6 +323,10 @@ fn could_hold(pitches: [Pitch], center: Pitch) -> Bool {
 }
 
 fn is_sliding_fast(pitches: [Pitch], is_in_slow_wobble: Bool) -> Bool {
+  claim if result {
+    not is_still(pitches, 16, 16) and not is_still(pitches, 40, 19)
+  }
+
   ticks = if is_in_slow_wobble { long_glide_ticks } else { glide_ticks }
   has_leapt(pitches) or is_gliding(pitches, 1, ticks) or is_gliding(pitches, -1, ticks)
 }
@@ -365,6 +384,8 @@ fn steady_center(pitches: [Pitch], found: wobble.Wobble, previous: Gesture) -> P
 // A slow wobble's center is pulled along too. But until it's recognized, its crests pass for held
 // notes, so it starts from its own center unless the hand was already held there.
 fn slow_center(found: wobble.Wobble, previous: Gesture, was_slow: Bool) -> Pitch {
+  claim (result - found.center).abs() <= max(found.width / 20, 5)
+
   center = previous.center() else return found.center
   if not was_slow and (found.center - center).abs() > 2 { return found.center }
 

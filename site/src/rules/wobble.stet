@@ -79,6 +79,18 @@ pub spec fn has_wobbled(pitches: [Pitch], center: Pitch, width: Int) -> Bool {
   }
 }
 
+// The same, for swings that average less than 20 cents, or whose latest was less than that.
+pub spec fn has_swayed(pitches: [Pitch], center: Pitch, width: Int) -> Bool {
+  any first: Turn {
+    any middle: Turn {
+      any last: Turn {
+        has_swung_around(pitches, first, middle, last, center, width)
+          and (width < 20 or (last.pitch - middle.pitch).abs() < 20)
+      }
+    }
+  }
+}
+
 spec fn has_swung_around(
   pitches: [Pitch],
   first: Turn,
@@ -108,6 +120,9 @@ pub fn find_fast(pitches: [Pitch]) -> Wobble? {
   }
 
   claim if result is some(found) and found.is_wide { found.width >= 20 and spans(pitches, 20) }
+  claim if result is some(found) and not found.is_wide {
+    has_swayed(pitches.last_items(80), found.center, found.width)
+  }
 
   recent = pitches.last_items(fast_ticks)
   (first, middle, last) = try latest_turns(recent)
