@@ -200,6 +200,6 @@ await withStudio(async (perform) => {
   expectNear("The longest file's length", longest.seconds, 62.6, 0.01);
   expect(longest.waited < 30, `Saving a minute took ${longest.waited} seconds`);
 
-  // Two such leads and the drone would still fit.
+  // Two such parts and the drone would still fit.
   expect(longest.peak > 0.2 && longest.peak < 0.45, `The longest file's peak is ${longest.peak}`);
 });

@@ -77,7 +77,7 @@ test "a second finger on the same note doesn't make the correction jump" {
 }
 
 type Way = pressing | hovering | space_bar
-type Interruption = new_key | hidden_tab | playback
+type Interruption = new_key | hidden_tab | recital
 
 fn Way.begin(self, tab: BrowserTab) {
   if tab.is_checked("Hover to play") != (self is :hovering) { tab.click("Hover to play") }
@@ -108,7 +108,7 @@ test "a hand that has lifted can always play again, whatever happened to its las
   way.begin(tab)
   match each(Interruption.all) {
     :new_key => tab.store(:local, "settings", `{"key": "d"}`)
-    :playback => tab.press_in("Play back", "enter")
+    :recital => tab.press_in("Play back", "enter")
     :hidden_tab => {
       tab.hide()
       tab.show()

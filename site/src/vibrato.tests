@@ -67,7 +67,7 @@ test "a note keeps its tuning through a pause in V" {
   expect written(tab) == "E4"
 }
 
-test "a barely trembling hand reads as a held note, gets no mark, and is played back plain" {
+test "a barely trembling hand reads as a held note, gets no mark, and is recited plain" {
   set_time_limit(120s)
   tab = open_tab("/")
   tab.set_frame_rate(40)

@@ -270,7 +270,7 @@ test "Play back sounds the notes that are shown, marks each in turn, and writes 
   expect tone() is none and written(tab) == "C4 G4" and tab.is_visible("Play back")
 }
 
-test "playing back ends at Stop, at Clear, and at a change of key" {
+test "a recital of the written notes ends at Stop, at Clear, and at a change of key" {
   tab = open_tab("/")
   tab.store(:local, "notebook", `{"notes": [{"note": 67, "ms": 3000}]}`)
   tab.click("Play back")
@@ -282,7 +282,7 @@ test "playing back ends at Stop, at Clear, and at a change of key" {
   expect tone() is none and written(tab) == left and tab.is_visible("Play back")
 }
 
-test "Undo doesn't leave a playback marking the wrong note" {
+test "Undo doesn't leave a recital marking the wrong note" {
   tab = open_tab("/")
   play_notes(tab, [6000])
   tab.click("Clear")
@@ -303,7 +303,7 @@ fn save_phrase(tab: BrowserTab, phrase: Phrase) {
   tab.store(:local, "notebook", `{"notes": [` + notes.join(",") + "]}")
 }
 
-test "the marked note is the one that sounds, however the list changes under a playback" (
+test "the marked note is the one that sounds, however the list changes under a recital" (
   before: Phrase,
   after: Phrase,
 ) {
@@ -330,7 +330,7 @@ test "Play back includes a note that's still being held" {
   expect reading(tab) == ["E4", "Held note", "Hand in tune, not eased"]
 }
 
-test "the player can take over from a playback" {
+test "the player can take over from a recital" {
   tab = open_tab("/")
   tab.store(:local, "notebook", `{"notes": [{"note": 67, "ms": 3000}]}`)
   tab.click("Play back")

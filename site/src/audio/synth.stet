@@ -12,7 +12,7 @@ const concert_a = 6900
 // Each pitch is reached a little over a frame after it's sent, so the ramps join with no steps.
 const ramp_seconds = 0.025
 
-pub data Synth { context: AudioContext, drone: Drone, for_hand: Lead, for_take: Lead }
+pub data Synth { context: AudioContext, drone: Drone, for_hand: Part, for_take: Part }
 
 pub fn Synth.new() -> Synth {
   context = AudioContext()
@@ -20,8 +20,8 @@ pub fn Synth.new() -> Synth {
   Synth {
     context,
     drone: Drone(context),
-    for_hand: Lead(context, output),
-    for_take: Lead(context, output),
+    for_hand: Part(context, output),
+    for_take: Part(context, output),
   }
 }
 
@@ -32,9 +32,9 @@ pub fn perform(context: BaseAudioContext, source: Take) {
   for voice in Voice.all.filter(it => source.ticks.any(tick => tick?.voice == it)) {
     gate = GainNode(context, gain: 0)
     gate.connect(output)
-    var lead = Lead(context, gate), is_open = false
-    lead.use_voice(voice)
-    lead.schedule(source)
+    var part = Part(context, gate), is_open = false
+    part.use_voice(voice)
+    part.schedule(source)
     for at, tick in source.ticks {
       if tick is some(now) and (now.voice == voice) != is_open {
         is_open = not is_open
@@ -54,8 +54,8 @@ pub fn let_frame_through() {
 
 fn seconds_at(tick: Int) -> F64 { F64(tick * tick_ms) / 1000.0 }
 
-// One line of melody.
-pub type Lead {
+// One line of melody. The hand has one part, and the take has another.
+pub type Part {
   context: BaseAudioContext,
   oscillator: OscillatorNode,
   resonance: BiquadFilterNode,
@@ -67,7 +67,7 @@ pub type Lead {
   voice: Voice? = none,
 }
 
-fn Lead.new(context: BaseAudioContext, output: AudioNode) -> Lead {
+fn Part.new(context: BaseAudioContext, output: AudioNode) -> Part {
   oscillator = OscillatorNode(context, frequency: 440)
   resonance = BiquadFilterNode(context, type: :peaking, q: 1.6)
   cutoff = BiquadFilterNode(context, type: :lowpass)
@@ -78,10 +78,10 @@ fn Lead.new(context: BaseAudioContext, output: AudioNode) -> Lead {
   cutoff.connect(volume)
   volume.connect(output)
   oscillator.start()
-  Lead { context, oscillator, resonance, cutoff, trim, volume }
+  Part { context, oscillator, resonance, cutoff, trim, volume }
 }
 
-pub fn Lead.play(edit self, wanted: Tone?) {
+pub fn Part.play(edit self, wanted: Tone?) {
   now = @context.current_time
   @swell(wanted?.loudness, now)
   tone = wanted else return
@@ -93,7 +93,7 @@ pub fn Lead.play(edit self, wanted: Tone?) {
   @glide(tone.pitch, now + ramp_seconds)
 }
 
-fn Lead.schedule(self, source: Take) {
+fn Part.schedule(self, source: Take) {
   for at, tick in source.ticks {
     time = seconds_at(at)
     @swell(tick?.loudness, time)
@@ -106,25 +106,25 @@ fn Lead.schedule(self, source: Take) {
   @swell(none, seconds_at(source.ticks.size))
 }
 
-fn Lead.jump(self, pitch: Int, time: F64) {
+fn Part.jump(self, pitch: Int, time: F64) {
   @oscillator.detune.set_value_at_time(pitch - concert_a, time)
   @trim.gain.set_value_at_time(@trim_at(pitch), time)
 }
 
-fn Lead.glide(self, pitch: Int, arrival: F64) {
+fn Part.glide(self, pitch: Int, arrival: F64) {
   @oscillator.detune.linear_ramp_to_value_at_time(pitch - concert_a, arrival)
   @trim.gain.exponential_ramp_to_value_at_time(@trim_at(pitch), arrival)
 }
 
-fn Lead.trim_at(self, pitch: Int) -> F64 { gain_of(-(@voice?.trim_decibels(pitch) else 0.0)) }
+fn Part.trim_at(self, pitch: Int) -> F64 { gain_of(-(@voice?.trim_decibels(pitch) else 0.0)) }
 
 // It fades out if there's no loudness.
-fn Lead.swell(self, loudness: Int?, time: F64) {
+fn Part.swell(self, loudness: Int?, time: F64) {
   (gain, seconds) = if loudness is some(percent) { (gain_for(percent), 0.03) } else { (0.0, 0.05) }
   @volume.gain.set_target_at_time(gain, time, seconds)
 }
 
-fn Lead.use_voice(edit self, voice: Voice) {
+fn Part.use_voice(edit self, voice: Voice) {
   // A wave's first term is its constant offset.
   @oscillator.set_periodic_wave(PeriodicWave(@context, imag: [0.0] + voice.harmonics()))
   @resonance.frequency.value = voice.resonance_hertz
@@ -133,7 +133,7 @@ fn Lead.use_voice(edit self, voice: Voice) {
   @voice = voice
 }
 
-// The field spans 24 decibels. With its resonance and echo, a lead at its loudest stays under half
+// The field spans 24 decibels. With its resonance and echo, a part at its loudest stays under half
 // of what a speaker can take, so two of them and the drone fit without a limiter to duck them.
 fn gain_for(loudness: Int) -> F64 { 0.2 * gain_of(F64(loudness - 100) * 0.24) }
 

@@ -25,7 +25,7 @@ pub type Ghost { moves: List<Move>, pub readonly current: Size = 0, elapsed_ms: 
 pub fn Ghost.new(take moves: List<Move>) -> Ghost { Ghost { moves } }
 
 // Plays written notes in tune. Very long ones are cut short, and very short ones are given time.
-pub fn Ghost.replaying(notes: [HeldNote]) -> Ghost {
+pub fn Ghost.reciting(notes: [HeldNote]) -> Ghost {
   Ghost(notes.map(held => {
     Move { note: held.note, ms: held.ms.clamp(500, 3000), has_vibrato: held.has_vibrato }
   }))

@@ -2,7 +2,7 @@ import ./field
 import ./moves { transcribe }
 import ./scale { Scale }
 
-test "notes that are played back would be written as the same notes" (
+test "notes that are recited would be written as the same notes" (
   scale: Scale,
   choices: List<(u8, u16, Bool)>,
 ) {
@@ -11,11 +11,11 @@ test "notes that are played back would be written as the same notes" (
     HeldNote { note: in_view[place % in_view.size], ms, has_vibrato }
   })
 
-  found = transcribe(Ghost.replaying(notes), scale)
+  found = transcribe(Ghost.reciting(notes), scale)
   expect found.map(held => held.note) == notes.map(held => held.note)
 }
 
 test "a note that had vibrato gets it again" {
   notes = [HeldNote { note: 60, ms: 1500, has_vibrato: true }, HeldNote { note: 67, ms: 1500 }]
-  expect transcribe(Ghost.replaying(notes), Scale {}).map(held => held.has_vibrato) == [true, false]
+  expect transcribe(Ghost.reciting(notes), Scale {}).map(held => held.has_vibrato) == [true, false]
 }

@@ -1,4 +1,4 @@
-import ./moves { slide, still, sway, with_vibrato }
+import ./moves { even_wobble, slide, still, with_vibrato }
 
 // Plays the pitches and lifts the hand.
 fn notes_of(pitches: [Pitch], scale: Scale = Scale {}) -> List<HeldNote> {
@@ -8,7 +8,7 @@ fn notes_of(pitches: [Pitch], scale: Scale = Scale {}) -> List<HeldNote> {
 }
 
 test "held notes are written, and the notes that a slide passes aren't" {
-  notes = notes_of(still(6030, 50) + slide(6030, 6880, 40) + sway(6880, 60, 5.0, 100))
+  notes = notes_of(still(6030, 50) + slide(6030, 6880, 40) + even_wobble(6880, 60, 5.0, 100))
   expect notes.map(held => (Int(held.note), held.miss, held.has_vibrato))
     == [(60, 30, false), (69, -20, true)]
 }
@@ -26,7 +26,7 @@ test "so is one that's only a semitone from the note before" {
 }
 
 test "a note that sways too far to be still is written from its start" {
-  expect notes_of(sway(6400, 18, each(7.0, 9.0), 35)) == [HeldNote { note: 64, ms: 350 }]
+  expect notes_of(even_wobble(6400, 18, each(7.0, 9.0), 35)) == [HeldNote { note: 64, ms: 350 }]
 }
 
 test "a hesitation in a slide isn't written" {
@@ -34,7 +34,7 @@ test "a hesitation in a slide isn't written" {
 }
 
 test "a note is written once, though its vibrato comes and goes" {
-  notes = notes_of(still(6420, 50) + sway(6420, 120, 5.0, 100) + still(6420, 50))
+  notes = notes_of(still(6420, 50) + even_wobble(6420, 120, 5.0, 100) + still(6420, 50))
   expect notes == [HeldNote { note: 64, ms: 2000, miss: 20, has_vibrato: true }]
 }
 
@@ -60,35 +60,35 @@ test "whatever is played, every note that's written is in the scale" (
   scale: Scale,
   moves: List<(Place, u8, Ticks)>,
 ) {
-  pitches = moves.flat_map(((place, width, ticks)) => sway(place, width, 5.0, ticks))
+  pitches = moves.flat_map(((place, width, ticks)) => even_wobble(place, width, 5.0, ticks))
   expect notes_of(pitches, scale: scale).all(held => scale.has(held.note))
 }
 
 test "a note that's broken off by a slow wobble's first swings is written once, in full" {
-  notes = notes_of(still(6420, 100) + sway(6420, 150, 1.5, 300))
+  notes = notes_of(still(6420, 100) + even_wobble(6420, 150, 1.5, 300))
   expect notes == [HeldNote { note: 64, ms: 4000, miss: 20, has_vibrato: true }]
 }
 
 test "a slow wobble's first crest isn't written as the next note" {
-  notes = notes_of(sway(6445, 30, 1.5, 400), scale: Scale { mode: :major })
+  notes = notes_of(even_wobble(6445, 30, 1.5, 400), scale: Scale { mode: :major })
   expect notes == [HeldNote { note: 64, ms: 4000, miss: 45, has_vibrato: true }]
 }
 
 test "a slow wobble doesn't swallow a short note just before it" {
-  hand = still(6430, 40) + slide(6430, 6480, 5) + sway(6480, 150, each(1.5, 2.0, 3.0), 300)
+  hand = still(6430, 40) + slide(6430, 6480, 5) + even_wobble(6480, 150, each(1.5, 2.0, 3.0), 300)
   notes = notes_of(hand, scale: Scale { mode: :major })
   expect notes.map(held => (Int(held.note), held.has_vibrato)) == [(64, false), (65, true)]
   expect notes.sum(held => held.ms) == 3450
 }
 
 test "a note that's left and come back to is written twice" {
-  again = each(still(6400, 50), sway(6400, 60, 1.5, 300), sway(6400, 60, 5.0, 100))
+  again = each(still(6400, 50), even_wobble(6400, 60, 1.5, 300), even_wobble(6400, 60, 5.0, 100))
   notes = notes_of(still(6400, 50) + slide(6400, 6580, 30) + slide(6580, 6400, 30) + again)
   expect notes.map(held => Int(held.note)) == [64, 64]
 }
 
 test "so is one that's left for just a flick" {
-  note = each(still(6400, 60), sway(6400, 80, 5.0, 60))
+  note = each(still(6400, 60), even_wobble(6400, 80, 5.0, 60))
   notes = notes_of(note + slide(6400, 6800, 3) + slide(6800, 6400, 3) + note)
   expect notes.map(held => Int(held.note)) == [64, 64]
 }
@@ -106,7 +106,7 @@ test "a note is final once the hand is a whole tone away" {
 }
 
 test "a held note is still joined to a wobble whose second crest lasted long enough to be written" {
-  notes = notes_of(still(6400, 100) + sway(6400, each(40, 50, 60), 1.3, 300))
+  notes = notes_of(still(6400, 100) + even_wobble(6400, each(40, 50, 60), 1.3, 300))
   expect notes == [HeldNote { note: 64, ms: 4000, has_vibrato: true }]
 }
 
@@ -119,8 +119,8 @@ test "a note ends where the next one begins, though it's tuned for a little long
 }
 
 test "a fast vibrato isn't written from before the press" {
-  expect lengths(notes_of(sway(6400, 80, 9.0, 100))) == [1000]
-  expect notes_of(sway(6400, 80, 9.0, 34)) == []
+  expect lengths(notes_of(even_wobble(6400, 80, 9.0, 100))) == [1000]
+  expect notes_of(even_wobble(6400, 80, 9.0, 34)) == []
 }
 
 // These are close together, so that one note is often still being tuned as the next begins.
@@ -139,7 +139,7 @@ test "what's written never lasts longer than the sound has" (scale: Scale, moves
   for move in moves + [:lift] {
     pitches: List<Pitch> = match move {
       :rest(place, ticks) => still(place, ticks)
-      :wobble(place, width, rate, ticks) => sway(place, width, F64(rate) / 10.0, ticks)
+      :wobble(place, width, rate, ticks) => even_wobble(place, width, F64(rate) / 10.0, ticks)
       :glide(place, ticks) => slide((hands.last() else none)?.pitch else 6000, place, ticks)
       :lift => []
     }
@@ -186,20 +186,20 @@ test "each note of a tune lasts as long as its rest, and at most the moves on ei
 }
 
 test "leaving a vibrato doesn't write it a second time" {
-  first = sway(6400, 126, 4.6, 104)
-  hand = first + slide(first[103], 6500, 5) + sway(6500, 148, 7.3, 80)
+  first = even_wobble(6400, 126, 4.6, 104)
+  hand = first + slide(first[103], 6500, 5) + even_wobble(6500, 148, 7.3, 80)
   expect notes_of(hand, scale: Scale { mode: :major }).map(held => Int(held.note)) == [64, 65]
 }
 
 test "nor does that take the place of the next note" {
-  first = sway(6514, 212, 6.9, 230)
+  first = even_wobble(6514, 212, 6.9, 230)
   hand = first + slide(first[229], 6712, 5) + still(6712, 48)
   expect notes_of(hand).map(held => Int(held.note)) == [64, 67]
 }
 
 test "a narrow vibrato is written once, though it was first read with a wide one's swings" {
-  first = sway(6700, 147, 4.0, 62)
-  hand = first + slide(first[61], 6800, 6) + sway(6800, 32, 4.2, 74)
+  first = even_wobble(6700, 147, 4.0, 62)
+  hand = first + slide(first[61], 6800, 6) + even_wobble(6800, 32, 4.2, 74)
   expect notes_of(hand, scale: Scale { mode: :minor }).map(held => Int(held.note)) == [67, 68]
 }
 
@@ -223,14 +223,14 @@ test "a tune that's played with vibrato is written as just its notes" (song: Son
     note = notes[notes.size - 1] + sung.interval
     notes.push(note)
     pitches += slide(pitches[pitches.size - 1], note * 100, sung.passage)
-      + sway(note * 100, sung.width, F64(sung.rate) / 10.0, sung.ticks)
+      + even_wobble(note * 100, sung.width, F64(sung.rate) / 10.0, sung.ticks)
   }
 
   expect notes_of(pitches, scale: Scale { mode: :chromatic }).map(held => Int(held.note)) == notes
 }
 
 test "a shake of 0.17 seconds in a slide isn't written" {
-  shake = sway(6400, 80, 9.0, 17)
+  shake = even_wobble(6400, 80, 9.0, 17)
   expect notes_of(slide(5800, 6400, 30) + shake + slide(shake[16], 7000, 30)) == []
 }
 
@@ -241,7 +241,7 @@ test "a vibrato is written from no earlier than the hand came within its width" 
   rate: FastRate,
   ticks: Ticks,
 ) {
-  hand = slide(from, 5700, arrival) + sway(5700, width, F64(rate) / 10.0, ticks)
+  hand = slide(from, 5700, arrival) + even_wobble(5700, width, F64(rate) / 10.0, ticks)
   notes = notes_of(hand)
 
   // An odd width is played a cent wider, since each crest is rounded outward.
@@ -293,6 +293,7 @@ test "a note that's held in several places has the miss of the one where it stay
 }
 
 test "a note that a slow wobble takes up again keeps the miss of its longer rest" {
-  hand = still(6400, 400) + slide(6400, 6450, 80) + still(6450, 50) + sway(6450, 150, 1.5, 200)
+  hand =
+    still(6400, 400) + slide(6400, 6450, 80) + still(6450, 50) + even_wobble(6450, 150, 1.5, 200)
   expect notes_of(hand).map(held => (Int(held.note), Int(held.miss))) == [(64, 0)]
 }

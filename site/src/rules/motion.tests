@@ -1,4 +1,4 @@
-import ./moves { in_pixels, slide, still, sway }
+import ./moves { even_wobble, in_pixels, slide, still }
 
 fn gestures(pitches: [Pitch]) -> List<Gesture> {
   var motion = Motion(), found = List<Gesture>()
@@ -33,7 +33,7 @@ test "a hand that drifts by under a semitone a second is still tuned" {
 
 test "a wobble is vibrato, and its center and width are found" {
   (width, hertz) = (each(30, 80, 160, 290), each(3.0, 4.3, 5.5, 8.0))
-  for gesture in gestures(sway(6430, width, hertz, 200))[60..] {
+  for gesture in gestures(even_wobble(6430, width, hertz, 200))[60..] {
     :vibrato(center, found_width) = gesture else panic("this should be vibrato")
     expect (center - 6430).abs() <= 3
     expect (found_width - width).abs() <= 1 + width / 25
@@ -42,12 +42,12 @@ test "a wobble is vibrato, and its center and width are found" {
 
 test "swoops that are too wide or too slow for vibrato are slides" {
   (width, hertz) = each((500, 4.0), (280, 1.5), (1200, 1.0))
-  expect gestures(sway(7000, width, hertz, 300)).all(gesture => gesture is :slide)
+  expect gestures(even_wobble(7000, width, hertz, 300)).all(gesture => gesture is :slide)
 }
 
 test "a held note isn't let go when vibrato begins or ends" {
   (width, hertz) = (each(40, 120, 280), each(3.0, 5.0, 7.0))
-  found = gestures(still(6430, 30) + sway(6430, width, hertz, 100) + still(6430, 50))
+  found = gestures(still(6430, 30) + even_wobble(6430, width, hertz, 100) + still(6430, 50))
   expect found[14..].all(gesture => gesture.center() == 6430)
   expect found[120] is :vibrato(_, _)
   expect found.last() == :hold(6430)
@@ -61,7 +61,7 @@ test "a quick tune on two neighboring notes isn't vibrato" {
 }
 
 test "sliding out of vibrato is noticed within a tenth of a second" {
-  found = gestures(sway(6400, 80, 5.0, 100) + slide(6400, 7400, 50))
+  found = gestures(even_wobble(6400, 80, 5.0, 100) + slide(6400, 7400, 50))
   expect found[109..].all(gesture => gesture is :slide)
 }
 
@@ -78,38 +78,42 @@ test "a tune that rests on each note is never a slow wobble" (rest: Rest, move: 
 }
 
 test "a rest counts as one though the hand trembles by a pixel" {
-  up_and_down =
-    sway(6400, 6, 10.0, 25) + slide(6400, 6500, 5) + sway(6500, 6, 10.0, 25) + slide(6500, 6400, 5)
+  up_and_down = even_wobble(6400, 6, 10.0, 25)
+    + slide(6400, 6500, 5)
+    + even_wobble(6500, 6, 10.0, 25)
+    + slide(6500, 6400, 5)
   found = gestures(up_and_down + up_and_down + up_and_down)
   expect not found.any(gesture => gesture is :vibrato(_, _))
 }
 
 test "a slow wobble is vibrato down to 1.2 a second, from 20 cents to just under a whole tone" {
   (width, hertz) = each((100, 1.2), (198, 1.5), (20, 1.5))
-  expect gestures(sway(6430, width, hertz, 400))[200..].all(gesture => gesture is :vibrato(_, _))
+  expect gestures(even_wobble(6430, width, hertz, 400))[200..]
+    .all(gesture => gesture is :vibrato(_, _))
 }
 
 test "a wobble that's any slower, wider or narrower is never vibrato" {
   (width, hertz) = each((100, 1.15), (200, 1.5), (18, 1.5))
-  expect not gestures(sway(6430, width, hertz, 400)).any(gesture => gesture is :vibrato(_, _))
+  expect not gestures(even_wobble(6430, width, hertz, 400))
+    .any(gesture => gesture is :vibrato(_, _))
 }
 
 test "a hand that steps out of a slow wobble to the next note is soon holding it" {
   (width, ticks) = (each(40, 150), each(250, 267, 283, 300))
-  swings = sway(6400, width, 1.5, ticks)
+  swings = even_wobble(6400, width, 1.5, ticks)
   found = gestures(swings + slide(swings[ticks - 1], 6500, 5) + still(6500, 20))
   expect found.last() == :hold(6500)
 }
 
 test "a hand that stops anywhere in a slow wobble is holding a note within 0.3 seconds" {
   (width, ticks) = (each(40, 80, 150), each(250, 259, 267, 275, 283))
-  swings = sway(6400, width, 1.5, ticks)
+  swings = even_wobble(6400, width, 1.5, ticks)
   found = gestures(swings + still(swings[ticks - 1], 30))
   expect found.last() is some(:hold(center)) and (center - swings[ticks - 1]).abs() <= 8
 }
 
 test "a glide out of a held note or a fast vibrato is a slide after a quarter of a second" {
-  before = each(still(6400, 100), sway(6400, 120, 5.0, 96))
+  before = each(still(6400, 100), even_wobble(6400, 120, 5.0, 96))
   from = before[before.size - 1]
   expect gestures(before + slide(from, from + 50, 25)).last() == :slide
 }
@@ -128,5 +132,5 @@ test "so is a glide after a dip, after a single slow swing, or after a tune on t
 }
 
 test "a glide across a slow wobble is a slide after 0.4 seconds" {
-  expect gestures(sway(6400, 150, 1.5, 251) + slide(6325, 6445, 40)).last() == :slide
+  expect gestures(even_wobble(6400, 150, 1.5, 251) + slide(6325, 6445, 40)).last() == :slide
 }

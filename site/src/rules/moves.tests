@@ -12,7 +12,7 @@ pub fn slide(from: Pitch, to: Pitch, ticks: Size) -> List<Pitch> {
   List.filled_by(ticks, tick => Pitch(from + (to - from) * (tick + 1) / ticks))
 }
 
-pub fn sway(center: Pitch, width: Int, hertz: F64, ticks: Size) -> List<Pitch> {
+pub fn even_wobble(center: Pitch, width: Int, hertz: F64, ticks: Size) -> List<Pitch> {
   List.filled_by(ticks, tick => {
     offset = F64(width) / 2.0 * (tau * hertz * F64(tick) / 100.0).sin()
     Pitch(center + offset.round().to_int_clamped())
@@ -35,7 +35,7 @@ pub fn ramp(from: Int, to: Int, ticks: Size, stay: Size) -> List<Int> {
 
 // The same movement, with a wobble on it.
 pub fn with_vibrato(centers: [Pitch], width: Int, hertz: F64) -> List<Pitch> {
-  swings = sway(6000, width, hertz, centers.size)
+  swings = even_wobble(6000, width, hertz, centers.size)
   List.filled_by(centers.size, tick => Pitch(centers[tick] + swings[tick] - 6000))
 }
 

@@ -1,5 +1,5 @@
 import ./instrument { Hand, Instrument }
-import ./moves { still, sway }
+import ./moves { even_wobble, still }
 import ./scale { Pitch, Scale }
 
 // A lesson in C major. `final` has the notes that can't be taken back any more.
@@ -32,7 +32,7 @@ test "a lesson has always got as far as the notes on the staff take it" (
   moves: Moves,
 ) {
   pitches = moves.flat_map(move => match move {
-    :wobble(center, width, rate) => sway(center, width, F64(rate) / 10.0, 200)
+    :wobble(center, width, rate) => even_wobble(center, width, F64(rate) / 10.0, 200)
     :rest(place) => still(place, 50)
   })
 

@@ -1,5 +1,5 @@
 import random
-import ./moves { Device, slide, still, sway }
+import ./moves { Device, even_wobble, slide, still }
 
 type Center = Int where 5200 <= it <= 8700
 type Width = Int where 4 <= it <= 290
@@ -68,7 +68,7 @@ test "even vibrato keeps its width, and is centered on a note" (
   width: Width,
   rate: TenthsOfHertz,
 ) {
-  hand = sway(center, width, F64(rate) / 10.0, 250)
+  hand = even_wobble(center, width, F64(rate) / 10.0, 250)
   sound = heard(scale, hand)
   expect spread(sound[150..]) == spread(hand[150..].map(pitch => Int(pitch)))
 
@@ -86,7 +86,7 @@ test "vibrato that grows out of a tuned note keeps its width from the first swin
   width: Width,
   rate: TenthsOfHertz,
 ) {
-  hand = still(center, 70) + sway(center, width, F64(rate) / 10.0, 150)
+  hand = still(center, 70) + even_wobble(center, width, F64(rate) / 10.0, 150)
   sound = heard(scale, hand)
   for tick in 70..220 { expect sound[tick] - sound[69] == hand[tick] - center }
 }
@@ -96,7 +96,7 @@ test "uneven vibrato keeps each wobble's width to within a tenth" (seed: u16) {
   var dice = random.new(seed), tuner = Tuner(Scale {})
   for count in 0..20 {
     ticks = 15 + dice.below(10)
-    hand = sway(6455 + dice.below(11), 80 + dice.below(41), 100.0 / F64(ticks), ticks)
+    hand = even_wobble(6455 + dice.below(11), 80 + dice.below(41), 100.0 / F64(ticks), ticks)
     sound = hand.map(pitch => tuner.tune(pitch, 100))
     played = spread(hand.map(pitch => Int(pitch)))
     if count >= 5 { expect (spread(sound) - played).abs() <= played / 10 }
@@ -117,12 +117,12 @@ test "a note in a narrow gap is tuned after one that needed all of a wide gap" {
 test "a slow wobble is tuned to the note nearest its center, wherever its crests reach" {
   (width, hertz) = (each(30, 60, 150), each(1.5, 2.0, 3.0))
   (center, note) = each((6445, 6400), (6455, 6500))
-  hand = sway(center, width, hertz, 300)
+  hand = even_wobble(center, width, hertz, 300)
   expect heard(Scale { mode: :chromatic }, hand)[299] - hand[299] == note - center
 }
 
 test "a slow wobble keeps the note that it grew out of, though that has crept past halfway" {
-  hand = still(6440, 80) + still(6455, 80) + sway(6455, each(60, 150), 1.5, 300)
+  hand = still(6440, 80) + still(6455, 80) + even_wobble(6455, each(60, 150), 1.5, 300)
   expect heard(Scale { mode: :chromatic }, hand)[459] - hand[459] == -50
 }
 

@@ -3,7 +3,7 @@
 import math { pi }
 import random
 import ./instrument { Hand, Instrument, Sound }
-import ./moves { in_pixels, ramp, slide, still, sway, swell, with_vibrato }
+import ./moves { even_wobble, in_pixels, ramp, slide, still, swell, with_vibrato }
 import ./notebook { HeldNote }
 import ./progress { Progress }
 import ./scale { Scale }
@@ -41,7 +41,7 @@ fn is_vibrato(sound: Sound) -> Bool { sound.gesture is :vibrato(_, _) }
 
 test "a slow wobble from the press keeps its width, and is one note" {
   (miss, played, hertz) = each((0, 120, 1.5), (0, 60, 1.5), (50, 120, 2.0))
-  recording = record(sway(6400 + miss, played, hertz, 400))
+  recording = record(even_wobble(6400 + miss, played, hertz, 400))
   (width, center) = heard(recording.sounds[200..])
   expect (width - played).abs() <= played / 10
   expect (center - 6400).abs() <= 10
@@ -51,7 +51,7 @@ test "a slow wobble from the press keeps its width, and is one note" {
 }
 
 test "a slow wobble in whole pixels that ends a slide keeps its width, and is one note" {
-  recording = record(in_pixels(slide(6000, 6450, 30) + sway(6450, 60, 2.0, 400), 5))
+  recording = record(in_pixels(slide(6000, 6450, 30) + even_wobble(6450, 60, 2.0, 400), 5))
   (width, center) = heard(recording.sounds[230..])
   expect 54 <= width <= 66
   expect (center - 6400).abs() <= 10
@@ -59,13 +59,14 @@ test "a slow wobble in whole pixels that ends a slide keeps its width, and is on
 }
 
 test "a slow wobble that grows out of a held note marks that note with vibrato" {
-  recording = record(still(6450, 100) + sway(6450, 60, 1.5, 300))
+  recording = record(still(6450, 100) + even_wobble(6450, 60, 1.5, 300))
   expect heard(recording.sounds[300..]) == (60, 6400)
   expect recording.notes == [HeldNote { note: 64, ms: 4000, miss: 50, has_vibrato: true }]
 }
 
 test "a slow wobble counts once in a lesson, though it was written before it was recognized" {
-  hand = still(6420, each(0, 100)) + sway(6420, each(30, 40, 50, 60, 150), each(1.5, 2.0), 200)
+  hand =
+    still(6420, each(0, 100)) + even_wobble(6420, each(30, 40, 50, 60, 150), each(1.5, 2.0), 200)
   expect record(hand).counted == 1
 }
 
@@ -77,7 +78,7 @@ test "a tune that rests on two notes a semitone apart isn't vibrato" {
 }
 
 test "a wide, slow swoop is a slide throughout" {
-  recording = record(sway(7000, 600, 1.5, 400))
+  recording = record(even_wobble(7000, 600, 1.5, 400))
   expect recording.sounds.all(sound => sound.gesture is :slide and sound.correction == 0)
   expect recording.notes == []
 }
@@ -103,8 +104,8 @@ type Opening = press | slide | held_note
 // An uneven wobble has a size and a speed for each half, up to 15% and 10% from the usual ones.
 data SlowWobble { center: Center, width: Width, rate: TenthsOfHertz, is_uneven: Bool }
 
-// `lead_in` is how many ticks came before the wobble, and `ms` is how long its note lasted.
-data Performance { pitches: List<Pitch>, lead_in: Int, ms: Int }
+// `opening_ticks` is how many ticks came before the wobble, and `ms` is how long its note lasted.
+data Performance { pitches: List<Pitch>, opening_ticks: Int, ms: Int }
 
 // Four seconds of the wobble, after its opening. The seed chooses which way it starts, and where
 // in a swing a press or a slide joins it.
@@ -132,7 +133,7 @@ fn SlowWobble.perform(self, opening: Opening, pixel: Pixel, seed: u16) -> Perfor
   }
 
   ms = 4000 + if opening is :held_note { 10 * before.size } else { 0 }
-  Performance { pitches: in_pixels(before + swings, pixel), lead_in: before.size, ms }
+  Performance { pitches: in_pixels(before + swings, pixel), opening_ticks: before.size, ms }
 }
 
 // Whether a center may be tuned to this note. Near the halfway point, either neighbor will do.
@@ -148,7 +149,7 @@ test "any slow wobble settles in two seconds as vibrato, tuned and at the hand's
   seed: u16,
 ) {
   performance = wobble.perform(opening, pixel, seed)
-  settled = record(performance.pitches, scale: scale).sounds[performance.lead_in + 200..]
+  settled = record(performance.pitches, scale: scale).sounds[performance.opening_ticks + 200..]
   period = Int(1100).ceil_div(wobble.rate)
   for start in 0..settled.size - period by 10 {
     one_wobble = settled[start..start + period]
@@ -239,16 +240,16 @@ fn Journey.to(self) -> Pitch {
 
 // The pitches before it sets off, and those from then on.
 fn Journey.perform(self) -> (List<Pitch>, List<Pitch>) {
-  lead_in = if @outset is :held_note { 0 } else { 100 + @delay }
-  centers = still(@from, lead_in) + slide(@from, @to(), 150) + still(@to(), 150)
+  opening_ticks = if @outset is :held_note { 0 } else { 100 + @delay }
+  centers = still(@from, opening_ticks) + slide(@from, @to(), 150) + still(@to(), 150)
   pitches = with_vibrato(centers, @width, F64(@rate) / 10.0)
   before: List<Pitch> = match @outset {
     :press => []
-    :vibrato => pitches[..lead_in]
+    :vibrato => pitches[..opening_ticks]
     :held_note => still(@from, 100)
   }
 
-  (before, pitches[lead_in..])
+  (before, pitches[opening_ticks..])
 }
 
 test "any traveling wobble is a slide within 0.6 seconds, and writes no note that it passes" (
@@ -305,13 +306,19 @@ test "a vibrato that swells out of a held note keeps its tuning, and is one note
 }
 
 test "so does one that bursts out of a sway too small to have turns" {
-  hand = still(5600, 100) + sway(5600, 16, 6.5, 50) + sway(5600, 104, 6.5, 60)[each(0..15)..]
+  hand = still(5600, 100)
+    + even_wobble(5600, 16, 6.5, 50)
+    + even_wobble(5600, 104, 6.5, 60)[each(0..15)..]
   expect record(hand).sounds[100..].all(sound => sound.aim?.center == 5600)
 }
 
 test "a pause in a fast vibrato isn't the crest of a slow one" {
-  recording =
-    record(still(6490, 100) + sway(6490, 50, 4.0, 113) + still(6490, 20) + sway(6490, 50, 4.0, 100))
+  recording = record(
+    still(6490, 100)
+      + even_wobble(6490, 50, 4.0, 113)
+      + still(6490, 20)
+      + even_wobble(6490, 50, 4.0, 100)
+  )
   expect recording.sounds[100..].all(sound => sound.correction == -90)
 }
 
@@ -361,7 +368,7 @@ fn is_held_steadily(sounds: [Sound]) -> Bool {
 
 test "a sway of under 20 cents is a plain held note, and one of 30 is vibrato" {
   (width, hertz) = each((10, 2.7), (14, 6.0), (18, 5.0), (30, 5.0))
-  recording = record(sway(6470, width, hertz, 300))
+  recording = record(even_wobble(6470, width, hertz, 300))
   expect recording.written() == [(64, width == 30)]
   expect is_held_steadily(recording.sounds) == (width < 30)
   expect recording.sounds[50..].all(is_vibrato) == (width == 30)
@@ -411,8 +418,8 @@ test "so is one that hops between two places" {
 }
 
 test "a sway isn't vibrato for having begun with one wider swing" {
-  before = each(sway(5608, 30, 5.1, 100), slide(5400, 5625, 20))
-  hand = before + sway(5608, 18, each(1.0, 2.0, 5.0), 200)[each(0, 10, 25)..]
+  before = each(even_wobble(5608, 30, 5.1, 100), slide(5400, 5625, 20))
+  hand = before + even_wobble(5608, 18, each(1.0, 2.0, 5.0), 200)[each(0, 10, 25)..]
   expect record(hand).sounds[before.size + 39..].all(sound => sound.gesture is :hold(_))
   expect record(hand).notes.map(held => held.has_vibrato) == [before.size == 100]
 }
@@ -422,6 +429,6 @@ test "any vibrato that dies down to such a sway is a held note within 0.4 second
   width: Width,
   rate: FastRate,
 ) {
-  vibrato = sway(hand.bottom + hand.width / 2, width, F64(rate) / 10.0, 100)
+  vibrato = even_wobble(hand.bottom + hand.width / 2, width, F64(rate) / 10.0, 100)
   expect record(vibrato + hand.perform(150)).sounds[139..].all(sound => sound.gesture is :hold(_))
 }

@@ -13,6 +13,8 @@ import ./recording
 import ./replay
 import ./settings
 
+// In a recital, the ghost plays one of these. To play the take is a replay, which is in
+// replay.stet.
 pub type Piece = written_notes | tune
 data Recital { piece: Piece, ghost: Ghost }
 
@@ -96,7 +98,7 @@ task stop_at_new_scale {
   stop_recital()
 }
 
-// A playback marks its notes by their places in the list.
+// A recital marks its notes by their places in the list.
 task stop_at_new_notes {
   restart on @written
 

@@ -1,11 +1,11 @@
 // Plays the take. It has its own frames and its own part of the speaker, and never goes through the
 // instrument, so it can't change how the player's hand is tuned or what's written.
 import ../audio/speaker { Speaker, Tone }
-import ../rules/playback { Playback }
+import ../rules/replay { Replay }
 import ../rules/trail { Trail }
 import ./takes
 
-var under_way: Playback? = none
+var under_way: Replay? = none
 pub var loops = false
 pub var is_unaided = false
 pub var history = Trail()
@@ -41,7 +41,7 @@ pub fn set_loops(turns_on: Bool) { @loops = turns_on }
 pub fn set_unaided(turns_on: Bool) { @is_unaided = turns_on }
 
 pub fn start() {
-  @under_way = takes.current.map(current => Playback(current, takes.now_ms(), @is_unaided))
+  @under_way = takes.current.map(current => Replay(current, takes.now_ms(), @is_unaided))
   erase_history()
   if @under_way is some(under_way) { under_way.draw(edit @history) }
   update_speaker()

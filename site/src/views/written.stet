@@ -14,17 +14,17 @@ import ./staff { NoteSymbol, Staff }
 
 live hidden_count = playing.all_notes.count_outside(settings.scale)
 
-live replayed = playing.place_in(:written_notes)
+live recited = playing.place_in(:written_notes)
 
 // The note that's sounding now.
-live current: Int? = if playing.is_holding { playing.written.size - 1 } else { @replayed }
+live current: Int? = if playing.is_holding { playing.written.size - 1 } else { @recited }
 
 // Only the list is scrolled. Scrolling the page would move the field under the player's hand.
 task follow_notes {
   restart on playing.written.size, @current
 
   await next_draw()
-  leftmost = (@replayed else playing.written.size) - 3
+  leftmost = (@recited else playing.written.size) - 3
   Window.scroll("notes", max(leftmost, 0) * staff.note_width, 0)
 }
 
@@ -74,7 +74,7 @@ view Buttons() {
       piece={:written_notes}
       label="Play back"
       disabled={playing.written.is_empty()}
-      on.start={playing.start_recital(:written_notes, Ghost.replaying(playing.written))}
+      on.start={playing.start_recital(:written_notes, Ghost.reciting(playing.written))}
     />
     <button class="ghost small" disabled={playing.written.is_empty()} on.click={copy_names()}>
       <Icon name={icons.clipboard}/>"Copy"

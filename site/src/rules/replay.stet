@@ -5,7 +5,7 @@ import ./recorder { Take, Tick }
 import ./trail { Trail }
 import ./tuner { largest_step }
 
-pub type Playback {
+pub type Replay {
   pub readonly source: Take,
 
   // This counts ticks from the start of the first round.
@@ -27,35 +27,35 @@ spec fn is_version_of(heard: Tick?, recorded: Tick?) -> Bool {
 }
 
 // It's heard at the hand's pitch if the switch is on, and otherwise just as it was recorded.
-spec fn Playback.is_settled(self, is_unaided: Bool) -> Bool {
+spec fn Replay.is_settled(self, is_unaided: Bool) -> Bool {
   recorded = @source.ticks[@position % @source.ticks.size]
   if is_unaided { @sounding?.heard() == recorded?.pitch } else { @sounding == recorded }
 }
 
 // How many cents of a glide may be left. No correction is over 200.
-spec fn Playback.glide_left(self, is_unaided: Bool) -> Int {
+spec fn Replay.glide_left(self, is_unaided: Bool) -> Int {
   if @is_settled(is_unaided) { return 0 }
   size = (@sounding?.correction else 0).abs()
   if is_unaided { size } else { 200 - size }
 }
 
 // If it's been in one sound since `before`, its correction has moved by at most 6 cents a tick.
-spec fn Playback.is_smooth_since(self, before: Playback) -> Bool {
+spec fn Replay.is_smooth_since(self, before: Replay) -> Bool {
   moved = (@sounding?.correction else 0) - (before.sounding?.correction else 0)
   moved.abs() <= 6 * (@position - before.position) or any at in before.position + 1..=@position {
     @source.ticks[at % @source.ticks.size]?.begins_sound != false
   }
 }
 
-pub fn Playback.new(take source: Take, now_ms: Int, is_unaided: Bool) -> Playback {
+pub fn Replay.new(take source: Take, now_ms: Int, is_unaided: Bool) -> Replay {
   claim result.source == source and result.position == 0 and result.began_ms == now_ms
   claim result.is_settled(is_unaided)
 
   sounding = follow(none, source.ticks[0], is_unaided)
-  Playback { source, began_ms: now_ms, sounding }
+  Replay { source, began_ms: now_ms, sounding }
 }
 
-fn Playback.tick_at(self, position: Size) -> Tick? {
+fn Replay.tick_at(self, position: Size) -> Tick? {
   // Every round is the take itself.
   claim every at, tick in @source.ticks {
     if position % @source.ticks.size == at { result == tick }
@@ -66,7 +66,7 @@ fn Playback.tick_at(self, position: Size) -> Tick? {
 
 // Plays and draws each tick up to now. Returns false once it's over, and then stays on the round's
 // last tick.
-pub fn Playback.advance(
+pub fn Replay.advance(
   edit self,
   now_ms: Int,
   loops: Bool,
@@ -95,7 +95,7 @@ pub fn Playback.advance(
   is_playing
 }
 
-fn Playback.play_until(edit self, end: Size, is_unaided: Bool, edit shown: Trail) {
+fn Replay.play_until(edit self, end: Size, is_unaided: Bool, edit shown: Trail) {
   require end >= @position
   claim @position == end and @source == old @source and @began_ms == old @began_ms
   claim @glide_left(is_unaided)
@@ -115,7 +115,7 @@ fn Playback.play_until(edit self, end: Size, is_unaided: Bool, edit shown: Trail
   }
 }
 
-fn Playback.step(edit self, is_unaided: Bool) {
+fn Replay.step(edit self, is_unaided: Bool) {
   claim @position == old @position + 1 and @source == old @source and @began_ms == old @began_ms
   claim @glide_left(is_unaided) <= max((old self).glide_left(is_unaided) - 6, 0)
 
@@ -143,7 +143,7 @@ fn follow(before: Tick?, recorded: Tick?, is_unaided: Bool) -> Tick? {
 }
 
 // Adds the present tick to a trail.
-pub fn Playback.draw(self, edit shown: Trail) {
+pub fn Replay.draw(self, edit shown: Trail) {
   if @sounding?.begins_sound == true { shown.record(none) }
   shown.record(@sounding.map(it => as_sound(it)))
 }

@@ -2,7 +2,7 @@ import ./instrument { Hand, Sound }
 import ./recorder { Recorder }
 import ./scale { Scale }
 
-// It rises a cent each tick from 6000, so a pitch tells where the playback is.
+// It rises a cent each tick from 6000, so a pitch tells where the replay is.
 fn rising(ticks: Int) -> Take {
   var recorder = Recorder(0)
   for at in 0..ticks {
@@ -13,44 +13,44 @@ fn rising(ticks: Int) -> Take {
   recorder.so_far else panic("nothing was recorded")
 }
 
-fn Playback.pitch(self) -> Int? { @sounding?.heard() }
+fn Replay.pitch(self) -> Int? { @sounding?.heard() }
 
-fn Playback.go_to(edit self, now_ms: Int, loops: Bool, is_unaided: Bool = false) -> Bool {
+fn Replay.go_to(edit self, now_ms: Int, loops: Bool, is_unaided: Bool = false) -> Bool {
   var shown = Trail()
   @advance(now_ms, loops, is_unaided, edit shown)
 }
 
 test "a take plays from its first tick to its last" {
-  var playback = Playback(rising(300), 500, false)
-  expect playback.pitch() == 6000
-  expect playback.go_to(3499, false) and playback.pitch() == 6299
-  expect not playback.go_to(3500, false)
+  var replay = Replay(rising(300), 500, false)
+  expect replay.pitch() == 6000
+  expect replay.go_to(3499, false) and replay.pitch() == 6299
+  expect not replay.go_to(3500, false)
 }
 
 test "the 21st round of three seconds begins after sixty, however long the frames are" {
-  var playback = Playback(rising(300), 0, false)
+  var replay = Replay(rising(300), 0, false)
   frame_ms = each(1, 7, 16, 100, 4000)
-  for now_ms in 0..60_000 by frame_ms { expect playback.go_to(now_ms, true) }
-  expect playback.go_to(59_999, true) and playback.pitch() == 6299
-  expect playback.go_to(60_000, true) and playback.pitch() == 6000
+  for now_ms in 0..60_000 by frame_ms { expect replay.go_to(now_ms, true) }
+  expect replay.go_to(59_999, true) and replay.pitch() == 6299
+  expect replay.go_to(60_000, true) and replay.pitch() == 6000
 }
 
 test "without its loop, it finishes the round that it's in" {
-  var playback = Playback(rising(300), 0, false)
-  expect playback.go_to(each(3000, 4000, 5999), true)
-  expect playback.go_to(5999, false) and not playback.go_to(6000, false)
+  var replay = Replay(rising(300), 0, false)
+  expect replay.go_to(each(3000, 4000, 5999), true)
+  expect replay.go_to(5999, false) and not replay.go_to(6000, false)
 }
 
 test "a take of one tick can loop" {
-  var playback = Playback(rising(1), 0, false)
-  expect playback.go_to(1000, true) and playback.pitch() == 6000
-  expect not playback.go_to(1010, false)
+  var replay = Replay(rising(1), 0, false)
+  expect replay.go_to(1000, true) and replay.pitch() == 6000
+  expect not replay.go_to(1010, false)
 }
 
 test "each round is drawn as a line of its own, with every tick once" {
-  var playback = Playback(rising(3), 0, false), shown = Trail()
-  playback.draw(edit shown)
-  _ = playback.advance(40, true, false, edit shown)
+  var replay = Replay(rising(3), 0, false), shown = Trail()
+  replay.draw(edit shown)
+  _ = replay.advance(40, true, false, edit shown)
   expect shown.hand_lines(:c).map(line => line.map(point => 8550 - point.y))
     == [[6000, 6001, 6002], [6000, 6001]]
 }
@@ -68,10 +68,10 @@ fn corrected_by(corrections: [Int]) -> Take {
 
 // Plays a tick for each position of the switch, in a loop, and returns the corrections heard.
 fn heard_with(source: Take, switch: [Bool]) -> List<Int> {
-  var playback = Playback(source, 0, switch[0]), heard = List<Int>()
+  var replay = Replay(source, 0, switch[0]), heard = List<Int>()
   for at, is_unaided in switch {
-    expect playback.go_to(at * 10, true, is_unaided: is_unaided)
-    heard.push((playback.pitch() else panic("the take has no rests")) - 6600)
+    expect replay.go_to(at * 10, true, is_unaided: is_unaided)
+    heard.push((replay.pitch() else panic("the take has no rests")) - 6600)
   }
 
   heard
@@ -99,21 +99,21 @@ test "each round begins as the switch stands, even if the take begins in mid-not
 
 test "the widest glide takes 0.34 seconds, however long the frames are" {
   is_unaided = each(true, false)
-  var playback = Playback(corrected_by(List.filled(1000, 200)), 0, not is_unaided)
+  var replay = Replay(corrected_by(List.filled(1000, 200)), 0, not is_unaided)
   for now_ms in 0..330 by each(1, 16, 200) {
-    expect playback.go_to(now_ms, true, is_unaided: is_unaided)
+    expect replay.go_to(now_ms, true, is_unaided: is_unaided)
   }
 
-  expect playback.go_to(330, true, is_unaided: is_unaided)
-  expect playback.pitch() == if is_unaided { 6602 } else { 6798 }
-  expect playback.go_to(each(340, 6340, 15_000, 86_405_000), true, is_unaided: is_unaided)
-  expect playback.pitch() == if is_unaided { 6600 } else { 6800 }
+  expect replay.go_to(330, true, is_unaided: is_unaided)
+  expect replay.pitch() == if is_unaided { 6602 } else { 6798 }
+  expect replay.go_to(each(340, 6340, 15_000, 86_405_000), true, is_unaided: is_unaided)
+  expect replay.pitch() == if is_unaided { 6600 } else { 6800 }
 }
 
 test "the glowing trail has what was heard, and the dashed one has the hand" {
-  var playback = Playback(corrected_by(List.filled(20, -10)), 0, false), shown = Trail()
-  playback.draw(edit shown)
-  _ = playback.advance(30, false, true, edit shown)
+  var replay = Replay(corrected_by(List.filled(20, -10)), 0, false), shown = Trail()
+  replay.draw(edit shown)
+  _ = replay.advance(30, false, true, edit shown)
   expect shown.heard_strokes(:c).map(stroke => stroke.line.map(point => 8550 - point.y))
     == [[6590, 6596, 6600, 6600]]
   expect shown.hand_lines(:c).map(line => line.map(point => 8550 - point.y))
