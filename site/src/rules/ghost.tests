@@ -1,5 +1,5 @@
 import ./field
-import ./moves { transcribe }
+import ./outcome { recite }
 import ./scale { Scale }
 
 test "notes that are recited would be written as the same notes" (
@@ -11,11 +11,12 @@ test "notes that are recited would be written as the same notes" (
     HeldNote { note: in_view[place % in_view.size], ms, has_vibrato }
   })
 
-  found = transcribe(Ghost.reciting(notes), scale)
+  found = recite(Ghost.reciting(notes), scale).notes
   expect found.map(held => held.note) == notes.map(held => held.note)
 }
 
 test "a note that had vibrato gets it again" {
   notes = [HeldNote { note: 60, ms: 1500, has_vibrato: true }, HeldNote { note: 67, ms: 1500 }]
-  expect transcribe(Ghost.reciting(notes), Scale {}).map(held => held.has_vibrato) == [true, false]
+  expect recite(Ghost.reciting(notes), Scale {}).notes.map(held => held.has_vibrato)
+    == [true, false]
 }

@@ -1,40 +1,34 @@
 import ./moves { even_wobble, slide, still, with_vibrato }
-
-// Plays the pitches and lifts the hand.
-fn notes_of(pitches: [Pitch], scale: Scale = Scale {}) -> List<HeldNote> {
-  var instrument = Instrument()
-  hands = pitches.map(pitch => some(Hand { pitch, loudness: 50 })) + [none]
-  hands.flat_map(hand => instrument.play(hand, scale, 100))
-}
+import ./outcome { play }
 
 test "held notes are written, and the notes that a slide passes aren't" {
-  notes = notes_of(still(6030, 50) + slide(6030, 6880, 40) + even_wobble(6880, 60, 5.0, 100))
+  notes = play(still(6030, 50) + slide(6030, 6880, 40) + even_wobble(6880, 60, 5.0, 100)).notes
   expect notes.map(held => (Int(held.note), held.miss, held.has_vibrato))
     == [(60, 30, false), (69, -20, true)]
 }
 
 test "a note is written once it has lasted 0.35 seconds" {
-  expect notes_of(still(6400, 34)) == []
-  expect notes_of(still(6400, 35)) == [HeldNote { note: 64, ms: 350 }]
+  expect play(still(6400, 34)).notes == []
+  expect play(still(6400, 35)).notes == [HeldNote { note: 64, ms: 350 }]
 }
 
 test "so is one that's only a semitone from the note before" {
   (before, major) = (still(6400, 50), Scale { mode: :major })
-  expect notes_of(before + still(6500, 34), scale: major) == [HeldNote { note: 64, ms: 500 }]
-  expect notes_of(before + still(6500, 35), scale: major)
+  expect play(before + still(6500, 34), scale: major).notes == [HeldNote { note: 64, ms: 500 }]
+  expect play(before + still(6500, 35), scale: major).notes
     == [HeldNote { note: 64, ms: 500 }, HeldNote { note: 65, ms: 350 }]
 }
 
 test "a note that sways too far to be still is written from its start" {
-  expect notes_of(even_wobble(6400, 18, each(7.0, 9.0), 35)) == [HeldNote { note: 64, ms: 350 }]
+  expect play(even_wobble(6400, 18, each(7.0, 9.0), 35)).notes == [HeldNote { note: 64, ms: 350 }]
 }
 
 test "a hesitation in a slide isn't written" {
-  expect notes_of(slide(6000, 6400, 40) + still(6400, 18) + slide(6400, 6900, 50)) == []
+  expect play(slide(6000, 6400, 40) + still(6400, 18) + slide(6400, 6900, 50)).notes == []
 }
 
 test "a note is written once, though its vibrato comes and goes" {
-  notes = notes_of(still(6420, 50) + even_wobble(6420, 120, 5.0, 100) + still(6420, 50))
+  notes = play(still(6420, 50) + even_wobble(6420, 120, 5.0, 100) + still(6420, 50)).notes
   expect notes == [HeldNote { note: 64, ms: 2000, miss: 20, has_vibrato: true }]
 }
 
@@ -61,35 +55,35 @@ test "whatever is played, every note that's written is in the scale" (
   moves: List<(Place, u8, Ticks)>,
 ) {
   pitches = moves.flat_map(((place, width, ticks)) => even_wobble(place, width, 5.0, ticks))
-  expect notes_of(pitches, scale: scale).all(held => scale.has(held.note))
+  expect play(pitches, scale: scale).notes.all(held => scale.has(held.note))
 }
 
 test "a note that's broken off by a slow wobble's first swings is written once, in full" {
-  notes = notes_of(still(6420, 100) + even_wobble(6420, 150, 1.5, 300))
+  notes = play(still(6420, 100) + even_wobble(6420, 150, 1.5, 300)).notes
   expect notes == [HeldNote { note: 64, ms: 4000, miss: 20, has_vibrato: true }]
 }
 
 test "a slow wobble's first crest isn't written as the next note" {
-  notes = notes_of(even_wobble(6445, 30, 1.5, 400), scale: Scale { mode: :major })
+  notes = play(even_wobble(6445, 30, 1.5, 400), scale: Scale { mode: :major }).notes
   expect notes == [HeldNote { note: 64, ms: 4000, miss: 45, has_vibrato: true }]
 }
 
 test "a slow wobble doesn't swallow a short note just before it" {
   hand = still(6430, 40) + slide(6430, 6480, 5) + even_wobble(6480, 150, each(1.5, 2.0, 3.0), 300)
-  notes = notes_of(hand, scale: Scale { mode: :major })
+  notes = play(hand, scale: Scale { mode: :major }).notes
   expect notes.map(held => (Int(held.note), held.has_vibrato)) == [(64, false), (65, true)]
   expect notes.sum(held => held.ms) == 3450
 }
 
 test "a note that's left and come back to is written twice" {
   again = each(still(6400, 50), even_wobble(6400, 60, 1.5, 300), even_wobble(6400, 60, 5.0, 100))
-  notes = notes_of(still(6400, 50) + slide(6400, 6580, 30) + slide(6580, 6400, 30) + again)
+  notes = play(still(6400, 50) + slide(6400, 6580, 30) + slide(6580, 6400, 30) + again).notes
   expect notes.map(held => Int(held.note)) == [64, 64]
 }
 
 test "so is one that's left for just a flick" {
   note = each(still(6400, 60), even_wobble(6400, 80, 5.0, 60))
-  notes = notes_of(note + slide(6400, 6800, 3) + slide(6800, 6400, 3) + note)
+  notes = play(note + slide(6400, 6800, 3) + slide(6800, 6400, 3) + note).notes
   expect notes.map(held => Int(held.note)) == [64, 64]
 }
 
@@ -106,7 +100,7 @@ test "a note is final once the hand is a whole tone away" {
 }
 
 test "a held note is still joined to a wobble whose second crest lasted long enough to be written" {
-  notes = notes_of(still(6400, 100) + even_wobble(6400, each(40, 50, 60), 1.3, 300))
+  notes = play(still(6400, 100) + even_wobble(6400, each(40, 50, 60), 1.3, 300)).notes
   expect notes == [HeldNote { note: 64, ms: 4000, has_vibrato: true }]
 }
 
@@ -114,13 +108,13 @@ fn lengths(notes: [HeldNote]) -> List<Int> { notes.map(held => Int(held.ms)) }
 
 test "a note ends where the next one begins, though it's tuned for a little longer" {
   up = still(6400, 45) + slide(6400, 6500, 5) + still(6500, 45)
-  notes = notes_of(up + slide(6500, 6400, 5) + up, scale: Scale { mode: :major })
+  notes = play(up + slide(6500, 6400, 5) + up, scale: Scale { mode: :major }).notes
   expect lengths(notes) == [490, 500, 500, 460]
 }
 
 test "a fast vibrato isn't written from before the press" {
-  expect lengths(notes_of(even_wobble(6400, 80, 9.0, 100))) == [1000]
-  expect notes_of(even_wobble(6400, 80, 9.0, 34)) == []
+  expect lengths(play(even_wobble(6400, 80, 9.0, 100)).notes) == [1000]
+  expect play(even_wobble(6400, 80, 9.0, 34)).notes == []
 }
 
 // These are close together, so that one note is often still being tuned as the next begins.
@@ -177,7 +171,7 @@ test "each note of a tune lasts as long as its rest, and at most the moves on ei
       + still((from + interval) * 100, rest)
   }
 
-  written = notes_of(pitches, scale: Scale { mode: :chromatic })
+  written = play(pitches, scale: Scale { mode: :chromatic }).notes
   expect written.map(held => Int(held.note)) == notes
   for i, (_, before, rest) in melody {
     after = melody.get(i + 1)?.1 else 0
@@ -188,19 +182,19 @@ test "each note of a tune lasts as long as its rest, and at most the moves on ei
 test "leaving a vibrato doesn't write it a second time" {
   first = even_wobble(6400, 126, 4.6, 104)
   hand = first + slide(first[103], 6500, 5) + even_wobble(6500, 148, 7.3, 80)
-  expect notes_of(hand, scale: Scale { mode: :major }).map(held => Int(held.note)) == [64, 65]
+  expect play(hand, scale: Scale { mode: :major }).notes.map(held => Int(held.note)) == [64, 65]
 }
 
 test "nor does that take the place of the next note" {
   first = even_wobble(6514, 212, 6.9, 230)
   hand = first + slide(first[229], 6712, 5) + still(6712, 48)
-  expect notes_of(hand).map(held => Int(held.note)) == [64, 67]
+  expect play(hand).notes.map(held => Int(held.note)) == [64, 67]
 }
 
 test "a narrow vibrato is written once, though it was first read with a wide one's swings" {
   first = even_wobble(6700, 147, 4.0, 62)
   hand = first + slide(first[61], 6800, 6) + even_wobble(6800, 32, 4.2, 74)
-  expect notes_of(hand, scale: Scale { mode: :minor }).map(held => Int(held.note)) == [67, 68]
+  expect play(hand, scale: Scale { mode: :minor }).notes.map(held => Int(held.note)) == [67, 68]
 }
 
 type VibratoWidth = Int where 30 <= it <= 150
@@ -226,12 +220,12 @@ test "a tune that's played with vibrato is written as just its notes" (song: Son
       + even_wobble(note * 100, sung.width, F64(sung.rate) / 10.0, sung.ticks)
   }
 
-  expect notes_of(pitches, scale: Scale { mode: :chromatic }).map(held => Int(held.note)) == notes
+  expect play(pitches, scale: Scale { mode: :chromatic }).notes.map(held => Int(held.note)) == notes
 }
 
 test "a shake of 0.17 seconds in a slide isn't written" {
   shake = even_wobble(6400, 80, 9.0, 17)
-  expect notes_of(slide(5800, 6400, 30) + shake + slide(shake[16], 7000, 30)) == []
+  expect play(slide(5800, 6400, 30) + shake + slide(shake[16], 7000, 30)).notes == []
 }
 
 test "a vibrato is written from no earlier than the hand came within its width" (
@@ -242,7 +236,7 @@ test "a vibrato is written from no earlier than the hand came within its width" 
   ticks: Ticks,
 ) {
   hand = slide(from, 5700, arrival) + even_wobble(5700, width, F64(rate) / 10.0, ticks)
-  notes = notes_of(hand)
+  notes = play(hand).notes
 
   // An odd width is played a cent wider, since each crest is rounded outward.
   expect lengths(notes).sum() <= 10 * hand.count(pitch => pitch <= 5700 + width + width % 2)
@@ -251,7 +245,7 @@ test "a vibrato is written from no earlier than the hand came within its width" 
 
 test "a slow glide away from a note doesn't change its miss" {
   (from, stay, glide) = each((6700, 300, 200), (6730, 100, 300))
-  notes = notes_of(still(from, stay) + slide(from, 6900, glide) + still(6900, 100))
+  notes = play(still(from, stay) + slide(from, 6900, glide) + still(6900, 100)).notes
   expect notes.map(held => Int(held.note)) == [67, 69]
   expect notes[0].miss == from - 6700 and notes[1].miss.abs() <= 10
 }
@@ -279,7 +273,8 @@ test "any glide to or from a place that's held for a second leaves its miss with
     + still(place, stay)
     + slide(place, place + departure.distance, departure.ticks())
   hand = with_vibrato(centers, each(0, Int(width)), F64(rate) / 10.0)
-  expect notes_of(hand, scale: scale).any(held => (held.note * 100 + held.miss - place).abs() <= 10)
+  expect play(hand, scale: scale).notes
+    .any(held => (held.note * 100 + held.miss - place).abs() <= 10)
 }
 
 test "a note that's held in several places has the miss of the one where it stayed longest in all" {
@@ -289,11 +284,11 @@ test "a note that's held in several places has the miss of the one where it stay
     + still(6750, middle)
     + slide(6750, 6660, 90)
     + still(6660, 60)
-  expect notes_of(hand).map(held => (Int(held.note), Int(held.miss))) == [(67, miss)]
+  expect play(hand).notes.map(held => (Int(held.note), Int(held.miss))) == [(67, miss)]
 }
 
 test "a note that a slow wobble takes up again keeps the miss of its longer rest" {
   hand =
     still(6400, 400) + slide(6400, 6450, 80) + still(6450, 50) + even_wobble(6450, 150, 1.5, 200)
-  expect notes_of(hand).map(held => (Int(held.note), Int(held.miss))) == [(64, 0)]
+  expect play(hand).notes.map(held => (Int(held.note), Int(held.miss))) == [(64, 0)]
 }

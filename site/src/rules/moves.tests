@@ -1,10 +1,8 @@
 // Movements of a hand for other tests to play, each with one pitch for every tick.
 import math { tau }
-import ./ghost { Ghost }
-import ./instrument { Hand, Instrument }
-import ./notebook { HeldNote }
+import ./instrument { Hand }
 import ./pacer { Pacer }
-import ./scale { Pitch, Scale }
+import ./scale { Pitch }
 
 pub fn still(pitch: Pitch, ticks: Size) -> List<Pitch> { List.filled(ticks, pitch) }
 
@@ -59,12 +57,4 @@ pub fn Device.slide(self, from: Pitch, to: Pitch, cents_a_second: Int) -> List<P
   }
 
   pitches
-}
-
-// The notes that the instrument finds in all that the ghost plays.
-pub fn transcribe(take ghost: Ghost, scale: Scale) -> List<HeldNote> {
-  var theremin = Instrument(), hands = List<Hand?>()
-  while not ghost.is_finished() { hands.push(ghost.next()) }
-  hands.push(none)
-  hands.flat_map(hand => theremin.play(hand, scale, 100))
 }

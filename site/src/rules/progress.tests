@@ -2,20 +2,34 @@ import ./instrument { Hand, Instrument }
 import ./moves { even_wobble, still }
 import ./scale { Pitch, Scale }
 
-// A lesson in C major. `final` has the notes that can't be taken back any more.
+// `final` has the notes that can't be taken back any more, and `furthest` is the most that the
+// lesson has counted.
 data Pupil {
   tune: List<Int>,
+  scale: Scale = Scale { mode: :major },
   theremin: Instrument = Instrument(),
   progress: Progress = Progress(),
   final: List<HeldNote> = [],
+  furthest: Int = 0,
 }
 
 fn Pupil.play(edit self, pitches: [Pitch]) {
-  for pitch in pitches {
-    final = @theremin.play(Hand { pitch, loudness: 50 }, Scale { mode: :major }, 100)
-    @progress.follow(@tune, final, @theremin.scribe.drafts.notes())
-    @final += final
-  }
+  for pitch in pitches { @play_tick(Hand { pitch, loudness: 50 }) }
+}
+
+fn Pupil.play_tick(edit self, hand: Hand?) {
+  final = @theremin.play(hand, @scale, 100)
+  @progress.follow(@tune, final, @theremin.scribe.drafts.notes())
+  @final += final
+  @furthest = max(@furthest, @progress.played)
+}
+
+test "a slow wobble counts once in a lesson, though it was written before it was recognized" {
+  var pupil = Pupil { tune: [64, 64], scale: Scale {} }
+  pupil.play(still(6420, each(0, 100)))
+  pupil.play(even_wobble(6420, each(30, 40, 50, 60, 150), each(1.5, 2.0), 200))
+  pupil.play_tick(none)
+  expect pupil.furthest == 1
 }
 
 // These wobbles are slow and narrow, and near halfway, so that their crests get written.

@@ -1,17 +1,22 @@
 import ./instrument { Hand, Sound }
 import ./recorder { Recorder }
-import ./scale { Scale }
+import ./scale { Pitch, Scale }
 
-// It rises a cent each tick from 6000, so a pitch tells where the replay is.
-fn rising(ticks: Int) -> Take {
+// One sound, with this pitch of the hand and this correction at each tick.
+fn take_of(ticks: [(Pitch, Int)]) -> Take {
   var recorder = Recorder(0)
-  for at in 0..ticks {
-    hand = Hand { pitch: 6000 + at, loudness: 50 }
-    recorder.hear(Sound { hand, correction: 0, gesture: :slide, aim: none }, :classic, Scale {})
+  for (pitch, correction) in ticks {
+    hand = Hand { pitch, loudness: 50 }
+    recorder.hear(Sound { hand, correction, gesture: :slide, aim: none }, :classic, Scale {})
   }
 
   recorder.so_far else panic("nothing was recorded")
 }
+
+// It rises a cent each tick from 6000, so a pitch tells where the replay is.
+fn rising(ticks: Size) -> Take { take_of(List.filled_by(ticks, at => (Pitch(6000 + at), 0))) }
+
+fn corrected_by(corrections: [Int]) -> Take { take_of(corrections.map(it => (Pitch(6600), it))) }
 
 fn Replay.pitch(self) -> Int? { @sounding?.heard() }
 
@@ -53,17 +58,6 @@ test "each round is drawn as a line of its own, with every tick once" {
   _ = replay.advance(40, true, false, edit shown)
   expect shown.hand_lines(:c).map(line => line.map(point => 8550 - point.y))
     == [[6000, 6001, 6002], [6000, 6001]]
-}
-
-// One sound at 6600, with these corrections.
-fn corrected_by(corrections: [Int]) -> Take {
-  var recorder = Recorder(0)
-  for correction in corrections {
-    hand = Hand { pitch: 6600, loudness: 50 }
-    recorder.hear(Sound { hand, correction, gesture: :slide, aim: none }, :classic, Scale {})
-  }
-
-  recorder.so_far else panic("nothing was recorded")
 }
 
 // Plays a tick for each position of the switch, in a loop, and returns the corrections heard.

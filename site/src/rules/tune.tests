@@ -1,5 +1,5 @@
 import ./field
-import ./moves { transcribe }
+import ./outcome { recite }
 
 test "each tune fits its own scale, and has a length for every note" {
   for tune in Tune.all {
@@ -12,7 +12,7 @@ test "in every scale, a demonstration misses each note and the instrument still 
   tune: Tune,
   scale: Scale,
 ) {
-  found = transcribe(tune.demonstration(scale), scale)
+  found = recite(tune.demonstration(scale), scale).notes
   expect found.map(held => Int(held.note)) == tune.notes(scale)
   expect found.all(held => held.miss.abs() >= 10 and field.notes(scale).has(held.note))
 }

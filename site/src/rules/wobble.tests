@@ -2,33 +2,11 @@
 // the whole instrument.
 import math { pi }
 import random
-import ./instrument { Hand, Instrument, Sound }
+import ./instrument { Sound }
 import ./moves { even_wobble, in_pixels, ramp, slide, still, swell, with_vibrato }
 import ./notebook { HeldNote }
-import ./progress { Progress }
+import ./outcome { play }
 import ./scale { Scale }
-
-// `counted` is the furthest that a lesson got, in a tune of two E4s.
-data Recording { sounds: List<Sound>, notes: List<HeldNote>, counted: Int = 0 }
-
-// Plays the pitches at full forgiveness, and lifts the hand.
-fn record(pitches: [Pitch], scale: Scale = Scale {}) -> Recording {
-  var theremin = Instrument(), recording = Recording { sounds: [], notes: [] }
-  var lesson = Progress()
-  for hand in pitches.map(pitch => some(Hand { pitch, loudness: 50 })) + [none] {
-    final = theremin.play(hand, scale, 100)
-    lesson.follow([64, 64], final, theremin.scribe.drafts.notes())
-    recording.notes += final
-    recording.counted = max(recording.counted, lesson.played)
-    if theremin.sound is some(sound) { recording.sounds.push(sound) }
-  }
-
-  recording
-}
-
-fn Recording.written(self) -> List<(Int, Bool)> {
-  @notes.map(held => (Int(held.note), held.has_vibrato))
-}
 
 fn width_and_center(pitches: [Int]) -> (Int, Int) {
   (some(low), some(high)) = (pitches.min(), pitches.max()) else panic("nothing was played")
@@ -41,46 +19,40 @@ fn is_vibrato(sound: Sound) -> Bool { sound.gesture is :vibrato(_, _) }
 
 test "a slow wobble from the press keeps its width, and is one note" {
   (miss, played, hertz) = each((0, 120, 1.5), (0, 60, 1.5), (50, 120, 2.0))
-  recording = record(even_wobble(6400 + miss, played, hertz, 400))
-  (width, center) = heard(recording.sounds[200..])
+  outcome = play(even_wobble(6400 + miss, played, hertz, 400))
+  (width, center) = heard(outcome.sounds[200..])
   expect (width - played).abs() <= played / 10
   expect (center - 6400).abs() <= 10
-  expect recording.sounds[200..].all(is_vibrato)
-  expect recording.written() == [(64, true)]
-  expect recording.notes[0].ms >= 3000 and (recording.notes[0].miss - miss).abs() <= 10
+  expect outcome.sounds[200..].all(is_vibrato)
+  expect outcome.written() == [(64, true)]
+  expect outcome.notes[0].ms >= 3000 and (outcome.notes[0].miss - miss).abs() <= 10
 }
 
 test "a slow wobble in whole pixels that ends a slide keeps its width, and is one note" {
-  recording = record(in_pixels(slide(6000, 6450, 30) + even_wobble(6450, 60, 2.0, 400), 5))
-  (width, center) = heard(recording.sounds[230..])
+  outcome = play(in_pixels(slide(6000, 6450, 30) + even_wobble(6450, 60, 2.0, 400), 5))
+  (width, center) = heard(outcome.sounds[230..])
   expect 54 <= width <= 66
   expect (center - 6400).abs() <= 10
-  expect recording.written() == [(64, true)]
+  expect outcome.written() == [(64, true)]
 }
 
 test "a slow wobble that grows out of a held note marks that note with vibrato" {
-  recording = record(still(6450, 100) + even_wobble(6450, 60, 1.5, 300))
-  expect heard(recording.sounds[300..]) == (60, 6400)
-  expect recording.notes == [HeldNote { note: 64, ms: 4000, miss: 50, has_vibrato: true }]
-}
-
-test "a slow wobble counts once in a lesson, though it was written before it was recognized" {
-  hand =
-    still(6420, each(0, 100)) + even_wobble(6420, each(30, 40, 50, 60, 150), each(1.5, 2.0), 200)
-  expect record(hand).counted == 1
+  outcome = play(still(6450, 100) + even_wobble(6450, 60, 1.5, 300))
+  expect heard(outcome.sounds[300..]) == (60, 6400)
+  expect outcome.notes == [HeldNote { note: 64, ms: 4000, miss: 50, has_vibrato: true }]
 }
 
 test "a tune that rests on two notes a semitone apart isn't vibrato" {
   up = still(6400, 45) + slide(6400, 6500, 5) + still(6500, 45)
-  recording = record(up + slide(6500, 6400, 5) + up, scale: Scale { mode: :major })
-  expect not recording.sounds.any(is_vibrato)
-  expect recording.written() == [(64, false), (65, false), (64, false), (65, false)]
+  outcome = play(up + slide(6500, 6400, 5) + up, scale: Scale { mode: :major })
+  expect not outcome.sounds.any(is_vibrato)
+  expect outcome.written() == [(64, false), (65, false), (64, false), (65, false)]
 }
 
 test "a wide, slow swoop is a slide throughout" {
-  recording = record(even_wobble(7000, 600, 1.5, 400))
-  expect recording.sounds.all(sound => sound.gesture is :slide and sound.correction == 0)
-  expect recording.notes == []
+  outcome = play(even_wobble(7000, 600, 1.5, 400))
+  expect outcome.sounds.all(sound => sound.gesture is :slide and sound.correction == 0)
+  expect outcome.notes == []
 }
 
 // The claim about fast slides relies on this. A sine wave's crests would stay within 5 cents for
@@ -149,7 +121,7 @@ test "any slow wobble settles in two seconds as vibrato, tuned and at the hand's
   seed: u16,
 ) {
   performance = wobble.perform(opening, pixel, seed)
-  settled = record(performance.pitches, scale: scale).sounds[performance.opening_ticks + 200..]
+  settled = play(performance.pitches, scale: scale).sounds[performance.opening_ticks + 200..]
   period = Int(1100).ceil_div(wobble.rate)
   for start in 0..settled.size - period by 10 {
     one_wobble = settled[start..start + period]
@@ -176,7 +148,7 @@ test "any slow wobble is written as one note, with vibrato, for about as long as
   seed: u16,
 ) {
   performance = wobble.perform(opening, pixel, seed)
-  notes = record(performance.pitches, scale: scale).notes
+  notes = play(performance.pitches, scale: scale).notes
   expect notes.size == 1
   expect suits(scale, wobble.center, notes[0].note) and notes[0].has_vibrato
   expect (notes[0].ms - performance.ms).abs() <= 400
@@ -186,23 +158,23 @@ fn is_left_alone(sound: Sound) -> Bool { sound.gesture is :slide and sound.corre
 
 test "a slide with vibrato on it is left alone, and writes only the note that it set off from" {
   hand = with_vibrato(still(6400, 100) + slide(6400, 7200, 400), 70, 5.0)
-  recording = record(in_pixels(hand, each(1, 5, 10)))
-  expect recording.written() == [(64, true)]
-  expect recording.sounds[200..].all(is_left_alone)
+  outcome = play(in_pixels(hand, each(1, 5, 10)))
+  expect outcome.written() == [(64, true)]
+  expect outcome.sounds[200..].all(is_left_alone)
 }
 
 test "a wobble that stops traveling is tuned again, at its own width" {
   centers = still(7200, 100) + slide(7200, 6440, 190) + still(6440, 200)
-  recording = record(with_vibrato(centers, 150, 6.0))
-  expect recording.written() == [(72, true), (64, true)]
-  (width, center) = heard(recording.sounds[440..])
+  outcome = play(with_vibrato(centers, 150, 6.0))
+  expect outcome.written() == [(72, true), (64, true)]
+  (width, center) = heard(outcome.sounds[440..])
   expect (width - 150).abs() <= 15 and (center - 6400).abs() <= 10
 }
 
 test "a wobble that drifts across its note is vibrato, and is one note" {
-  recording = record(with_vibrato(slide(6360, 6440, 200), 70, 5.5))
-  expect recording.sounds[50..].all(is_vibrato)
-  expect recording.written() == [(64, true)]
+  outcome = play(with_vibrato(slide(6360, 6440, 200), 70, 5.5))
+  expect outcome.sounds[50..].all(is_vibrato)
+  expect outcome.written() == [(64, true)]
 }
 
 test "a rising scale with vibrato isn't a slide" {
@@ -211,8 +183,8 @@ test "a rising scale with vibrato isn't a slide" {
     centers += slide(centers[centers.size - 1], pitch, 10) + still(pitch, 60)
   }
 
-  recording = record(with_vibrato(centers, 70, 5.0), scale: Scale { mode: :major })
-  expect recording.written() == [(60, true), (62, true), (64, true), (65, true), (67, true)]
+  outcome = play(with_vibrato(centers, 70, 5.0), scale: Scale { mode: :major })
+  expect outcome.written() == [(60, true), (62, true), (64, true), (65, true), (67, true)]
 }
 
 type Depth = Int where 0 <= it <= 150
@@ -257,15 +229,15 @@ test "any traveling wobble is a slide within 0.6 seconds, and writes no note tha
   journey: Journey,
 ) {
   (before, after) = journey.perform()
-  recording = record(before + after[..150], scale: scale)
-  sounds = recording.sounds[before.size..]
+  outcome = play(before + after[..150], scale: scale)
+  sounds = outcome.sounds[before.size..]
   for tick in 59..150 {
     expect sounds[tick].gesture is :slide
     expect sounds[tick].correction.abs() == max(sounds[tick - 1].correction.abs() - 6, 0)
   }
 
-  expect recording.notes.size <= 1
-  expect recording.notes.all(held => suits(scale, journey.from, held.note))
+  expect outcome.notes.size <= 1
+  expect outcome.notes.all(held => suits(scale, journey.from, held.note))
 }
 
 test "any vibrato is tuned again within a second of the end of its travel" (
@@ -274,7 +246,7 @@ test "any vibrato is tuned again within a second of the end of its travel" (
   width: Width,
 ) {
   (before, after) = Journey { ..journey, width }.perform()
-  for sound in record(before + after, scale: scale).sounds[before.size + 249..] {
+  for sound in play(before + after, scale: scale).sounds[before.size + 249..] {
     expect is_vibrato(sound)
     expect sound.aim is some(aim) and suits(scale, journey.to(), aim.note)
   }
@@ -291,35 +263,35 @@ test "any wobble that drifts by half a semitone a second or less is vibrato" (
   delay: Delay,
 ) {
   hand = with_vibrato(slide(from, from + 3 * drift, 300), width, F64(rate) / 10.0)
-  expect record(hand[delay..], scale: scale).sounds[50..].all(is_vibrato)
+  expect play(hand[delay..], scale: scale).sounds[50..].all(is_vibrato)
 }
 
 test "a vibrato that swells out of a held note keeps its tuning, and is one note" {
   (width, hertz, growth, reach) = each((150, 5.0, 50, 85), (100, 6.0, 30, 60))
   swings = swell(6490, ramp(0, width, growth, 150), hertz, each(0.5, 0.0))
-  recording = record(in_pixels(still(6490, 100) + swings, each(1, 5)))
-  for sound in recording.sounds[100..] {
+  outcome = play(in_pixels(still(6490, 100) + swings, each(1, 5)))
+  for sound in outcome.sounds[100..] {
     expect sound.gesture is not :slide and (sound.heard() - 6400).abs() <= reach
   }
 
-  expect recording.written() == [(64, true)] and (recording.notes[0].miss - 90).abs() <= 10
+  expect outcome.written() == [(64, true)] and (outcome.notes[0].miss - 90).abs() <= 10
 }
 
 test "so does one that bursts out of a sway too small to have turns" {
   hand = still(5600, 100)
     + even_wobble(5600, 16, 6.5, 50)
     + even_wobble(5600, 104, 6.5, 60)[each(0..15)..]
-  expect record(hand).sounds[100..].all(sound => sound.aim?.center == 5600)
+  expect play(hand).sounds[100..].all(sound => sound.aim?.center == 5600)
 }
 
 test "a pause in a fast vibrato isn't the crest of a slow one" {
-  recording = record(
+  outcome = play(
     still(6490, 100)
       + even_wobble(6490, 50, 4.0, 113)
       + still(6490, 20)
       + even_wobble(6490, 50, 4.0, 100)
   )
-  expect recording.sounds[100..].all(sound => sound.correction == -90)
+  expect outcome.sounds[100..].all(sound => sound.correction == -90)
 }
 
 type Swing = Int where 0 <= it <= 200
@@ -351,13 +323,13 @@ test "any even vibrato around a held note keeps it and its correction, as it com
   pixel: Pixel,
 ) {
   hand = still(center, 100) + bursts.0.perform(center, rate) + bursts.1.perform(center, rate)
-  recording = record(in_pixels(hand, pixel), scale: scale)
-  held = recording.sounds[99]
-  for sound in recording.sounds[100..] {
+  outcome = play(in_pixels(hand, pixel), scale: scale)
+  held = outcome.sounds[99]
+  for sound in outcome.sounds[100..] {
     expect sound.aim?.note == held.aim?.note and (sound.correction - held.correction).abs() <= 10
   }
 
-  expect recording.notes.map(note => some(Int(note.note))) == [held.aim?.note]
+  expect outcome.notes.map(note => some(Int(note.note))) == [held.aim?.note]
 }
 
 // Once it has read as a held note, it does so to the end.
@@ -368,11 +340,11 @@ fn is_held_steadily(sounds: [Sound]) -> Bool {
 
 test "a sway of under 20 cents is a plain held note, and one of 30 is vibrato" {
   (width, hertz) = each((10, 2.7), (14, 6.0), (18, 5.0), (30, 5.0))
-  recording = record(even_wobble(6470, width, hertz, 300))
-  expect recording.written() == [(64, width == 30)]
-  expect is_held_steadily(recording.sounds) == (width < 30)
-  expect recording.sounds[50..].all(is_vibrato) == (width == 30)
-  expect recording.sounds[150..].all(sound => (sound.correction + 70).abs() <= 2)
+  outcome = play(even_wobble(6470, width, hertz, 300))
+  expect outcome.written() == [(64, width == 30)]
+  expect is_held_steadily(outcome.sounds) == (width < 30)
+  expect outcome.sounds[50..].all(is_vibrato) == (width == 30)
+  expect outcome.sounds[150..].all(sound => (sound.correction + 70).abs() <= 2)
 }
 
 type SwayWidth = Int where 0 <= it < 20
@@ -400,28 +372,28 @@ test "any sway of under 20 cents reads steadily as a held note, and is written a
     :held_note => still(pitches[0], 50)
   }
 
-  recording = record(before + pitches, scale: scale)
-  sounds = recording.sounds[before.size..]
+  outcome = play(before + pitches, scale: scale)
+  sounds = outcome.sounds[before.size..]
   expect sounds[29..].all(sound => sound.gesture is :hold(_))
 
   // Until then, the end of a slide is part of what's being read.
   expect opening is :slide or is_held_steadily(sounds)
-  expect not recording.notes.is_empty() and not recording.notes.any(held => held.has_vibrato)
+  expect not outcome.notes.is_empty() and not outcome.notes.any(held => held.has_vibrato)
 }
 
 test "so is one that hops between two places" {
   rate = each(17, 35)
   pitches = Sway { bottom: 6389, width: 18, rate, phase: each(0..100), is_jerky: true }.perform(300)
-  recording = record(pitches)
-  expect is_held_steadily(recording.sounds) and recording.sounds[29].gesture is :hold(_)
-  expect recording.written() == [(64, false)]
+  outcome = play(pitches)
+  expect is_held_steadily(outcome.sounds) and outcome.sounds[29].gesture is :hold(_)
+  expect outcome.written() == [(64, false)]
 }
 
 test "a sway isn't vibrato for having begun with one wider swing" {
   before = each(even_wobble(5608, 30, 5.1, 100), slide(5400, 5625, 20))
   hand = before + even_wobble(5608, 18, each(1.0, 2.0, 5.0), 200)[each(0, 10, 25)..]
-  expect record(hand).sounds[before.size + 39..].all(sound => sound.gesture is :hold(_))
-  expect record(hand).notes.map(held => held.has_vibrato) == [before.size == 100]
+  expect play(hand).sounds[before.size + 39..].all(sound => sound.gesture is :hold(_))
+  expect play(hand).notes.map(held => held.has_vibrato) == [before.size == 100]
 }
 
 test "any vibrato that dies down to such a sway is a held note within 0.4 seconds" (
@@ -430,5 +402,5 @@ test "any vibrato that dies down to such a sway is a held note within 0.4 second
   rate: FastRate,
 ) {
   vibrato = even_wobble(hand.bottom + hand.width / 2, width, F64(rate) / 10.0, 100)
-  expect record(vibrato + hand.perform(150)).sounds[139..].all(sound => sound.gesture is :hold(_))
+  expect play(vibrato + hand.perform(150)).sounds[139..].all(sound => sound.gesture is :hold(_))
 }
