@@ -28,7 +28,7 @@ test "a vibrato that swells out of a held note keeps its tuning, and is one note
   expect (misses(tab)[0] - 90).abs() <= 10
 }
 
-test "such a note counts once in a lesson" {
+test "a note that swells into vibrato counts once in a lesson" {
   set_time_limit(120s)
   tab = open_tab("/")
   tab.set_frame_rate(40)

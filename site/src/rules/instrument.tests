@@ -1,4 +1,4 @@
-import ./moves { even_wobble, slide, still, with_vibrato }
+import ./moves { FastRate, Width, even_wobble, slide, still, with_vibrato }
 import ./outcome { play }
 
 test "held notes are written, and the notes that a slide passes aren't" {
@@ -12,7 +12,7 @@ test "a note is written once it has lasted 0.35 seconds" {
   expect play(still(6400, 35)).notes == [HeldNote { note: 64, ms: 350 }]
 }
 
-test "so is one that's only a semitone from the note before" {
+test "a note that's only a semitone from the one before is written once it has lasted 0.35 seconds" {
   (before, major) = (still(6400, 50), Scale { mode: :major })
   expect play(before + still(6500, 34), scale: major).notes == [HeldNote { note: 64, ms: 500 }]
   expect play(before + still(6500, 35), scale: major).notes
@@ -81,7 +81,7 @@ test "a note that's left and come back to is written twice" {
   expect notes.map(held => Int(held.note)) == [64, 64]
 }
 
-test "so is one that's left for just a flick" {
+test "a note that's left for just a flick is written twice" {
   note = each(still(6400, 60), even_wobble(6400, 80, 5.0, 60))
   notes = play(note + slide(6400, 6800, 3) + slide(6800, 6400, 3) + note).notes
   expect notes.map(held => Int(held.note)) == [64, 64]
@@ -185,7 +185,7 @@ test "leaving a vibrato doesn't write it a second time" {
   expect play(hand, scale: Scale { mode: :major }).notes.map(held => Int(held.note)) == [64, 65]
 }
 
-test "nor does that take the place of the next note" {
+test "a wide vibrato that has been left doesn't take the place of the next note" {
   first = even_wobble(6514, 212, 6.9, 230)
   hand = first + slide(first[229], 6712, 5) + still(6712, 48)
   expect play(hand).notes.map(held => Int(held.note)) == [64, 67]
@@ -197,17 +197,9 @@ test "a narrow vibrato is written once, though it was first read with a wide one
   expect play(hand, scale: Scale { mode: :minor }).notes.map(held => Int(held.note)) == [67, 68]
 }
 
-type VibratoWidth = Int where 30 <= it <= 150
-type FastRate = Int where 40 <= it <= 90
 type Length = Int where 55 <= it <= 120
 
-data Sung {
-  interval: Interval,
-  passage: Passage,
-  width: VibratoWidth,
-  rate: FastRate,
-  ticks: Length,
-}
+data Sung { interval: Interval, passage: Passage, width: Width, rate: FastRate, ticks: Length }
 
 type Song = List<Sung> where it.size <= 12
 
@@ -231,7 +223,7 @@ test "a shake of 0.17 seconds in a slide isn't written" {
 test "a vibrato is written from no earlier than the hand came within its width" (
   from: Place,
   arrival: Ticks,
-  width: VibratoWidth,
+  width: Width,
   rate: FastRate,
   ticks: Ticks,
 ) {

@@ -92,7 +92,7 @@ test "a slow wobble is vibrato down to 1.2 a second, from 20 cents to just under
     .all(gesture => gesture is :vibrato(_, _))
 }
 
-test "a wobble that's any slower, wider or narrower is never vibrato" {
+test "a slow wobble is never vibrato below 1.2 a second, under 20 cents or a whole tone wide" {
   (width, hertz) = each((100, 1.15), (200, 1.5), (18, 1.5))
   expect not gestures(even_wobble(6430, width, hertz, 400))
     .any(gesture => gesture is :vibrato(_, _))
@@ -118,7 +118,7 @@ test "a glide out of a held note or a fast vibrato is a slide after a quarter of
   expect gestures(before + slide(from, from + 50, 25)).last() == :slide
 }
 
-test "so is a glide after a dip, after a single slow swing, or after a tune on two notes" {
+test "a glide after a dip, one slow swing or a two-note tune is a slide after a quarter of a second" {
   two_notes = still(6500, 25) + slide(6500, 6400, 5) + still(6400, 25)
   before = each(
     still(6400, 100) + still(6399, 1),

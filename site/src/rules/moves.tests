@@ -4,6 +4,16 @@ import ./instrument { Hand }
 import ./pacer { Pacer }
 import ./scale { Pitch }
 
+// What a test may draw for a wobble. A rate is in tenths of a hertz.
+pub type Center = Int where 5600 <= it <= 8300
+pub type Width = Int where 30 <= it <= 150
+pub type FastRate = Int where 40 <= it <= 90
+pub type Percent = Int where 0 <= it < 100
+pub type Opening = press | slide | held_note
+
+// A pixel is 10 cents on the shortest field that the page allows.
+pub type Pixel = Int where 1 <= it <= 10
+
 pub fn still(pitch: Pitch, ticks: Size) -> List<Pitch> { List.filled(ticks, pitch) }
 
 pub fn slide(from: Pitch, to: Pitch, ticks: Size) -> List<Pitch> {

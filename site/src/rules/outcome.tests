@@ -31,3 +31,17 @@ fn play_hands(hands: [Hand?], scale: Scale) -> Outcome {
 pub fn Outcome.written(self) -> List<(Int, Bool)> {
   @notes.map(held => (Int(held.note), held.has_vibrato))
 }
+
+pub fn width_and_center(pitches: [Int]) -> (Int, Int) {
+  (some(low), some(high)) = (pitches.min(), pitches.max()) else panic("nothing was played")
+  (high - low, (low + high) / 2)
+}
+
+pub fn heard(sounds: [Sound]) -> (Int, Int) { width_and_center(sounds.map(sound => sound.heard())) }
+
+pub fn is_vibrato(sound: Sound) -> Bool { sound.gesture is :vibrato(_, _) }
+
+// Whether a center may be tuned to this note. Near the halfway point, either neighbor will do.
+pub fn suits(scale: Scale, center: Pitch, note: Int) -> Bool {
+  note == scale.nearest(center - 20) or note == scale.nearest(center + 20)
+}

@@ -40,7 +40,7 @@ test "the 21st round of three seconds begins after sixty, however long the frame
   expect replay.go_to(60_000, true) and replay.pitch() == 6000
 }
 
-test "without its loop, it finishes the round that it's in" {
+test "a replay whose loop is turned off finishes the round that it's in" {
   var replay = Replay(rising(300), 0, false)
   expect replay.go_to(each(3000, 4000, 5999), true)
   expect replay.go_to(5999, false) and not replay.go_to(6000, false)
