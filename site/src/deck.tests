@@ -2,7 +2,7 @@
 import test_tabs { css, open_blank_tab, open_tab, wait }
 import ./audio/speaker { Speaker }
 import ./player {
-  FakeSpeaker, field, hold_space, place_of, record_space, take_shown, takes_tone, tone,
+  FakeSpeaker, field, hold_key, put_finger, record_space, take_shown, takes_tone, tone,
 }
 
 with test_tabs, Speaker = FakeSpeaker {}
@@ -65,8 +65,7 @@ test "after a click on Record, R stops it, even for a hand that only hovers" {
 test "a second finger can tap Record and Stop while the first holds a note" {
   set_time_limit(120s)
   tab = open_tab("/")
-  (x, y) = place_of(tab, 6400)
-  tab.finger_down(field(), x, y)
+  put_finger(tab, 1, 6400)
   for control in ["Record", "Stop", "Loop", "Unaided"] {
     wait(300ms)
     tab.finger_down(control, 10.0, 10.0, finger: 2)
@@ -95,7 +94,7 @@ test "the field and the controls are in view, and the field stays put from no ta
   before = tab.bounding_box(field())
   recordings = ["Record", "play", "Stop", "Record", "play", "Stop"]
   for step in recordings[..] + ["Loop", "Unaided", "Play take", "Unaided"] {
-    if step == "play" { hold_space(tab, 400ms) } else { tab.click(step) }
+    if step == "play" { hold_key(tab, "space", 400ms) } else { tab.click(step) }
     wait(200ms)
     expect tab.bounding_box(field()) == before
     controls = tab.bounding_boxes(css(".deck button, .deck label"))

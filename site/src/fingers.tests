@@ -1,38 +1,25 @@
 // Playing with several fingers at once.
 import random
-import test_tabs { BrowserTab, open_tab, wait }
+import test_tabs { open_tab, wait }
 import ./audio/speaker { Speaker }
-import ./player { FakeSpeaker, field, move_to, place_of, tone, written }
+import ./player {
+  FakeSpeaker, field, move_finger, move_to, pitch_changes, put_finger, tone, written,
+}
 
 with test_tabs, Speaker = FakeSpeaker {}
 
-fn put(tab: BrowserTab, finger: Int, pitch: Int) {
-  (x, y) = place_of(tab, pitch)
-  tab.finger_down(field(), x, y, finger: finger)
-}
-
-fn shift(tab: BrowserTab, finger: Int, pitch: Int) {
-  (x, y) = place_of(tab, pitch)
-  tab.finger_move(field(), x, y, finger: finger)
-}
-
-// Each pitch that the speaker has gone to, with none for each silence after the first sound.
+// The hand's pitches and silences, from its first sound.
 fn heard() -> List<Int?> {
-  var pitches = List<Int?>()
-  for call in Speaker.play.calls {
-    pitch = call.args.tone?.pitch
-    if (pitches.last() else none) != pitch { pitches.push(pitch) }
-  }
-
-  pitches
+  pitches = pitch_changes(Speaker.play.calls.map(call => call.args.tone))
+  pitches.strip_prefix([none]) else pitches
 }
 
 test "when the newest finger lifts, the first takes over from where it is now" {
   tab = open_tab("/")
-  put(tab, 1, 6400)
+  put_finger(tab, 1, 6400)
   wait(600ms)
-  put(tab, 2, 6700)
-  shift(tab, 1, 6200)
+  put_finger(tab, 2, 6700)
+  move_finger(tab, 1, 6200)
   wait(600ms)
   tab.finger_up(finger: 2)
   wait(600ms)
@@ -43,7 +30,7 @@ test "when the newest finger lifts, the first takes over from where it is now" {
 
 test "of three fingers, the newest that's still down is the one that sounds" {
   tab = open_tab("/")
-  for i, pitch in [6000, 6400, 6700] { put(tab, i + 1, pitch) }
+  for i, pitch in [6000, 6400, 6700] { put_finger(tab, i + 1, pitch) }
   tab.finger_up(finger: 2)
   wait(100ms)
   expect tone()?.pitch == 6700
@@ -57,8 +44,8 @@ test "of three fingers, the newest that's still down is the one that sounds" {
 
 test "leaving the tab forgets every finger" {
   tab = open_tab("/")
-  put(tab, 1, 6000)
-  put(tab, 2, 6400)
+  put_finger(tab, 1, 6000)
+  put_finger(tab, 2, 6400)
   wait(100ms)
   tab.hide()
   tab.show()
@@ -66,7 +53,7 @@ test "leaving the tab forgets every finger" {
   wait(100ms)
   expect tone() is none
 
-  put(tab, 3, 6700)
+  put_finger(tab, 3, 6700)
   wait(100ms)
   expect tone()?.pitch == 6700
   tab.finger_up(finger: 3)
@@ -76,21 +63,21 @@ test "leaving the tab forgets every finger" {
 
 test "a second finger on another note owes nothing to the first one's correction" {
   tab = open_tab("/")
-  put(tab, 1, 6540)
+  put_finger(tab, 1, 6540)
   wait(1s)
   expect tone()?.pitch == 6400
   earlier = heard().size
-  put(tab, 2, 7200)
+  put_finger(tab, 2, 7200)
   wait(1s)
   expect heard()[earlier..] == [7200] and written(tab) == "E4 C5"
 }
 
 test "a second finger on the same place carries the note on, and so does its lifting" {
   tab = open_tab("/")
-  put(tab, 1, 6540)
+  put_finger(tab, 1, 6540)
   wait(1s)
   earlier = heard().size
-  put(tab, 2, 6540)
+  put_finger(tab, 2, 6540)
   wait(600ms)
   tab.finger_up(finger: 2)
   wait(600ms)
@@ -104,12 +91,12 @@ test "however a finger takes over, it begins a new sound just if it's a semitone
   tab = open_tab("/")
   takeover = each(Takeover.all)
   (pitch, notes) = each((6440, "E4 E4"), (6441, "E4"), (6639, "E4 G4"), (6640, "E4 G4"))
-  if takeover is :lift { put(tab, 2, pitch) }
-  put(tab, 1, 6540)
+  if takeover is :lift { put_finger(tab, 2, pitch) }
+  put_finger(tab, 1, 6540)
   wait(1s)
   earlier = heard().size
   if takeover is not :press { tab.finger_up(finger: 1) }
-  if takeover is not :lift { put(tab, 2, pitch) }
+  if takeover is not :lift { put_finger(tab, 2, pitch) }
   wait(50ms)
   if (pitch - 6540).abs() >= 100 {
     expect heard()[earlier..] == [pitch]
@@ -138,10 +125,10 @@ test "whatever the fingers do, the newest that's down sounds, with no silence" {
       tab.cancel_touch()
       down = []
     } else if down.find_where(it => it.0 == finger) is not some(age) {
-      put(tab, finger, pitch)
+      put_finger(tab, finger, pitch)
       down.push((finger, pitch))
     } else if dice.below(3) == 0 {
-      shift(tab, finger, pitch)
+      move_finger(tab, finger, pitch)
       down[age].1 = pitch
     } else {
       tab.finger_up(finger: finger)
@@ -164,7 +151,7 @@ test "a finger takes over from Space with no silence, and Space holds its note o
   wait(1s)
   expect tone()?.pitch == 6400
   earlier = heard().size
-  put(tab, 1, 7200)
+  put_finger(tab, 1, 7200)
   wait(600ms)
   tab.finger_up()
   wait(600ms)
@@ -182,7 +169,7 @@ test "a finger takes over from a hovering mouse with no silence, and its lift en
   wait(1s)
   expect tone()?.pitch == 6400
   earlier = heard().size
-  put(tab, 1, 7200)
+  put_finger(tab, 1, 7200)
   wait(600ms)
   expect heard()[earlier..] == [7200]
   tab.finger_up()

@@ -34,14 +34,30 @@ pub fn lift(tab: BrowserTab) {
   wait(50ms)
 }
 
-// Moves to the pitch that `path` gives for the seconds so far, 40 times a second, and returns each
+pub fn put_finger(tab: BrowserTab, finger: Int, pitch: Int) {
+  (x, y) = place_of(tab, pitch)
+  tab.finger_down(field(), x, y, finger: finger)
+}
+
+pub fn move_finger(tab: BrowserTab, finger: Int, pitch: Int) {
+  (x, y) = place_of(tab, pitch)
+  tab.finger_move(field(), x, y, finger: finger)
+}
+
+// Moves every `step` to the pitch that `path` gives for the seconds so far, and returns each
 // reading.
-pub fn trace_path(tab: BrowserTab, time: Duration, path: fn(F64) -> F64) -> List<Text> {
+pub fn trace_path(
+  tab: BrowserTab,
+  time: Duration,
+  path: fn(F64) -> F64,
+  step: Duration = 25ms,
+) -> List<Text> {
   box = tab.bounding_box(field())
   var readings = List<Text>()
-  for ms in 25..=time.ms() by 25 {
-    tab.point_at(field(), box.width / 2.0, box.height * (8550.0 - path(F64(ms) / 1000.0)) / 2700.0)
-    wait(25ms)
+  for count in 1..=time.ms() / step.ms() {
+    pitch = path(F64(count * step.ms()) / 1000.0)
+    tab.point_at(field(), box.width / 2.0, box.height * (8550.0 - pitch) / 2700.0)
+    wait(step)
     readings.push(reading(tab)[1])
   }
 
@@ -69,11 +85,12 @@ pub fn wobble(tab: BrowserTab, low: Int, high: Int) {
 
 // Swings smoothly around a pitch, once, at one and a half wobbles a second.
 pub fn wobble_slowly(tab: BrowserTab, center: Int, width: Int) {
-  ((x, middle), (_, top)) = (place_of(tab, center), place_of(tab, center + width / 2))
-  for step in 1..=12 {
-    tab.point_at(field(), x, middle + (top - middle) * (tau * F64(step) / 12.0).sin())
-    wait(55ms)
-  }
+  _ = trace_path(
+    tab,
+    660ms,
+    seconds => F64(center) + F64(width) / 2.0 * (tau * seconds / 0.66).sin(),
+    step: 55ms,
+  )
 }
 
 pub fn reading(tab: BrowserTab) -> List<Text> { tab.texts(css(".reading > *")) }
@@ -95,6 +112,16 @@ pub fn tone() -> Tone? { (try Speaker.play.calls.last()).args.tone }
 pub fn takes_tone() -> Tone? { (try Speaker.play_take.calls.last()).args.tone }
 
 pub fn pitches_sent() -> List<Int> { Speaker.play.calls.filter_map(call => call.args.tone?.pitch) }
+
+// Each pitch that these tones went to, with none for each silence.
+pub fn pitch_changes(tones: [Tone?]) -> List<Int?> {
+  var pitches = List<Int?>()
+  for sent in tones {
+    if pitches.last() != some(sent?.pitch) { pitches.push(sent?.pitch) }
+  }
+
+  pitches
+}
 
 pub fn written(tab: BrowserTab) -> Text { tab.texts(css("#notes b")).join(" ") }
 
@@ -131,17 +158,17 @@ pub fn record_phrase(tab: BrowserTab) {
   tab.press("r")
 }
 
-// Holds Space for a while, which is C5 in the key of C. It needs no layout, so it's quick.
-pub fn hold_space(tab: BrowserTab, time: Duration) {
+// Holds a key on the field. Space is C5 in the key of C, and is quick since it needs no layout.
+pub fn hold_key(tab: BrowserTab, key: Str, time: Duration) {
   tab.focus(field())
-  tab.key_down("space")
+  tab.key_down(key)
   wait(time)
-  tab.key_up("space")
+  tab.key_up(key)
 }
 
 pub fn record_space(tab: BrowserTab, time: Duration) {
   tab.click("Record")
-  hold_space(tab, time)
+  hold_key(tab, "space", time)
   tab.press("r")
   wait(300ms)
 }

@@ -3,7 +3,7 @@ import json
 import test_tabs { BrowserTab, css, open_tab, role, wait }
 import ./audio/speaker { Speaker }
 import ./player {
-  FakeSpeaker, field, hold_space, place_of, press_at, record_phrase, record_space, take_shown, tone,
+  FakeSpeaker, field, hold_key, press_at, put_finger, record_phrase, record_space, take_shown, tone,
   written,
 }
 import ./rules/recorder { Take }
@@ -34,7 +34,7 @@ test "the page says that it's waiting, and then counts through sounds and rests"
   tab.press_in("Record", "enter")
   wait(2s)
   expect take_shown(tab) == "Waiting for your sound…" and tab.is_focused("Stop")
-  hold_space(tab, 1s)
+  hold_key(tab, "space", 1s)
   expect take_shown(tab) == "Recording 1.0 seconds"
   wait(4s)
   expect take_shown(tab) == "Recording 5.0 seconds"
@@ -87,7 +87,7 @@ test "a change of scale cuts the note off, and the take keeps the scale of its f
   wait(500ms)
   expect tone() is none
   tab.key_up("space")
-  hold_space(tab, 500ms)
+  hold_key(tab, "space", 500ms)
   tab.press("r")
   expect take_shown(tab) == "1.5 seconds in G major pentatonic"
   ticks = stored_take(tab).ticks
@@ -98,11 +98,10 @@ test "fingers that take turns leave no rests in the take, and don't change its l
   set_time_limit(120s)
   tab = open_tab("/")
   tab.click("Record")
-  ((x, low), (_, high)) = (place_of(tab, 6540), place_of(tab, 7200))
-  tab.finger_down(field(), x, low)
+  put_finger(tab, 1, 6540)
   for _ in 0..10 {
     wait(100ms)
-    tab.finger_down(field(), x, high, finger: 2)
+    put_finger(tab, 2, 7200)
     wait(100ms)
     tab.finger_up(finger: 2)
   }
@@ -127,7 +126,7 @@ test "leaving the tab keeps the recording" {
 test "the ghost ends a recording and Record ends the ghost, so it's never in a take" {
   tab = open_tab("/")
   tab.click("Record")
-  hold_space(tab, 1s)
+  hold_key(tab, "space", 1s)
   tab.click("Play back")
   wait(300ms)
   expect tone() is not none and take_shown(tab) == "1.0 seconds in C major pentatonic"

@@ -2,7 +2,7 @@
 import test_tabs { BrowserTab, css, open_tab, wait }
 import ./audio/speaker { Speaker, Tone }
 import ./player {
-  FakeSpeaker, field, hold_space, is_silent, pitches_drawn, play_notes, press_at, reading,
+  FakeSpeaker, field, hold_key, is_silent, pitches_drawn, play_notes, press_at, reading,
   record_phrase, record_space, take_shown, takes_tone, tone, written,
 }
 
@@ -88,7 +88,7 @@ test "the 21st round begins after 60 seconds, and turning Loop off lets a round 
   set_time_limit(120s)
   tab = open_tab("/")
   tab.click("Record")
-  hold_space(tab, 1s)
+  hold_key(tab, "space", 1s)
   wait(2s)
   tab.press("r")
   tab.click("Loop")
@@ -237,7 +237,7 @@ test "Play take ends a recording and plays it, and Stop or Undo stops it" {
   tab = open_tab("/")
   record_space(tab, 100ms)
   tab.click("Record")
-  hold_space(tab, 1s)
+  hold_key(tab, "space", 1s)
   tab.click("Play take")
   wait(500ms)
   expect takes_tone() is not none and take_shown(tab) == "1.0 seconds in C major pentatonic"
@@ -262,6 +262,6 @@ test "the take's trails are at their true pitches in any key, and stay until the
   // In D, the same pitch is two semitones further down the field.
   tab.type("Key", "D")
   expect pitches_drawn(tab, ".of-take .heard").last() == 6200
-  hold_space(tab, 100ms)
+  hold_key(tab, "space", 100ms)
   expect tab.count(css(".of-take")) == 0
 }

@@ -1,7 +1,7 @@
 // Saving the take's sound. test/take.mjs listens to the file.
 import test_tabs { becomes_true, open_tab, wait }
 import ./audio/speaker { Speaker }
-import ./player { FakeSpeaker, field, play_notes, record_space, takes_tone, tone }
+import ./player { FakeSpeaker, play_notes, record_space, takes_tone, tone }
 
 with test_tabs, Speaker = FakeSpeaker {}
 

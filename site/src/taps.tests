@@ -1,17 +1,14 @@
 // Tapping the take's controls with one thumb, while the other plays.
 import test_tabs { BrowserTab, becomes_true, css, wait }
 import ./audio/speaker { Speaker }
-import ./player { FakeSpeaker, field, open_phone, place_of, record_space, take_shown, tone }
+import ./player {
+  FakeSpeaker, field, move_finger, open_phone, put_finger, record_space, take_shown, tone,
+}
 
 with test_tabs, Speaker = FakeSpeaker {}
 
 const playing_finger = 1
 const tapping_finger = 2
-
-fn begin_note(tab: BrowserTab) {
-  (x, y) = place_of(tab, 6400)
-  tab.finger_down(field(), x, y, finger: playing_finger)
-}
 
 // The speaker has had nothing but the note, since it began.
 fn is_unbroken() -> Bool {
@@ -25,7 +22,7 @@ test "a tap on Record counts though a note begins before it lifts" {
   tab = open_phone(390, 844)
   tab.finger_down("Record", 10.0, 10.0, finger: tapping_finger)
   wait(40ms)
-  begin_note(tab)
+  put_finger(tab, playing_finger, 6400)
   wait(60ms)
   tab.finger_up(finger: tapping_finger)
   wait(500ms)
@@ -35,7 +32,7 @@ test "a tap on Record counts though a note begins before it lifts" {
 test "a touch that slides off Unaided doesn't count" {
   set_time_limit(120s)
   tab = open_phone(390, 844)
-  begin_note(tab)
+  put_finger(tab, playing_finger, 6400)
   wait(100ms)
   tab.finger_down("Unaided", 10.0, 10.0, finger: tapping_finger)
   tab.finger_move("Unaided", 10.0, -190.0, finger: tapping_finger)
@@ -51,7 +48,7 @@ fn tap_around_note(tab: BrowserTab, control: Str, begins: Stage, ends: Stage) {
   for stage in Stage.all {
     if stage is :during { tab.finger_down(control, 20.0, 12.0, finger: tapping_finger) }
     if stage is :after { tab.finger_up(finger: tapping_finger) }
-    if stage == begins { begin_note(tab) }
+    if stage == begins { put_finger(tab, playing_finger, 6400) }
     wait(50ms)
     expect (tone()?.pitch == 6400) == (Int(begins) <= Int(stage) <= Int(ends))
     if stage == ends { tab.finger_up(finger: playing_finger) }
@@ -100,7 +97,7 @@ test "a touch that isn't a tap does nothing, whether or not a note is sounding" 
   tab.set_frame_rate(20)
   record_space(tab, 500ms)
   for control in ["Record", "Play take", "Loop", "Unaided", "Save sound"] {
-    if is_playing { begin_note(tab) }
+    if is_playing { put_finger(tab, playing_finger, 6400) }
     tab.finger_down(control, 4.0, 12.0, finger: tapping_finger)
     if miss is :is_interrupted {
       tab.cancel_touch()
@@ -142,9 +139,8 @@ test "a note that moves during a tap isn't taken for a pinch" {
   set_time_limit(120s)
   tab = open_phone(390, 844)
   tab.finger_down("Loop", 20.0, 12.0, finger: tapping_finger)
-  begin_note(tab)
-  (x, y) = place_of(tab, 7200)
-  tab.finger_move(field(), x, y, finger: playing_finger)
+  put_finger(tab, playing_finger, 6400)
+  move_finger(tab, playing_finger, 7200)
   tab.finger_up(finger: tapping_finger)
   wait(500ms)
   expect tab.is_checked("Loop") and tone()?.pitch == 7200

@@ -3,7 +3,8 @@ import math { tau }
 import test_tabs { BrowserTab, css, open_tab, wait }
 import ./audio/speaker { Speaker, Tone }
 import ./player {
-  FakeSpeaker, field, pitches_drawn, place_of, press_at, record_space, takes_tone, tone, written,
+  FakeSpeaker, hold_key, pitch_changes, pitches_drawn, press_at, record_space, takes_tone, tone,
+  trace_path, written,
 }
 
 with test_tabs, Speaker = FakeSpeaker {}
@@ -25,13 +26,7 @@ fn record_two_misses(tab: BrowserTab) {
 fn listen(time: Duration) -> List<Int?> {
   from = Speaker.play_take.calls.size - 1
   wait(time)
-  var pitches = List<Int?>()
-  for call in Speaker.play_take.calls[from..] {
-    pitch = call.args.tone?.pitch
-    if pitches.last() != some(pitch) { pitches.push(pitch) }
-  }
-
-  pitches
+  pitch_changes(Speaker.play_take.calls[from..].map(call => call.args.tone))
 }
 
 fn lines(tab: BrowserTab, kind: Str) -> List<List<Int>> {
@@ -111,14 +106,9 @@ test "an unaided vibrato swings where the hand did" {
   set_time_limit(240s)
   tab = open_tab("/")
   tab.set_frame_rate(40)
-  ((x, middle), (_, top)) = (place_of(tab, 6440), place_of(tab, 6480))
   tab.click("Record")
   press_at(tab, 6440)
-  for step in 1..=120 {
-    tab.point_at(field(), x, middle + (top - middle) * (tau * F64(step) / 8.0).sin())
-    wait(25ms)
-  }
-
+  _ = trace_path(tab, 3s, seconds => 6440.0 + 40.0 * (tau * 5.0 * seconds).sin())
   tab.pointer_up()
   tab.press("r")
   for (low, high) in [(6360, 6440), (6400, 6480)] {
@@ -174,9 +164,7 @@ test "flipping the switch changes nothing for the hand, a recording or the ghost
     tab.type("Learn a tune", "Amazing Grace")
     record_space(tab, 500ms)
     tab.click("Loop")
-    tab.key_down("up")
-    wait(96ms)
-    tab.key_up("up")
+    hold_key(tab, "up", 96ms)
     before = Speaker.play.calls.size
     tab.click(control)
     if control != "Listen" { tab.key_down("space") }

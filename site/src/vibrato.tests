@@ -1,9 +1,9 @@
 // Vibrato that comes and goes, and sways that aren't vibrato, as the page reads and writes them.
 import math { tau }
-import test_tabs { BrowserTab, css, open_tab, wait }
+import test_tabs { css, open_tab, wait }
 import ./audio/speaker { Speaker }
 import ./player {
-  FakeSpeaker, field, lift, misses, pitches_sent, press_at, reading, trace_path, written,
+  FakeSpeaker, hold_key, lift, misses, pitches_sent, press_at, reading, trace_path, written,
 }
 
 with test_tabs, Speaker = FakeSpeaker {}
@@ -41,16 +41,9 @@ test "a note that swells into vibrato counts once in a lesson" {
   expect tab.texts(css(".prompt")) == ["Note 2 of 15: lift, then hold E5"]
 }
 
-fn hold_key(tab: BrowserTab, key: Str, time: Duration) {
-  tab.key_down(key)
-  wait(time)
-  tab.key_up(key)
-}
-
 test "a note keeps its tuning through a pause in V" {
   set_time_limit(120s)
   tab = open_tab("/")
-  tab.focus(field())
   tab.set_frame_rate(100)
   hold_key(tab, "down", 1040ms)
   tab.set_frame_rate(60)

@@ -1,7 +1,7 @@
 import test_tabs { BrowserTab, css, open_tab, wait }
 import ./audio/speaker { Speaker }
 import ./player {
-  FakeSpeaker, field, move_to, play_notes, press_at, reading, tone, wobble, written,
+  FakeSpeaker, field, hold_key, move_to, play_notes, press_at, reading, tone, wobble, written,
 }
 import ./rules/midi
 import ./rules/notebook { HeldNote }
@@ -149,13 +149,8 @@ test "no run of Clears and Undos loses a note or puts one out of order" (edits: 
   var played = List<Text>()
   for step in edits + List.filled(edits.size, Edit.undo_oldest) {
     if step is :play | :play_and_clear {
-      tab.focus(field())
-      for (key, time) in [("space", 600ms), ("up", 300ms)] {
-        tab.key_down(key)
-        wait(time)
-        tab.key_up(key)
-      }
-
+      hold_key(tab, "space", 600ms)
+      hold_key(tab, "up", 300ms)
       played += tab.texts(css("#notes li:last-child b"))
     }
 
