@@ -125,6 +125,12 @@ pub fn pitch_changes(tones: [Tone?]) -> List<Int?> {
 
 pub fn written(tab: BrowserTab) -> Text { tab.texts(css("#notes b")).join(" ") }
 
+// Stores a notebook as another tab would. Each note is a MIDI number and a length in milliseconds.
+pub fn store_notes(tab: BrowserTab, notes: [(Int, Int)]) {
+  listed = notes.map(((note, ms)) => "\{\"note\": {note}, \"ms\": {ms}}").join(", ")
+  tab.store(:local, "notebook", `{"notes": [` + listed + "]}")
+}
+
 // The cents under each written note.
 pub fn misses(tab: BrowserTab) -> List<Int> {
   tab.texts(css("#notes small"))

@@ -2,7 +2,7 @@
 import test_tabs { BrowserTab, open_tab, role, wait }
 import ./audio/speaker { Speaker, Tone }
 import ./player {
-  FakeSpeaker, field, move_to, pitches_sent, place_of, press_at, reading, tone, wobble,
+  FakeSpeaker, field, move_to, pitches_sent, place_of, press_at, reading, store_notes, tone, wobble,
   wobble_slowly,
 }
 
@@ -103,7 +103,7 @@ test "a hand that has lifted can always play again, whatever happened to its las
   set_time_limit(120s)
   tab = open_tab("/")
   tab.set_frame_rate(10)
-  tab.store(:local, "notebook", `{"notes": [{"note": 67, "ms": 500}]}`)
+  store_notes(tab, [(67, 500)])
   way = each(Way.all)
   way.begin(tab)
   match each(Interruption.all) {

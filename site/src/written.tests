@@ -1,7 +1,8 @@
 import test_tabs { BrowserTab, css, open_tab, wait }
 import ./audio/speaker { Speaker }
 import ./player {
-  FakeSpeaker, field, hold_key, move_to, play_notes, press_at, reading, tone, wobble, written,
+  FakeSpeaker, field, hold_key, move_to, play_notes, press_at, reading, store_notes, tone, wobble,
+  written,
 }
 import ./rules/midi
 import ./rules/notebook { HeldNote }
@@ -78,10 +79,6 @@ test "a note that's interrupted is still written" {
   expect written(tab) == "G4"
 }
 
-fn oldest_undo() -> Text { css(".toast:last-child button", text: "Undo") }
-
-fn newest_undo() -> Text { css(".toast:first-child button", text: "Undo") }
-
 test "Undo brings back cleared notes, and keeps those played since" {
   tab = open_tab("/")
   play_notes(tab, [6000, 6200])
@@ -124,22 +121,22 @@ test "two Clears can both be undone, and the notes come back in order" {
     tab.click("Clear")
   }
 
-  for _ in 0..2 { tab.click(oldest_undo()) }
+  for _ in 0..2 { tab.click("Undo") }
   expect written(tab) == "C4 D4"
 }
 
 test "a Clear whose Undo has gone isn't undone with a later one" {
   tab = open_tab("/")
-  tab.store(:local, "notebook", `{"notes": [{"note": 60, "ms": 500}]}`)
+  store_notes(tab, [(60, 500)])
   tab.click("Clear")
   wait(1m)
-  tab.store(:local, "notebook", `{"notes": [{"note": 62, "ms": 500}]}`)
+  store_notes(tab, [(62, 500)])
   tab.click("Clear")
   tab.click("Undo")
   expect written(tab) == "D4" and not tab.is_visible("Undo")
 }
 
-type Edit = play_and_clear | play | clear | undo_oldest | undo_newest
+type Edit = play_and_clear | play | clear | undo
 type Edits = List<Edit> where it.size <= 8
 
 test "no run of Clears and Undos loses a note or puts one out of order" (edits: Edits) {
@@ -147,7 +144,7 @@ test "no run of Clears and Undos loses a note or puts one out of order" (edits: 
   tab.set_frame_rate(10)
   tab.type("Scale", "Chromatic")
   var played = List<Text>()
-  for step in edits + List.filled(edits.size, Edit.undo_oldest) {
+  for step in edits + List.filled(edits.size, Edit.undo) {
     if step is :play | :play_and_clear {
       hold_key(tab, "space", 600ms)
       hold_key(tab, "up", 300ms)
@@ -155,8 +152,7 @@ test "no run of Clears and Undos loses a note or puts one out of order" (edits: 
     }
 
     if step is :clear | :play_and_clear and tab.is_enabled("Clear") { tab.click("Clear") }
-    if step is :undo_oldest and tab.is_visible("Undo") { tab.click(oldest_undo()) }
-    if step is :undo_newest and tab.is_visible("Undo") { tab.click(newest_undo()) }
+    if step is :undo and tab.is_visible("Undo") { tab.click("Undo") }
   }
 
   expect written(tab) == played.join(" ")
@@ -164,8 +160,7 @@ test "no run of Clears and Undos loses a note or puts one out of order" (edits: 
 
 test "a long list scrolls to its newest note" {
   tab = open_tab("/")
-  saved = List.filled(300, `{"note": 60, "ms": 500}`).join(",")
-  tab.store(:local, "notebook", `{"notes": [` + saved + "]}")
+  store_notes(tab, List.filled(300, (60, 500)))
   play_notes(tab, [8100])
   expect tab.is_visible("300 notes")
   expect tab.bounding_box(css("#notes b", text: "A5")).overlaps(tab.bounding_box(css("#notes")))
@@ -174,17 +169,15 @@ test "a long list scrolls to its newest note" {
 const full_notice = "The list is full, so each new note drops the oldest."
 
 // The hidden notes are the oldest. The shown ones are E6s, which are the highest on the staff.
-fn save_notes(tab: BrowserTab, hidden: Size, shown: Size) {
-  notes =
-    List.filled(hidden, `{"note": 65, "ms": 500}`) + List.filled(shown, `{"note": 88, "ms": 500}`)
-  tab.store(:local, "notebook", `{"notes": [` + notes.join(",") + "]}")
+fn hidden_and_shown(hidden: Size, shown: Size) -> List<(Int, Int)> {
+  List.filled(hidden, (65, 500)) + List.filled(shown, (88, 500))
 }
 
 fn says_full(tab: BrowserTab) -> Bool { tab.has_text(css(".summary"), full_notice) }
 
 test "the list says that it's full from its 300th note until Clear" {
   tab = open_tab("/")
-  save_notes(tab, 0, 299)
+  store_notes(tab, hidden_and_shown(0, 299))
   expect tab.is_visible("299 notes") and not says_full(tab)
   play_notes(tab, [6400])
   expect tab.is_visible("300 notes") and says_full(tab)
@@ -198,7 +191,7 @@ test "the page counts every note that it has or clears, shown or hidden" {
   tab.set_frame_rate(10)
   (total, hidden) = (each(1, 2, 298, 299, 300), each(0, 1, 2))
   if hidden > total { return }
-  save_notes(tab, hidden, total - hidden)
+  store_notes(tab, hidden_and_shown(hidden, total - hidden))
   expect says_full(tab) == (total == 300)
 
   // A note that's being held is in the list, where it drops the oldest, even before it's saved.
@@ -221,7 +214,7 @@ test "the page counts every note that it has or clears, shown or hidden" {
 test "each Clear keeps its own notice, for when its Undo comes round" {
   tab = open_tab("/")
   for (hidden, shown) in [(0, 1), (2, 0)] {
-    save_notes(tab, hidden, shown)
+    store_notes(tab, hidden_and_shown(hidden, shown))
     tab.click("Clear")
   }
 
@@ -235,9 +228,9 @@ test "the full list's notice can be read in any window, and doesn't move the fie
   tab = open_tab("/")
   (width, height) = each((340, 700), (844, 390), (1000, 620), (1280, 800))
   tab.resize(width, height)
-  save_notes(tab, 100, 199)
+  store_notes(tab, hidden_and_shown(100, 199))
   before = tab.bounding_box(field())
-  save_notes(tab, 100, 200)
+  store_notes(tab, hidden_and_shown(100, 200))
   expect says_full(tab) and tab.bounding_box(field()) == before
 
   notice = css(".summary *", text: full_notice)
@@ -267,7 +260,7 @@ test "Play back sounds the notes that are shown, marks each in turn, and writes 
 
 test "a recital of the written notes ends at Stop, at Clear, and at a change of key" {
   tab = open_tab("/")
-  tab.store(:local, "notebook", `{"notes": [{"note": 67, "ms": 3000}]}`)
+  store_notes(tab, [(67, 3000)])
   tab.click("Play back")
   wait(600ms)
   expect tone()?.pitch == 6700
@@ -293,9 +286,8 @@ test "Undo doesn't leave a recital marking the wrong note" {
 type Step = Int where 0 <= it <= 4
 type Phrase = List<Step> where it.size <= 3
 
-fn save_phrase(tab: BrowserTab, phrase: Phrase) {
-  notes = phrase.map(step => `{"ms": 500, "note": ` + "{[60, 62, 64, 65, 67][step]}}")
-  tab.store(:local, "notebook", `{"notes": [` + notes.join(",") + "]}")
+fn notes_in(phrase: Phrase) -> List<(Int, Int)> {
+  phrase.map(step => ([60, 62, 64, 65, 67][step], 500))
 }
 
 test "the marked note is the one that sounds, however the list changes under a recital" (
@@ -304,9 +296,9 @@ test "the marked note is the one that sounds, however the list changes under a r
 ) {
   tab = open_tab("/")
   tab.set_frame_rate(10)
-  save_phrase(tab, before)
+  store_notes(tab, notes_in(before))
   if tab.is_enabled("Play back") { tab.click("Play back") }
-  save_phrase(tab, after)
+  store_notes(tab, notes_in(after))
   wait(400ms)
   for _ in before {
     sounding = if tone() is none { [] } else { reading(tab)[..1] }
@@ -327,7 +319,7 @@ test "Play back includes a note that's still being held" {
 
 test "the player can take over from a recital" {
   tab = open_tab("/")
-  tab.store(:local, "notebook", `{"notes": [{"note": 67, "ms": 3000}]}`)
+  store_notes(tab, [(67, 3000)])
   tab.click("Play back")
   wait(600ms)
   play_notes(tab, [7200])
@@ -337,8 +329,7 @@ test "the player can take over from a recital" {
 test "Copy and Save MIDI give just the notes that are shown" {
   tab = open_tab("/")
   expect tab.is_disabled("Copy") and tab.is_disabled("Save MIDI")
-  saved = `{"notes": [{"note": 60, "ms": 500}, {"note": 65, "ms": 500}, {"note": 69, "ms": 900}]}`
-  tab.store(:local, "notebook", saved)
+  store_notes(tab, [(60, 500), (65, 500), (69, 900)])
   tab.click("Copy")
   expect tab.copied() == "C4 A4" and tab.is_visible("Note names copied")
   tab.click("Save MIDI")
