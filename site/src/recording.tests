@@ -214,3 +214,17 @@ test "a take from another tab shows here, and can't be erased by this tab's Undo
   record_space(other, 300ms)
   expect take_shown(tab) == "0.3 seconds in C major pentatonic" and not tab.is_visible("Undo")
 }
+
+test "Clear and a new take each keep their own Undo, in either order" {
+  set_time_limit(120s)
+  tab = open_tab("/")
+  record_space(tab, 500ms)
+  tab.click("Clear")
+  record_space(tab, 200ms)
+  (notice, notes, length) = each(("1 note cleared", "C5", "0.2"), ("Take replaced", "", "0.5"))
+  row = tab.texts(css(".toast")).find_where(text => text.contains(notice)) else panic("no notice")
+  tab.click(css(".toast:nth-child({row + 1}) button", text: "Undo"))
+  expect written(tab) == notes and take_shown(tab) == "{length} seconds in C major pentatonic"
+  tab.click("Undo")
+  expect written(tab) == "C5" and take_shown(tab) == "0.5 seconds in C major pentatonic"
+}

@@ -1,34 +1,22 @@
 // The notebook, which is kept in the browser.
 import storage
-import widgets/toasts
 import ../rules/notebook { HeldNote, Notebook }
 import ./settings
-
-data Clearing { taken: Notebook, notice: Text }
+import ./undo { undo_stack }
 
 live saved = storage.slot("notebook", Notebook())
-
-// What each Clear took, for as long as it can be undone.
-var cleared: List<Clearing> = []
+live clearings = undo_stack<Notebook>(:written_notes, on.undo: restore(value))
 
 pub live book = @saved.value
 
 pub fn write(held: HeldNote) { @saved.change(it => it.write(held)) }
 
-// There's one Undo at a time, for the latest Clear, so that the notes come back in order.
-pub action clear() {
-  restart if running
-
+pub fn clear() {
   taken = @saved.change(it => replace(edit it, Notebook()))
-  @cleared.push(Clearing { taken, notice: describe_clearing(taken) })
-  while @cleared.last()?.notice is some(notice) {
-    if not await toasts.show_with_button(notice, "Undo") { break }
-    latest = @cleared.remove(@cleared.size - 1)
-    @saved.change(it => it.restore(latest.taken))
-  }
-
-  @cleared = []
+  @clearings.offer(describe_clearing(taken), taken)
 }
+
+fn restore(taken: Notebook) { @saved.change(it => it.restore(taken)) }
 
 fn describe_clearing(taken: Notebook) -> Text {
   (count, hidden) = (taken.size().with_noun("note", "notes"), taken.count_outside(settings.scale))

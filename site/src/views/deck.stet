@@ -1,10 +1,9 @@
 // The take's controls.
 import browser
 import icons { Icon }
-import widgets/toasts
 import ../audio/sound_file
 import ../rules/recorder { Take }
-import ../state/notices
+import ../state/notices { Obstacle }
 import ../state/playing
 import ../state/recording
 import ../state/replay
@@ -26,8 +25,7 @@ action save_sound(source: Take, name: Text) {
   if await sound_file.make(source, name) is some(file) {
     Files.download(file)
   } else {
-    toasts.show("This browser couldn't make the sound file.", kind: :error)
-    notices.keep_clear()
+    notices.show(:the_take, "This browser couldn't make the sound file.", :error)
   }
 }
 
@@ -41,6 +39,7 @@ pub view Deck() {
     // A control that heard the moves itself would capture the mouse, and be clicked from anywhere.
     <div
       class="buttons"
+      data-obstacle={Obstacle.take_controls}
       on.mousedown.prevent={focus_field()}
       on.pointermove={taps.follow(event)}
       on.pointercancel={taps.cancel(event)}

@@ -4,6 +4,7 @@ import ../rules/instrument { Sound }
 import ../rules/spelling
 import ../state/hand
 import ../state/lesson
+import ../state/notices { Obstacle }
 import ../state/playing
 import ../state/replay
 import ../state/settings
@@ -56,6 +57,7 @@ pub view Stage() {
 view Field() {
   <div
     id="field"
+    data-obstacle={Obstacle.field}
     role="application"
     aria-label="Playing field"
     aria-describedby="keys"

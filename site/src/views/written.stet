@@ -1,12 +1,12 @@
 // The written list of held notes.
 import browser
 import icons { Icon }
-import widgets/toasts
 import ../rules/ghost { Ghost }
 import ../rules/midi
 import ../rules/notebook { HeldNote }
 import ../rules/spelling
 import ../state/notes
+import ../state/notices
 import ../state/playing
 import ../state/settings
 import ./recital_button { RecitalButton }
@@ -33,9 +33,9 @@ action copy_names() {
 
   names = playing.written.map(held => spelling.name(settings.scale, held.note))
   if await Clipboard.write(names.join(" ")) {
-    toasts.show("Note names copied", kind: :success)
+    notices.show(:written_notes, "Note names copied", :success)
   } else {
-    toasts.show("This browser wouldn't copy them.", kind: :error)
+    notices.show(:written_notes, "This browser wouldn't copy them.", :error)
   }
 }
 
