@@ -1,33 +1,14 @@
 // The take's controls.
 import browser
 import icons { Icon }
-import ../audio/sound_file
 import ../rules/recorder { Take }
 import ../state/notices { Obstacle }
 import ../state/playing
 import ../state/recording
 import ../state/replay
+import ../state/saving
 import ../state/takes
 import ../state/taps
-
-fn save_as_switched() {
-  source = takes.current else return
-  if replay.is_unaided {
-    save_sound(source.unaided(), "theremin-unaided.wav")
-  } else {
-    save_sound(source, "theremin.wav")
-  }
-}
-
-action save_sound(source: Take, name: Text) {
-  skip if running
-
-  if await sound_file.make(source, name) is some(file) {
-    Files.download(file)
-  } else {
-    notices.show(:the_take, "This browser couldn't make the sound file.", :error)
-  }
-}
 
 // The field would let go of its keys if a click took the focus, and would no longer hear R.
 fn focus_field() {
@@ -72,8 +53,8 @@ pub view Deck() {
       <DeckSwitch label="Unaided" is_on={replay.is_unaided} on.flip={replay.set_unaided(value)}/>
       <DeckButton
         disabled={takes.current is none}
-        aria-busy={save_sound.running}
-        on.press={save_as_switched()}
+        aria-busy={saving.is_busy}
+        on.press={saving.save_sound()}
       >
         <Icon name={icons.download}/>"Save sound"
       </DeckButton>
