@@ -12,15 +12,8 @@ const swell_rate = 0.7
 const wobble_cents = 35.0
 const wobble_hertz = 5.5
 
-// These are physical keys, so that one is still recognized if Shift changes while it's down.
-table Control | code: Str {
-  sound       | "Space"
-  higher      | "ArrowUp"
-  lower       | "ArrowDown"
-  louder      | "ArrowRight"
-  softer      | "ArrowLeft"
-  wobble      | "KeyV"
-}
+// What a key asks of the hand, for as long as it's held.
+pub type Control = sound | higher | lower | louder | softer | wobble
 
 // A finger on the field, or a pen or a mouse that's pressed there.
 data Finger { id: Int, place: Position }
@@ -84,15 +77,9 @@ fn place_of(event: PointerEvent) -> Position {
 
 pub fn leave() { @is_hovering = false }
 
-// Returns false if the key isn't one of the instrument's.
-pub fn press_key(event: KeyEvent) -> Bool {
-  if event.ctrl or event.alt or event.meta { return false }
-  control = Control.all.first_where(it => it.code == event.code) else return false
-  @held_keys.add(control)
-  true
-}
+pub fn hold(control: Control) { @held_keys.add(control) }
 
-pub fn release_key(event: KeyEvent) { @held_keys.retain(control => control.code != event.code) }
+pub fn let_go(control: Control) { @held_keys.retain(held => held != control) }
 
 pub fn release_keys() { @held_keys = Set<Control>() }
 

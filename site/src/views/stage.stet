@@ -8,6 +8,7 @@ import ../state/notices { Obstacle }
 import ../state/playing
 import ../state/replay
 import ../state/settings
+import ./keys
 import ./trails { Trails }
 import ./tunes { Prompt }
 import ./welcome { Welcome }
@@ -24,18 +25,6 @@ fn press(event: PointerEvent) {
 fn release(event: PointerEvent) {
   playing.wake_speaker()
   hand.release(event)
-}
-
-fn press_key(event: KeyEvent) {
-  if event.code == "KeyR" and not (event.ctrl or event.alt or event.meta) {
-    event.prevent_default()
-    if not event.repeat { playing.record_or_stop() }
-    return
-  }
-
-  if not hand.press_key(event) { return }
-  event.prevent_default()
-  if not event.repeat { playing.get_ready() }
 }
 
 pub view Stage() {
@@ -62,8 +51,8 @@ view Field() {
     aria-label="Playing field"
     aria-describedby="keys"
     tabindex="0"
-    on.keydown={press_key(event)}
-    on.keyup={hand.release_key(event)}
+    on.keydown={keys.press(event)}
+    on.keyup={keys.release(event)}
     on.blur={hand.release_keys()}
     on.pointerdown={press(event)}
     on.pointermove={hand.move(event)}
