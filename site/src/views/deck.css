@@ -2,7 +2,10 @@
 .deck { grid-area: deck; display: grid; gap: 0.35rem; }
 
 .buttons { display: grid; grid-template-columns: 7rem minmax(0, 1fr); align-items: center; gap: 0.35rem; }
-label { position: relative; justify-self: center; -webkit-user-select: none; user-select: none; }
+
+/* Large text can squeeze a column, but never the switch in it. */
+.switch { justify-self: center; min-width: 0; }
+label { position: relative; min-width: min-content; -webkit-user-select: none; user-select: none; }
 
 /* A tap can replace an icon, and the page would then not hear the end of a touch that began on it. */
 .buttons :global(svg) { pointer-events: none; }

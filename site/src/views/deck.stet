@@ -1,5 +1,4 @@
 // The take's controls.
-import browser
 import icons { Icon }
 import ../rules/recorder { Take }
 import ../state/notices { Obstacle }
@@ -8,28 +7,15 @@ import ../state/recording
 import ../state/replay
 import ../state/saving
 import ../state/takes
-import ../state/taps
-
-// The field would let go of its keys if a click took the focus, and would no longer hear R.
-fn focus_field() {
-  document.element("div#field").focus(focus_visible: false, prevent_scroll: true)
-}
+import ./stage
+import ./tappable { Tappable }
 
 pub view Deck() {
   <section class="deck" aria-label="Take">
-    // A control that heard the moves itself would capture the mouse, and be clicked from anywhere.
     <div
       class="buttons"
       data-obstacle={Obstacle.take_controls}
-      on.mousedown.prevent={focus_field()}
-      on.pointermove={taps.follow(event)}
-      on.pointercancel={taps.cancel(event)}
-      on.touchend={
-        if taps.take_lift() {
-          event.prevent_default()
-          focus_field()
-        }
-      }
+      on.mousedown.prevent={stage.focus_field()}
     >
       <DeckButton class.recording={recording.is_on} on.press={playing.record_or_stop()}>
         if recording.is_on {
@@ -69,26 +55,18 @@ pub view Deck() {
 }
 
 view DeckButton(children: view(), on.press, disabled: Bool = false, ...button) {
-  <button
-    class="small"
-    disabled={disabled}
-    on.click={on.press()}
-    on.pointerdown={taps.begin(event)}
-    on.pointerup={if taps.finish(event) and not disabled { on.press() }}
-    ...
-  >
-    children()
-  </button>
+  <Tappable on.tap={if not disabled { on.press() }}>
+    <button class="small" disabled={disabled} on.click={on.press()} ...>children()</button>
+  </Tappable>
 }
 
 view DeckSwitch(label: Str, is_on: Bool, on.flip: Bool) {
-  <label
-    on.pointerdown={taps.begin(event)}
-    on.pointerup={if taps.finish(event) { on.flip(not is_on) }}
-  >
-    <input type="checkbox" role="switch" checked={is_on} on.change={on.flip(checked)}/>
-    {label}
-  </label>
+  <Tappable class="switch" on.tap={on.flip(not is_on)}>
+    <label>
+      <input type="checkbox" role="switch" checked={is_on} on.change={on.flip(checked)}/>
+      {label}
+    </label>
+  </Tappable>
 }
 
 // The time is outside the status, or a screen reader would read out each tenth of a second.

@@ -1,4 +1,5 @@
 // The field that's played on, with a line for each note of the scale.
+import browser
 import ../rules/field
 import ../rules/instrument { Sound }
 import ../rules/spelling
@@ -25,6 +26,11 @@ fn press(event: PointerEvent) {
 fn release(event: PointerEvent) {
   playing.wake_speaker()
   hand.release(event)
+}
+
+// The field would let go of its keys if a control took the focus, and would no longer hear R.
+pub fn focus_field() {
+  document.element("div#field").focus(focus_visible: false, prevent_scroll: true)
 }
 
 pub view Stage() {
