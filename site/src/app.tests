@@ -1,7 +1,8 @@
-import test_tabs { css, open_tab, wait }
+import test_tabs { becomes_true, css, open_tab, wait }
 import ./audio/speaker { Speaker }
 import ./player {
-  FakeSpeaker, field, is_silent, move_to, pitches_drawn, place_of, press_at, reading, wobble,
+  FakeSpeaker, field, is_silent, lift, move_to, pitches_drawn, place_of, press_at, reading, tone,
+  wobble, written,
 }
 
 with test_tabs, Speaker = FakeSpeaker {}
@@ -129,4 +130,26 @@ test "a right click isn't a note, so it doesn't interrupt a demonstration" {
   tab.right_click(field())
   wait(100ms)
   expect not is_silent(tab)
+}
+
+test "the first tune in README.md works as it's shown" {
+  set_time_limit(120s)
+  tab = open_tab("/")
+  tab.press("tab")
+  tab.key_down("space")
+  wait(1s)
+  expect tone()?.pitch == 7200 and written(tab) == "C5"
+  tab.key_up("space")
+  wait(500ms)
+
+  press_at(tab, 6500)
+  wait(1s)
+  expect reading(tab) == ["E4", "Held note", "Hand 100¢ sharp, eased down 100¢"]
+  wobble(tab, 6450, 6550)
+  expect reading(tab)[..2] == ["E4", "Vibrato"]
+  lift(tab)
+
+  tab.click("Play back")
+  for pitch in [7200, 6400] { expect becomes_true(2s, () => tone()?.pitch == pitch) }
+  expect written(tab) == "C5 E4"
 }
