@@ -54,8 +54,8 @@ press to a lift. A *recital* is what the ghost hand plays, which is the written 
 
 ### Playing
 
-- **You choose** a key, a scale, a voice and a drone, and the browser keeps your settings.
-  *Forgiveness* sets how much help you get. *Hover to play* does away with the pressing.
+- **You choose** a key, a scale, a voice and how much *Forgiveness* you get, and the browser keeps
+  those settings. *Drone* adds a steady home note, and *Hover to play* does away with the pressing.
 - **On the field,** Space holds a sound, the arrows move the hand, V adds vibrato and R does what
   Record does. At the top or the bottom, V brings the hand in far enough to swing.
 - **With several fingers,** the newest that's still down plays, from where it is now, and the sound
